@@ -1,0 +1,41 @@
+// Nights, and stays that are made of them.
+import time { Date }
+
+// A night is known by the date of its evening, as a number of days since 1970.
+pub type Night = time.DayNumber
+
+// This bounds the work that one request can ask for.
+pub const longest_stay = 366
+
+// The nights from `check_in` up to `check_out`, which is the day that the camper leaves. So someone
+// else can arrive on that day.
+pub data Stay { check_in: Night, check_out: Night } where 1 <= check_out - check_in <= longest_stay
+
+// Returns none unless there are 1 to `longest_stay` nights between the dates.
+pub fn Stay.between(arrival: Date, departure: Date) -> Stay? {
+  (check_in, check_out) = (arrival.day_number(), departure.day_number())
+  if 1 <= check_out - check_in <= longest_stay { Stay { check_in, check_out } } else { none }
+}
+
+pub spec fn Stay.covers(self, night: Int) -> Bool { @check_in <= night < @check_out }
+
+pub spec fn holds(stays: [Stay], night: Int) -> Bool {
+  any stay in stays { stay.covers(night) }
+}
+
+pub fn Stay.nights(self) -> List<Night> {
+  claim every night: Night { result.has(night) == @covers(night) }
+
+  List.filled_by(@check_out - @check_in, i => Night(@check_in + i))
+}
+
+// Returns the nights of these stays in order. A night that's in several of them comes once.
+pub fn nights_of(stays: [Stay]) -> List<Night> {
+  claim every night: Night { result.has(night) == holds(stays, night) }
+  claim every i in 1..result.size { result[i - 1] < result[i] }
+
+  var nights = stays.flat_map(stay => stay.nights())
+  nights.sort()
+  nights.dedup()
+  nights
+}
