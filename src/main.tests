@@ -2,19 +2,25 @@
 import server/access_test { Customer }
 import server/request_search
 import server/scenarios
-import ./scenes { add_site, first_ranger, sign_up, with_server }
+import ./scenes { add_site, book, first_ranger, log_in, sign_up, with_server }
 
 with scenarios
 
 fn set_up_camper(name: Str) -> Customer {
-  (camper, ranger) = (sign_up(name), first_ranger())
-  _ = add_site(ranger, "Pine", "{name.size}")
-  Customer { people: [camper], staff: [ranger], staff_only: ["POST /sites"] }
+  (camper, spare, ranger) = (sign_up(name), log_in(name), first_ranger())
+  site = add_site(ranger, "Pine", "{name.size}")
+  expect book(camper, site, 2, 4, guest: name).status() == 201
+  Customer {
+    people: [camper],
+    staff: [ranger],
+    staff_only: ["POST /sites"],
+    leavers: [(spare, spare.new_request("POST", "/logout", ""))],
+  }
 }
 
 test "each route keeps campers apart" {
   set_time_limit(5m)
-  access_test.run(with_server, set_up_camper)
+  access_test.run(with_server, set_up_camper, [:shared_input("POST /bookings", "site")])
 }
 
 // This fails if a generated request breaks a rule in state.stet, causes a panic or gets a 500.

@@ -1,6 +1,7 @@
 // Helpers for the tests that run the real server on a simulated network, disk and clock. A scene
 // begins on 2027-03-01, just after 09:00 UTC.
 import json
+import time { Date }
 import server/scenarios { Reply, TestClient, anonymous, as_user }
 import ./main
 
@@ -30,4 +31,38 @@ pub fn add_site(ranger: TestClient, campground: Str, name: Str) -> Text {
 
 pub fn is_refused(reply: Reply, code: Str) -> Bool {
   reply.status() == 409 and reply.text_at("error") == code
+}
+
+// Tests count days from the scene's start, so day 1 is March 1 and day 32 is April 1.
+pub fn date(day: Int) -> Text {
+  "{Date.of(2027, 3, 1)?.plus_days(day - 1) else panic("that's a date")}"
+}
+
+pub fn booking_form(site: Str, check_in: Int, check_out: Int, guest: Str = "Guest") -> Text {
+  json.object()
+    .put("site", site)
+    .put("check_in", date(check_in))
+    .put("check_out", date(check_out))
+    .put("guest", guest)
+    .finish()
+}
+
+pub fn book(
+  camper: TestClient,
+  site: Str,
+  check_in: Int,
+  check_out: Int,
+  guest: Str = "Guest",
+) -> Reply {
+  camper.post("/bookings", booking_form(site, check_in, check_out, guest))
+}
+
+// Returns the new booking's path.
+pub fn booked(camper: TestClient, site: Str, check_in: Int, check_out: Int) -> Text {
+  "/bookings/{book(camper, site, check_in, check_out).text_at("id")}"
+}
+
+// Whether this is a refusal that names just these nights.
+pub fn refuses_nights(reply: Reply, code: Str, days: [Int]) -> Bool {
+  is_refused(reply, code) and reply.json_at("nights") == json.encode(days.map(day => date(day)))
 }

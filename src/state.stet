@@ -1,7 +1,9 @@
 // The stored data, and the rules that every change to it has to pass.
 import unicode
+import server/private_rows { Private }
 import server/saved_state { Tx }
 import server/store
+import ./nights { Night, Stay }
 
 // A camper's role is 0.
 pub const ranger_role = 1
@@ -21,8 +23,32 @@ pub SiteIndexes is store.Indexes<Text, Site> {
   }
 }
 
-pub type State { pub sites: store.Table<Text, Site, store.InMemory, SiteIndexes> = store.Table() }
+// `guest` is only a label. A booking belongs to the account that made it, and counts against that.
+pub data Booking { site: Text, stay: Stay, guest: Name? = none }
+
+pub data BookingIndexes { site: store.Index<Text>, night_and_site: store.Index<(Night, Text)> }
+
+pub BookingIndexes is store.Indexes<(Text, Text), Private<Booking>> {
+  // The store refuses any change that would give one night on one site to two bookings.
+  fn add_keys(edit self, _key: (Text, Text), stored: Private<Booking>) {
+    booking = stored.read_for_index(@site)
+    @site.add(booking.site)
+    for night in booking.stay.nights() { @night_and_site.add_unique((night, booking.site)) }
+  }
+}
+
+pub type State {
+  pub sites: store.Table<Text, Site, store.InMemory, SiteIndexes> = store.Table(),
+  // A booking's key is its camper and its id.
+  pub bookings: store.Table<(Text, Text), Private<Booking>, store.InMemory, BookingIndexes> =
+    store.Table(),
+}
+
 pub State is store.Tables
+
+pub fn State.is_taken(self, site: Str, night: Night) -> Bool {
+  @bookings.count_by(it => it.night_and_site, (night, site)) > 0
+}
 
 pub const database = saved_state.Database<State>.new()
 
@@ -32,12 +58,14 @@ pub State is saved_state.Stored {
   // This runs after every change, whichever route made it. If a rule is broken, nothing is saved.
   fn rules(before: State, after: State, edit tx: Tx) {
     // A new field won't compile until it's listed here.
-    State { sites } = after
+    State { sites, bookings } = after
 
     is_ranger = tx.role >= ranger_role
-    tx.guard_rule(
-      "only rangers change sites",
-      sites.all_changes(before.sites, (_, _, _) => is_ranger),
-    )
+    sites_by_ranger = sites.all_changes(before.sites, (_, _, _) => is_ranger)
+    tx.guard_rule("only rangers change sites", sites_by_ranger)
+
+    only_own = bookings.all_changes(before.bookings, ((camper, _), _, _) => camper == tx.user_id)
+      and bookings.all_new_values(before.bookings, row => row.owner, owner => owner == tx.user_id)
+    tx.guard_rule("campers change only their own bookings", only_own)
   }
 }

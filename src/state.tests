@@ -1,10 +1,12 @@
 // These tests break each rule in `State.rules` on purpose. The routes never do, so nothing else
 // would notice if a rule were weakened or removed.
 
-// Returns the name of the rule that stops `user` from making this edit. Only Rae is a ranger.
+// Returns the name of the rule that stops `user` from making this edit. Only Rae is a ranger,
+// and Ann has booked nights 10 and 11.
 fn broken_rule(user: Str, make_edit: fn(edit State)) -> Text? {
   var before = State {}
   before.sites.put("pine", Site { campground: "Pine", name: "1" })
+  put_booking(edit before, "ann", "first", 10, 12)
   var after = copy before
   var tx = saved_state.fake_tx(user, Moment.epoch(), if user == "rae" { ranger_role } else { 0 })
   make_edit(edit after)
@@ -12,7 +14,32 @@ fn broken_rule(user: Str, make_edit: fn(edit State)) -> Text? {
   tx.broken_rule.map(broken => "{broken.text()}")
 }
 
+fn put_booking(edit state: State, camper: Str, id: Str, check_in: Night, check_out: Night) {
+  booking = Booking { site: "pine", stay: Stay { check_in, check_out } }
+  state.bookings.put((camper, id), Private(camper, booking))
+}
+
 test "only rangers change sites" {
   expect broken_rule("rae", state => state.sites.remove("pine")) is none
   expect broken_rule("ann", state => state.sites.remove("pine")) == "only rangers change sites"
+}
+
+test "campers change only their own bookings" {
+  rule = "campers change only their own bookings"
+  expect broken_rule("ann", state => state.bookings.remove(("ann", "first"))) is none
+  expect broken_rule("bo", state => state.bookings.remove(("ann", "first"))) == rule
+  expect broken_rule("rae", state => put_booking(edit state, "ann", "new", 20, 21)) == rule
+
+  in_anns_name =
+    Private("ann", Booking { site: "pine", stay: Stay { check_in: 20, check_out: 21 } })
+  expect broken_rule("bo", state => state.bookings.put(("bo", "new"), in_anns_name)) == rule
+}
+
+test "the store's index finds every clash between two bookings" {
+  var state = State {}
+  put_booking(edit state, "ann", "first", 10, 13)
+  (site, check_in, size) = (each("pine", "lake"), each(5..15), each(1..6))
+  other = Booking { site, stay: Stay { check_in, check_out: check_in + size } }
+  expect state.bookings.has_conflict(("bo", "new"), Private("bo", other))
+    == (site == "pine" and check_in < 13 and check_in + size > 10)
 }

@@ -1,0 +1,39 @@
+// Who may see a booking. Handlers look inside stored bookings only through these functions.
+import error
+import server/http
+import server/private_rows { Private, Reader }
+import server/saved_state { Tx }
+import ./state { Booking, State }
+
+// The camper who is asking. The field is private, so that handlers can't read a row themselves.
+pub check Camper { reader: Reader }
+
+pub fn camper_for(caller: http.SignedIn<Text>) -> Camper {
+  claim result.reader.owner == caller.id
+
+  Camper { reader: private_rows.read_as(caller.id) }
+}
+
+// The camper whom a change is for, which a handler can't set.
+pub fn writer_for(tx: Tx) -> Camper {
+  claim result.reader.owner == tx.user_id
+
+  Camper { reader: private_rows.read_as(tx.user_id) }
+}
+
+pub fn Camper.id(self) -> Str { @reader.owner }
+
+// The key of one of the camper's bookings.
+pub fn Camper.key(self, id: Str) -> (Text, Text) { (@id(), id) }
+
+// Returns none if the booking is someone else's.
+pub fn Camper.read(self, stored: Private<Booking>) -> Booking? {
+  claim (result is not none) == (stored.owner == @reader.owner)
+
+  stored.read(@reader)
+}
+
+// Someone else's booking gets 404, as if it didn't exist.
+pub fn Camper.booking(self, state: State, id: Str) -> Booking {
+  error.found(@read(error.found(state.bookings.get(@key(id)))))
+}

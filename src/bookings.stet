@@ -1,0 +1,73 @@
+// The routes for a camper's own bookings.
+import error
+import json { Json }
+import time { Date }
+import server/http { Created, Reply, Request, Response, SignedIn }
+import server/verbs { Verbs }
+import ./access
+import ./desk
+import ./nights { Stay }
+import ./paging { PageSize }
+import ./refusals
+import ./state { Booking, database, Name }
+
+pub fn add_routes(edit router: http.Router<Text>) {
+  router.read("GET /bookings", list)
+  router.read("GET /bookings/:id", show)
+  router.write("POST /bookings", create)
+}
+
+data BookingForm is Json { site: Text, check_in: Date, check_out: Date, guest: Name? }
+
+fn BookingForm.booking(self) -> Booking {
+  Booking { site: @site, stay: requested_stay(@check_in, @check_out), guest: @guest }
+}
+
+fn requested_stay(check_in: Date, check_out: Date) -> Stay {
+  error.check_field(
+    "check_out",
+    Stay.between(check_in, check_out),
+    "must be 1 to 366 days after check_in",
+  )
+}
+
+data BookingView is Json { id: Text, site: Text, check_in: Date, check_out: Date, guest: Text? }
+
+fn view(id: Str, booking: Booking) -> BookingView {
+  BookingView {
+    id,
+    site: booking.site,
+    check_in: Date.from_day_number(booking.stay.check_in),
+    check_out: Date.from_day_number(booking.stay.check_out),
+    guest: booking.guest,
+  }
+}
+
+data ListQuery is http.Query { from: Text = "", limit: PageSize = 50 }
+data BookingList is Json { bookings: List<BookingView>, next: Text? }
+
+fn list(caller: SignedIn<Text>, request: Request, query: ListQuery) -> BookingList {
+  database.read(request, state => {
+    camper = access.camper_for(caller)
+    rows = state.bookings.all().under(camper.id())
+    page =
+      rows.page(query.from, query.limit, ((_, id), stored) => view(id, try camper.read(stored)))
+    BookingList { bookings: page.items, next: page.next }
+  })
+}
+
+fn show(caller: SignedIn<Text>, request: Request, id: Str) -> BookingView {
+  database.read(request, state => view(id, access.camper_for(caller).booking(state, id)))
+}
+
+// The desk decides and saves in one change, so two requests can't both be given the same night.
+fn create(caller: SignedIn<Text>, request: Request, form: BookingForm) -> Response {
+  wanted = form.booking()
+  database.write(request, caller, (state, tx) => {
+    id = tx.new_id()
+    match desk.book(edit state, access.writer_for(tx), id, wanted) {
+      some(refusal) => refusals.respond(refusal)
+      none => Created(view(id, wanted)).respond()
+    }
+  })
+}

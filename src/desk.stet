@@ -1,0 +1,24 @@
+// The booking desk, which decides whether a camper gets what they ask for. Every change to a
+// booking goes through it.
+import server/private_rows { Private }
+import ./access { Camper }
+import ./nights { Night }
+import ./state { Booking, State }
+
+pub type Refusal = no_such_site | site_closed | site_taken(List<Night>)
+
+// Saves the booking, or else says why not.
+pub fn book(edit state: State, camper: Camper, id: Str, wanted: Booking) -> Refusal? {
+  claim if result is not none { identical(state, old state) }
+
+  if site_refusal(state, wanted.site, wanted.stay.nights()) is some(refusal) { return refusal }
+  state.bookings.put(camper.key(id), Private(camper.id(), wanted))
+  none
+}
+
+fn site_refusal(state: State, site_id: Str, nights: [Night]) -> Refusal? {
+  site = state.sites.get(site_id) else return :no_such_site
+  if not site.is_open { return :site_closed }
+  taken = nights.filter(night => state.is_taken(site_id, night))
+  if taken.is_empty() { none } else { :site_taken(taken) }
+}
