@@ -3,6 +3,7 @@ import error
 import server/http
 import server/private_rows { Private, Reader }
 import server/saved_state { Tx }
+import ./nights { Stay }
 import ./state { Booking, State }
 
 // The camper who is asking. The field is private, so that handlers can't read a row themselves.
@@ -37,3 +38,5 @@ pub fn Camper.read(self, stored: Private<Booking>) -> Booking? {
 pub fn Camper.booking(self, state: State, id: Str) -> Booking {
   error.found(@read(error.found(state.bookings.get(@key(id)))))
 }
+
+pub fn Camper.stays(self, state: State) -> List<Stay> { state.stays(@reader) }

@@ -4,12 +4,19 @@ import server/private_rows { Private }
 import ./access { Camper }
 import ./nights { Night }
 import ./state { Booking, State }
+import ./stay_limit { Limit, Overrun }
 
-pub type Refusal = no_such_site | site_closed | site_taken(List<Night>)
+pub type Refusal = over_limit(Limit, Overrun) | no_such_site | site_closed | site_taken(List<Night>)
 
 // Saves the booking, or else says why not.
 pub fn book(edit state: State, camper: Camper, id: Str, wanted: Booking) -> Refusal? {
   claim if result is not none { identical(state, old state) }
+
+  // The limit comes before the site, since trying another site wouldn't help with it.
+  stays = camper.stays(state)
+  if state.limit.overrun(stays, stays + [wanted.stay]) is some(overrun) {
+    return :over_limit(state.limit, overrun)
+  }
 
   if site_refusal(state, wanted.site, wanted.stay.nights()) is some(refusal) { return refusal }
   state.bookings.put(camper.key(id), Private(camper.id(), wanted))

@@ -12,14 +12,20 @@ import server/saved_state
 import ./access
 import ./accounts
 import ./bookings
+import ./policy
 import ./sites
 import ./state { database, ranger_role }
 
-// Only these functions can open a stored booking. Their claims say for whom they do.
-claim never uses private_rows.read_as except [access.camper_for, access.writer_for]
+// Only these functions can open a stored booking. The claims in access.stet say for whom they do.
+claim never uses private_rows.read_as except [
+  access.camper_for,
+  access.writer_for,
+  state.State.rules,
+]
 
 fn add_routes(edit router: http.Router<Text>) {
   accounts.add_routes(edit router)
+  policy.add_routes(edit router)
   sites.add_routes(edit router)
   bookings.add_routes(edit router)
   router.health("/healthz", () => true)

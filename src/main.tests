@@ -2,18 +2,19 @@
 import server/access_test { Customer }
 import server/request_search
 import server/scenarios
-import ./scenes { add_site, book, first_ranger, log_in, sign_up, with_server }
+import ./scenes { add_site, book, first_ranger, log_in, put_limit, sign_up, with_server }
 
 with scenarios
 
 fn set_up_camper(name: Str) -> Customer {
   (camper, spare, ranger) = (sign_up(name), log_in(name), first_ranger())
   site = add_site(ranger, "Pine", "{name.size}")
+  expect put_limit(ranger, 3, 2).status() == 200
   expect book(camper, site, 2, 4, guest: name).status() == 201
   Customer {
     people: [camper],
     staff: [ranger],
-    staff_only: ["POST /sites"],
+    staff_only: ["POST /sites", "PUT /limit"],
     leavers: [(spare, spare.new_request("POST", "/logout", ""))],
   }
 }

@@ -6,12 +6,27 @@ import ./desk { Refusal }
 import ./nights { Night }
 
 // This has the fields of the server's other errors, and the nights that the refusal is about.
-data RefusalView is Json { error: Text, message: Text, nights: List<Date>? = none }
+data RefusalView is Json {
+  error: Text,
+  message: Text,
+  nights: List<Date>? = none,
+  run: RunView? = none,
+}
+
+// The whole run that a request would have made.
+data RunView { first_night: Date, last_night: Date, night_count: Int }
 
 pub fn respond(refusal: Refusal) -> Response { http.json(409, json.encode(view(refusal))) }
 
 fn view(refusal: Refusal) -> RefusalView {
   match refusal {
+    :over_limit(limit, overrun) => RefusalView {
+      error: "over_limit",
+      message: "these nights would go over the limit of {limit.max_nights}, and the count starts "
+        + "over only after {limit.nights_away.with_noun("night", "nights")} away",
+      nights: dates(overrun.nights_over),
+      run: run_view(overrun.run),
+    }
     :no_such_site => RefusalView { error: "no_such_site", message: "there's no such site" }
     :site_closed => RefusalView { error: "site_closed", message: "that site is closed" }
     :site_taken(nights) => RefusalView {
@@ -19,6 +34,14 @@ fn view(refusal: Refusal) -> RefusalView {
       message: "that site is already booked on these nights",
       nights: dates(nights),
     }
+  }
+}
+
+fn run_view(run: [Night]) -> RunView {
+  RunView {
+    first_night: Date.from_day_number(run[0]),
+    last_night: Date.from_day_number(run[run.size - 1]),
+    night_count: run.size,
   }
 }
 

@@ -29,6 +29,13 @@ pub fn add_site(ranger: TestClient, campground: Str, name: Str) -> Text {
   post_site(ranger, campground, name).text_at("id")
 }
 
+pub fn put_limit(client: TestClient, max_nights: Int, nights_away: Int) -> Reply {
+  client.put(
+    "/limit",
+    json.object().put("max_nights", max_nights).put("nights_away", nights_away).finish(),
+  )
+}
+
 pub fn is_refused(reply: Reply, code: Str) -> Bool {
   reply.status() == 409 and reply.text_at("error") == code
 }

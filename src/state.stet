@@ -1,9 +1,10 @@
 // The stored data, and the rules that every change to it has to pass.
 import unicode
-import server/private_rows { Private }
+import server/private_rows { Private, Reader }
 import server/saved_state { Tx }
 import server/store
 import ./nights { Night, Stay }
+import ./stay_limit { Limit }
 
 // A camper's role is 0.
 pub const ranger_role = 1
@@ -38,6 +39,7 @@ pub BookingIndexes is store.Indexes<(Text, Text), Private<Booking>> {
 }
 
 pub type State {
+  pub limit: Limit = Limit { max_nights: 14, nights_away: 7 },
   pub sites: store.Table<Text, Site, store.InMemory, SiteIndexes> = store.Table(),
   // A booking's key is its camper and its id.
   pub bookings: store.Table<(Text, Text), Private<Booking>, store.InMemory, BookingIndexes> =
@@ -50,6 +52,15 @@ pub fn State.is_taken(self, site: Str, night: Night) -> Bool {
   @bookings.count_by(it => it.night_and_site, (night, site)) > 0
 }
 
+// Returns the dates of all of one camper's bookings, past and future, at every campground.
+pub fn State.stays(self, camper: Reader) -> List<Stay> {
+  @bookings.all().under(camper.owner).values().map(stored => opened(stored, camper).stay)
+}
+
+fn opened(stored: Private<Booking>, camper: Reader) -> Booking {
+  stored.read(camper) else panic("a booking belongs to the camper in its key")
+}
+
 pub const database = saved_state.Database<State>.new()
 
 pub State is saved_state.Stored {
@@ -58,14 +69,23 @@ pub State is saved_state.Stored {
   // This runs after every change, whichever route made it. If a rule is broken, nothing is saved.
   fn rules(before: State, after: State, edit tx: Tx) {
     // A new field won't compile until it's listed here.
-    State { sites, bookings } = after
+    State { limit, sites, bookings } = after
 
     is_ranger = tx.role >= ranger_role
+    tx.guard_rule("only rangers change the limit", is_ranger or limit == before.limit)
+
     sites_by_ranger = sites.all_changes(before.sites, (_, _, _) => is_ranger)
     tx.guard_rule("only rangers change sites", sites_by_ranger)
 
     only_own = bookings.all_changes(before.bookings, ((camper, _), _, _) => camper == tx.user_id)
       and bookings.all_new_values(before.bookings, row => row.owner, owner => owner == tx.user_id)
     tx.guard_rule("campers change only their own bookings", only_own)
+    if not only_own { return }
+
+    camper = private_rows.read_as(tx.user_id)
+    no_booking_changed = bookings.all_changes(before.bookings, (_, _, _) => false)
+    within_limit =
+      no_booking_changed or limit.overrun(before.stays(camper), after.stays(camper)) is none
+    tx.guard_rule("nobody gets a night that's over the limit", within_limit)
   }
 }

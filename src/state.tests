@@ -43,3 +43,15 @@ test "the store's index finds every clash between two bookings" {
   expect state.bookings.has_conflict(("bo", "new"), Private("bo", other))
     == (site == "pine" and check_in < 13 and check_in + size > 10)
 }
+
+test "only rangers change the limit" {
+  expect broken_rule("rae", state => state.limit.max_nights = 99) is none
+  expect broken_rule("ann", state => state.limit.max_nights = 99) == "only rangers change the limit"
+}
+
+test "nobody gets a night that's over the limit" {
+  rule = "nobody gets a night that's over the limit"
+  expect broken_rule("ann", state => put_booking(edit state, "ann", "new", 13, 25)) is none
+  expect broken_rule("ann", state => put_booking(edit state, "ann", "new", 13, 26)) == rule
+  expect broken_rule("ann", state => put_booking(edit state, "ann", "first", 10, 25)) == rule
+}

@@ -1,0 +1,71 @@
+import tasks
+import server/scenarios { kill, start }
+import ./scenes {
+  add_site, book, booked, first_ranger, is_refused, put_limit, refuses_nights, sign_up, with_server,
+}
+
+with scenarios
+
+test "rangers set the limit, and it outlasts a restart" {
+  with_server(() => {
+    (ann, ranger) = (sign_up("ann"), first_ranger())
+    expect ann.get("/limit").body == `{"max_nights":14,"nights_away":7}`
+    expect put_limit(ann, 99, 1).status() == 403
+    for (max_nights, nights_away) in [(0, 1), (1, 0), (367, 1), (1, 367)] {
+      expect put_limit(ranger, max_nights, nights_away).status() == 400
+    }
+
+    expect put_limit(ranger, 5, 2).status() == 200
+    kill()
+    start([])
+    expect ann.get("/limit").body == `{"max_nights":5,"nights_away":2}`
+  })
+}
+
+test "the count follows the account across sites, campgrounds and names" {
+  with_server(() => {
+    (ann, bo, ranger) = (sign_up("ann"), sign_up("bo"), first_ranger())
+    (pine, lake) = (add_site(ranger, "Pine", "1"), add_site(ranger, "Lake", "1"))
+    _ = booked(ann, pine, 2, 9)
+    expect book(ann, lake, 9, 14, guest: "Ann's brother").status() == 201
+    expect refuses_nights(book(ann, pine, 14, 18, guest: "bo"), "over_limit", [16, 17])
+    expect book(bo, pine, 14, 18, guest: "ann").status() == 201
+  })
+}
+
+test "filling a gap is judged on the whole run, and a refusal changes nothing" {
+  with_server(() => {
+    (ann, site) = (sign_up("ann"), add_site(first_ranger(), "Pine", "1"))
+    _ = booked(ann, site, 2, 9)
+    _ = booked(ann, site, 16, 24)
+    before = ann.get("/bookings").body
+
+    refused = book(ann, site, 12, 13)
+    expect refuses_nights(refused, "over_limit", [22, 23])
+    expect refused.json_at("run")
+      == `{"first_night":"2027-03-02","last_night":"2027-03-23","night_count":16}`
+    expect ann.get("/bookings").body == before
+  })
+}
+
+test "a tighter limit keeps existing bookings, and judges new nights" {
+  with_server(() => {
+    (ann, ranger) = (sign_up("ann"), first_ranger())
+    site = add_site(ranger, "Pine", "1")
+    path = booked(ann, site, 2, 7)
+    expect put_limit(ranger, 3, 2).status() == 200
+    expect ann.get(path).text_at("check_out") == "2027-03-07"
+    expect refuses_nights(book(ann, site, 8, 9), "over_limit", [5, 6, 8])
+    expect book(ann, site, 9, 12).status() == 201
+  })
+}
+
+test "pieces that are sent at once can't add up to more than the cap" {
+  with_server(() => {
+    (ann, site) = (sign_up("ann"), add_site(first_ranger(), "Pine", "1"))
+    replies =
+      simulate(only: [], () => tasks.map_index(3, i => book(ann, site, 2 + 5 * i, 7 + 5 * i)))
+    expect replies.count(reply => reply.status() == 201) == 2
+    expect replies.count(reply => is_refused(reply, "over_limit")) == 1
+  })
+}
