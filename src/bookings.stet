@@ -65,7 +65,7 @@ fn create(caller: SignedIn<Text>, request: Request, form: BookingForm) -> Respon
   wanted = form.booking()
   database.write(request, caller, (state, tx) => {
     id = tx.new_id()
-    match desk.book(edit state, access.writer_for(tx), id, wanted) {
+    match desk.book(edit state, access.writer_for(tx), id, wanted, state.today(tx.now)) {
       some(refusal) => refusals.respond(refusal)
       none => Created(view(id, wanted)).respond()
     }

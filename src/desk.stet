@@ -5,12 +5,21 @@ import ./access { Camper }
 import ./nights { Night }
 import ./state { Booking, State }
 import ./stay_limit { Limit, Overrun }
+import ./today { Today }
 
-pub type Refusal = over_limit(Limit, Overrun) | no_such_site | site_closed | site_taken(List<Night>)
+pub type Refusal =
+  | in_the_past(List<Night>)
+  | over_limit(Limit, Overrun)
+  | no_such_site
+  | site_closed
+  | site_taken(List<Night>)
 
 // Saves the booking, or else says why not.
-pub fn book(edit state: State, camper: Camper, id: Str, wanted: Booking) -> Refusal? {
+pub fn book(edit state: State, camper: Camper, id: Str, wanted: Booking, today: Today) -> Refusal? {
   claim if result is not none { identical(state, old state) }
+
+  past = wanted.stay.nights().filter(night => today.is_past(night))
+  if not past.is_empty() { return :in_the_past(past) }
 
   // The limit comes before the site, since trying another site wouldn't help with it.
   stays = camper.stays(state)

@@ -10,11 +10,12 @@ fn set_up_camper(name: Str) -> Customer {
   (camper, spare, ranger) = (sign_up(name), log_in(name), first_ranger())
   site = add_site(ranger, "Pine", "{name.size}")
   expect put_limit(ranger, 3, 2).status() == 200
+  expect ranger.put("/time-zone", `{"name":"Europe/Paris"}`).status() == 200
   expect book(camper, site, 2, 4, guest: name).status() == 201
   Customer {
     people: [camper],
     staff: [ranger],
-    staff_only: ["POST /sites", "PUT /limit"],
+    staff_only: ["POST /sites", "PUT /limit", "PUT /time-zone"],
     leavers: [(spare, spare.new_request("POST", "/logout", ""))],
   }
 }

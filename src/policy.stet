@@ -4,10 +4,13 @@ import server/http { Request, Response, SignedIn, Staff }
 import server/verbs { Verbs }
 import ./state { database }
 import ./stay_limit { Limit, NightCount }
+import ./today { ZoneName }
 
 pub fn add_routes(edit router: http.Router<Text>) {
   router.read("GET /limit", show_limit)
   router.write("PUT /limit", set_limit)
+  router.read("GET /time-zone", show_time_zone)
+  router.write("PUT /time-zone", set_time_zone)
 }
 
 data LimitForm is Json { max_nights: NightCount, nights_away: NightCount }
@@ -21,6 +24,17 @@ fn show_limit(_: SignedIn<Text>) -> LimitForm {
 fn set_limit(ranger: Staff<Text>, request: Request, form: LimitForm) -> Response {
   database.write(request, ranger, (state, _) => {
     state.limit = Limit { max_nights: form.max_nights, nights_away: form.nights_away }
+    http.json_of(200, form)
+  })
+}
+
+data ZoneForm is Json { name: ZoneName }
+
+fn show_time_zone(_: SignedIn<Text>) -> ZoneForm { ZoneForm { name: database.state().time_zone } }
+
+fn set_time_zone(ranger: Staff<Text>, request: Request, form: ZoneForm) -> Response {
+  database.write(request, ranger, (state, _) => {
+    state.time_zone = form.name
     http.json_of(200, form)
   })
 }

@@ -1,5 +1,5 @@
 import tasks
-import server/scenarios { kill, start }
+import server/scenarios { kill, move_clock, start }
 import ./scenes {
   add_site, book, booked, first_ranger, is_refused, put_limit, refuses_nights, sign_up, with_server,
 }
@@ -67,5 +67,19 @@ test "pieces that are sent at once can't add up to more than the cap" {
       simulate(only: [], () => tasks.map_index(3, i => book(ann, site, 2 + 5 * i, 7 + 5 * i)))
     expect replies.count(reply => reply.status() == 201) == 2
     expect replies.count(reply => is_refused(reply, "over_limit")) == 1
+  })
+}
+
+test "tonight can be booked until midnight in the time zone that rangers set" {
+  with_server(() => {
+    (ann, ranger) = (sign_up("ann"), first_ranger())
+    site = add_site(ranger, "Pine", "1")
+    move_clock(17h)  // It's 02:00 on March 2 in UTC, and 19:00 on March 1 in Denver.
+    expect refuses_nights(book(ann, site, 0, 3), "in_the_past", [0, 1])
+
+    expect ranger.put("/time-zone", `{"name":"Mars/Olympus"}`).status() == 400
+    expect ranger.put("/time-zone", `{"name":"America/Denver"}`).status() == 200
+    expect ann.get("/time-zone").text_at("name") == "America/Denver"
+    expect book(ann, site, 1, 3).status() == 201
   })
 }

@@ -20,6 +20,11 @@ pub fn respond(refusal: Refusal) -> Response { http.json(409, json.encode(view(r
 
 fn view(refusal: Refusal) -> RefusalView {
   match refusal {
+    :in_the_past(nights) => RefusalView {
+      error: "in_the_past",
+      message: "these nights are in the past",
+      nights: dates(nights),
+    }
     :over_limit(limit, overrun) => RefusalView {
       error: "over_limit",
       message: "these nights would go over the limit of {limit.max_nights}, and the count starts "

@@ -5,6 +5,7 @@ import server/saved_state { Tx }
 import server/store
 import ./nights { Night, Stay }
 import ./stay_limit { Limit }
+import ./today { Today, ZoneName }
 
 // A camper's role is 0.
 pub const ranger_role = 1
@@ -40,6 +41,7 @@ pub BookingIndexes is store.Indexes<(Text, Text), Private<Booking>> {
 
 pub type State {
   pub limit: Limit = Limit { max_nights: 14, nights_away: 7 },
+  pub time_zone: ZoneName = "UTC",
   pub sites: store.Table<Text, Site, store.InMemory, SiteIndexes> = store.Table(),
   // A booking's key is its camper and its id.
   pub bookings: store.Table<(Text, Text), Private<Booking>, store.InMemory, BookingIndexes> =
@@ -47,6 +49,8 @@ pub type State {
 }
 
 pub State is store.Tables
+
+pub fn State.today(self, now: Moment) -> Today { Today.at(now, @time_zone) }
 
 pub fn State.is_taken(self, site: Str, night: Night) -> Bool {
   @bookings.count_by(it => it.night_and_site, (night, site)) > 0
@@ -69,10 +73,11 @@ pub State is saved_state.Stored {
   // This runs after every change, whichever route made it. If a rule is broken, nothing is saved.
   fn rules(before: State, after: State, edit tx: Tx) {
     // A new field won't compile until it's listed here.
-    State { limit, sites, bookings } = after
+    State { limit, time_zone, sites, bookings } = after
 
     is_ranger = tx.role >= ranger_role
     tx.guard_rule("only rangers change the limit", is_ranger or limit == before.limit)
+    tx.guard_rule("only rangers change the time zone", is_ranger or time_zone == before.time_zone)
 
     sites_by_ranger = sites.all_changes(before.sites, (_, _, _) => is_ranger)
     tx.guard_rule("only rangers change sites", sites_by_ranger)

@@ -55,3 +55,9 @@ test "nobody gets a night that's over the limit" {
   expect broken_rule("ann", state => put_booking(edit state, "ann", "new", 13, 26)) == rule
   expect broken_rule("ann", state => put_booking(edit state, "ann", "first", 10, 25)) == rule
 }
+
+test "only rangers change the time zone" {
+  expect broken_rule("rae", state => state.time_zone = "Asia/Tokyo") is none
+  expect broken_rule("ann", state => state.time_zone = "Asia/Tokyo")
+    == "only rangers change the time zone"
+}

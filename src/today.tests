@@ -1,0 +1,19 @@
+import time { Date }
+
+// Returns whether the night of March 14, 2027, when Denver's clocks go forward, has begun and is
+// past.
+fn state_of_night(now: Str, zone_name: ZoneName) -> (Bool, Bool) {
+  today = Today.at(time.parse(now) else panic("that's a time"), zone_name)
+  night = Date.of(2027, 3, 14)?.day_number() else panic("that's a date")
+  (today.has_begun(night), today.is_past(night))
+}
+
+test "a night begins at noon and is past at midnight, by the campgrounds' clocks" {
+  expect state_of_night("2027-03-14T11:59:59Z", "UTC") == (false, false)
+  expect state_of_night("2027-03-14T12:00:00Z", "UTC") == (true, false)
+  expect state_of_night("2027-03-15T00:00:00Z", "UTC") == (true, true)
+  expect state_of_night("2027-03-14T17:59:59Z", "America/Denver") == (false, false)
+  expect state_of_night("2027-03-14T18:00:00Z", "America/Denver") == (true, false)
+  expect state_of_night("2027-03-15T05:59:59Z", "America/Denver") == (true, false)
+  expect state_of_night("2027-03-15T06:00:00Z", "America/Denver") == (true, true)
+}
