@@ -34,9 +34,11 @@ pub fn Camper.read(self, stored: Private<Booking>) -> Booking? {
   stored.read(@reader)
 }
 
-// Someone else's booking gets 404, as if it didn't exist.
-pub fn Camper.booking(self, state: State, id: Str) -> Booking {
-  error.found(@read(error.found(state.bookings.get(@key(id)))))
+pub fn Camper.find(self, state: State, id: Str) -> Booking? {
+  @read(try state.bookings.get(@key(id)))
 }
 
-pub fn Camper.stays(self, state: State) -> List<Stay> { state.stays(@reader) }
+// Someone else's booking gets 404, as if it didn't exist.
+pub fn Camper.booking(self, state: State, id: Str) -> Booking { error.found(@find(state, id)) }
+
+pub fn Camper.stays(self, state: State) -> Map<Text, Stay> { state.stays(@reader) }

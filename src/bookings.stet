@@ -15,9 +15,20 @@ pub fn add_routes(edit router: http.Router<Text>) {
   router.read("GET /bookings", list)
   router.read("GET /bookings/:id", show)
   router.write("POST /bookings", create)
+  router.write("PATCH /bookings/:id", change)
+  router.write("DELETE /bookings/:id", cancel)
 }
 
 data BookingForm is Json { site: Text, check_in: Date, check_out: Date, guest: Name? }
+
+fn BookingForm.of(booking: Booking) -> BookingForm {
+  BookingForm {
+    site: booking.site,
+    check_in: booking.stay.arrival(),
+    check_out: booking.stay.departure(),
+    guest: booking.guest,
+  }
+}
 
 fn BookingForm.booking(self) -> Booking {
   Booking { site: @site, stay: requested_stay(@check_in, @check_out), guest: @guest }
@@ -37,8 +48,8 @@ fn view(id: Str, booking: Booking) -> BookingView {
   BookingView {
     id,
     site: booking.site,
-    check_in: Date.from_day_number(booking.stay.check_in),
-    check_out: Date.from_day_number(booking.stay.check_out),
+    check_in: booking.stay.arrival(),
+    check_out: booking.stay.departure(),
     guest: booking.guest,
   }
 }
@@ -65,9 +76,34 @@ fn create(caller: SignedIn<Text>, request: Request, form: BookingForm) -> Respon
   wanted = form.booking()
   database.write(request, caller, (state, tx) => {
     id = tx.new_id()
-    match desk.book(edit state, access.writer_for(tx), id, wanted, state.today(tx.now)) {
+    match desk.save(edit state, access.writer_for(tx), id, wanted, state.today(tx.now)) {
       some(refusal) => refusals.respond(refusal)
       none => Created(view(id, wanted)).respond()
+    }
+  })
+}
+
+fn change(
+  caller: SignedIn<Text>,
+  request: Request,
+  id: Str,
+  patch: http.Patch<BookingForm>,
+) -> Response {
+  database.write(request, caller, (state, tx) => {
+    camper = access.writer_for(tx)
+    wanted = patch.applied_to(BookingForm.of(camper.booking(state, id))).booking()
+    match desk.save(edit state, camper, id, wanted, state.today(tx.now)) {
+      some(refusal) => refusals.respond(refusal)
+      none => http.json_of(200, view(id, wanted))
+    }
+  })
+}
+
+fn cancel(caller: SignedIn<Text>, request: Request, id: Str) -> Response {
+  database.write(request, caller, (state, tx) => {
+    match desk.cancel(edit state, access.writer_for(tx), id, state.today(tx.now)) {
+      some(refusal) => refusals.respond(refusal)
+      none => http.empty(204)
     }
   })
 }

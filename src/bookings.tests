@@ -1,7 +1,8 @@
 import tasks
-import server/scenarios { TestClient, anonymous }
+import server/scenarios { TestClient, anonymous, day, move_clock }
 import ./scenes {
-  add_site, book, booked, first_ranger, is_refused, refuses_nights, sign_up, with_server,
+  add_site, book, booked, booking_form, put_limit, first_ranger, is_refused, refuses_nights,
+  sign_up, with_server,
 }
 
 with scenarios
@@ -68,5 +69,105 @@ test "whatever fails, a confirmed booking is kept and a retry doesn't book twice
 
     for i in 0..3 { expect book_with_key(ann, site, i).status() == 201 }
     expect ann.get("/bookings").int_at("bookings.size") == 3
+  })
+}
+
+fn move(
+  camper: TestClient,
+  path: Str,
+  site: Str,
+  check_in: Int,
+  check_out: Int,
+) -> scenarios.Reply {
+  camper.patch(path, booking_form(site, check_in, check_out))
+}
+
+test "a change keeps the fields that it leaves out, and frees the nights that it drops" {
+  with_server(() => {
+    (ann, bo, site) = (sign_up("ann"), sign_up("bo"), add_site(first_ranger(), "Pine", "1"))
+    path = booked(ann, site, 2, 16)
+    expect move(ann, path, site, 3, 17).status() == 200
+    expect book(bo, site, 2, 3).status() == 201
+
+    renamed = ann.patch(path, `{"guest":"Al"}`)
+    expect renamed.text_at("guest") == "Al" and renamed.text_at("check_out") == "2027-03-17"
+    expect not ann.patch(path, `{"guest":null}`).contains("guest")
+    expect ann.patch(path, `{"check_in":"2027-03-17"}`).status() == 400
+  })
+}
+
+test "a refused change leaves the booking as it was" {
+  with_server(() => {
+    (ann, bo, ranger) = (sign_up("ann"), sign_up("bo"), first_ranger())
+    (pine, lake) = (add_site(ranger, "Pine", "1"), add_site(ranger, "Lake", "1"))
+    path = booked(ann, pine, 2, 6)
+    _ = booked(bo, lake, 5, 8)
+    before = ann.get(path).body
+
+    expect refuses_nights(move(ann, path, pine, 2, 17), "over_limit", [16])
+    expect refuses_nights(move(ann, path, lake, 2, 6), "site_taken", [5])
+    expect move(bo, path, pine, 20, 21).status() == 404 and bo.delete(path).status() == 404
+    expect ann.get(path).body == before
+    expect refuses_nights(book(bo, pine, 2, 3), "site_taken", [2])
+  })
+}
+
+test "canceling frees the site and the count" {
+  with_server(() => {
+    (ann, bo, site) = (sign_up("ann"), sign_up("bo"), add_site(first_ranger(), "Pine", "1"))
+    path = booked(ann, site, 1, 15)
+    expect ann.delete(path).status() == 204 and ann.delete(path).status() == 404
+    expect book(bo, site, 1, 15).status() == 201 and book(ann, site, 15, 29).status() == 201
+  })
+}
+
+test "a camper may leave early, but can't erase the nights that they've had" {
+  with_server(() => {
+    (ann, ranger) = (sign_up("ann"), first_ranger())
+    (pine, lake) = (add_site(ranger, "Pine", "1"), add_site(ranger, "Lake", "1"))
+    path = booked(ann, pine, 1, 15)
+    move_clock(day * 2)  // It's the morning of day 3.
+
+    expect refuses_nights(ann.delete(path), "already_begun", [1, 2])
+    expect refuses_nights(move(ann, path, pine, 2, 16), "already_begun", [1])
+    expect refuses_nights(move(ann, path, lake, 1, 15), "in_the_past", [1, 2])
+    expect move(ann, path, pine, 1, 3).status() == 200
+
+    move_clock(day)
+    expect refuses_nights(book(ann, lake, 4, 17), "over_limit", [16])
+  })
+}
+
+test "after noon, tonight can move to another site but can't be given back" {
+  with_server(() => {
+    (ann, ranger) = (sign_up("ann"), first_ranger())
+    (pine, lake) = (add_site(ranger, "Pine", "1"), add_site(ranger, "Lake", "1"))
+    move_clock(10h)
+    path = booked(ann, pine, 1, 3)
+    expect move(ann, path, lake, 1, 3).status() == 200
+    expect refuses_nights(ann.delete(path), "already_begun", [1])
+  })
+}
+
+test "a stay from before a tighter limit can be shortened or change site, but not shift" {
+  with_server(() => {
+    (ann, ranger) = (sign_up("ann"), first_ranger())
+    (pine, lake) = (add_site(ranger, "Pine", "1"), add_site(ranger, "Lake", "1"))
+    path = booked(ann, pine, 2, 8)
+    expect put_limit(ranger, 3, 2).status() == 200
+    expect move(ann, path, lake, 2, 7).status() == 200
+    expect refuses_nights(move(ann, path, lake, 3, 8), "over_limit", [6, 7])
+  })
+}
+
+test "when a change and a new booking want the same night at once, one gets it" {
+  with_server(() => {
+    (ann, bo, site) = (sign_up("ann"), sign_up("bo"), add_site(first_ranger(), "Pine", "1"))
+    path = booked(ann, site, 2, 4)
+    (moved, added) = simulate(
+      only: [],
+      () => tasks.all(() => move(ann, path, site, 2, 6), () => book(bo, site, 5, 7)),
+    )
+    expect (moved.status(), added.status()) is (200, 409) | (409, 201)
   })
 }

@@ -2,39 +2,72 @@
 // booking goes through it.
 import server/private_rows { Private }
 import ./access { Camper }
-import ./nights { Night }
+import ./nights { Night, Stay }
 import ./state { Booking, State }
 import ./stay_limit { Limit, Overrun }
 import ./today { Today }
 
 pub type Refusal =
+  | already_begun(List<Night>)
   | in_the_past(List<Night>)
   | over_limit(Limit, Overrun)
   | no_such_site
   | site_closed
   | site_taken(List<Night>)
 
-// Saves the booking, or else says why not.
-pub fn book(edit state: State, camper: Camper, id: Str, wanted: Booking, today: Today) -> Refusal? {
+// Saves a new booking or replaces the one that has this id, or else says why not.
+pub fn save(edit state: State, camper: Camper, id: Str, wanted: Booking, today: Today) -> Refusal? {
   claim if result is not none { identical(state, old state) }
 
-  past = wanted.stay.nights().filter(night => today.is_past(night))
-  if not past.is_empty() { return :in_the_past(past) }
-
   // The limit comes before the site, since trying another site wouldn't help with it.
-  stays = camper.stays(state)
-  if state.limit.overrun(stays, stays + [wanted.stay]) is some(overrun) {
-    return :over_limit(state.limit, overrun)
+  current = camper.find(state, id)
+  gained = nights_gained(current, wanted)
+  refusal = begun_refusal(current?.stay, wanted.stay, today)
+    else past_refusal(gained, today)
+    else limit_refusal(state, camper, id, wanted.stay)
+    else site_refusal(state, wanted.site, gained)
+
+  if refusal is none {
+    state.bookings.put(camper.key(id), Private(camper.id(), wanted))
   }
 
-  if site_refusal(state, wanted.site, wanted.stay.nights()) is some(refusal) { return refusal }
-  state.bookings.put(camper.key(id), Private(camper.id(), wanted))
-  none
+  refusal
 }
 
-fn site_refusal(state: State, site_id: Str, nights: [Night]) -> Refusal? {
+// Giving nights back can't lengthen a run, so this has no need to look at the limit.
+pub fn cancel(edit state: State, camper: Camper, id: Str, today: Today) -> Refusal? {
+  claim if fails or result is not none { identical(state, old state) }
+
+  refusal = begun_refusal(camper.booking(state, id).stay, none, today)
+  if refusal is none { state.bookings.remove(camper.key(id)) }
+  refusal
+}
+
+// Returns the nights on the wanted site that the booking doesn't already have there.
+fn nights_gained(current: Booking?, wanted: Booking) -> List<Night> {
+  wanted.stay.nights_outside(if current?.site == wanted.site { current?.stay } else { none })
+}
+
+fn begun_refusal(current: Stay?, wanted: Stay?, today: Today) -> Refusal? {
+  begun = today.begun_nights_dropped(current, wanted)
+  if begun.is_empty() { none } else { :already_begun(begun) }
+}
+
+fn past_refusal(gained: [Night], today: Today) -> Refusal? {
+  past = gained.filter(night => today.is_past(night))
+  if past.is_empty() { none } else { :in_the_past(past) }
+}
+
+fn limit_refusal(state: State, camper: Camper, id: Str, wanted: Stay) -> Refusal? {
+  var stays = camper.stays(state)
+  before = stays.values()
+  stays[id] = wanted
+  :over_limit(state.limit, try state.limit.overrun(before, stays.values()))
+}
+
+fn site_refusal(state: State, site_id: Str, gained: [Night]) -> Refusal? {
   site = state.sites.get(site_id) else return :no_such_site
-  if not site.is_open { return :site_closed }
-  taken = nights.filter(night => state.is_taken(site_id, night))
+  if not site.is_open and not gained.is_empty() { return :site_closed }
+  taken = gained.filter(night => state.is_taken(site_id, night))
   if taken.is_empty() { none } else { :site_taken(taken) }
 }

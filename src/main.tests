@@ -2,7 +2,7 @@
 import server/access_test { Customer }
 import server/request_search
 import server/scenarios
-import ./scenes { add_site, book, first_ranger, log_in, put_limit, sign_up, with_server }
+import ./scenes { add_site, book, booked, first_ranger, log_in, put_limit, sign_up, with_server }
 
 with scenarios
 
@@ -11,6 +11,10 @@ fn set_up_camper(name: Str) -> Customer {
   site = add_site(ranger, "Pine", "{name.size}")
   expect put_limit(ranger, 3, 2).status() == 200
   expect ranger.put("/time-zone", `{"name":"Europe/Paris"}`).status() == 200
+  expect ranger.put("/time-zone", `{"name":"UTC"}`).status() == 200
+
+  // The tests copy these requests, so the canceled one gives them a booking that can be made again.
+  expect camper.delete(booked(camper, site, 10, 12)).status() == 204
   expect book(camper, site, 2, 4, guest: name).status() == 201
   Customer {
     people: [camper],
@@ -22,7 +26,10 @@ fn set_up_camper(name: Str) -> Customer {
 
 test "each route keeps campers apart" {
   set_time_limit(5m)
-  access_test.run(with_server, set_up_camper, [:shared_input("POST /bookings", "site")])
+  access_test.run(with_server, set_up_camper, [
+    :shared_input("POST /bookings", "site"),
+    :shared_input("PATCH /bookings/:id", "site"),
+  ])
 }
 
 // This fails if a generated request breaks a rule in state.stet, causes a panic or gets a 500.

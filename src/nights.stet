@@ -17,6 +17,10 @@ pub fn Stay.between(arrival: Date, departure: Date) -> Stay? {
   if 1 <= check_out - check_in <= longest_stay { Stay { check_in, check_out } } else { none }
 }
 
+pub fn Stay.arrival(self) -> Date { Date.from_day_number(@check_in) }
+
+pub fn Stay.departure(self) -> Date { Date.from_day_number(@check_out) }
+
 pub spec fn Stay.covers(self, night: Int) -> Bool { @check_in <= night < @check_out }
 
 pub spec fn holds(stays: [Stay], night: Int) -> Bool {
@@ -27,6 +31,16 @@ pub fn Stay.nights(self) -> List<Night> {
   claim every night: Night { result.has(night) == @covers(night) }
 
   List.filled_by(@check_out - @check_in, i => Night(@check_in + i))
+}
+
+// Returns this stay's nights that the other doesn't have.
+pub fn Stay.nights_outside(self, other: Stay?) -> List<Night> {
+  claim every night: Night {
+    result.has(night) == (@covers(night) and not (other is some(stay) and stay.covers(night)))
+  }
+
+  stay = other else return @nights()
+  @nights().filter(night => night < stay.check_in or night >= stay.check_out)
 }
 
 // Returns the nights of these stays in order. A night that's in several of them comes once.

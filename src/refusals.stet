@@ -20,6 +20,11 @@ pub fn respond(refusal: Refusal) -> Response { http.json(409, json.encode(view(r
 
 fn view(refusal: Refusal) -> RefusalView {
   match refusal {
+    :already_begun(nights) => RefusalView {
+      error: "already_begun",
+      message: "it's too late to give these nights back; to leave early, change check_out",
+      nights: dates(nights),
+    }
     :in_the_past(nights) => RefusalView {
       error: "in_the_past",
       message: "these nights are in the past",

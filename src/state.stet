@@ -56,9 +56,14 @@ pub fn State.is_taken(self, site: Str, night: Night) -> Bool {
   @bookings.count_by(it => it.night_and_site, (night, site)) > 0
 }
 
-// Returns the dates of all of one camper's bookings, past and future, at every campground.
-pub fn State.stays(self, camper: Reader) -> List<Stay> {
-  @bookings.all().under(camper.owner).values().map(stored => opened(stored, camper).stay)
+// Returns the dates of all of one camper's bookings by id, past and future, at every campground.
+pub fn State.stays(self, camper: Reader) -> Map<Text, Stay> {
+  var stays = Map<Text, Stay>()
+  for ((_, id), stored) in @bookings.all().under(camper.owner).to_list() {
+    stays[id] = opened(stored, camper).stay
+  }
+
+  stays
 }
 
 fn opened(stored: Private<Booking>, camper: Reader) -> Booking {
@@ -89,8 +94,16 @@ pub State is saved_state.Stored {
 
     camper = private_rows.read_as(tx.user_id)
     no_booking_changed = bookings.all_changes(before.bookings, (_, _, _) => false)
-    within_limit =
-      no_booking_changed or limit.overrun(before.stays(camper), after.stays(camper)) is none
+    within_limit = no_booking_changed
+      or limit.overrun(before.stays(camper).values(), after.stays(camper).values()) is none
     tx.guard_rule("nobody gets a night that's over the limit", within_limit)
+
+    keeps_begun_nights = bookings.all_changes(before.bookings, (_, old_row, new_row) => {
+      old_stay = old_row.map(row => opened(row, camper).stay)
+      new_stay = new_row.map(row => opened(row, camper).stay)
+      before.today(tx.now).begun_nights_dropped(old_stay, new_stay).is_empty()
+    })
+
+    tx.guard_rule("a night that has begun stays on the count", keeps_begun_nights)
   }
 }

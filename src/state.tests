@@ -2,11 +2,13 @@
 // would notice if a rule were weakened or removed.
 
 // Returns the name of the rule that stops `user` from making this edit. Only Rae is a ranger,
-// and Ann has booked nights 10 and 11.
+// and Ann has booked nights 10 and 11. It's the morning before night 0, and Cy is two nights into a
+// stay.
 fn broken_rule(user: Str, make_edit: fn(edit State)) -> Text? {
   var before = State {}
   before.sites.put("pine", Site { campground: "Pine", name: "1" })
   put_booking(edit before, "ann", "first", 10, 12)
+  put_booking(edit before, "cy", "under way", -2, 3)
   var after = copy before
   var tx = saved_state.fake_tx(user, Moment.epoch(), if user == "rae" { ranger_role } else { 0 })
   make_edit(edit after)
@@ -60,4 +62,11 @@ test "only rangers change the time zone" {
   expect broken_rule("rae", state => state.time_zone = "Asia/Tokyo") is none
   expect broken_rule("ann", state => state.time_zone = "Asia/Tokyo")
     == "only rangers change the time zone"
+}
+
+test "a night that has begun stays on the count" {
+  rule = "a night that has begun stays on the count"
+  expect broken_rule("cy", state => put_booking(edit state, "cy", "under way", -2, 0)) is none
+  expect broken_rule("cy", state => put_booking(edit state, "cy", "under way", -1, 3)) == rule
+  expect broken_rule("cy", state => state.bookings.remove(("cy", "under way"))) == rule
 }

@@ -1,6 +1,6 @@
 // The date at the campgrounds, and what it leaves open to change.
 import tzdata
-import ./nights { Night }
+import ./nights { Night, Stay }
 
 pub type ZoneName = Text
   where tzdata.load(it) is not none, "must be a time zone, such as America/Denver"
@@ -21,4 +21,11 @@ pub fn Today.is_past(self, night: Night) -> Bool { night < @tonight }
 
 pub fn Today.has_begun(self, night: Night) -> Bool {
   @is_past(night) or (night == @tonight and @is_past_check_out)
+}
+
+// Returns the nights that it's too late to give back, of those that a change to a stay would drop.
+// `before` is none for a new stay, and `after` for a canceled one.
+pub fn Today.begun_nights_dropped(self, before: Stay?, after: Stay?) -> List<Night> {
+  stay = before else return []
+  stay.nights_outside(after).filter(night => @has_begun(night))
 }
