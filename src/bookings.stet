@@ -1,13 +1,11 @@
 // The routes for a camper's own bookings.
-import error
 import json { Json }
 import time { Date }
 import server/http { Created, Reply, Request, Response, SignedIn }
 import server/verbs { Verbs }
 import ./access
 import ./desk
-import ./nights { Stay }
-import ./paging { PageSize }
+import ./inputs { PageSize, requested_stay }
 import ./refusals
 import ./state { Booking, database, Name }
 
@@ -32,14 +30,6 @@ fn BookingForm.of(booking: Booking) -> BookingForm {
 
 fn BookingForm.booking(self) -> Booking {
   Booking { site: @site, stay: requested_stay(@check_in, @check_out), guest: @guest }
-}
-
-fn requested_stay(check_in: Date, check_out: Date) -> Stay {
-  error.check_field(
-    "check_out",
-    Stay.between(check_in, check_out),
-    "must be 1 to 366 days after check_in",
-  )
 }
 
 data BookingView is Json { id: Text, site: Text, check_in: Date, check_out: Date, guest: Text? }

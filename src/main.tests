@@ -1,4 +1,5 @@
 // Tests that try every route, including any that's added later.
+import json
 import server/access_test { Customer }
 import server/request_search
 import server/scenarios
@@ -9,6 +10,12 @@ with scenarios
 fn set_up_camper(name: Str) -> Customer {
   (camper, spare, ranger) = (sign_up(name), log_in(name), first_ranger())
   site = add_site(ranger, "Pine", "{name.size}")
+  closed = json.object()
+    .put("campground", "Lake")
+    .put("name", "{name.size}")
+    .put("is_open", false)
+    .finish()
+  expect ranger.delete("/sites/{ranger.post("/sites", closed).text_at("id")}").status() == 204
   expect put_limit(ranger, 3, 2).status() == 200
   expect ranger.put("/time-zone", `{"name":"Europe/Paris"}`).status() == 200
   expect ranger.put("/time-zone", `{"name":"UTC"}`).status() == 200
@@ -19,7 +26,7 @@ fn set_up_camper(name: Str) -> Customer {
   Customer {
     people: [camper],
     staff: [ranger],
-    staff_only: ["POST /sites", "PUT /limit", "PUT /time-zone"],
+    staff_only: ["POST PATCH DELETE /sites/*", "PUT /limit", "PUT /time-zone"],
     leavers: [(spare, spare.new_request("POST", "/logout", ""))],
   }
 }
@@ -27,6 +34,7 @@ fn set_up_camper(name: Str) -> Customer {
 test "each route keeps campers apart" {
   set_time_limit(5m)
   access_test.run(with_server, set_up_camper, [
+    :shared("GET /sites/*"),
     :shared_input("POST /bookings", "site"),
     :shared_input("PATCH /bookings/:id", "site"),
   ])

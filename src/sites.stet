@@ -1,11 +1,20 @@
 // The routes for campsites, which rangers manage.
 import error
 import json { Json }
-import server/http { Created, Reply, Request, Response, Staff }
+import time { Date }
+import server/http { Created, Reply, Request, Response, SignedIn, Staff }
 import server/verbs { Verbs }
+import ./inputs { PageSize, requested_stay }
+import ./nights { Night }
 import ./state { database, Name, Site, State }
 
-pub fn add_routes(edit router: http.Router<Text>) { router.write("POST /sites", add) }
+pub fn add_routes(edit router: http.Router<Text>) {
+  router.read("GET /sites", list)
+  router.read("GET /sites/:id", show)
+  router.write("POST /sites", add)
+  router.write("PATCH /sites/:id", change)
+  router.write("DELETE /sites/:id", remove)
+}
 
 data SiteForm is Json { campground: Name, name: Name, is_open: Bool = true }
 data SiteView is Json { id: Text, campground: Text, name: Text, is_open: Bool }
@@ -14,12 +23,69 @@ fn view(id: Str, site: Site) -> SiteView {
   SiteView { id, campground: site.campground, name: site.name, is_open: site.is_open }
 }
 
+data ListQuery is http.Query {
+  check_in: Date?,
+  check_out: Date?,
+  from: Text = "",
+  limit: PageSize = 50,
+}
+
+data SiteList is Json { sites: List<SiteView>, next: Text? }
+
+fn ListQuery.nights(self) -> List<Night>? {
+  match (@check_in, @check_out) {
+    (some(check_in), some(check_out)) => requested_stay(check_in, check_out).nights()
+    (none, none) => none
+    else => fail error.bad_request("send both check_in and check_out, or neither")
+  }
+}
+
+// Lists the sites by campground and name. With dates, it lists those that are open and free then.
+fn list(_: SignedIn<Text>, request: Request, query: ListQuery) -> SiteList {
+  wanted_nights = query.nights()
+  database.read(request, state => {
+    page = state.sites.all_by(it => it.name).page<SiteView>(query.from, query.limit, (id, site) => {
+      if wanted_nights is some(nights) {
+        if not site.is_open or nights.any(night => state.is_taken(id, night)) { return none }
+      }
+
+      view(id, site)
+    })
+
+    SiteList { sites: page.items, next: page.next }
+  })
+}
+
+fn show(_: SignedIn<Text>, id: Str) -> SiteView {
+  view(id, error.found(database.state().sites.get(id)))
+}
+
 fn add(ranger: Staff<Text>, request: Request, form: SiteForm) -> Response {
   database.write(
     request,
     ranger,
     (state, tx) => Created(save(edit state, tx.new_id(), form)).respond(),
   )
+}
+
+fn change(ranger: Staff<Text>, request: Request, id: Str, patch: http.Patch<SiteForm>) -> Response {
+  database.write(request, ranger, (state, _) => {
+    Site { campground, name, is_open } = error.found(state.sites.get(id))
+    form = patch.applied_to(SiteForm { campground, name, is_open })
+    http.json_of(200, save(edit state, id, form))
+  })
+}
+
+fn remove(ranger: Staff<Text>, request: Request, id: Str) -> Response {
+  database.write(request, ranger, (state, _) => {
+    if not state.sites.has(id) { fail error.not_found() }
+    if state.has_bookings(id) {
+      fail error.conflict("that site has bookings, so close it instead", code: "site_has_bookings")
+    }
+
+    state.sites.remove(id)
+    http.empty(204)
+  })
 }
 
 fn save(edit state: State, id: Str, form: SiteForm) -> SiteView {

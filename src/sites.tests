@@ -1,5 +1,7 @@
 import server/scenarios { anonymous }
-import ./scenes { first_ranger, is_refused, post_site, sign_up, with_server }
+import ./scenes {
+  add_site, book, booked, date, first_ranger, is_refused, post_site, sign_up, with_server,
+}
 
 with scenarios
 
@@ -20,5 +22,46 @@ test "a site has a name that's unique in its campground" {
     expect is_refused(post_site(ranger, "PINE ", "a1"), "site_exists")
     expect post_site(ranger, "Lake", "A1").status() == 201
     expect post_site(ranger, "Lake", " ").status() == 400
+  })
+}
+
+test "only a ranger changes or removes a site" {
+  with_server(() => {
+    (ann, ranger) = (sign_up("ann"), first_ranger())
+    path = "/sites/{add_site(ranger, "Pine", "1")}"
+    _ = add_site(ranger, "Pine", "2")
+    expect ann.patch(path, `{"name":"3"}`).status() == 403 and ann.delete(path).status() == 403
+    expect is_refused(ranger.patch(path, `{"name":"2"}`), "site_exists")
+    expect ranger.patch(path, `{"name":"3"}`).text_at("campground") == "Pine"
+    expect ann.get(path).text_at("name") == "3"
+    expect ranger.delete(path).status() == 204 and ann.get(path).status() == 404
+  })
+}
+
+test "a site with bookings can be closed but not removed, and its bookings stand" {
+  with_server(() => {
+    (ann, ranger) = (sign_up("ann"), first_ranger())
+    site = add_site(ranger, "Pine", "1")
+    booking = booked(ann, site, 2, 6)
+    expect is_refused(ranger.delete("/sites/{site}"), "site_has_bookings")
+    expect ranger.patch("/sites/{site}", `{"is_open":false}`).status() == 200
+    expect is_refused(ann.patch(booking, `{"check_out":"2027-03-07"}`), "site_closed")
+    expect ann.patch(booking, `{"check_out":"2027-03-05"}`).status() == 200
+  })
+}
+
+test "sites are listed in pages, and can be narrowed to those that are free" {
+  with_server(() => {
+    (ann, ranger) = (sign_up("ann"), first_ranger())
+    ids = ["1", "2", "3"].map(name => add_site(ranger, "Pine", name))
+    next = ann.get("/sites?limit=2").text_at("next")
+    expect ann.get("/sites?from={next}").text_at("sites.0.name") == "3"
+
+    expect book(ann, ids[0], 2, 5).status() == 201
+    expect ranger.patch("/sites/{ids[1]}", `{"is_open":false}`).status() == 200
+    free = ann.get("/sites?check_in={date(4)}&check_out={date(6)}")
+    expect free.int_at("sites.size") == 1 and free.text_at("sites.0.name") == "3"
+    expect ann.get("/sites?check_in={date(5)}&check_out={date(6)}").int_at("sites.size") == 2
+    expect ann.get("/sites?check_in={date(5)}").status() == 400
   })
 }

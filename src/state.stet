@@ -56,6 +56,8 @@ pub fn State.is_taken(self, site: Str, night: Night) -> Bool {
   @bookings.count_by(it => it.night_and_site, (night, site)) > 0
 }
 
+pub fn State.has_bookings(self, site: Str) -> Bool { @bookings.count_by(it => it.site, site) > 0 }
+
 // Returns the dates of all of one camper's bookings by id, past and future, at every campground.
 pub fn State.stays(self, camper: Reader) -> Map<Text, Stay> {
   var stays = Map<Text, Stay>()
@@ -87,12 +89,22 @@ pub State is saved_state.Stored {
     sites_by_ranger = sites.all_changes(before.sites, (_, _, _) => is_ranger)
     tx.guard_rule("only rangers change sites", sites_by_ranger)
 
+    booked_sites_stay =
+      sites.all_changes(before.sites, (id, _, _) => sites.has(id) or not after.has_bookings(id))
+    tx.guard_rule("a site that has bookings isn't removed", booked_sites_stay)
+
     only_own = bookings.all_changes(before.bookings, ((camper, _), _, _) => camper == tx.user_id)
       and bookings.all_new_values(before.bookings, row => row.owner, owner => owner == tx.user_id)
     tx.guard_rule("campers change only their own bookings", only_own)
     if not only_own { return }
 
     camper = private_rows.read_as(tx.user_id)
+    sites_exist = bookings.all_changes(before.bookings, (_, _, new_row) => {
+      if new_row is some(row) { sites.has(opened(row, camper).site) } else { true }
+    })
+
+    tx.guard_rule("a booking is for a site that exists", sites_exist)
+
     no_booking_changed = bookings.all_changes(before.bookings, (_, _, _) => false)
     within_limit = no_booking_changed
       or limit.overrun(before.stays(camper).values(), after.stays(camper).values()) is none

@@ -7,6 +7,7 @@
 fn broken_rule(user: Str, make_edit: fn(edit State)) -> Text? {
   var before = State {}
   before.sites.put("pine", Site { campground: "Pine", name: "1" })
+  before.sites.put("lake", Site { campground: "Lake", name: "1" })
   put_booking(edit before, "ann", "first", 10, 12)
   put_booking(edit before, "cy", "under way", -2, 3)
   var after = copy before
@@ -22,8 +23,17 @@ fn put_booking(edit state: State, camper: Str, id: Str, check_in: Night, check_o
 }
 
 test "only rangers change sites" {
-  expect broken_rule("rae", state => state.sites.remove("pine")) is none
-  expect broken_rule("ann", state => state.sites.remove("pine")) == "only rangers change sites"
+  expect broken_rule("rae", state => state.sites.remove("lake")) is none
+  expect broken_rule("ann", state => state.sites.remove("lake")) == "only rangers change sites"
+}
+
+test "every booking has its site" {
+  expect broken_rule("rae", state => state.sites.remove("pine"))
+    == "a site that has bookings isn't removed"
+
+  lost = Private("bo", Booking { site: "nowhere", stay: Stay { check_in: 20, check_out: 21 } })
+  expect broken_rule("bo", state => state.bookings.put(("bo", "new"), lost))
+    == "a booking is for a site that exists"
 }
 
 test "campers change only their own bookings" {
