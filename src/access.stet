@@ -1,10 +1,11 @@
-// Who may see a booking. Handlers look inside stored bookings only through these functions.
+// Who may see a booking, and who may choose the rangers. Handlers look inside stored bookings only
+// through these functions.
 import error
 import server/http
 import server/private_rows { Private, Reader }
 import server/saved_state { Tx }
 import ./nights { Stay }
-import ./state { Booking, State }
+import ./state { Booking, head_ranger_role, State }
 
 // The camper who is asking. The field is private, so that handlers can't read a row themselves.
 pub check Camper { reader: Reader }
@@ -42,3 +43,12 @@ pub fn Camper.find(self, state: State, id: Str) -> Booking? {
 pub fn Camper.booking(self, state: State, id: Str) -> Booking { error.found(@find(state, id)) }
 
 pub fn Camper.stays(self, state: State) -> Map<Text, Stay> { state.stays(@reader) }
+
+// Only the server's sign-in can make a `Staff`, so no camper's route can call this.
+pub fn read_as_ranger(_: http.Staff<Text>, stored: Private<Booking>) -> Booking {
+  stored.read(private_rows.read_as(stored.owner)) else panic("a row opens for its owner")
+}
+
+pub fn require_head_ranger(ranger: http.Staff<Text>) {
+  if ranger.role < head_ranger_role { fail error.forbidden("only the head ranger may do that") }
+}

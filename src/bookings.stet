@@ -32,9 +32,9 @@ fn BookingForm.booking(self) -> Booking {
   Booking { site: @site, stay: requested_stay(@check_in, @check_out), guest: @guest }
 }
 
-data BookingView is Json { id: Text, site: Text, check_in: Date, check_out: Date, guest: Text? }
+pub data BookingView is Json { id: Text, site: Text, check_in: Date, check_out: Date, guest: Text? }
 
-fn view(id: Str, booking: Booking) -> BookingView {
+pub fn view(id: Str, booking: Booking) -> BookingView {
   BookingView {
     id,
     site: booking.site,

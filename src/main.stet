@@ -13,13 +13,15 @@ import ./access
 import ./accounts
 import ./bookings
 import ./policy
+import ./rangers
 import ./sites
-import ./state { database, ranger_role }
+import ./state { database, head_ranger_role, ranger_role }
 
-// Only these functions can open a stored booking. The claims in access.stet say for whom they do.
+// Only these functions can open a stored booking. Each does so for one camper, or for a ranger.
 claim never uses private_rows.read_as except [
   access.camper_for,
   access.writer_for,
+  access.read_as_ranger,
   state.State.rules,
 ]
 
@@ -28,6 +30,7 @@ fn add_routes(edit router: http.Router<Text>) {
   policy.add_routes(edit router)
   sites.add_routes(edit router)
   bookings.add_routes(edit router)
+  rangers.add_routes(edit router)
   router.health("/healthz", () => true)
 }
 
@@ -50,7 +53,7 @@ fn main() {
   // Check the settings first, since opening the data may upgrade it, and that can't be undone.
   http_config.validate(host)
   with saved_state.Store = database.open() {
-    members.add_admin_from_env("RANGER_NAME", "RANGER_PASSWORD", database, role: ranger_role)
+    members.add_admin_from_env("RANGER_NAME", "RANGER_PASSWORD", database, role: head_ranger_role)
     cores.each(config.core_count(port), _ => {
       http.serve(
         host,

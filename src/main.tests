@@ -16,6 +16,8 @@ fn set_up_camper(name: Str) -> Customer {
     .put("is_open", false)
     .finish()
   expect ranger.delete("/sites/{ranger.post("/sites", closed).text_at("id")}").status() == 204
+  expect ranger.put("/rangers/{name}", "").status() == 204
+  expect ranger.delete("/rangers/{name}").status() == 204
   expect put_limit(ranger, 3, 2).status() == 200
   expect ranger.put("/time-zone", `{"name":"Europe/Paris"}`).status() == 200
   expect ranger.put("/time-zone", `{"name":"UTC"}`).status() == 200
@@ -26,7 +28,13 @@ fn set_up_camper(name: Str) -> Customer {
   Customer {
     people: [camper],
     staff: [ranger],
-    staff_only: ["POST PATCH DELETE /sites/*", "PUT /limit", "PUT /time-zone"],
+    staff_only: [
+      "POST PATCH DELETE /sites/*",
+      "PUT /limit",
+      "PUT /time-zone",
+      "/all-bookings",
+      "/rangers/*",
+    ],
     leavers: [(spare, spare.new_request("POST", "/logout", ""))],
   }
 }

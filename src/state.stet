@@ -7,8 +7,10 @@ import ./nights { Night, Stay }
 import ./stay_limit { Limit }
 import ./today { Today, ZoneName }
 
-// A camper's role is 0.
+// Each role may do all that the lower ones may.
+pub const camper_role = 0
 pub const ranger_role = 1
+pub const head_ranger_role = 2
 
 pub type Name = Text
   where it.size <= 200 and not unicode.trim(it).is_empty(), "must be 1 to 200 bytes, and not blank"

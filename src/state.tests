@@ -11,7 +11,8 @@ fn broken_rule(user: Str, make_edit: fn(edit State)) -> Text? {
   put_booking(edit before, "ann", "first", 10, 12)
   put_booking(edit before, "cy", "under way", -2, 3)
   var after = copy before
-  var tx = saved_state.fake_tx(user, Moment.epoch(), if user == "rae" { ranger_role } else { 0 })
+  var tx =
+    saved_state.fake_tx(user, Moment.epoch(), if user == "rae" { ranger_role } else { camper_role })
   make_edit(edit after)
   saved_state.run_rules(before, after, edit tx)
   tx.broken_rule.map(broken => "{broken.text()}")

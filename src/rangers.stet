@@ -1,0 +1,69 @@
+// The routes with which rangers see every booking, and the head ranger chooses the other rangers.
+import error
+import format
+import json { Json }
+import time { Date }
+import server/http { Request, Response, Staff }
+import server/members
+import server/private_rows { Private }
+import server/verbs { Verbs }
+import ./access
+import ./bookings { BookingView }
+import ./inputs { PageSize }
+import ./state { Booking, camper_role, database, ranger_role }
+
+pub fn add_routes(edit router: http.Router<Text>) {
+  router.read("GET /all-bookings", list_bookings)
+  router.write("PUT /rangers/:name", appoint)
+  router.write("DELETE /rangers/:name", dismiss)
+}
+
+data ListQuery is http.Query { night: Date?, from: Text = "", limit: PageSize = 50 }
+data CamperBooking is Json { camper: Text, booking: format.Flat<BookingView> }
+data BookingList is Json { bookings: List<CamperBooking>, next: Text? }
+
+fn list_bookings(ranger: Staff<Text>, query: ListQuery) -> BookingList {
+  // The accounts are read last, so that every booking's camper is among them.
+  state = database.state()
+  accounts = database.members()
+  page = match query.night {
+    some(night) => state.bookings
+      .all_by(it => it.night_and_site)
+      .under(night.day_number())
+      .page(query.from, query.limit, ((_, id), stored) => view(ranger, accounts, id, stored))
+    none => state.bookings.all()
+      .page(query.from, query.limit, ((_, id), stored) => view(ranger, accounts, id, stored))
+  }
+
+  BookingList { bookings: page.items, next: page.next }
+}
+
+fn view(
+  ranger: Staff<Text>,
+  accounts: members.Members,
+  id: Str,
+  stored: Private<Booking>,
+) -> CamperBooking {
+  camper = accounts.get(stored.owner) else panic("accounts are never deleted")
+  CamperBooking {
+    camper: camper.name,
+    booking: format.Flat(bookings.view(id, access.read_as_ranger(ranger, stored))),
+  }
+}
+
+fn appoint(ranger: Staff<Text>, request: Request, name: Str) -> Response {
+  set_role(ranger, request, name, ranger_role)
+}
+
+fn dismiss(ranger: Staff<Text>, request: Request, name: Str) -> Response {
+  set_role(ranger, request, name, camper_role)
+}
+
+fn set_role(ranger: Staff<Text>, request: Request, name: Str, role: Int) -> Response {
+  access.require_head_ranger(ranger)
+  database.write(request, ranger, (_, tx) => {
+    member = error.found(tx.members.any_by_name(name))
+    members.set_role(edit tx, member.id, role, members.as_staff(ranger), database)
+    http.empty(204)
+  })
+}
