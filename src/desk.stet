@@ -7,10 +7,14 @@ import ./state { Booking, State }
 import ./stay_limit { Limit, Overrun }
 import ./today { Today }
 
+// One account can't fill the store. Bookings that have ended aren't counted.
+pub const max_upcoming_bookings = 1000
+
 pub type Refusal =
   | already_begun(List<Night>)
   | in_the_past(List<Night>)
   | over_limit(Limit, Overrun)
+  | too_many_bookings
   | no_such_site
   | site_closed
   | site_taken(List<Night>)
@@ -25,6 +29,7 @@ pub fn save(edit state: State, camper: Camper, id: Str, wanted: Booking, today: 
   refusal = begun_refusal(current?.stay, wanted.stay, today)
     else past_refusal(gained, today)
     else limit_refusal(state, camper, id, wanted.stay)
+    else quota_refusal(state, camper, id, today)
     else site_refusal(state, wanted.site, gained)
 
   if refusal is none {
@@ -63,6 +68,12 @@ fn limit_refusal(state: State, camper: Camper, id: Str, wanted: Stay) -> Refusal
   before = stays.values()
   stays[id] = wanted
   :over_limit(state.limit, try state.limit.overrun(before, stays.values()))
+}
+
+fn quota_refusal(state: State, camper: Camper, id: Str, today: Today) -> Refusal? {
+  if state.bookings.has(camper.key(id)) { return none }
+  upcoming = camper.stays(state).count((_, stay) => stay.check_out > today.tonight)
+  if upcoming >= max_upcoming_bookings { :too_many_bookings } else { none }
 }
 
 fn site_refusal(state: State, site_id: Str, gained: [Night]) -> Refusal? {

@@ -37,6 +37,10 @@ fn view(refusal: Refusal) -> RefusalView {
       nights: dates(overrun.nights_over),
       run: run_view(overrun.run),
     }
+    :too_many_bookings => RefusalView {
+      error: "too_many_bookings",
+      message: "you already have {desk.max_upcoming_bookings} bookings that haven't ended",
+    }
     :no_such_site => RefusalView { error: "no_such_site", message: "there's no such site" }
     :site_closed => RefusalView { error: "site_closed", message: "that site is closed" }
     :site_taken(nights) => RefusalView {

@@ -1,0 +1,20 @@
+import server/saved_state
+import ./state { Site }
+
+test "a camper has at most 1,000 bookings that haven't ended" {
+  var state = State { limit: Limit { max_nights: 1, nights_away: 1 } }
+  state.sites.put("pine", Site { campground: "Pine", name: "1" })
+  ann = access.writer_for(saved_state.fake_tx("ann", Moment.epoch()))
+  for i in 0..1000 {
+    state.bookings.put(ann.key("{i}"), Private("ann", one_night(2 * i)))
+  }
+
+  today = Today { tonight: 0, is_past_check_out: false }
+  expect save(edit state, ann, "new", one_night(5000), today) == :too_many_bookings
+  expect save(edit state, ann, "999", one_night(6000), today) is none
+  expect save(edit state, ann, "new", one_night(5000), Today { ..today, tonight: 1 }) is none
+}
+
+fn one_night(night: Night) -> Booking {
+  Booking { site: "pine", stay: Stay { check_in: night, check_out: night + 1 } }
+}
