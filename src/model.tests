@@ -1,0 +1,145 @@
+// Runs generated requests on the real server and on a plain list of bookings, and compares every
+// answer. The model is written from the spec and NOTES.md, and calls none of the server's code.
+import server/scenarios { Reply, kill, move_clock, start }
+import ./scenes {
+  add_site, booking_form, date, first_ranger, put_limit, refuses_nights, sign_up, with_server,
+}
+
+type OneOfTwo = Int where 0 <= it <= 1
+type Day = Int where 1 <= it <= 12
+type Few = Int where 1 <= it <= 4
+data Wish { site: OneOfTwo, first: Day, size: Few }
+
+type Action =
+  | book(OneOfTwo, Wish)
+  | change(u8, Wish)
+  | cancel(u8)
+  | set_limit(max_nights: Few, nights_away: Few)
+  | wait_half_a_day
+  | crash
+
+type Actions = List<Action> where it.size <= 24
+
+data Row { path: Text, camper: OneOfTwo, wish: Wish }
+data Refused { code: Text, nights: List<Int> }
+type Model { rows: List<Row> = [], max_nights: Int = 4, nights_away: Int = 2, half_days: Int = 0 }
+
+const calendar = List.filled_by(20, i => i + 1)
+
+fn Wish.has(self, night: Int) -> Bool { @first <= night < @first + @size }
+
+fn is_camping(rows: [Row], camper: Int, night: Int) -> Bool {
+  rows.any(row => row.camper == camper and row.wish.has(night))
+}
+
+// Goes through the calendar with a tally, and rubs it out after enough nights away.
+fn Model.nights_over(self, after: [Row], camper: Int) -> List<Int> {
+  var tally = List<Int>(), away = 0
+  for night in calendar {
+    if is_camping(after, camper, night) {
+      tally.push(night)
+      away = 0
+    } else {
+      away += 1
+    }
+
+    if away < @nights_away { continue }
+    if tally.size > @max_nights and tally.any(it => not is_camping(@rows, camper, it)) {
+      return tally[@max_nights..]
+    }
+
+    tally.clear()
+  }
+
+  []
+}
+
+// Judges replacing `old_row` with `new_row`, and does so if it's allowed.
+fn Model.apply(edit self, camper: Int, old_row: Row?, new_row: Row?) -> Refused? {
+  others = @rows.filter(row => some(row) != old_row)
+  after = if new_row is some(row) { others + [row] } else { others }
+  dropped =
+    calendar.filter(night => old_row?.wish.has(night) == true and new_row?.wish.has(night) != true)
+  gained = calendar.filter(night => {
+    new_row?.wish.has(night) == true
+      and not (old_row?.wish.has(night) == true and old_row?.wish.site == new_row?.wish.site)
+  })
+
+  // The scene starts on the morning of day 1.
+  (today, last_begun) = (1 + @half_days / 2, (1 + @half_days) / 2)
+  on_the_site = others.filter(row => some(row.wish.site) == new_row?.wish.site)
+  reasons = [
+    Refused { code: "already_begun", nights: dropped.filter(night => night <= last_begun) },
+    Refused { code: "in_the_past", nights: gained.filter(night => night < today) },
+    Refused { code: "over_limit", nights: @nights_over(after, camper) },
+    Refused {
+      code: "site_taken",
+      nights: gained.filter(night => on_the_site.any(row => row.wish.has(night))),
+    },
+  ]
+
+  for reason in reasons {
+    if not reason.nights.is_empty() { return reason }
+  }
+
+  @rows = after
+  none
+}
+
+fn agrees(reply: Reply, refused: Refused?, success: Int) -> Bool {
+  match refused {
+    some(reason) => refuses_nights(reply, reason.code, reason.nights)
+    none => reply.status() == success
+  }
+}
+
+fn Wish.form(self, sites: [Text]) -> Text { booking_form(sites[@site], @first, @first + @size) }
+
+test "the server agrees with a plain list of bookings" (actions: Actions) with scenarios {
+  with_server(() => {
+    (campers, ranger) = ([sign_up("ann"), sign_up("bo")], first_ranger())
+    sites = [add_site(ranger, "Pine", "1"), add_site(ranger, "Lake", "1")]
+    var model = Model {}
+    expect put_limit(ranger, model.max_nights, model.nights_away).status() == 200
+
+    for action in actions {
+      match action {
+        :book(camper, wish) => {
+          reply = campers[camper].post("/bookings", wish.form(sites))
+          path = if reply.status() == 201 { "/bookings/{reply.text_at("id")}" } else { "" }
+          expect agrees(reply, model.apply(camper, none, Row { path, camper, wish }), 201)
+        }
+        :change(which, wish) => if not model.rows.is_empty() {
+          row = model.rows[Int(which) % model.rows.size]
+          reply = campers[row.camper].patch(row.path, wish.form(sites))
+          expect agrees(reply, model.apply(row.camper, row, Row { ..row, wish }), 200)
+        }
+        :cancel(which) => if not model.rows.is_empty() {
+          row = model.rows[Int(which) % model.rows.size]
+          reply = campers[row.camper].delete(row.path)
+          expect agrees(reply, model.apply(row.camper, row, none), 204)
+        }
+        :set_limit(max_nights, nights_away) => {
+          expect put_limit(ranger, max_nights, nights_away).status() == 200
+          model = Model { ..model, max_nights, nights_away }
+        }
+        :wait_half_a_day => {
+          move_clock(12h)
+          model.half_days += 1
+        }
+        :crash => {
+          kill()
+          start([])
+        }
+      }
+
+      expect ranger.get("/all-bookings").int_at("bookings.size") == model.rows.size
+      for row in model.rows {
+        shown = campers[row.camper].get(row.path)
+        expect shown.text_at("site") == sites[row.wish.site]
+          and shown.text_at("check_in") == date(row.wish.first)
+          and shown.text_at("check_out") == date(row.wish.first + row.wish.size)
+      }
+    }
+  })
+}
