@@ -1,5 +1,6 @@
 // Runs generated requests on the real server and on a plain list of bookings, and compares every
 // answer. The model is written from the spec and NOTES.md, and calls none of the server's code.
+import random
 import server/scenarios { Reply, kill, move_clock, start }
 import ./scenes {
   add_site, booking_form, date, first_ranger, put_limit, refuses_nights, sign_up, with_server,
@@ -95,7 +96,7 @@ fn agrees(reply: Reply, refused: Refused?, success: Int) -> Bool {
 
 fn Wish.form(self, sites: [Text]) -> Text { booking_form(sites[@site], @first, @first + @size) }
 
-test "the server agrees with a plain list of bookings" (actions: Actions) with scenarios {
+fn compare(actions: [Action]) {
   with_server(() => {
     (campers, ranger) = ([sign_up("ann"), sign_up("bo")], first_ranger())
     sites = [add_site(ranger, "Pine", "1"), add_site(ranger, "Lake", "1")]
@@ -142,4 +143,28 @@ test "the server agrees with a plain list of bookings" (actions: Actions) with s
       }
     }
   })
+}
+
+test "the server agrees with a plain list of bookings" (actions: Actions) with scenarios {
+  compare(actions)
+}
+
+// Generated lists are short, and seldom fill the calendar enough for bookings to get in each
+// other's way.
+test "they still agree when the campgrounds are busy" with scenarios {
+  set_time_limit(120s)
+  var rng = random.new(each(0..6))
+  compare(List.filled_by(120, _ => busy_action(edit rng)))
+}
+
+fn busy_action(edit rng: random.Rng) -> Action {
+  wish = Wish { site: rng.below(2), first: 1 + rng.below(12), size: 1 + rng.below(4) }
+  match rng.below(40) {
+    0 => :crash
+    1..=2 => :wait_half_a_day
+    3..=5 => :set_limit(max_nights: 1 + rng.below(4), nights_away: 1 + rng.below(4))
+    6..=10 => :cancel(u8(rng.below(256)))
+    11..=24 => :change(u8(rng.below(256)), wish)
+    else => :book(rng.below(2), wish)
+  }
 }
