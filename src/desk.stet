@@ -22,6 +22,12 @@ pub type Refusal =
 // Saves a new booking or replaces the one that has this id, or else says why not.
 pub fn save(edit state: State, camper: Camper, id: Str, wanted: Booking, today: Today) -> Refusal? {
   claim if result is not none { identical(state, old state) }
+  claim if result is none {
+    state.booking_at(camper.key(id)) == wanted
+      and state.bookings.differs_only_at(old state.bookings, camper.key(id))
+  }
+
+  claim if (old state).has_no_double_booking() { state.has_no_double_booking() }
 
   // The limit comes before the site, since trying another site wouldn't help with it.
   current = camper.find(state, id)

@@ -35,9 +35,23 @@ pub data BookingIndexes { site: store.Index<Text>, night_and_site: store.Index<(
 pub BookingIndexes is store.Indexes<(Text, Text), Private<Booking>> {
   // The store refuses any change that would give one night on one site to two bookings.
   fn add_keys(edit self, _key: (Text, Text), stored: Private<Booking>) {
+    claim every night: Night, site: Text {
+      @night_and_site.has((night, site))
+        == ((old @night_and_site).has((night, site)) or promises(stored, site, night))
+    }
+
     booking = stored.read_for_index(@site)
     @site.add(booking.site)
-    for night in booking.stay.nights() { @night_and_site.add_unique((night, booking.site)) }
+    nights = booking.stay.nights()
+    for done, night in nights {
+      invariant every each_night: Night, site: Text {
+        @night_and_site.has((each_night, site))
+          == ((old @night_and_site).has((each_night, site))
+            or (site == booking.site and nights[..done].has(each_night)))
+      }
+
+      @night_and_site.add_unique((night, booking.site))
+    }
   }
 }
 
@@ -55,6 +69,8 @@ pub State is store.Tables
 pub fn State.today(self, now: Moment) -> Today { Today.at(now, @time_zone) }
 
 pub fn State.is_taken(self, site: Str, night: Night) -> Bool {
+  claim result == any key: (Text, Text) { @is_promised(key, site, night) }
+
   @bookings.count_by(it => it.night_and_site, (night, site)) > 0
 }
 
@@ -62,8 +78,14 @@ pub fn State.has_bookings(self, site: Str) -> Bool { @bookings.count_by(it => it
 
 // Returns the dates of all of one camper's bookings by id, past and future, at every campground.
 pub fn State.stays(self, camper: Reader) -> Map<Text, Stay> {
+  claim every id: Text { result.get(id) == @booking_at((camper.owner, id))?.stay }
+
   var stays = Map<Text, Stay>()
-  for ((_, id), stored) in @bookings.all().under(camper.owner).to_list() {
+  rows = @bookings.all().under(camper.owner).to_list()
+  for done, ((_, id), stored) in rows {
+    invariant every each_id, stay in stays { @booking_at((camper.owner, each_id))?.stay == stay }
+    invariant every i in 0..done { stays.has(rows[i].0.1) }
+
     stays[id] = opened(stored, camper).stay
   }
 
@@ -74,6 +96,33 @@ fn opened(stored: Private<Booking>, camper: Reader) -> Booking {
   stored.read(camper) else panic("a booking belongs to the camper in its key")
 }
 
+// The terms that claims about bookings use. No code can call them, so they may open any row.
+spec fn contents(stored: Private<Booking>) -> Booking? {
+  stored.read(private_rows.read_as(stored.owner))
+}
+
+spec fn promises(stored: Private<Booking>, site: Str, night: Int) -> Bool {
+  contents(stored) is some(booking) and booking.site == site and booking.stay.covers(night)
+}
+
+pub spec fn State.booking_at(self, key: (Text, Text)) -> Booking? {
+  contents(try @bookings.row(key))
+}
+
+pub spec fn State.is_promised(self, key: (Text, Text), site: Str, night: Int) -> Bool {
+  @bookings.row(key) is some(stored) and promises(stored, site, night)
+}
+
+pub spec fn State.has_no_double_booking(self) -> Bool {
+  every one: (Text, Text), other: (Text, Text), site: Text, night: Night {
+    if @is_promised(one, site, night) and @is_promised(other, site, night) { one == other }
+  }
+}
+
+pub proof fn a_new_store_has_no_double_booking(state: State) {
+  claim if state.bookings.size() == 0 { state.has_no_double_booking() }
+}
+
 pub const database = saved_state.Database<State>.new()
 
 pub State is saved_state.Stored {
@@ -81,6 +130,10 @@ pub State is saved_state.Stored {
 
   // This runs after every change, whichever route made it. If a rule is broken, nothing is saved.
   fn rules(before: State, after: State, edit tx: Tx) {
+    if not tx.skips_proof {
+      proved require if before.has_no_double_booking() { after.has_no_double_booking() }
+    }
+
     // A new field won't compile until it's listed here.
     State { limit, time_zone, sites, bookings } = after
 
