@@ -2,9 +2,9 @@
 // booking goes through it.
 import server/private_rows { Private }
 import ./access { Camper }
-import ./nights { Night, Stay }
+import ./nights { Night, Stay, holds }
 import ./state { Booking, State }
-import ./stay_limit { Limit, Overrun }
+import ./stay_limit { Limit, Overrun, has_new_night }
 import ./today { Today }
 
 // One account can't fill the store. Bookings that have ended aren't counted.
@@ -28,6 +28,7 @@ pub fn save(edit state: State, camper: Camper, id: Str, wanted: Booking, today: 
   }
 
   claim if (old state).has_no_double_booking() { state.has_no_double_booking() }
+  claim state.keeps_limit_since(old state)
 
   // The limit comes before the site, since trying another site wouldn't help with it.
   current = camper.find(state, id)
@@ -48,6 +49,8 @@ pub fn save(edit state: State, camper: Camper, id: Str, wanted: Booking, today: 
 // Giving nights back can't lengthen a run, so this has no need to look at the limit.
 pub fn cancel(edit state: State, camper: Camper, id: Str, today: Today) -> Refusal? {
   claim if fails or result is not none { identical(state, old state) }
+  claim if (old state).has_no_double_booking() { state.has_no_double_booking() }
+  claim state.keeps_limit_since(old state)
 
   refusal = begun_refusal(camper.booking(state, id).stay, none, today)
   if refusal is none { state.bookings.remove(camper.key(id)) }
@@ -70,10 +73,49 @@ fn past_refusal(gained: [Night], today: Today) -> Refusal? {
 }
 
 fn limit_refusal(state: State, camper: Camper, id: Str, wanted: Stay) -> Refusal? {
+  claim every streak: List<Night> {
+    if result is none
+        and would_be_streak(state, camper.id(), id, wanted, streak)
+        and streak.size > state.limit.max_nights {
+      every night in streak { state.is_camping(camper.id(), night) }
+    }
+  }
+
+  claim if result is some(refusal) {
+    refusal is :over_limit(_, found)
+      and would_be_streak(state, camper.id(), id, wanted, found.run)
+      and found.run.size > state.limit.max_nights
+      and any night in found.run { not state.is_camping(camper.id(), night) }
+  }
+
   var stays = camper.stays(state)
   before = stays.values()
+  prove every night: Night { holds(before, night) == state.is_camping(camper.id(), night) }
   stays[id] = wanted
-  :over_limit(state.limit, try state.limit.overrun(before, stays.values()))
+  after = stays.values()
+  prove every night: Night {
+    holds(after, night) == would_camp(state, camper.id(), id, wanted, night)
+  }
+
+  prove every streak: List<Night> {
+    state.limit.is_streak(after, streak) == would_be_streak(state, camper.id(), id, wanted, streak)
+  }
+
+  :over_limit(state.limit, try state.limit.overrun(before, after))
+}
+
+// Whether the camper would have this night if their booking `id` were for the `wanted` stay.
+spec fn would_camp(state: State, camper: Str, id: Str, wanted: Stay, night: Int) -> Bool {
+  wanted.covers(night) or any other: Text {
+    other != id
+      and state.booking_at((camper, other)) is some(booking)
+      and booking.stay.covers(night)
+  }
+}
+
+spec fn would_be_streak(state: State, camper: Str, id: Str, wanted: Stay, nights: [Night]) -> Bool {
+  (every night in nights { would_camp(state, camper, id, wanted, night) })
+    and every i in 1..nights.size { 0 <= nights[i] - nights[i - 1] - 1 < state.limit.nights_away }
 }
 
 fn quota_refusal(state: State, camper: Camper, id: Str, today: Today) -> Refusal? {

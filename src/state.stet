@@ -119,6 +119,27 @@ pub spec fn State.has_no_double_booking(self) -> Bool {
   }
 }
 
+pub spec fn State.is_camping(self, camper: Str, night: Int) -> Bool {
+  any id: Text {
+    @booking_at((camper, id)) is some(booking) and booking.stay.covers(night)
+  }
+}
+
+// Whether the camper has all of these nights, with no break that would start their count over.
+pub spec fn State.is_streak(self, camper: Str, nights: [Night]) -> Bool {
+  (every night in nights { @is_camping(camper, night) })
+    and every i in 1..nights.size { 0 <= nights[i] - nights[i - 1] - 1 < @limit.nights_away }
+}
+
+// Whether each streak that's longer than the cap is made of nights that its camper already had.
+pub spec fn State.keeps_limit_since(self, before: State) -> Bool {
+  every camper: Text, nights: List<Night> {
+    if @is_streak(camper, nights) and nights.size > @limit.max_nights {
+      every night in nights { before.is_camping(camper, night) }
+    }
+  }
+}
+
 pub proof fn a_new_store_has_no_double_booking(state: State) {
   claim if state.bookings.size() == 0 { state.has_no_double_booking() }
 }
@@ -132,6 +153,7 @@ pub State is saved_state.Stored {
   fn rules(before: State, after: State, edit tx: Tx) {
     if not tx.skips_proof {
       proved require if before.has_no_double_booking() { after.has_no_double_booking() }
+      proved require after.keeps_limit_since(before)
     }
 
     // A new field won't compile until it's listed here.

@@ -123,7 +123,7 @@ fn nights_between(earlier: Night, later: Night) -> Int { later - earlier - 1 }
 
 // A streak is any of a camper's nights, in order, with no break that's long enough to reset the
 // count.
-spec fn Limit.is_streak(self, stays: [Stay], nights: [Night]) -> Bool {
+pub spec fn Limit.is_streak(self, stays: [Stay], nights: [Night]) -> Bool {
   (every night in nights { holds(stays, night) })
     and every i in 1..nights.size { 0 <= nights[i] - nights[i - 1] - 1 < @nights_away }
 }
@@ -138,7 +138,7 @@ spec fn Limit.is_run(self, stays: [Stay], nights: [Night]) -> Bool {
   }
 }
 
-spec fn has_new_night(before: [Stay], nights: [Night]) -> Bool {
+pub spec fn has_new_night(before: [Stay], nights: [Night]) -> Bool {
   any night in nights { not holds(before, night) }
 }
 
