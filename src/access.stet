@@ -5,7 +5,7 @@ import server/http
 import server/private_rows { Private, Reader }
 import server/saved_state { Tx }
 import ./nights { Stay }
-import ./state { Booking, head_ranger_role, State }
+import ./state { Booking, head_ranger_role, opened, State }
 
 // The camper who is asking. The field is private, so that handlers can't read a row themselves.
 pub check Camper { reader: Reader }
@@ -36,7 +36,9 @@ pub fn Camper.read(self, stored: Private<Booking>) -> Booking? {
 }
 
 pub fn Camper.find(self, state: State, id: Str) -> Booking? {
-  @read(try state.bookings.get(@key(id)))
+  claim result == state.booking_at(@key(id))
+
+  state.bookings.get(@key(id)).map(stored => opened(stored, @reader))
 }
 
 // Someone else's booking gets 404, as if it didn't exist.

@@ -29,6 +29,7 @@ pub fn save(edit state: State, camper: Camper, id: Str, wanted: Booking, today: 
 
   claim if (old state).has_no_double_booking() { state.has_no_double_booking() }
   claim state.keeps_limit_since(old state)
+  claim keeps_begun_nights(old state, state, today)
 
   // The limit comes before the site, since trying another site wouldn't help with it.
   current = camper.find(state, id)
@@ -51,6 +52,7 @@ pub fn cancel(edit state: State, camper: Camper, id: Str, today: Today) -> Refus
   claim if fails or result is not none { identical(state, old state) }
   claim if (old state).has_no_double_booking() { state.has_no_double_booking() }
   claim state.keeps_limit_since(old state)
+  claim keeps_begun_nights(old state, state, today)
 
   refusal = begun_refusal(camper.booking(state, id).stay, none, today)
   if refusal is none { state.bookings.remove(camper.key(id)) }
@@ -63,6 +65,12 @@ fn nights_gained(current: Booking?, wanted: Booking) -> List<Night> {
 }
 
 fn begun_refusal(current: Stay?, wanted: Stay?, today: Today) -> Refusal? {
+  claim every night: Night {
+    if result is none and today.has_begun(night) and current?.covers(night) == true {
+      wanted?.covers(night) == true
+    }
+  }
+
   begun = today.begun_nights_dropped(current, wanted)
   if begun.is_empty() { none } else { :already_begun(begun) }
 }
@@ -102,6 +110,14 @@ fn limit_refusal(state: State, camper: Camper, id: Str, wanted: Stay) -> Refusal
   }
 
   :over_limit(state.limit, try state.limit.overrun(before, after))
+}
+
+spec fn keeps_begun_nights(before: State, after: State, today: Today) -> Bool {
+  every camper: Text, night: Night {
+    if today.has_begun(night) and before.is_camping(camper, night) {
+      after.is_camping(camper, night)
+    }
+  }
 }
 
 // Whether the camper would have this night if their booking `id` were for the `wanted` stay.

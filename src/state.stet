@@ -92,7 +92,7 @@ pub fn State.stays(self, camper: Reader) -> Map<Text, Stay> {
   stays
 }
 
-fn opened(stored: Private<Booking>, camper: Reader) -> Booking {
+pub fn opened(stored: Private<Booking>, camper: Reader) -> Booking {
   stored.read(camper) else panic("a booking belongs to the camper in its key")
 }
 
@@ -160,11 +160,16 @@ pub State is saved_state.Stored {
     State { limit, time_zone, sites, bookings } = after
 
     is_ranger = tx.role >= ranger_role
-    tx.guard_rule("only rangers change the limit", is_ranger or limit == before.limit)
-    tx.guard_rule("only rangers change the time zone", is_ranger or time_zone == before.time_zone)
+    kept_limit = tx.keeps_rule("only rangers change the limit", is_ranger or limit == before.limit)
+    proved require kept_limit
+
+    kept_time_zone =
+      tx.keeps_rule("only rangers change the time zone", is_ranger or time_zone == before.time_zone)
+    proved require kept_time_zone
 
     sites_by_ranger = sites.all_changes(before.sites, (_, _, _) => is_ranger)
-    tx.guard_rule("only rangers change sites", sites_by_ranger)
+    kept_sites_by_ranger = tx.keeps_rule("only rangers change sites", sites_by_ranger)
+    proved require kept_sites_by_ranger
 
     booked_sites_stay =
       sites.all_changes(before.sites, (id, _, _) => sites.has(id) or not after.has_bookings(id))
@@ -172,7 +177,8 @@ pub State is saved_state.Stored {
 
     only_own = bookings.all_changes(before.bookings, ((camper, _), _, _) => camper == tx.user_id)
       and bookings.all_new_values(before.bookings, row => row.owner, owner => owner == tx.user_id)
-    tx.guard_rule("campers change only their own bookings", only_own)
+    kept_only_own = tx.keeps_rule("campers change only their own bookings", only_own)
+    proved require kept_only_own
     if not only_own { return }
 
     camper = private_rows.read_as(tx.user_id)
