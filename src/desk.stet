@@ -31,9 +31,10 @@ pub fn save(edit state: State, camper: Camper, id: Str, wanted: Booking, today: 
   claim state.keeps_limit_since(old state)
   claim keeps_begun_nights(old state, state, today)
 
-  // The limit comes before the site, since trying another site wouldn't help with it.
   current = camper.find(state, id)
   gained = nights_gained(current, wanted)
+
+  // The limit comes before the site, since trying another site wouldn't help with it.
   refusal = begun_refusal(current?.stay, wanted.stay, today)
     else past_refusal(gained, today)
     else limit_refusal(state, camper, id, wanted.stay)
@@ -81,6 +82,7 @@ fn past_refusal(gained: [Night], today: Today) -> Refusal? {
 }
 
 fn limit_refusal(state: State, camper: Camper, id: Str, wanted: Stay) -> Refusal? {
+  // These restate the claims of `Limit.overrun` in terms of the stored bookings.
   claim every streak: List<Night> {
     if result is none
         and would_be_streak(state, camper.id(), id, wanted, streak)
@@ -103,10 +105,6 @@ fn limit_refusal(state: State, camper: Camper, id: Str, wanted: Stay) -> Refusal
   after = stays.values()
   prove every night: Night {
     holds(after, night) == would_camp(state, camper.id(), id, wanted, night)
-  }
-
-  prove every streak: List<Night> {
-    state.limit.is_streak(after, streak) == would_be_streak(state, camper.id(), id, wanted, streak)
   }
 
   :over_limit(state.limit, try state.limit.overrun(before, after))

@@ -151,6 +151,8 @@ pub State is saved_state.Stored {
 
   // This runs after every change, whichever route made it. If a rule is broken, nothing is saved.
   fn rules(before: State, after: State, edit tx: Tx) {
+    // These two are proved of every route. As the server runs, the first is checked by the index
+    // `night_and_site`, and the second by `within_limit` below.
     if not tx.skips_proof {
       proved require if before.has_no_double_booking() { after.has_no_double_booking() }
       proved require after.keeps_limit_since(before)
@@ -179,6 +181,8 @@ pub State is saved_state.Stored {
       and bookings.all_new_values(before.bookings, row => row.owner, owner => owner == tx.user_id)
     kept_only_own = tx.keeps_rule("campers change only their own bookings", only_own)
     proved require kept_only_own
+
+    // The remaining rules open the changed bookings as the caller's.
     if not only_own { return }
 
     camper = private_rows.read_as(tx.user_id)

@@ -32,11 +32,7 @@ pub fn Limit.overrun(self, before: [Stay], after: [Stay]) -> Overrun? {
 
   already_held = Set.of(nights_of(before))
   runs = @runs(after)
-  for at, run in runs {
-    invariant every i in 0..at {
-      runs[i].size <= @max_nights or not has_new_night(before, runs[i])
-    }
-
+  for run in runs {
     if run.size > @max_nights and run.any(night => not already_held.has(night)) {
       return Overrun { run, nights_over: run[@max_nights..] }
     }
@@ -71,9 +67,7 @@ pub proof fn nobody_moves_in(
   claim if limit.overrun(before, after) is none { last - first + 1 <= limit.max_nights }
 
   spec in_a_row = range_list(first, last + 1).map(night => Night(night))
-  prove limit.is_streak(after, in_a_row)
   prove every night in first..=last { in_a_row[night - first] == night }
-  prove has_new_night(before, in_a_row)
 }
 
 // Splits the nights of these stays wherever the count starts over.
@@ -88,9 +82,8 @@ fn Limit.runs(self, stays: [Stay]) -> List<List<Night>> {
   nights = nights_of(stays)
   var runs = List<List<Night>>(), start = 0
   while start < nights.size {
-    invariant 0 <= start <= nights.size
+    // Each run starts after a long enough break, and every night before it is in a run.
     invariant if 0 < start < nights.size { nights[start] - nights[start - 1] > @nights_away }
-    invariant every run in runs { @is_run(stays, run) }
     invariant every i in 0..start {
       any run in runs { run.has(nights[i]) }
     }
@@ -142,6 +135,7 @@ pub spec fn has_new_night(before: [Stay], nights: [Night]) -> Bool {
   any night in nights { not holds(before, night) }
 }
 
+// In a camper's sorted nights, a streak with a long enough break at each end is a run.
 proof fn slice_is_run(limit: Limit, stays: [Stay], nights: [Night], start: Int, end: Int) {
   require 0 <= start < end <= nights.size
   require every night: Night { nights.has(night) == holds(stays, night) }
@@ -151,10 +145,7 @@ proof fn slice_is_run(limit: Limit, stays: [Stay], nights: [Night], start: Int, 
   require end == nights.size or nights[end] - nights[end - 1] > limit.nights_away
   claim limit.is_run(stays, nights[start..end])
 
-  prove limit.is_streak(stays, nights[start..end])
   prove every i in 0..start { nights[i] < nights[start] - limit.nights_away }
-  prove every i in end..nights.size { nights[i] > nights[end - 1] + limit.nights_away }
-  prove every i in start..end { nights[start..end].has(nights[i]) }
 }
 
 // A streak that shares a night with a run can't leave it, and so can't be longer.
@@ -171,6 +162,7 @@ proof fn streak_fits_in_run(limit: Limit, stays: [Stay], streak: [Night], run: [
   if any night in streak { run.has(night) } { pigeonhole(streak, night => night, run) }
 }
 
+// No step of a streak is long enough to cross the break at either end of a run.
 proof fn streak_stays_on_one_side(
   limit: Limit,
   stays: [Stay],
@@ -182,10 +174,5 @@ proof fn streak_stays_on_one_side(
   decreases i
   claim run.has(streak[i]) == run.has(streak[0])
 
-  if i > 0 {
-    streak_stays_on_one_side(limit, stays, streak, run, i - 1)
-    prove every night in run { run[0] <= night <= run[run.size - 1] }
-    prove holds(stays, streak[i - 1]) and holds(stays, streak[i])
-    prove 0 < streak[i] - streak[i - 1] <= limit.nights_away
-  }
+  if i > 0 { streak_stays_on_one_side(limit, stays, streak, run, i - 1) }
 }
