@@ -20,3 +20,20 @@
 5. A night that has begun stays on the camper's count.
 6. Only I can change or cancel my bookings, and only I and the rangers can see them.
 7. Only rangers change the sites and the limit.
+
+## Other rules that a user would notice
+- The nights that go over are those after the cap in date order. When a request fills a gap, they may
+  belong to a later booking, which stays as it was.
+- Tonight can be booked until midnight. From noon it can move to another site, but can't be given
+  back, even if it was booked a moment ago.
+- A stay that has begun can't be canceled. The camper leaves early by changing `check_out`. After the
+  first night they can't change its site, but can shorten it and book another.
+- A canceled booking is deleted. One that has ended is kept, and its `guest` can still be changed.
+- Rangers book as campers do, under the same limit. They can't change or cancel others' bookings.
+- A closed site keeps its bookings and takes no new nights. A site that has any booking, even a past
+  one, can't be removed.
+- A campground is just a name on its sites. A site's name is unique within it, ignoring case.
+- One booking has 1 to 366 nights, and `max_nights` and `nights_away` are each 1 to 366. The name of
+  a guest, a site or a campground has at most 200 bytes, and can't be blank.
+- A camper can't make a new booking while they have 1,000 that haven't ended.
+- A token lasts 30 days. There's no way to change or reset a password.
