@@ -17,7 +17,8 @@
 2. Nobody gets a night that takes their run over the cap, whatever sites, names or pieces they use.
 3. A booking within the limit isn't refused for it, and a refusal says just which nights go over.
 4. A refused request leaves every booking as it was, and a confirmed booking is never lost.
-5. A night that has begun stays on the camper's count.
+5. A night that has begun stays on the camper's count, even if rangers then change the time zone.
+   This trusts the machine's clock: if that's set back, nights that had begun may be open again.
 6. Only I can change or cancel my bookings, and only I and the rangers can see them.
 7. Only rangers change the sites and the limit.
 
@@ -26,6 +27,8 @@
   belong to a later booking, which stays as it was.
 - Tonight can be booked until midnight. From noon it can move to another site, but can't be given
   back, even if it was booked a moment ago.
+- A new time zone moves midnight at once. But a night that had begun in the old zone stays begun,
+  even for a booking that's made afterward, while it's still morning in the new one.
 - A stay that has begun can't be canceled. The camper leaves early by changing `check_out`. After the
   first night they can't change its site, but can shorten it and book another.
 - A canceled booking is deleted. One that has ended is kept, and its `guest` can still be changed.

@@ -9,7 +9,7 @@ test "a camper has at most 1,000 bookings that haven't ended" {
     state.bookings.put(ann.key("{i}"), Private("ann", one_night(2 * i)))
   }
 
-  today = Today { tonight: 0, is_past_check_out: false }
+  today = Today { tonight: 0, last_begun: 0 }
   expect save(edit state, ann, "new", one_night(5000), today) == :too_many_bookings
   expect save(edit state, ann, "999", one_night(6000), today) is none
   expect save(edit state, ann, "new", one_night(5000), Today { ..today, tonight: 1 }) is none

@@ -33,8 +33,8 @@ data ZoneForm is Json { name: ZoneName }
 fn show_time_zone(_: SignedIn<Text>) -> ZoneForm { ZoneForm { name: database.state().time_zone } }
 
 fn set_time_zone(ranger: Staff<Text>, request: Request, form: ZoneForm) -> Response {
-  database.write(request, ranger, (state, _) => {
-    state.time_zone = form.name
+  database.write(request, ranger, (state, tx) => {
+    state.set_time_zone(form.name, tx.now)
     http.json_of(200, form)
   })
 }

@@ -1,7 +1,8 @@
 import tasks
 import server/scenarios { kill, move_clock, start }
 import ./scenes {
-  add_site, book, booked, first_ranger, is_refused, put_limit, refuses_nights, sign_up, with_server,
+  add_site, book, booked, first_ranger, is_refused, put_limit, put_time_zone, refuses_nights,
+  sign_up, with_server,
 }
 
 with scenarios
@@ -81,5 +82,30 @@ test "tonight can be booked until midnight in the time zone that rangers set" {
     expect ranger.put("/time-zone", `{"name":"America/Denver"}`).status() == 200
     expect ann.get("/time-zone").text_at("name") == "America/Denver"
     expect book(ann, site, 1, 3).status() == 201
+  })
+}
+
+test "a night that has begun stays begun when the time zone moves west" {
+  with_server(() => {
+    (ann, ranger) = (sign_up("ann"), first_ranger())
+    site = add_site(ranger, "Pine", "1")
+    (tonight, tomorrow) = (booked(ann, site, 1, 2), booked(ann, site, 2, 3))
+
+    // It's 22:00 on March 1 in Auckland, and 09:00 in UTC.
+    expect put_time_zone(ranger, "Pacific/Auckland").status() == 200
+    expect refuses_nights(ann.delete(tonight), "already_begun", [1])
+
+    for name in ["UTC", "Pacific/Honolulu"] {
+      expect put_time_zone(ranger, name).status() == 200
+      expect refuses_nights(ann.delete(tonight), "already_begun", [1])
+    }
+
+    kill()
+    start([])
+    expect refuses_nights(ann.delete(tonight), "already_begun", [1])
+
+    // Later nights go by the new zone. It's noon on March 2 in UTC, and 02:00 in Honolulu.
+    move_clock(27h)
+    expect ann.delete(tomorrow).status() == 204
   })
 }

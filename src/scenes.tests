@@ -36,6 +36,10 @@ pub fn put_limit(client: TestClient, max_nights: Int, nights_away: Int) -> Reply
   )
 }
 
+pub fn put_time_zone(client: TestClient, name: Str) -> Reply {
+  client.put("/time-zone", json.object().put("name", name).finish())
+}
+
 pub fn is_refused(reply: Reply, code: Str) -> Bool {
   reply.status() == 409 and reply.text_at("error") == code
 }

@@ -58,6 +58,8 @@ pub BookingIndexes is store.Indexes<(Text, Text), Private<Booking>> {
 pub type State {
   pub limit: Limit = Limit { max_nights: 14, nights_away: 7 },
   pub time_zone: ZoneName = "UTC",
+  // The last night that had begun when the time zone was last set.
+  pub begun_before_zone: Int? = none,
   pub sites: store.Table<Text, Site, store.InMemory, SiteIndexes> = store.Table(),
   // A booking's key is its camper and its id.
   pub bookings: store.Table<(Text, Text), Private<Booking>, store.InMemory, BookingIndexes> =
@@ -66,7 +68,17 @@ pub type State {
 
 pub State is store.Tables
 
-pub fn State.today(self, now: Moment) -> Today { Today.at(now, @time_zone) }
+pub fn State.today(self, now: Moment) -> Today {
+  local = Today.at(now, @time_zone)
+  begun_earlier = @begun_before_zone else return local
+  Today { ..local, last_begun: max(local.last_begun, begun_earlier) }
+}
+
+// It may still be morning in the new zone, so this saves which nights have begun in the old one.
+pub fn State.set_time_zone(edit self, name: ZoneName, now: Moment) {
+  @begun_before_zone = @today(now).last_begun
+  @time_zone = name
+}
 
 pub fn State.is_taken(self, site: Str, night: Night) -> Bool {
   claim result == any key: (Text, Text) { @is_promised(key, site, night) }
@@ -159,15 +171,19 @@ pub State is saved_state.Stored {
     }
 
     // A new field won't compile until it's listed here.
-    State { limit, time_zone, sites, bookings } = after
+    State { limit, time_zone, begun_before_zone, sites, bookings } = after
 
     is_ranger = tx.role >= ranger_role
     kept_limit = tx.keeps_rule("only rangers change the limit", is_ranger or limit == before.limit)
     proved require kept_limit
 
-    kept_time_zone =
-      tx.keeps_rule("only rangers change the time zone", is_ranger or time_zone == before.time_zone)
+    same_zone = time_zone == before.time_zone and begun_before_zone == before.begun_before_zone
+    kept_time_zone = tx.keeps_rule("only rangers change the time zone", is_ranger or same_zone)
     proved require kept_time_zone
+
+    stays_begun = same_zone or after.today(tx.now).last_begun >= before.today(tx.now).last_begun
+    kept_stays_begun = tx.keeps_rule("a night that has begun stays begun", stays_begun)
+    proved require kept_stays_begun
 
     sites_by_ranger = sites.all_changes(before.sites, (_, _, _) => is_ranger)
     kept_sites_by_ranger = tx.keeps_rule("only rangers change sites", sites_by_ranger)

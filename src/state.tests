@@ -10,6 +10,10 @@ fn broken_rule(user: Str, make_edit: fn(edit State)) -> Text? {
   before.sites.put("lake", Site { campground: "Lake", name: "1" })
   put_booking(edit before, "ann", "first", 10, 12)
   put_booking(edit before, "cy", "under way", -2, 3)
+  rule_broken_from(before, user, make_edit)
+}
+
+fn rule_broken_from(before: State, user: Str, make_edit: fn(edit State)) -> Text? {
   var after = copy before
   var tx =
     saved_state.fake_tx(user, Moment.epoch(), if user == "rae" { ranger_role } else { camper_role })
@@ -73,6 +77,8 @@ test "only rangers change the time zone" {
   expect broken_rule("rae", state => state.time_zone = "Asia/Tokyo") is none
   expect broken_rule("ann", state => state.time_zone = "Asia/Tokyo")
     == "only rangers change the time zone"
+  expect broken_rule("ann", state => state.begun_before_zone = 5)
+    == "only rangers change the time zone"
 }
 
 test "a night that has begun stays on the count" {
@@ -80,4 +86,16 @@ test "a night that has begun stays on the count" {
   expect broken_rule("cy", state => put_booking(edit state, "cy", "under way", -2, 0)) is none
   expect broken_rule("cy", state => put_booking(edit state, "cy", "under way", -1, 3)) == rule
   expect broken_rule("cy", state => state.bookings.remove(("cy", "under way"))) == rule
+}
+
+test "a night that has begun stays begun" {
+  var before = State { time_zone: "Pacific/Auckland" }  // It's noon there, so night 0 has begun.
+  expect rule_broken_from(before, "rae", state => state.time_zone = "UTC")
+    == "a night that has begun stays begun"
+  expect rule_broken_from(before, "rae", state => state.set_time_zone("UTC", Moment.epoch()))
+    is none
+
+  before.set_time_zone("UTC", Moment.epoch())
+  expect rule_broken_from(before, "rae", state => state.begun_before_zone = none)
+    == "a night that has begun stays begun"
 }

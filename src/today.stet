@@ -9,19 +9,22 @@ pub type ZoneName = Text
 // a camper could cancel each night once they had settled in, and never have one counted.
 const check_out_hour = 12
 
-pub data Today { tonight: Night, is_past_check_out: Bool }
+// It's too late to book a night before `tonight`, or to give back one up to `last_begun`.
+pub data Today { tonight: Night, last_begun: Int } where last_begun >= tonight - 1
 
 pub fn Today.at(now: Moment, zone_name: ZoneName) -> Today {
   zone = tzdata.load(zone_name) else panic("a ZoneName names a zone")
   local = zone.to_local(now)
-  Today { tonight: local.date.day_number(), is_past_check_out: local.time.hour >= check_out_hour }
+  tonight = local.date.day_number()
+  Today {
+    tonight,
+    last_begun: if local.time.hour >= check_out_hour { tonight } else { tonight - 1 },
+  }
 }
 
 pub fn Today.is_past(self, night: Night) -> Bool { night < @tonight }
 
-pub fn Today.has_begun(self, night: Night) -> Bool {
-  @is_past(night) or (night == @tonight and @is_past_check_out)
-}
+pub fn Today.has_begun(self, night: Night) -> Bool { night <= @last_begun }
 
 // Returns the nights that it's too late to give back, of those that a change to a stay would drop.
 // `before` is none for a new stay, and `after` for a canceled one.

@@ -17,3 +17,14 @@ test "a night begins at noon and is past at midnight, by the campgrounds' clocks
   expect state_of_night("2027-03-15T05:59:59Z", "America/Denver") == (true, false)
   expect state_of_night("2027-03-15T06:00:00Z", "America/Denver") == (true, true)
 }
+
+test "no zone's change of clocks takes back a night that has begun" {
+  for name in tzdata.names() {
+    zone = tzdata.load(name) else panic("that's a zone")
+    var now = time.parse("2027-01-01T00:00:00Z") else panic("that's a time")
+    for _ in 0..20 {
+      now = zone.next_change(now) else break
+      expect Today.at(now, name).last_begun >= Today.at(now - 1s, name).last_begun
+    }
+  }
+}
