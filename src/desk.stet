@@ -29,7 +29,7 @@ pub fn save(edit state: State, camper: Camper, id: Str, wanted: Booking, today: 
 
   claim if (old state).has_no_double_booking() { state.has_no_double_booking() }
   claim state.keeps_limit_since(old state)
-  claim keeps_begun_nights(old state, state, today)
+  claim state.keeps_begun_nights_since(old state, today)
 
   current = camper.find(state, id)
   gained = nights_gained(current, wanted)
@@ -53,7 +53,7 @@ pub fn cancel(edit state: State, camper: Camper, id: Str, today: Today) -> Refus
   claim if fails or result is not none { identical(state, old state) }
   claim if (old state).has_no_double_booking() { state.has_no_double_booking() }
   claim state.keeps_limit_since(old state)
-  claim keeps_begun_nights(old state, state, today)
+  claim state.keeps_begun_nights_since(old state, today)
 
   refusal = begun_refusal(camper.booking(state, id).stay, none, today)
   if refusal is none { state.bookings.remove(camper.key(id)) }
@@ -108,14 +108,6 @@ fn limit_refusal(state: State, camper: Camper, id: Str, wanted: Stay) -> Refusal
   }
 
   :over_limit(state.limit, try state.limit.overrun(before, after))
-}
-
-spec fn keeps_begun_nights(before: State, after: State, today: Today) -> Bool {
-  every camper: Text, night: Night {
-    if today.has_begun(night) and before.is_camping(camper, night) {
-      after.is_camping(camper, night)
-    }
-  }
 }
 
 // Whether the camper would have this night if their booking `id` were for the `wanted` stay.

@@ -76,6 +76,9 @@ pub fn State.today(self, now: Moment) -> Today {
 
 // It may still be morning in the new zone, so this saves which nights have begun in the old one.
 pub fn State.set_time_zone(edit self, name: ZoneName, now: Moment) {
+  claim @today(now).last_begun
+    == max((old self).today(now).last_begun, Today.at(now, name).last_begun)
+
   @begun_before_zone = @today(now).last_begun
   @time_zone = name
 }
@@ -152,6 +155,12 @@ pub spec fn State.keeps_limit_since(self, before: State) -> Bool {
   }
 }
 
+pub spec fn State.keeps_begun_nights_since(self, before: State, today: Today) -> Bool {
+  every camper: Text, night: Night {
+    if night <= today.last_begun and before.is_camping(camper, night) { @is_camping(camper, night) }
+  }
+}
+
 pub proof fn a_new_store_has_no_double_booking(state: State) {
   claim if state.bookings.size() == 0 { state.has_no_double_booking() }
 }
@@ -163,11 +172,14 @@ pub State is saved_state.Stored {
 
   // This runs after every change, whichever route made it. If a rule is broken, nothing is saved.
   fn rules(before: State, after: State, edit tx: Tx) {
-    // These two are proved of every route. As the server runs, the first is checked by the index
-    // `night_and_site`, and the second by `within_limit` below.
+    today = before.today(tx.now)
+
+    // These are proved of every route. As the server runs, the first is checked by the index
+    // `night_and_site`, and the others by `within_limit` and `keeps_begun_nights` below.
     if not tx.skips_proof {
       proved require if before.has_no_double_booking() { after.has_no_double_booking() }
       proved require after.keeps_limit_since(before)
+      proved require after.keeps_begun_nights_since(before, today)
     }
 
     // A new field won't compile until it's listed here.
@@ -181,7 +193,7 @@ pub State is saved_state.Stored {
     kept_time_zone = tx.keeps_rule("only rangers change the time zone", is_ranger or same_zone)
     proved require kept_time_zone
 
-    stays_begun = same_zone or after.today(tx.now).last_begun >= before.today(tx.now).last_begun
+    stays_begun = same_zone or after.today(tx.now).last_begun >= today.last_begun
     kept_stays_begun = tx.keeps_rule("a night that has begun stays begun", stays_begun)
     proved require kept_stays_begun
 
@@ -216,7 +228,7 @@ pub State is saved_state.Stored {
     keeps_begun_nights = bookings.all_changes(before.bookings, (_, old_row, new_row) => {
       old_stay = old_row.map(row => opened(row, camper).stay)
       new_stay = new_row.map(row => opened(row, camper).stay)
-      before.today(tx.now).begun_nights_dropped(old_stay, new_stay).is_empty()
+      today.begun_nights_dropped(old_stay, new_stay).is_empty()
     })
 
     tx.guard_rule("a night that has begun stays on the count", keeps_begun_nights)
