@@ -2,6 +2,7 @@
 // booking goes through it.
 import server/private_rows { Private }
 import ./access { Camper }
+import ./answers { is_answer_to_cancel }
 import ./nights { Night, Stay, holds }
 import ./state { Booking, State }
 import ./stay_limit { Limit, Overrun, has_new_night }
@@ -50,7 +51,17 @@ pub fn save(edit state: State, camper: Camper, id: Str, wanted: Booking, today: 
 
 // Giving nights back can't lengthen a run, so this has no need to look at the limit.
 pub fn cancel(edit state: State, camper: Camper, id: Str, today: Today) -> Refusal? {
+  claim fails == ((old state).booking_at(camper.key(id)) is none)
+  claim if succeeds {
+    is_answer_to_cancel(result, old state, camper.key(id), today)
+  }
+
   claim if fails or result is not none { identical(state, old state) }
+  claim if succeeds and result is none {
+    state.booking_at(camper.key(id)) is none
+      and state.bookings.differs_only_at(old state.bookings, camper.key(id))
+  }
+
   claim if (old state).has_no_double_booking() { state.has_no_double_booking() }
   claim state.keeps_limit_since(old state)
   claim state.keeps_begun_nights_since(old state, today)
