@@ -2,10 +2,10 @@
 // booking goes through it.
 import server/private_rows { Private }
 import ./access { Camper }
-import ./answers { is_answer_to_cancel }
+import ./answers { goes_over, is_answer_to_cancel, is_overrun, would_camp }
 import ./nights { Night, Stay, holds }
 import ./state { Booking, State }
-import ./stay_limit { Limit, Overrun, has_new_night }
+import ./stay_limit { Limit, Overrun, run_has_whole_stay }
 import ./today { Today }
 
 // One account can't fill the store. Bookings that have ended aren't counted.
@@ -93,20 +93,12 @@ fn past_refusal(gained: [Night], today: Today) -> Refusal? {
 }
 
 fn limit_refusal(state: State, camper: Camper, id: Str, wanted: Stay) -> Refusal? {
-  // These restate the claims of `Limit.overrun` in terms of the stored bookings.
-  claim every streak: List<Night> {
-    if result is none
-        and would_be_streak(state, camper.id(), id, wanted, streak)
-        and streak.size > state.limit.max_nights {
-      every night in streak { state.is_camping(camper.id(), night) }
-    }
-  }
-
-  claim if result is some(refusal) {
-    refusal is :over_limit(_, found)
-      and would_be_streak(state, camper.id(), id, wanted, found.run)
-      and found.run.size > state.limit.max_nights
-      and any night in found.run { not state.is_camping(camper.id(), night) }
+  claim if goes_over(state, camper.key(id), wanted) {
+    result is some(:over_limit(limit, found))
+      and limit == state.limit
+      and is_overrun(found, state, camper.key(id), wanted)
+  } else {
+    result is none
   }
 
   var stays = camper.stays(state)
@@ -115,24 +107,21 @@ fn limit_refusal(state: State, camper: Camper, id: Str, wanted: Stay) -> Refusal
   stays[id] = wanted
   after = stays.values()
   prove every night: Night {
-    holds(after, night) == would_camp(state, camper.id(), id, wanted, night)
+    holds(after, night) == would_camp(state, camper.key(id), wanted, night)
   }
 
-  :over_limit(state.limit, try state.limit.overrun(before, after))
-}
+  found = try state.limit.overrun(before, after)
 
-// Whether the camper would have this night if their booking `id` were for the `wanted` stay.
-spec fn would_camp(state: State, camper: Str, id: Str, wanted: Stay, night: Int) -> Bool {
-  wanted.covers(night) or any other: Text {
-    other != id
-      and state.booking_at((camper, other)) is some(booking)
-      and booking.stay.covers(night)
+  // The run has a new night, which can only be one of the wanted stay's.
+  prove every known: Night, night: Night {
+    if found.run.has(known) and wanted.covers(known) and wanted.covers(night) {
+      found.run.has(night)
+    }
+  } by {
+    run_has_whole_stay(state.limit, after, found.run, wanted, known, night)
   }
-}
 
-spec fn would_be_streak(state: State, camper: Str, id: Str, wanted: Stay, nights: [Night]) -> Bool {
-  (every night in nights { would_camp(state, camper, id, wanted, night) })
-    and every i in 1..nights.size { 0 <= nights[i] - nights[i - 1] - 1 < state.limit.nights_away }
+  :over_limit(state.limit, found)
 }
 
 fn quota_refusal(state: State, camper: Camper, id: Str, today: Today) -> Refusal? {

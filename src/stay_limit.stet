@@ -122,7 +122,7 @@ pub spec fn Limit.is_streak(self, stays: [Stay], nights: [Night]) -> Bool {
 }
 
 // A run is a streak that leaves out none of the nights within it or near its ends.
-spec fn Limit.is_run(self, stays: [Stay], nights: [Night]) -> Bool {
+pub spec fn Limit.is_run(self, stays: [Stay], nights: [Night]) -> Bool {
   nights.size > 0 and @is_streak(stays, nights) and every night: Night {
     if holds(stays, night)
         and nights[0] - @nights_away <= night <= nights[nights.size - 1] + @nights_away {
@@ -175,4 +175,32 @@ proof fn streak_stays_on_one_side(
   claim run.has(streak[i]) == run.has(streak[0])
 
   if i > 0 { streak_stays_on_one_side(limit, stays, streak, run, i - 1) }
+}
+
+// A run that has one night of a stay has any other, since it has each night's neighbors.
+pub proof fn run_has_whole_stay(
+  limit: Limit,
+  stays: [Stay],
+  run: [Night],
+  stay: Stay,
+  known: Night,
+  night: Night,
+) {
+  require limit.is_run(stays, run), run.has(known), stay.covers(known), stay.covers(night)
+  require every each_night: Night {
+    if stay.covers(each_night) { holds(stays, each_night) }
+  }
+
+  decreases max(night - known, known - night)
+  claim run.has(night)
+
+  prove every i in 0..run.size { run[0] <= run[i] <= run[run.size - 1] }
+
+  if night > known {
+    run_has_whole_stay(limit, stays, run, stay, known, night - 1)
+  }
+
+  if night < known {
+    run_has_whole_stay(limit, stays, run, stay, known, night + 1)
+  }
 }
