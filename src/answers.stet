@@ -2,9 +2,42 @@
 // use these terms, and they share no code with the desk.
 import ./desk { Refusal }
 import ./nights { Night, Stay }
-import ./state { State }
+import ./state { Booking, State }
 import ./stay_limit { Overrun }
 import ./today { Today }
+
+// Whether this is the answer to a request to save `wanted` under this key. It's the first reason to
+// refuse that applies, or none if none does.
+pub spec fn is_answer_to_save(
+  answer: Refusal?,
+  state: State,
+  key: (Text, Text),
+  wanted: Booking,
+  today: Today,
+) -> Bool {
+  if any night: Night { drops_begun(state, key, wanted.stay, today, night) } {
+    answer is some(:already_begun(nights))
+      and are_just(nights, night => drops_begun(state, key, wanted.stay, today, night))
+  } else if any night: Night { gains_past(state, key, wanted, today, night) } {
+    answer is some(:in_the_past(nights))
+      and are_just(nights, night => gains_past(state, key, wanted, today, night))
+  } else if goes_over(state, key, wanted.stay) {
+    answer is some(:over_limit(limit, found))
+      and limit == state.limit
+      and is_overrun(found, state, key, wanted.stay)
+  } else if is_past_quota(state, key, today) {
+    answer is some(:too_many_bookings)
+  } else if state.sites.row(wanted.site) is none {
+    answer is some(:no_such_site)
+  } else if gains_on_closed_site(state, key, wanted) {
+    answer is some(:site_closed)
+  } else if any night: Night { gains_taken(state, key, wanted, night) } {
+    answer is some(:site_taken(nights))
+      and are_just(nights, night => gains_taken(state, key, wanted, night))
+  } else {
+    answer is none
+  }
+}
 
 // Whether this is the answer to a request to cancel the booking with this key.
 pub spec fn is_answer_to_cancel(
@@ -14,11 +47,37 @@ pub spec fn is_answer_to_cancel(
   today: Today,
 ) -> Bool {
   if any night: Night { drops_begun(state, key, none, today, night) } {
-    answer is some(:already_begun(nights)) and is_in_order(nights) and every night: Night {
-      nights.has(night) == drops_begun(state, key, none, today, night)
-    }
+    answer is some(:already_begun(nights))
+      and are_just(nights, night => drops_begun(state, key, none, today, night))
   } else {
     answer is none
+  }
+}
+
+// The answers above could be so strict that nobody got to camp. So this says, in terms of the
+// calendar alone, that a newcomer gets any free nights to come on an open site, up to the cap.
+pub proof fn a_newcomer_gets_a_free_site(
+  answer: Refusal?,
+  state: State,
+  key: (Text, Text),
+  wanted: Booking,
+  today: Today,
+) {
+  require is_answer_to_save(answer, state, key, wanted, today)
+  require every id: Text { state.booking_at((key.0, id)) is none }
+  require wanted.stay.check_in >= today.tonight
+  require wanted.stay.check_out - wanted.stay.check_in <= state.limit.max_nights
+  require state.sites.row(wanted.site)?.is_open == true
+  require every night: Night {
+    if wanted.stay.covers(night) { not is_promised_to_anyone(state, wanted.site, night) }
+  }
+
+  claim answer is none
+
+  prove every streak: List<Night> {
+    if would_be_streak(state, key, wanted.stay, streak) { streak.size <= state.limit.max_nights }
+  } by {
+    pigeonhole_in_range(streak, night => night, wanted.stay.check_in, wanted.stay.check_out)
   }
 }
 
@@ -34,6 +93,47 @@ pub spec fn drops_begun(
     and state.booking_at(key) is some(booking)
     and booking.stay.covers(night)
     and not (wanted is some(stay) and stay.covers(night))
+}
+
+// Whether this is a wanted night that the booking doesn't already have on the wanted site.
+pub spec fn gains(state: State, key: (Text, Text), wanted: Booking, night: Int) -> Bool {
+  wanted.stay.covers(night) and not state.is_promised(key, wanted.site, night)
+}
+
+pub spec fn gains_past(
+  state: State,
+  key: (Text, Text),
+  wanted: Booking,
+  today: Today,
+  night: Int,
+) -> Bool {
+  gains(state, key, wanted, night) and night < today.tonight
+}
+
+pub spec fn gains_on_closed_site(state: State, key: (Text, Text), wanted: Booking) -> Bool {
+  state.sites.row(wanted.site)?.is_open == false
+    and any night: Night { gains(state, key, wanted, night) }
+}
+
+pub spec fn gains_taken(state: State, key: (Text, Text), wanted: Booking, night: Int) -> Bool {
+  gains(state, key, wanted, night) and is_promised_to_anyone(state, wanted.site, night)
+}
+
+pub spec fn is_promised_to_anyone(state: State, site: Str, night: Int) -> Bool {
+  any key: (Text, Text) { state.is_promised(key, site, night) }
+}
+
+// Whether the booking is new, and the camper already has 1,000 that haven't ended.
+pub spec fn is_past_quota(state: State, key: (Text, Text), today: Today) -> Bool {
+  state.booking_at(key) is none and any ids: List<Text> {
+    ids.size >= 1000
+      and ids.all_distinct(id => id)
+      and every id in ids { is_upcoming(state, (key.0, id), today) }
+  }
+}
+
+pub spec fn is_upcoming(state: State, key: (Text, Text), today: Today) -> Bool {
+  state.booking_at(key) is some(booking) and booking.stay.check_out > today.tonight
 }
 
 // Whether the camper would have this night if the booking were for the `wanted` stay.
@@ -82,8 +182,9 @@ pub spec fn is_overrun(found: Overrun, state: State, key: (Text, Text), wanted: 
     }
 }
 
-pub spec fn is_in_order(nights: [Night]) -> Bool {
-  every j in 0..nights.size {
-    every i in 0..j { nights[i] < nights[j] }
-  }
+// Whether these are all of the nights that pass the test, in order, with none twice.
+pub spec fn are_just(nights: [Night], passes: fn(Night) -> Bool) -> Bool {
+  is_in_order(nights) and every night: Night { nights.has(night) == passes(night) }
 }
+
+pub spec fn is_in_order(nights: [Night]) -> Bool { nights.strictly_sorted((a, b) => a < b) }

@@ -2,7 +2,10 @@
 // booking goes through it.
 import server/private_rows { Private }
 import ./access { Camper }
-import ./answers { goes_over, is_answer_to_cancel, is_overrun, would_camp }
+import ./answers {
+  are_just, goes_over, is_answer_to_cancel, is_answer_to_save, is_in_order, is_overrun,
+  is_past_quota, is_promised_to_anyone, is_upcoming, would_camp,
+}
 import ./nights { Night, Stay, holds }
 import ./state { Booking, State }
 import ./stay_limit { Limit, Overrun, run_has_whole_stay }
@@ -22,6 +25,7 @@ pub type Refusal =
 
 // Saves a new booking or replaces the one that has this id, or else says why not.
 pub fn save(edit state: State, camper: Camper, id: Str, wanted: Booking, today: Today) -> Refusal? {
+  claim is_answer_to_save(result, old state, camper.key(id), wanted, today)
   claim if result is not none { identical(state, old state) }
   claim if result is none {
     state.booking_at(camper.key(id)) == wanted
@@ -73,10 +77,29 @@ pub fn cancel(edit state: State, camper: Camper, id: Str, today: Today) -> Refus
 
 // Returns the nights on the wanted site that the booking doesn't already have there.
 fn nights_gained(current: Booking?, wanted: Booking) -> List<Night> {
+  claim are_just(
+    result,
+    night => wanted.stay.covers(night)
+      and not (current is some(booking)
+        and booking.site == wanted.site
+        and booking.stay.covers(night)),
+  )
+
   wanted.stay.nights_outside(if current?.site == wanted.site { current?.stay } else { none })
 }
 
 fn begun_refusal(current: Stay?, wanted: Stay?, today: Today) -> Refusal? {
+  claim if result is some(refusal) {
+    refusal is :already_begun(nights)
+      and not nights.is_empty()
+      and are_just(
+        nights,
+        night => night <= today.last_begun
+          and current?.covers(night) == true
+          and wanted?.covers(night) != true,
+      )
+  }
+
   claim every night: Night {
     if result is none and today.has_begun(night) and current?.covers(night) == true {
       wanted?.covers(night) == true
@@ -88,6 +111,14 @@ fn begun_refusal(current: Stay?, wanted: Stay?, today: Today) -> Refusal? {
 }
 
 fn past_refusal(gained: [Night], today: Today) -> Refusal? {
+  proved require is_in_order(gained)
+  claim if gained.any(night => night < today.tonight) {
+    result is some(:in_the_past(nights))
+      and are_just(nights, night => gained.has(night) and night < today.tonight)
+  } else {
+    result is none
+  }
+
   past = gained.filter(night => today.is_past(night))
   if past.is_empty() { none } else { :in_the_past(past) }
 }
@@ -125,12 +156,51 @@ fn limit_refusal(state: State, camper: Camper, id: Str, wanted: Stay) -> Refusal
 }
 
 fn quota_refusal(state: State, camper: Camper, id: Str, today: Today) -> Refusal? {
+  claim if is_past_quota(state, camper.key(id), today) {
+    result is some(:too_many_bookings)
+  } else {
+    result is none
+  }
+
   if state.bookings.has(camper.key(id)) { return none }
-  upcoming = camper.stays(state).count((_, stay) => stay.check_out > today.tonight)
+  stays = camper.stays(state)
+  upcoming = stays.count((_, stay) => stay.check_out > today.tonight)
+
+  // These are the ids that `is_past_quota` asks for.
+  spec ids = stays.entry_list().filter(it => it.value.check_out > today.tonight).map(it => it.key)
+  prove ids.size == upcoming
+  prove ids.all_distinct(it => it)
+  prove every each_id: Text {
+    ids.has(each_id) == is_upcoming(state, (camper.id(), each_id), today)
+  }
+
+  prove every others: List<Text> {
+    if others.all_distinct(it => it) and every it in others { ids.has(it) } {
+      others.size <= ids.size
+    }
+  } by {
+    pigeonhole(others, it => it, ids)
+  }
+
   if upcoming >= max_upcoming_bookings { :too_many_bookings } else { none }
 }
 
 fn site_refusal(state: State, site_id: Str, gained: [Night]) -> Refusal? {
+  proved require is_in_order(gained)
+  claim if state.sites.row(site_id) is none {
+    result is some(:no_such_site)
+  } else if state.sites.row(site_id)?.is_open == false and not gained.is_empty() {
+    result is some(:site_closed)
+  } else if any night in gained { is_promised_to_anyone(state, site_id, night) } {
+    result is some(:site_taken(nights))
+      and are_just(
+        nights,
+        night => gained.has(night) and is_promised_to_anyone(state, site_id, night),
+      )
+  } else {
+    result is none
+  }
+
   site = state.sites.get(site_id) else return :no_such_site
   if not site.is_open and not gained.is_empty() { return :site_closed }
   taken = gained.filter(night => state.is_taken(site_id, night))
