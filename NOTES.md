@@ -19,7 +19,8 @@
 4. A refused request leaves every booking as it was, and a confirmed booking is never lost.
 5. A night that has begun stays on the camper's count, even if rangers then change the time zone.
    This trusts the machine's clock: if that's set back, nights that had begun may be open again.
-6. Only I can change or cancel my bookings, and only I and the rangers can see them.
+6. Only I can change or cancel my bookings, and only I and the rangers can see them. Other campers
+   learn only which sites are taken on which nights.
 7. Only rangers change the sites and the limit.
 
 ## Other rules that a user would notice
@@ -31,6 +32,7 @@
   even for a booking that's made afterward, while it's still morning in the new one.
 - A stay that has begun can't be canceled. The camper leaves early by changing `check_out`. After the
   first night they can't change its site, but can shorten it and book another.
+- A camper's bookings are listed by the millisecond in which they were made.
 - A canceled booking is deleted. One that has ended is kept, and its `guest` can still be changed.
 - Rangers book as campers do, under the same limit. They can't change or cancel others' bookings.
 - A closed site keeps its bookings and takes no new nights. A site that has any booking, even a past

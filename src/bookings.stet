@@ -1,4 +1,5 @@
 // The routes for a camper's own bookings.
+import codec
 import json { Json }
 import time { Date }
 import server/http { Created, Reply, Request, Response, SignedIn }
@@ -61,11 +62,15 @@ fn show(caller: SignedIn<Text>, request: Request, id: Str) -> BookingView {
   database.read(request, state => view(id, access.camper_for(caller).booking(state, id)))
 }
 
+// Ids sort by when they were made, as those of `tx.new_id()` do. But those have a counter, from
+// which a camper could work out how many bookings others had made.
+fn new_id(now: Moment) -> Text { "{(now.ms() * 1000).hex(14)}{codec.hex(Random.bytes(9))}" }
+
 // The desk decides and saves in one change, so two requests can't both be given the same night.
 fn create(caller: SignedIn<Text>, request: Request, form: BookingForm) -> Response {
   wanted = form.booking()
   database.write(request, caller, (state, tx) => {
-    id = tx.new_id()
+    id = new_id(tx.now)
     match desk.save(edit state, access.writer_for(tx), id, wanted, state.today(tx.now)) {
       some(refusal) => refusals.respond(refusal)
       none => Created(view(id, wanted)).respond()

@@ -19,6 +19,17 @@ test "a camper books a site, and only they can see the booking" {
   })
 }
 
+test "a camper's bookings are listed in the order that they were made" {
+  with_server(() => {
+    (ann, site) = (sign_up("ann"), add_site(first_ranger(), "Pine", "1"))
+    paths = [9, 3, 7, 5, 2].map(night => booked(ann, site, night, night + 1))
+    listed = ann.get("/bookings")
+    for i, path in paths {
+      expect path == "/bookings/{listed.text_at("bookings.{i}.id")}"
+    }
+  })
+}
+
 test "a booking needs an open site and 1 to 366 nights" {
   with_server(() => {
     (ann, ranger) = (sign_up("ann"), first_ranger())
