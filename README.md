@@ -72,8 +72,9 @@ The proofs trust the server library's sign-in and its store, which makes one cha
 - A night that has begun stays on the count. Working out from the clock which nights have begun is
   only tested.
 
-**Checked by the compiler:** only four functions can open a stored booking. Two are proved to do so
-only for the caller, one needs a ranger, and one is the store's rules.
+**Checked by the compiler:** there are only five ways to open a stored booking. Two are proved to do
+so only for the caller, one needs a ranger, one is the store's rules, and one is the index of which
+sites are taken.
 
 **Checked at each change:** every booking's site exists.
 

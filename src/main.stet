@@ -17,13 +17,16 @@ import ./rangers
 import ./sites
 import ./state { database, head_ranger_role, ranger_role }
 
-// Only these functions can open a stored booking. Each does so for one camper, or for a ranger.
+// Only these functions can get a reader for bookings. Each does so for one camper, or for a ranger.
 claim never uses private_rows.read_as except [
   access.camper_for,
   access.writer_for,
   access.read_as_ranger,
   state.State.rules,
 ]
+
+// The index opens one too, and keeps just its site and its nights.
+claim never uses private_rows.Private.read_for_index except [state.BookingIndexes.add_keys]
 
 fn add_routes(edit router: http.Router<Text>) {
   accounts.add_routes(edit router)
