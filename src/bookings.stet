@@ -2,13 +2,13 @@
 import codec
 import json { Json }
 import time { Date }
-import server/http { Created, Reply, Request, Response, SignedIn }
+import server/http { Request, Response, SignedIn }
 import server/verbs { Verbs }
-import ./access
+import ./access { Camper }
 import ./desk
 import ./inputs { PageSize, requested_stay }
 import ./refusals
-import ./state { Booking, database, Name }
+import ./state { Booking, database, Name, State }
 
 pub fn add_routes(edit router: http.Router<Text>) {
   router.read("GET /bookings", list)
@@ -18,7 +18,7 @@ pub fn add_routes(edit router: http.Router<Text>) {
   router.write("DELETE /bookings/:id", cancel)
 }
 
-data BookingForm is Json { site: Text, check_in: Date, check_out: Date, guest: Name? }
+pub data BookingForm is Json { site: Text, check_in: Date, check_out: Date, guest: Name? }
 
 fn BookingForm.of(booking: Booking) -> BookingForm {
   BookingForm {
@@ -58,23 +58,16 @@ fn list(caller: SignedIn<Text>, request: Request, query: ListQuery) -> BookingLi
   })
 }
 
+// These handlers only pass their inputs to the functions below, whose replies privacy.stet covers.
 fn show(caller: SignedIn<Text>, request: Request, id: Str) -> BookingView {
-  database.read(request, state => view(id, access.camper_for(caller).booking(state, id)))
+  database.read(request, state => show_booking(state, access.camper_for(caller), id))
 }
-
-// Ids sort by when they were made, as those of `tx.new_id()` do. But those have a counter, from
-// which a camper could work out how many bookings others had made.
-fn new_id(now: Moment) -> Text { "{(now.ms() * 1000).hex(14)}{codec.hex(Random.bytes(9))}" }
 
 // The desk decides and saves in one change, so two requests can't both be given the same night.
 fn create(caller: SignedIn<Text>, request: Request, form: BookingForm) -> Response {
   wanted = form.booking()
   database.write(request, caller, (state, tx) => {
-    id = new_id(tx.now)
-    match desk.save(edit state, access.writer_for(tx), id, wanted, state.today(tx.now)) {
-      some(refusal) => refusals.respond(refusal)
-      none => Created(view(id, wanted)).respond()
-    }
+    save_booking(edit state, access.writer_for(tx), new_id(tx.now), wanted, tx.now)
   })
 }
 
@@ -86,19 +79,53 @@ fn change(
 ) -> Response {
   database.write(request, caller, (state, tx) => {
     camper = access.writer_for(tx)
-    wanted = patch.applied_to(BookingForm.of(camper.booking(state, id))).booking()
-    match desk.save(edit state, camper, id, wanted, state.today(tx.now)) {
-      some(refusal) => refusals.respond(refusal)
-      none => http.json_of(200, view(id, wanted))
-    }
+    wanted = patched_booking(state, camper, id, patch)
+    save_booking(edit state, camper, id, wanted, tx.now)
   })
 }
 
 fn cancel(caller: SignedIn<Text>, request: Request, id: Str) -> Response {
-  database.write(request, caller, (state, tx) => {
-    match desk.cancel(edit state, access.writer_for(tx), id, state.today(tx.now)) {
-      some(refusal) => refusals.respond(refusal)
-      none => http.empty(204)
-    }
-  })
+  database.write(
+    request,
+    caller,
+    (state, tx) => cancel_booking(edit state, access.writer_for(tx), id, tx.now),
+  )
+}
+
+// Ids sort by when they were made, as those of `tx.new_id()` do. But those have a counter, from
+// which a camper could work out how many bookings others had made.
+fn new_id(now: Moment) -> Text { "{(now.ms() * 1000).hex(14)}{codec.hex(Random.bytes(9))}" }
+
+pub fn show_booking(state: State, camper: Camper, id: Str) -> BookingView {
+  view(id, camper.booking(state, id))
+}
+
+pub fn patched_booking(
+  state: State,
+  camper: Camper,
+  id: Str,
+  patch: http.Patch<BookingForm>,
+) -> Booking {
+  patch.applied_to(BookingForm.of(camper.booking(state, id))).booking()
+}
+
+pub fn save_booking(
+  edit state: State,
+  camper: Camper,
+  id: Str,
+  wanted: Booking,
+  now: Moment,
+) -> Response {
+  is_new = not state.bookings.has(camper.key(id))
+  match desk.save(edit state, camper, id, wanted, state.today(now)) {
+    some(refusal) => refusals.respond(refusal)
+    none => http.json_of(if is_new { 201 } else { 200 }, view(id, wanted))
+  }
+}
+
+pub fn cancel_booking(edit state: State, camper: Camper, id: Str, now: Moment) -> Response {
+  match desk.cancel(edit state, camper, id, state.today(now)) {
+    some(refusal) => refusals.respond(refusal)
+    none => http.empty(204)
+  }
 }

@@ -32,6 +32,7 @@ pub fn save(edit state: State, camper: Camper, id: Str, wanted: Booking, today: 
       and state.bookings.differs_only_at(old state.bookings, camper.key(id))
   }
 
+  claim identical(state, State { ..old state, bookings: state.bookings })
   claim if (old state).has_no_double_booking() { state.has_no_double_booking() }
   claim state.keeps_limit_since(old state)
   claim state.keeps_begun_nights_since(old state, today)
@@ -66,6 +67,7 @@ pub fn cancel(edit state: State, camper: Camper, id: Str, today: Today) -> Refus
       and state.bookings.differs_only_at(old state.bookings, camper.key(id))
   }
 
+  claim identical(state, State { ..old state, bookings: state.bookings })
   claim if (old state).has_no_double_booking() { state.has_no_double_booking() }
   claim state.keeps_limit_since(old state)
   claim state.keeps_begun_nights_since(old state, today)

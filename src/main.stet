@@ -13,6 +13,7 @@ import ./access
 import ./accounts
 import ./bookings
 import ./policy
+import ./privacy
 import ./rangers
 import ./sites
 import ./state { database, head_ranger_role, ranger_role }
