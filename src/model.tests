@@ -1,9 +1,11 @@
 // Runs generated requests on the real server and on a plain list of bookings, and compares every
 // answer. The model is written from the spec and NOTES.md, and calls none of the server's code.
+import json
 import random
 import server/scenarios { Reply, kill, move_clock, start }
 import ./scenes {
-  add_site, booking_form, date, first_ranger, put_limit, refuses_nights, sign_up, with_server,
+  add_site, booking_form, date, first_ranger, is_refused, put_limit, put_time_zone, refuses_nights,
+  sign_up, with_server,
 }
 
 type OneOfTwo = Int where 0 <= it <= 1
@@ -11,11 +13,21 @@ type Day = Int where 1 <= it <= 12
 type Few = Int where 1 <= it <= 4
 data Wish { site: OneOfTwo, first: Day, size: Few }
 
+// None of these changes its clocks in March 2027.
+table Zone | title: Str         | hours_ahead: Int {
+  utc      | "UTC"              | 0
+  honolulu | "Pacific/Honolulu" | -10
+  riyadh   | "Asia/Riyadh"      | 3
+  auckland | "Pacific/Auckland" | 13
+}
+
 type Action =
   | book(OneOfTwo, Wish)
   | change(u8, Wish)
   | cancel(u8)
   | set_limit(max_nights: Few, nights_away: Few)
+  | set_open(OneOfTwo, Bool)
+  | set_zone(Zone)
   | wait_half_a_day
   | crash
 
@@ -23,7 +35,16 @@ type Actions = List<Action> where it.size <= 24
 
 data Row { path: Text, camper: OneOfTwo, wish: Wish }
 data Refused { code: Text, nights: List<Int> }
-type Model { rows: List<Row> = [], max_nights: Int = 4, nights_away: Int = 2, half_days: Int = 0 }
+
+type Model {
+  rows: List<Row> = [],
+  max_nights: Int = 4,
+  nights_away: Int = 2,
+  is_open: [Bool; 2] = [true, true],
+  zone: Zone = :utc,
+  utc_hour: Int = 24 + 9,  // The scene starts at 09:00 on day 1.
+  begun: Set<Int> = Set(),
+}
 
 const calendar = List.filled_by(20, i => i + 1)
 
@@ -31,6 +52,14 @@ fn Wish.has(self, night: Int) -> Bool { @first <= night < @first + @size }
 
 fn is_camping(rows: [Row], camper: Int, night: Int) -> Bool {
   rows.any(row => row.camper == camper and row.wish.has(night))
+}
+
+fn Model.local_hour(self) -> Int { @utc_hour + @zone.hours_ahead }
+
+// Once the campgrounds' clocks have shown noon on a night's date, it has begun for good.
+fn Model.look_at_clock(edit self) {
+  hour = @local_hour()
+  @begun.extend(calendar.filter(night => hour >= 24 * night + 12))
 }
 
 // Goes through the calendar with a tally, and rubs it out after enough nights away.
@@ -66,13 +95,14 @@ fn Model.apply(edit self, camper: Int, old_row: Row?, new_row: Row?) -> Refused?
       and not (old_row?.wish.has(night) == true and old_row?.wish.site == new_row?.wish.site)
   })
 
-  // The scene starts on the morning of day 1.
-  (today, last_begun) = (1 + @half_days / 2, (1 + @half_days) / 2)
+  today = @local_hour() / 24
+  is_closed = new_row is some(row) and not @is_open[row.wish.site]
   on_the_site = others.filter(row => some(row.wish.site) == new_row?.wish.site)
   reasons = [
-    Refused { code: "already_begun", nights: dropped.filter(night => night <= last_begun) },
+    Refused { code: "already_begun", nights: dropped.filter(night => @begun.has(night)) },
     Refused { code: "in_the_past", nights: gained.filter(night => night < today) },
     Refused { code: "over_limit", nights: @nights_over(after, camper) },
+    Refused { code: "site_closed", nights: gained.filter(_ => is_closed) },
     Refused {
       code: "site_taken",
       nights: gained.filter(night => on_the_site.any(row => row.wish.has(night))),
@@ -89,6 +119,7 @@ fn Model.apply(edit self, camper: Int, old_row: Row?, new_row: Row?) -> Refused?
 
 fn agrees(reply: Reply, refused: Refused?, success: Int) -> Bool {
   match refused {
+    some(reason) if reason.code == "site_closed" => is_refused(reply, reason.code)
     some(reason) => refuses_nights(reply, reason.code, reason.nights)
     none => reply.status() == success
   }
@@ -124,9 +155,18 @@ fn compare(actions: [Action]) {
           expect put_limit(ranger, max_nights, nights_away).status() == 200
           model = Model { ..model, max_nights, nights_away }
         }
+        :set_open(site, is_open) => {
+          form = json.object().put("is_open", is_open).finish()
+          expect ranger.patch("/sites/{sites[site]}", form).status() == 200
+          model.is_open[site] = is_open
+        }
+        :set_zone(zone) => {
+          expect put_time_zone(ranger, zone.title).status() == 200
+          model.zone = zone
+        }
         :wait_half_a_day => {
           move_clock(12h)
-          model.half_days += 1
+          model.utc_hour += 12
         }
         :crash => {
           kill()
@@ -134,6 +174,7 @@ fn compare(actions: [Action]) {
         }
       }
 
+      model.look_at_clock()
       expect ranger.get("/all-bookings").int_at("bookings.size") == model.rows.size
       for row in model.rows {
         shown = campers[row.camper].get(row.path)
@@ -154,17 +195,19 @@ test "the server agrees with a plain list of bookings" (actions: Actions) with s
 test "they still agree when the campgrounds are busy" with scenarios {
   set_time_limit(120s)
   var rng = random.new(each(0..6))
-  compare(List.filled_by(120, _ => busy_action(edit rng)))
+  compare(List.filled_by(144, _ => busy_action(edit rng)))
 }
 
 fn busy_action(edit rng: random.Rng) -> Action {
   wish = Wish { site: rng.below(2), first: 1 + rng.below(12), size: 1 + rng.below(4) }
-  match rng.below(40) {
+  match rng.below(48) {
     0 => :crash
     1..=2 => :wait_half_a_day
     3..=5 => :set_limit(max_nights: 1 + rng.below(4), nights_away: 1 + rng.below(4))
     6..=10 => :cancel(u8(rng.below(256)))
     11..=24 => :change(u8(rng.below(256)), wish)
+    25..=27 => :set_open(rng.below(2), rng.below(3) > 0)
+    28..=32 => :set_zone(Zone.all[rng.below(4)])
     else => :book(rng.below(2), wish)
   }
 }
