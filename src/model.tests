@@ -2,7 +2,7 @@
 // answer. The model is written from the spec and NOTES.md, and calls none of the server's code.
 import json
 import random
-import server/scenarios { Reply, kill, move_clock, start }
+import server/scenarios { Reply, TestClient, kill, move_clock, start }
 import ./scenes {
   add_site, booking_form, date, first_ranger, is_refused, put_limit, put_time_zone, refuses_nights,
   sign_up, with_server,
@@ -34,7 +34,7 @@ type Action =
 type Actions = List<Action> where it.size <= 24
 
 data Row { path: Text, camper: OneOfTwo, wish: Wish }
-data Refused { code: Text, nights: List<Int> }
+data Refused { code: Text, nights: List<Int>, run: List<Int> = [] }
 
 type Model {
   rows: List<Row> = [],
@@ -46,6 +46,7 @@ type Model {
   begun: Set<Int> = Set(),
 }
 
+const names = ["ann", "bo"]
 const calendar = List.filled_by(20, i => i + 1)
 
 fn Wish.has(self, night: Int) -> Bool { @first <= night < @first + @size }
@@ -62,8 +63,9 @@ fn Model.look_at_clock(edit self) {
   @begun.extend(calendar.filter(night => hour >= 24 * night + 12))
 }
 
-// Goes through the calendar with a tally, and rubs it out after enough nights away.
-fn Model.nights_over(self, after: [Row], camper: Int) -> List<Int> {
+// Goes through the calendar with a tally, and rubs it out after enough nights away. Returns the
+// tally if it's too long.
+fn Model.long_run(self, after: [Row], camper: Int) -> List<Int> {
   var tally = List<Int>(), away = 0
   for night in calendar {
     if is_camping(after, camper, night) {
@@ -75,7 +77,7 @@ fn Model.nights_over(self, after: [Row], camper: Int) -> List<Int> {
 
     if away < @nights_away { continue }
     if tally.size > @max_nights and tally.any(it => not is_camping(@rows, camper, it)) {
-      return tally[@max_nights..]
+      return tally
     }
 
     tally.clear()
@@ -98,10 +100,15 @@ fn Model.apply(edit self, camper: Int, old_row: Row?, new_row: Row?) -> Refused?
   today = @local_hour() / 24
   is_closed = new_row is some(row) and not @is_open[row.wish.site]
   on_the_site = others.filter(row => some(row.wish.site) == new_row?.wish.site)
+  run = @long_run(after, camper)
   reasons = [
     Refused { code: "already_begun", nights: dropped.filter(night => @begun.has(night)) },
     Refused { code: "in_the_past", nights: gained.filter(night => night < today) },
-    Refused { code: "over_limit", nights: @nights_over(after, camper) },
+    Refused {
+      code: "over_limit",
+      nights: if run.is_empty() { [] } else { run[@max_nights..] },
+      run,
+    },
     Refused { code: "site_closed", nights: gained.filter(_ => is_closed) },
     Refused {
       code: "site_taken",
@@ -120,21 +127,84 @@ fn Model.apply(edit self, camper: Int, old_row: Row?, new_row: Row?) -> Refused?
 fn agrees(reply: Reply, refused: Refused?, success: Int) -> Bool {
   match refused {
     some(reason) if reason.code == "site_closed" => is_refused(reply, reason.code)
-    some(reason) => refuses_nights(reply, reason.code, reason.nights)
+    some(reason) =>
+      refuses_nights(reply, reason.code, reason.nights) and shows_run(reply, reason.run)
     none => reply.status() == success
   }
+}
+
+fn shows_run(reply: Reply, run: [Int]) -> Bool {
+  if run.is_empty() { return not reply.body.contains(`"run"`) }
+  reply.text_at("run.first_night") == date(run[0])
+    and reply.text_at("run.last_night") == date(run[run.size - 1])
+    and reply.int_at("run.night_count") == run.size
+}
+
+// Reads all of a list in small pages, and describes each item.
+fn read_list(
+  client: TestClient,
+  query: Str,
+  name: Str,
+  limit: Int,
+  describe: fn(Reply, Str) -> Text,
+) -> List<Text> {
+  var items = List<Text>(), cursor = ""
+  loop {
+    page = client.get("{query}limit={limit}&from={cursor}")
+    for i in 0..page.int_at("{name}.size") { items.push(describe(page, "{name}.{i}")) }
+    if not page.body.contains(`"next"`) { return items }
+    cursor = page.text_at("next")
+  }
+}
+
+fn listed_booking(page: Reply, at: Str) -> Text {
+  ["id", "site", "check_in", "check_out"].map(field => page.text_at("{at}.{field}")).join(" ")
+}
+
+fn Row.listed(self, sites: [Text]) -> Text {
+  id = @path.trim_prefix("/bookings/")
+  "{id} {sites[@wish.site]} {date(@wish.first)} {date(@wish.first + @wish.size)}"
+}
+
+fn Model.compare_own_list(self, client: TestClient, camper: Int, sites: [Text]) {
+  own = @rows.filter(row => row.camper == camper)
+  expect read_list(client, "/bookings?", "bookings", 3, (page, at) => listed_booking(page, at))
+    == own.map(row => row.listed(sites)).sorted()
+}
+
+fn Model.compare_night(self, ranger: TestClient, night: Int, sites: [Text]) {
+  listed = read_list(ranger, "/all-bookings?night={date(night)}&", "bookings", 1, (page, at) => {
+    "{page.text_at("{at}.camper")} {listed_booking(page, at)}"
+  })
+
+  camping = @rows.filter(row => row.wish.has(night))
+  expect listed.sorted() == camping.map(row => "{names[row.camper]} {row.listed(sites)}").sorted()
+}
+
+fn Model.compare_free_sites(self, client: TestClient, first: Int, size: Int, sites: [Text]) {
+  wanted = calendar.filter(night => first <= night < first + size)
+
+  // Lake comes before Pine.
+  free = [1, 0].filter(site => {
+    @is_open[site]
+      and not @rows.any(row => row.wish.site == site and wanted.any(night => row.wish.has(night)))
+  })
+
+  query = "/sites?check_in={date(first)}&check_out={date(first + size)}&"
+  expect read_list(client, query, "sites", 1, (page, at) => page.text_at("{at}.id"))
+    == free.map(site => sites[site])
 }
 
 fn Wish.form(self, sites: [Text]) -> Text { booking_form(sites[@site], @first, @first + @size) }
 
 fn compare(actions: [Action]) {
   with_server(() => {
-    (campers, ranger) = ([sign_up("ann"), sign_up("bo")], first_ranger())
+    (campers, ranger) = (names.map(name => sign_up(name)), first_ranger())
     sites = [add_site(ranger, "Pine", "1"), add_site(ranger, "Lake", "1")]
     var model = Model {}
     expect put_limit(ranger, model.max_nights, model.nights_away).status() == 200
 
-    for action in actions {
+    for step, action in actions {
       match action {
         :book(camper, wish) => {
           reply = campers[camper].post("/bookings", wish.form(sites))
@@ -182,6 +252,17 @@ fn compare(actions: [Action]) {
           and shown.text_at("check_in") == date(row.wish.first)
           and shown.text_at("check_out") == date(row.wish.first + row.wish.size)
       }
+
+      // Each step looks at one part of the calendar, and the end looks at all of it.
+      (camper, night) = (step % 2, 1 + step % 15)
+      model.compare_own_list(campers[camper], camper, sites)
+      model.compare_night(ranger, night, sites)
+      model.compare_free_sites(campers[camper], night, 1 + step % 4, sites)
+    }
+
+    for night in calendar {
+      model.compare_night(ranger, night, sites)
+      model.compare_free_sites(campers[0], night, 1, sites)
     }
   })
 }
