@@ -1,7 +1,7 @@
 import tasks
 import server/scenarios { TestClient, anonymous, day, move_clock }
 import ./scenes {
-  add_site, book, booked, booking_form, put_limit, first_ranger, is_refused, refuses_nights,
+  add_site, book, booked, booking_form, date, put_limit, first_ranger, is_refused, refuses_nights,
   sign_up, with_server,
 }
 
@@ -180,5 +180,30 @@ test "when a change and a new booking want the same night at once, one gets it" 
       () => tasks.all(() => move(ann, path, site, 2, 6), () => book(bo, site, 5, 7)),
     )
     expect (moved.status(), added.status()) is (200, 409) | (409, 201)
+  })
+}
+
+test "whatever fails, a change or a cancellation is all or nothing, and is kept once confirmed" {
+  with_server(() => {
+    (ann, bo, site) = (sign_up("ann"), sign_up("bo"), add_site(first_ranger(), "Pine", "1"))
+    (moving, leaving, staying) =
+      (booked(ann, site, 2, 4), booked(ann, site, 6, 7), booked(ann, site, 8, 9))
+    untouched = ann.get(staying).body
+    (moved, canceled) =
+      simulate(() => tasks.all(() => move(ann, moving, site, 3, 5), () => ann.delete(leaving)))
+
+    shown = ann.get(moving)
+    dates = (shown.text_at("check_in"), shown.text_at("check_out"))
+    has_moved = dates == (date(3), date(5))
+    expect has_moved or (dates == (date(2), date(4)) and moved.end is not :status(200))
+
+    has_left = ann.get(leaving).status() == 404
+    expect has_left or canceled.end is not :status(204)
+    expect ann.get(staying).body == untouched
+
+    // The nights that others are refused are just those of the bookings that were kept.
+    var taken: List<Int> = if has_moved { [3, 4, 8] } else { [2, 3, 8] }
+    if not has_left { taken.insert(2, 6) }
+    expect refuses_nights(book(bo, site, 2, 9), "site_taken", taken)
   })
 }

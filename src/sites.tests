@@ -1,3 +1,4 @@
+import tasks
 import server/scenarios { anonymous }
 import ./scenes {
   add_site, book, booked, date, first_ranger, is_refused, post_site, sign_up, with_server,
@@ -63,5 +64,21 @@ test "sites are listed in pages, and can be narrowed to those that are free" {
     expect free.int_at("sites.size") == 1 and free.text_at("sites.0.name") == "3"
     expect ann.get("/sites?check_in={date(5)}&check_out={date(6)}").int_at("sites.size") == 2
     expect ann.get("/sites?check_in={date(5)}").status() == 400
+  })
+}
+
+test "when a site is booked and removed at once, one of the two is refused" {
+  with_server(() => {
+    (ann, ranger) = (sign_up("ann"), first_ranger())
+    site = add_site(ranger, "Pine", "1")
+    (booking, removal) = simulate(
+      only: [],
+      () => tasks.all(() => book(ann, site, 2, 3), () => ranger.delete("/sites/{site}")),
+    )
+    if booking.status() == 201 {
+      expect is_refused(removal, "site_has_bookings")
+    } else {
+      expect is_refused(booking, "no_such_site") and removal.status() == 204
+    }
   })
 }
