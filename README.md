@@ -58,27 +58,41 @@ A refused booking, change or cancellation gets 409, with the first `error` that 
 
 ## What's proved, and what's tested
 
-The proofs trust the server library's sign-in and its store, which makes one change at a time.
+The proofs trust the server library's sign-in and its store, which makes one change at a time. They
+cover the calls that return, and don't rule out a panic, which ends its request and saves nothing.
 
 **Proved of every route,** and checked again at each change before it's saved:
 - No site is promised to two bookings for the same night.
 - Nobody gains a night in a run that's over the cap, counting all of their account's bookings.
+- A night that has begun stays on its camper's count, and a new time zone doesn't reopen it. Working
+  out from the clock which nights have begun is only tested, and nothing makes up for a machine
+  whose clock is set back.
 - Campers change only their own bookings, and only rangers change sites, the limit or the time zone.
 
-**Proved of the code that decides on a booking** (src/desk.stet and src/stay_limit.stet):
-- It refuses for the limit only if the request adds a night to a run that would be too long. Given a
-  camper's stays, the nights that it names are just those past the cap in that whole run.
-- A refusal changes nothing. A booking that's accepted is saved as asked, and no other is touched.
-- A night that has begun stays on the count. Working out from the clock which nights have begun is
-  only tested.
+**Proved of the desk,** which decides on each booking, change and cancellation (src/desk.stet, whose
+right answers are spelled out in src/answers.stet):
+- A request is accepted unless one of the refusals above applies. Otherwise it gets the first that
+  does, with just the nights that it applies to.
+- It refuses for the limit only if the request adds a night to a run that would be too long. It then
+  gives the whole run that the stay would be in, and just that run's nights past the cap.
+- A refusal changes nothing. A booking that's accepted is saved as asked, one that's canceled is
+  removed, and nothing else is touched.
+
+These stop at the desk. Reading a request's dates, and writing the answer as JSON, are only tested.
+
+**Proved of what a camper is told** (src/privacy.stet): when they fetch, make, change or cancel one
+booking, the reply or refusal depends on others' bookings only by which sites are taken on which
+nights. That trusts the handlers to pass on their inputs. The same is only tested of the lists, their
+pages and new ids. Nothing checks what the time that a reply takes gives away.
 
 **Checked by the compiler:** there are only five ways to open a stored booking. Two are proved to do
 so only for the caller, one needs a ranger, one is the store's rules, and one is the index of which
-sites are taken.
+sites are taken. Any handler can search that index, and see whose account a booking is on.
 
 **Checked at each change:** every booking's site exists.
 
-**Only tested:** reading requests and writing replies, the other reasons for a refusal, the lists,
-appointing rangers, and that confirmed bookings outlast crashes and disk faults. The tests compare
-the whole server with a plain model, send requests at the same time, and try each route as the wrong
-caller. test/run.stet runs the built server on the largest account allowed.
+**Only tested:** reading requests and writing replies, what the lists hold, appointing rangers, and
+that confirmed bookings, changes and cancellations outlast crashes and disk faults. The tests compare
+the whole server with a plain model, send requests at the same time, try each route as the wrong
+caller, and compare what a camper is sent when others' bookings differ. test/run.stet runs the built
+server on the largest account allowed.
