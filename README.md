@@ -71,8 +71,8 @@ cover the calls that return, and don't rule out a panic, which ends its request 
 
 **Proved of the desk,** which decides on each booking, change and cancellation (src/desk.stet, whose
 right answers are spelled out in src/answers.stet):
-- A request is accepted unless one of the refusals above applies. Otherwise it gets the first that
-  does, with just the nights that it applies to.
+- A new booking, or a change to or cancellation of one's own, is accepted unless one of the refusals
+  above applies. Then it gets the first that does, with just the nights that it applies to.
 - It refuses for the limit only if the request adds a night to a run that would be too long. It then
   gives the whole run that the stay would be in, and just that run's nights past the cap.
 - A refusal changes nothing. A booking that's accepted is saved as asked, one that's canceled is
