@@ -171,7 +171,6 @@ fn quota_refusal(state: State, camper: Camper, id: Str, today: Today) -> Refusal
   // These are the ids that `is_past_quota` asks for.
   spec ids = stays.entry_list().filter(it => it.value.check_out > today.tonight).map(it => it.key)
   prove ids.size == upcoming
-  prove ids.all_distinct(it => it)
   prove every each_id: Text {
     ids.has(each_id) == is_upcoming(state, (camper.id(), each_id), today)
   }

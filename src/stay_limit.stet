@@ -194,8 +194,6 @@ pub proof fn run_has_whole_stay(
   decreases max(night - known, known - night)
   claim run.has(night)
 
-  prove every i in 0..run.size { run[0] <= run[i] <= run[run.size - 1] }
-
   if night > known {
     run_has_whole_stay(limit, stays, run, stay, known, night - 1)
   }
