@@ -1,8 +1,8 @@
 import tasks
-import server/scenarios { kill, move_clock, start }
+import server/scenarios { day, kill, move_clock, start }
 import ./scenes {
-  add_site, book, booked, first_ranger, is_refused, put_limit, put_time_zone, refuses_nights,
-  sign_up, with_server,
+  add_site, book, booked, booking_form, first_ranger, is_refused, log_in, put_limit, put_time_zone,
+  refuses_nights, sign_up, with_server,
 }
 
 with scenarios
@@ -107,5 +107,21 @@ test "a night that has begun stays begun when the time zone moves west" {
     // Later nights go by the new zone. It's noon on March 2 in UTC, and 02:00 in Honolulu.
     move_clock(27h)
     expect ann.delete(tomorrow).status() == 204
+  })
+}
+
+test "setting the time zone while the clock is fast doesn't lock bookings once it's put right" {
+  with_server(() => {
+    (ann, site) = (sign_up("ann"), add_site(first_ranger(), "Pine", "1"))
+    (july, august) = (booked(ann, site, 130, 135), booked(ann, site, 160, 165))
+
+    move_clock(day * 365)
+    expect put_time_zone(first_ranger(), "America/Denver").status() == 200
+    move_clock(day * -365)
+
+    // Her first token ran out while the clock was fast.
+    camper = log_in("ann")
+    expect camper.delete(july).status() == 204
+    expect camper.patch(august, booking_form(site, 161, 163)).status() == 200
   })
 }
