@@ -9,6 +9,7 @@ import ./desk
 import ./inputs { PageSize, requested_stay }
 import ./refusals
 import ./state { Booking, database, Name, State }
+import ./today { is_noon_somewhere }
 
 pub fn add_routes(edit router: http.Router<Text>) {
   router.read("GET /bookings", list)
@@ -124,6 +125,12 @@ pub fn save_booking(
 }
 
 pub fn cancel_booking(edit state: State, camper: Camper, id: Str, now: Moment) -> Response {
+  // Nothing keeps a camper in a stay that's still to come.
+  claim if (old state).booking_at(camper.key(id)) is some(booking)
+      and not is_noon_somewhere(booking.stay.check_in, now) {
+    succeeds and state.booking_at(camper.key(id)) is none
+  }
+
   match desk.cancel(edit state, camper, id, state.today(now)) {
     some(refusal) => refusals.respond(refusal)
     none => http.empty(204)

@@ -5,7 +5,7 @@ import server/saved_state { Tx }
 import server/store
 import ./nights { Night, Stay }
 import ./stay_limit { Limit }
-import ./today { Today, ZoneName }
+import ./today { Today, ZoneName, is_noon_somewhere }
 
 // Each role may do all that the lower ones may.
 pub const camper_role = 0
@@ -69,6 +69,9 @@ pub type State {
 pub State is store.Tables
 
 pub fn State.today(self, now: Moment) -> Today {
+  // Whatever was saved, and whatever the clock said then, a night to come can be given back.
+  claim is_noon_somewhere(result.last_begun, now)
+
   local = Today.at(now, @time_zone)
   begun_earlier = @begun_before_zone else return local
   Today { ..local, last_begun: max(local.last_begun, begun_earlier) }
@@ -76,8 +79,9 @@ pub fn State.today(self, now: Moment) -> Today {
 
 // It may still be morning in the new zone, so this saves which nights have begun in the old one.
 pub fn State.set_time_zone(edit self, name: ZoneName, now: Moment) {
-  claim @today(now).last_begun
-    == max((old self).today(now).last_begun, Today.at(now, name).last_begun)
+  claim if Today.at(now, name) returns local {
+    @today(now).last_begun == max((old self).today(now).last_begun, local.last_begun)
+  }
 
   @begun_before_zone = @today(now).last_begun
   @time_zone = name

@@ -9,17 +9,31 @@ pub type ZoneName = Text
 // a camper could cancel each night once they had settled in, and never have one counted.
 const check_out_hour = 12
 
+// No zone's clocks are further ahead of UTC than this.
+const most_hours_ahead = 14
+
 // It's too late to book a night before `tonight`, or to give back one up to `last_begun`.
 pub data Today { tonight: Night, last_begun: Int } where last_begun >= tonight - 1
 
+// Whether it's been noon on this night's date anywhere. The first clocks to show it are at UTC+14.
+pub spec fn is_noon_somewhere(night: Int, now: Moment) -> Bool {
+  now.seconds() >= (24 * night + 12 - 14) * 3600
+}
+
+// Returns the last night that has begun in the zones that are furthest ahead.
+pub fn last_begun_anywhere(now: Moment) -> Int {
+  (now.seconds().floor_div(3600) + most_hours_ahead - check_out_hour).floor_div(24)
+}
+
 pub fn Today.at(now: Moment, zone_name: ZoneName) -> Today {
+  claim is_noon_somewhere(result.last_begun, now)
+
   zone = tzdata.load(zone_name) else panic("a ZoneName names a zone")
   local = zone.to_local(now)
   tonight = local.date.day_number()
-  Today {
-    tonight,
-    last_begun: if local.time.hour >= check_out_hour { tonight } else { tonight - 1 },
-  }
+  last_begun = if local.time.hour >= check_out_hour { tonight } else { tonight - 1 }
+  if last_begun > last_begun_anywhere(now) { panic("no zone is ahead of UTC+14") }
+  Today { tonight, last_begun }
 }
 
 pub fn Today.is_past(self, night: Night) -> Bool { night < @tonight }

@@ -28,3 +28,15 @@ test "no zone's change of clocks takes back a night that has begun" {
     }
   }
 }
+
+test "no zone begins a night before Kiritimati does" {
+  // That's noon there. A zone's offset can depend on the season.
+  noon =
+    time.parse(each("2027-01-14T22:00:00Z", "2027-07-14T22:00:00Z")) else panic("that's a time")
+  for now in [noon - 1s, noon] {
+    expect Today.at(now, "Pacific/Kiritimati").last_begun == last_begun_anywhere(now)
+    for name in tzdata.names() {
+      expect Today.at(now, name).last_begun <= last_begun_anywhere(now)
+    }
+  }
+}
