@@ -22,6 +22,8 @@
 6. Only I can change or cancel my bookings, and only I and the rangers can see them. Other campers
    learn only which sites are taken on which nights.
 7. Only rangers change the sites and the limit.
+8. A night can be given back until it's noon on its date somewhere on Earth, whatever zones were set
+   before and whatever the clock said then.
 
 ## Other rules that a user would notice
 - The nights that go over are those after the cap in date order. When a request fills a gap, they may

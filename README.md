@@ -80,6 +80,10 @@ right answers are spelled out in src/answers.stet):
 
 These stop at the desk. Reading a request's dates, and writing the answer as JSON, are only tested.
 
+**Proved of the calendar:** whatever has been saved, no night counts as begun before it's noon on its
+date somewhere on Earth, and until then a stay that starts with it can be canceled. That no time
+zone is ahead of UTC+14 is checked on every call.
+
 **Proved of what a camper is told** (src/privacy.stet): when they fetch, make, change or cancel one
 booking, the reply or refusal depends on others' bookings only by which sites are taken on which
 nights. That trusts the handlers to pass on their inputs. The same is only tested of the lists, their

@@ -5,7 +5,7 @@ import server/saved_state { Tx }
 import server/store
 import ./nights { Night, Stay }
 import ./stay_limit { Limit }
-import ./today { Today, ZoneName, is_noon_somewhere }
+import ./today { Today, ZoneName, is_noon_somewhere, last_begun_anywhere }
 
 // Each role may do all that the lower ones may.
 pub const camper_role = 0
@@ -74,6 +74,9 @@ pub fn State.today(self, now: Moment) -> Today {
 
   local = Today.at(now, @time_zone)
   begun_earlier = @begun_before_zone else return local
+
+  // A night that hasn't begun in any zone was saved by a clock that was fast.
+  if begun_earlier > last_begun_anywhere(now) { return local }
   Today { ..local, last_begun: max(local.last_begun, begun_earlier) }
 }
 

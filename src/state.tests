@@ -99,3 +99,16 @@ test "a night that has begun stays begun" {
   expect rule_broken_from(before, "rae", state => state.begun_before_zone = none)
     == "a night that has begun stays begun"
 }
+
+test "a night that a fast clock saved begins early once, unless the zone is set again" {
+  var state = State {}
+  noon_on_day_100 = Moment.epoch() + 24h * 100 + 12h
+  state.set_time_zone("UTC", noon_on_day_100)
+  expect state.today(Moment.epoch()).last_begun == -1
+  expect state.today(noon_on_day_100 - 14h - 1s).last_begun == 99
+  expect state.today(noon_on_day_100 - 14h).last_begun == 100
+  expect state.today(noon_on_day_100 + 10h).last_begun == 100
+
+  state.set_time_zone("UTC", Moment.epoch())
+  expect state.today(noon_on_day_100 - 1s).last_begun == 99
+}
