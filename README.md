@@ -9,9 +9,11 @@ row with no booking. NOTES.md has the finer rules and the open questions.
     stet build
     RANGER_NAME=rae RANGER_PASSWORD='a long password' tmp/main
 
-Those two settings create the head ranger. It listens on 127.0.0.1:8080 and saves in data/, unless
-you set `HOST`, `PORT` or `DATA`. Set `HOSTS` to the names that it's served under. Have a ranger set
-the time zone before anyone books, since it's UTC at first.
+Those two settings create the head ranger, once. A different `RANGER_PASSWORD` later is ignored, and
+the first one still works. The server listens on 127.0.0.1:8080 and saves in data/, unless you set
+`HOST`, `PORT` or `DATA`. Set `HOSTS` to the names that it's served under. Behind a proxy, set
+`STET_BEHIND_PROXY` to `https` or `http`, or a stranger's wrong guesses will hold up the real
+owner's logins. Have a ranger set the time zone before anyone books, since it's UTC at first.
 
     api=127.0.0.1:8080
     field() { sed -E "s/.*\"$1\":\"([^\"]*)\".*/\1/"; }
