@@ -1,6 +1,11 @@
 # Notes
 
 ## Open questions about the spec
+- **Should rangers be able to cancel a booking, or shut an account?** We say no, since the spec only
+  lets them see bookings. But two accounts can book every site for a whole summer within the limit,
+  and nobody could undo it. Nor can anyone free the site of a camper who has lost their password.
+- **How far ahead may a camper book?** We say up to the year 9999. So with enough accounts, a
+  stranger can fill the server's memory, and keep others from signing up.
 - **Do the nights of a short break count toward the cap?** We say no. A break that's shorter than
   the nights away doesn't start the count over, but only booked nights are counted.
 - **May a camper hold several sites on one night?** We say yes, as for a family, and the night
@@ -8,9 +13,15 @@
 - **What happens to existing bookings when rangers tighten the limit?** We keep them. They can be
   shortened, renamed or moved to another site, but no night can be added to a run that's too long.
 - **When is it too late to give a night back?** We say noon on its date. If a camper could cancel a
-  night that they had slept, they could erase their count.
+  night that they had slept, they could erase their count. That holds even if they have the night on
+  another site too, so the spare site stays empty.
+- **Should a wrong time zone or clock be undone when it's put right?** Only in part. A zone that's
+  set too far east, even for a moment, can lock a night up to 26 hours early. A clock that's set
+  back reopens nights that had begun, since we can't tell that from a fast clock being corrected.
 - **What stops one person from opening two accounts?** Nothing does. Anyone may sign up, and the
   count follows the account, as the spec says. Accounts can't be deleted.
+- **What if the head ranger's password gets out?** Nothing here can help. It can't be changed, and a
+  second head ranger can't dismiss the first.
 
 ## Rules that must always hold
 1. No site is promised to two campers for the same night, even when requests arrive together.
