@@ -29,6 +29,10 @@ pub fn add_site(ranger: TestClient, campground: Str, name: Str) -> Text {
   post_site(ranger, campground, name).text_at("id")
 }
 
+pub fn rename_site(ranger: TestClient, id: Str, name: Str) -> Reply {
+  ranger.patch("/sites/{id}", json.object().put("name", name).finish())
+}
+
 pub fn put_limit(client: TestClient, max_nights: Int, nights_away: Int) -> Reply {
   client.put(
     "/limit",

@@ -1,7 +1,8 @@
 import tasks
 import server/scenarios { anonymous }
 import ./scenes {
-  add_site, book, booked, date, first_ranger, is_refused, post_site, sign_up, with_server,
+  add_site, book, booked, date, first_ranger, is_refused, post_site, rename_site, sign_up,
+  with_server,
 }
 
 with scenarios
@@ -80,5 +81,32 @@ test "when a site is booked and removed at once, one of the two is refused" {
     } else {
       expect is_refused(booking, "no_such_site") and removal.status() == 204
     }
+  })
+}
+
+test "an invisible character doesn't make a second site" {
+  with_server(() => {
+    ranger = first_ranger()
+    _ = add_site(ranger, "Pine", "1")
+    for name in ["1\u{200b}", "\u{feff}1", "1\u{0}"] {
+      expect is_refused(post_site(ranger, "Pine", name), "site_exists")
+    }
+
+    expect post_site(ranger, "Pine", "\u{200b}").status() == 400
+    second = post_site(ranger, "Pine", "2")
+    expect second.status() == 201
+    expect is_refused(rename_site(ranger, second.text_at("id"), "1\u{ad}"), "site_exists")
+  })
+}
+
+test "other spacing doesn't make a second campground, but leaving the space out does" {
+  with_server(() => {
+    ranger = first_ranger()
+    expect post_site(ranger, "Pine Flat", "1").status() == 201
+    for campground in ["Pine  Flat", "Pine\u{a0}Flat"] {
+      expect is_refused(post_site(ranger, campground, "1"), "site_exists")
+    }
+
+    expect post_site(ranger, "PineFlat", "1").status() == 201
   })
 }
