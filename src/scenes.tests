@@ -5,9 +5,9 @@ import time { Date }
 import server/scenarios { Reply, TestClient, anonymous, as_user }
 import ./main
 
-pub fn with_server(scene: fn()) {
-  scenarios.run(main.main, settings: ["RANGER_NAME=rae", "RANGER_PASSWORD=rae password"], scene)
-}
+pub const ranger_settings = ["RANGER_NAME=rae", "RANGER_PASSWORD=rae password"]
+
+pub fn with_server(scene: fn()) { scenarios.run(main.main, settings: ranger_settings, scene) }
 
 pub fn sign_up(name: Str) -> TestClient {
   as_user(name).with_login(anonymous().post("/join", "name={name}&password={name}+password", :form))

@@ -6,6 +6,7 @@ import server/http { Created, Reply, Request, Response, SignedIn, Staff }
 import server/verbs { Verbs }
 import ./inputs { PageSize, requested_stay }
 import ./nights { Night }
+import ./site_names
 import ./state { database, Name, Site, State }
 
 pub fn add_routes(edit router: http.Router<Text>) {
@@ -88,12 +89,22 @@ fn remove(ranger: Staff<Text>, request: Request, id: Str) -> Response {
   })
 }
 
+// A site that's already saved with a twin or blank name may keep it.
 fn save(edit state: State, id: Str, form: SiteForm) -> SiteView {
   site = Site { campground: form.campground, name: form.name, is_open: form.is_open }
-  if state.sites.has_conflict(id, site) {
+  current = state.sites.get(id)
+  if current?.campground != site.campground { refuse_blank("campground", site.campground) }
+  if current?.name != site.name { refuse_blank("name", site.name) }
+  if not site.keeps_names_of(current) and state.has_twin(id, site) {
     fail error.conflict("that campground already has a site of that name", code: "site_exists")
   }
 
   state.sites.put(id, site)
   view(id, site)
+}
+
+fn refuse_blank(field: Str, name: Str) {
+  if site_names.is_blank(name) {
+    fail error.with_field(error.bad_request("must not be blank"), field)
+  }
 }

@@ -110,3 +110,21 @@ test "other spacing doesn't make a second campground, but leaving the space out 
     expect post_site(ranger, "PineFlat", "1").status() == 201
   })
 }
+
+test "when several spellings of a name are sent at once, one site gets it" {
+  with_server(() => {
+    ranger = first_ranger()
+    other = add_site(ranger, "Pine", "2")
+    names = ["1", "1\u{200b}", "\u{feff}1"]
+    replies = simulate(only: [], () => tasks.map_index(3, i => {
+      if i == 0 {
+        rename_site(ranger, other, names[i])
+      } else {
+        post_site(ranger, "Pine", names[i])
+      }
+    }))
+
+    expect replies.count(reply => reply.status() is 200 | 201) == 1
+    expect replies.count(reply => is_refused(reply, "site_exists")) == 2
+  })
+}

@@ -4,6 +4,7 @@ import server/private_rows { Private, Reader }
 import server/saved_state { Tx }
 import server/store
 import ./nights { Night, Stay }
+import ./site_names
 import ./stay_limit { Limit }
 import ./today { Today, ZoneName, is_noon_somewhere, last_begun_anywhere }
 
@@ -18,13 +19,17 @@ pub type Name = Text
 // A site that's closed keeps its bookings, but takes no new nights.
 pub data Site { campground: Name, name: Name, is_open: Bool = true }
 
+fn Site.name_key(self) -> (Text, Text) { (site_names.key(@campground), site_names.key(@name)) }
+
+pub fn Site.keeps_names_of(self, earlier: Site?) -> Bool {
+  earlier?.campground == @campground and earlier?.name == @name
+}
+
 pub data SiteIndexes { name: store.Index<(Text, Text)> }
 
 pub SiteIndexes is store.Indexes<Text, Site> {
-  // A site that was listed twice could be booked twice.
-  fn add_keys(edit self, _id: Text, site: Site) {
-    @name.add_unique((unicode.name_key(site.campground), unicode.name_key(site.name)))
-  }
+  // Old data may have twins, so the key isn't unique. `State.rules` refuses new ones.
+  fn add_keys(edit self, _id: Text, site: Site) { @name.add(site.name_key()) }
 }
 
 // `guest` is only a label. A booking belongs to the account that made it, and counts against that.
@@ -94,6 +99,11 @@ pub fn State.is_taken(self, site: Str, night: Night) -> Bool {
   claim result == any key: (Text, Text) { @is_promised(key, site, night) }
 
   @bookings.count_by(it => it.night_and_site, (night, site)) > 0
+}
+
+// Whether a site with another id has the same campground and name as this one.
+pub fn State.has_twin(self, id: Str, site: Site) -> Bool {
+  @sites.all_with_key(it => it.name, site.name_key()).keys().any(other => other != id)
 }
 
 pub fn State.has_bookings(self, site: Str) -> Bool { @bookings.count_by(it => it.site, site) > 0 }
@@ -207,6 +217,15 @@ pub State is saved_state.Stored {
     sites_by_ranger = sites.all_changes(before.sites, (_, _, _) => is_ranger)
     kept_sites_by_ranger = tx.keeps_rule("only rangers change sites", sites_by_ranger)
     proved require kept_sites_by_ranger
+
+    // A site that was listed twice could be booked twice.
+    no_new_twins = sites.all_changes(before.sites, (id, old_site, new_site) => {
+      site = new_site else return true
+      site.keeps_names_of(old_site) or not after.has_twin(id, site)
+    })
+
+    kept_no_new_twins = tx.keeps_rule("no site is given another's name", no_new_twins)
+    proved require kept_no_new_twins
 
     booked_sites_stay =
       sites.all_changes(before.sites, (id, _, _) => sites.has(id) or not after.has_bookings(id))

@@ -32,6 +32,15 @@ test "only rangers change sites" {
   expect broken_rule("ann", state => state.sites.remove("lake")) == "only rangers change sites"
 }
 
+test "no site is given another's name" {
+  twin = Site { campground: "PINE", name: "1\u{200b}" }
+  expect broken_rule("rae", state => state.sites.put("pine", twin)) is none
+  for id in ["lake", "new"] {
+    expect broken_rule("rae", state => state.sites.put(id, twin))
+      == "no site is given another's name"
+  }
+}
+
 test "every booking has its site" {
   expect broken_rule("rae", state => state.sites.remove("pine"))
     == "a site that has bookings isn't removed"

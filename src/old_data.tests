@@ -1,0 +1,115 @@
+// Starts the server on data that the earlier program could save, and that no request can make now.
+import time { Date }
+import server/members
+import server/private_rows { Private }
+import server/rules
+import server/saved_state { Tx }
+import server/scenarios { TestClient, start }
+import server/store
+import ./main
+import ./nights { Night, Stay }
+import ./scenes { first_ranger, is_refused, post_site, ranger_settings, rename_site, log_in }
+import ./state { Booking, Site }
+
+with scenarios
+
+// The server's tables, without its rules.
+type EarlierState {
+  sites: store.Table<Text, Site> = store.Table(),
+  bookings: store.Table<(Text, Text), Private<Booking>> = store.Table(),
+}
+
+EarlierState is store.Tables
+
+EarlierState is saved_state.Stored {
+  keeps_members = true
+  fn rules(_before: EarlierState, _after: EarlierState, edit _tx: Tx) {}
+}
+
+const earlier_database = saved_state.Database<EarlierState>.new()
+
+// The booking has the same id as its site.
+fn EarlierState.book(edit self, camper: Str, site: Str, check_in: Str, check_out: Str) {
+  stay = Stay { check_in: night(check_in), check_out: night(check_out) }
+  @bookings.put((camper, site), Private(camper, Booking { site, stay }))
+}
+
+fn night(date: Str) -> Night { Date.parse(date)?.day_number() else panic("that's a date") }
+
+fn save_old_data() {
+  with saved_state.Store = earlier_database.open() {
+    password = members.hash_password("ann password", earlier_database)
+    earlier_database.change(rules.no_caller(), (state, tx) => {
+      state.sites.put("first", Site { campground: "Pine", name: "1" })
+      state.sites.put("twin", Site { campground: "Pine", name: "1\u{200b}" })
+      state.sites.put("blank", Site { campground: "\u{feff}", name: "\u{200b}" })
+
+      ann = members.add_account(edit tx, "ann", password, earlier_database)
+      state.book(ann.id, "first", "2027-03-05", "2027-03-07")
+      state.book(ann.id, "twin", "2027-03-05", "2027-03-07")
+      state.book(ann.id, "blank", "2027-03-05", "2027-03-07")
+    })
+  }
+}
+
+fn either_program() -> u8 {
+  if Env.get("BUILD") != "earlier" { return main.main() }
+  save_old_data() catch e {
+    Log.line("{e}")
+    return 1
+  }
+
+  0
+}
+
+// The scene is given Ann, whose bookings they all are.
+fn with_old_data(scene: fn(TestClient)) {
+  scenarios.run(either_program, autostart: false, settings: ranger_settings, () => {
+    start(["BUILD=earlier"])
+    start(["BUILD=current"])
+    scene(log_in("ann"))
+  })
+}
+
+test "sites with twin or blank names load, and keep their bookings" {
+  with_old_data(ann => {
+    (sites, bookings) = (ann.get("/sites"), ann.get("/bookings"))
+    expect sites.int_at("sites.size") == 3 and bookings.int_at("bookings.size") == 3
+    for i, (id, name) in [("blank", "\u{200b}"), ("first", "1"), ("twin", "1\u{200b}")] {
+      expect sites.text_at("sites.{i}.id") == id and sites.text_at("sites.{i}.name") == name
+      expect bookings.text_at("bookings.{i}.site") == id
+    }
+  })
+}
+
+test "a site with a twin or blank name can be closed, reopened or given a free name" {
+  id = each("first", "twin", "blank")
+  with_old_data(ann => {
+    ranger = first_ranger()
+    expect ranger.patch("/sites/{id}", `{"is_open":false}`).json_at("is_open") == "false"
+    expect ranger.patch("/sites/{id}", `{"is_open":true}`).json_at("is_open") == "true"
+    expect rename_site(ranger, id, "1b").status() == 200
+    expect ranger.patch("/sites/{id}", `{"campground":"Lake"}`).status() == 200
+    expect ann.get("/bookings/{id}").text_at("site") == id
+  })
+}
+
+test "old twin and blank names don't let a ranger make more" {
+  with_old_data(_ => {
+    ranger = first_ranger()
+    expect is_refused(post_site(ranger, "Pine", "1\u{200b}"), "site_exists")
+    expect is_refused(rename_site(ranger, "twin", "1"), "site_exists")
+    expect post_site(ranger, "\u{feff}", "2").status() == 400
+    expect rename_site(ranger, "blank", "\u{ad}").status() == 400
+
+    expect rename_site(ranger, "twin", "1b").status() == 200
+    expect is_refused(rename_site(ranger, "twin", "1\u{200b}"), "site_exists")
+  })
+}
+
+test "a page of sites can end between twins" {
+  with_old_data(ann => {
+    next = ann.get("/sites?limit=2").text_at("next")
+    expect ann.get("/sites?from={next}").text_at("sites.0.id") == "twin"
+  })
+}
