@@ -20,17 +20,18 @@ owner's logins. Have a ranger set the time zone before anyone books, since it's 
     rae=$(curl -s $api/login --json '{"name":"rae","password":"a long password"}' | field token)
     ann=$(curl -s $api/join --json '{"name":"ann","password":"another password"}' | field token)
     site=$(curl -s $api/sites --oauth2-bearer $rae --json '{"campground":"Pine","name":"1"}' | field id)
+    year=$(($(date +%Y) + 1))
     curl $api/bookings --oauth2-bearer $ann \
-      --json '{"site":"'$site'","check_in":"2035-07-01","check_out":"2035-07-11"}'
+      --json '{"site":"'$site'","check_in":"'$year'-07-01","check_out":"'$year'-07-11"}'
     curl $api/bookings --oauth2-bearer $ann \
-      --json '{"site":"'$site'","check_in":"2035-07-12","check_out":"2035-07-18"}'
+      --json '{"site":"'$site'","check_in":"'$year'-07-12","check_out":"'$year'-07-18"}'
 
-The first booking gets 201, and the second gets 409:
+The first booking gets 201, and the second gets 409, with next year in place of YEAR:
 
     {"error":"over_limit",
      "message":"these nights would go over the limit of 14, and the count starts over only after 7 nights away",
-     "nights":["2035-07-16","2035-07-17"],
-     "run":{"first_night":"2035-07-01","last_night":"2035-07-17","night_count":16}}
+     "nights":["YEAR-07-16","YEAR-07-17"],
+     "run":{"first_night":"YEAR-07-01","last_night":"YEAR-07-17","night_count":16}}
 
 ## Routes
 

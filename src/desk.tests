@@ -6,13 +6,13 @@ test "a camper has at most 1,000 bookings that haven't ended" {
   state.sites.put("pine", Site { campground: "Pine", name: "1" })
   ann = access.writer_for(saved_state.fake_tx("ann", Moment.epoch()))
   for i in 0..1000 {
-    state.bookings.put(ann.key("{i}"), Private("ann", one_night(2 * i)))
+    state.bookings.put(ann.key("{i}"), Private("ann", Booking { ..one_night(2 * i), site: "lake" }))
   }
 
   today = Today { tonight: 0, last_begun: 0 }
-  expect save(edit state, ann, "new", one_night(5000), today) == :too_many_bookings
-  expect save(edit state, ann, "999", one_night(6000), today) is none
-  expect save(edit state, ann, "new", one_night(5000), Today { ..today, tonight: 1 }) is none
+  expect save(edit state, ann, "new", one_night(500), today) == :too_many_bookings
+  expect save(edit state, ann, "999", one_night(600), today) is none
+  expect save(edit state, ann, "new", one_night(500), Today { ..today, tonight: 1 }) is none
 }
 
 fn one_night(night: Night) -> Booking {

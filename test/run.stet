@@ -14,6 +14,7 @@ data Session is Json { token: Text }
 data Added is Json { id: Text }
 data Limit is Json { max_nights: Int, nights_away: Int }
 data Booking is Json { site: Text, check_in: Date, check_out: Date, guest: Text }
+data Page is Json { bookings: List<Booking>, next: Text? }
 
 const longest_stay = 366
 const most_bookings = 1000
@@ -47,14 +48,32 @@ fn set_limit(ranger: web.Client, limit: Limit) {
   _ = ranger.request("/limit", web.Request { method: "PUT", body: :json(json.encode(limit)) })
 }
 
-// Asks for `size` nights, from `first` days after the start of the year 3000.
-fn book(camper: web.Client, site: Str, first: Int, size: Int) -> web.Response {
-  check_in = Date.of(3000, 1, 1)?.plus_days(first) else panic("that's a date")
+fn add_site(ranger: web.Client, campground: Str, name: Str) -> Text {
+  form = json.object().put("campground", campground).put("name", name).finish()
+  ranger.post_json<Added>("/sites", form).id
+}
+
+// A booking of `size` nights, from `first` days after today.
+fn booking(site: Str, today: Date, first: Int, size: Int) -> Booking {
+  check_in = today.plus_days(first) else panic("that's a date")
   check_out = check_in.plus_days(size) else panic("that's a date")
-  form = json.encode(Booking { site, check_in, check_out, guest: "g".repeat(200) })
+  Booking { site, check_in, check_out, guest: "g".repeat(200) }
+}
+
+fn book(camper: web.Client, wanted: Booking) -> web.Response {
+  form = json.encode(wanted)
   :response(reply) = camper.send("/bookings", web.Request { method: "POST", body: :json(form) })
     else panic("the server didn't answer")
   reply
+}
+
+fn list_bookings(camper: web.Client) -> List<Booking> {
+  var bookings = List<Booking>(), cursor = ""
+  loop {
+    page = camper.get_json<Page>("/bookings?limit=200&from={cursor}")
+    bookings.extend(page.bookings)
+    cursor = page.next else return bookings
+  }
 }
 
 fn expect_refusal(reply: web.Response, code: Str) {
@@ -63,43 +82,53 @@ fn expect_refusal(reply: web.Response, code: Str) {
   }
 }
 
-fn race_for_one_site(site: Str) {
+fn race_for_one_site(site: Str, today: Date) {
   campers = ["ann", "bo", "cy", "di", "ed", "flo"].map(name => signed_in("/join", name))
   for round in 1..=20 {
-    statuses = tasks.map_index(campers.size, i => book(campers[i], site, -30 * round, 1 + i).status)
+    statuses = tasks.map_index(
+      campers.size,
+      i => book(campers[i], booking(site, today, 30 * round, 1 + i)).status,
+    )
     if statuses.sorted() != [201, 409, 409, 409, 409, 409] {
       panic("a race didn't have one winner")
     }
   }
 }
 
-fn book_the_most(camper: web.Client, ranger: web.Client, site: Str) {
+// Each booking is on a site of its own, so that they all fit within 730 days.
+fn book_the_most(camper: web.Client, ranger: web.Client, today: Date) -> List<Booking> {
   set_limit(ranger, Limit { max_nights: longest_stay, nights_away: 1 })
+  var confirmed = List<Booking>()
   for i in 0..most_bookings {
-    if book(camper, site, i * (longest_stay + 1), longest_stay).status != 201 {
-      panic("a booking within the limit was refused")
-    }
+    wanted = booking(add_site(ranger, "Lake", "{i}"), today, 10, longest_stay)
+    if book(camper, wanted).status != 201 { panic("a booking within the limit was refused") }
+    confirmed.push(wanted)
   }
 
-  expect_refusal(book(camper, site, -5, 1), "too_many_bookings")
+  confirmed
 }
 
 fn main() {
   var server = start()
   (ranger, camper) = (signed_in("/login", "rae"), signed_in("/join", "gus"))
-  site = ranger.post_json<Added>("/sites", `{"campground": "Pine", "name": "1"}`).id
-  race_for_one_site(site)
-  book_the_most(camper, ranger, site)
+  today = Date.from_day_number(Clock.now().seconds() / 86_400)
+  site = add_site(ranger, "Pine", "1")
+  race_for_one_site(site, today)
+  confirmed = book_the_most(camper, ranger, today)
+  expect_refusal(book(camper, booking(site, today, 5, 1)), "too_many_bookings")
 
   _ = exec.stop(server, :kill, 0s)
   server = start()
 
-  // Every booking is really on the disk, and under this limit they all make one run.
-  set_limit(ranger, Limit { max_nights: 1, nights_away: 2 })
-  refused = book(camper, site, -1, 1)
-  expect_refusal(refused, "over_limit")
-  if refused.json().at("run").at("night_count").int() != most_bookings * longest_stay + 1 {
+  if list_bookings(camper).sorted_by(it => it.site[..]) != confirmed.sorted_by(it => it.site[..]) {
     panic("a booking is lost")
+  }
+
+  set_limit(ranger, Limit { max_nights: 1, nights_away: 2 })
+  refused = book(camper, booking(site, today, 9, 1))
+  expect_refusal(refused, "over_limit")
+  if refused.json().at("run").at("night_count").int() != longest_stay + 1 {
+    panic("the run has the wrong count")
   }
 
   // On Windows, :term is a kill.
