@@ -21,6 +21,10 @@ pub spec fn is_answer_to_save(
   } else if any night: Night { gains_past(state, key, wanted, today, night) } {
     answer is some(:in_the_past(nights))
       and are_just(nights, night => gains_past(state, key, wanted, today, night))
+  } else if any night: Night { gains_too_far(state, key, wanted, today, night) } {
+    answer is some(:too_far_ahead(nights, last_allowed))
+      and are_just(nights, night => gains_too_far(state, key, wanted, today, night))
+      and last_allowed == today.tonight + 730
   } else if goes_over(state, key, wanted.stay) {
     answer is some(:over_limit(limit, found))
       and limit == state.limit
@@ -55,7 +59,8 @@ pub spec fn is_answer_to_cancel(
 }
 
 // The answers above could be so strict that nobody got to camp. So this says, in terms of the
-// calendar alone, that a newcomer gets any free nights to come on an open site, up to the cap.
+// calendar alone, that a newcomer gets any free nights in the next 730 days on an open site, up to
+// the cap.
 pub proof fn a_newcomer_gets_a_free_site(
   answer: Refusal?,
   state: State,
@@ -66,6 +71,7 @@ pub proof fn a_newcomer_gets_a_free_site(
   require is_answer_to_save(answer, state, key, wanted, today)
   require every id: Text { state.booking_at((key.0, id)) is none }
   require wanted.stay.check_in >= today.tonight
+  require wanted.stay.check_out - 1 <= today.tonight + 730
   require wanted.stay.check_out - wanted.stay.check_in <= state.limit.max_nights
   require state.sites.row(wanted.site)?.is_open == true
   require every night: Night {
@@ -108,6 +114,16 @@ pub spec fn gains_past(
   night: Int,
 ) -> Bool {
   gains(state, key, wanted, night) and night < today.tonight
+}
+
+pub spec fn gains_too_far(
+  state: State,
+  key: (Text, Text),
+  wanted: Booking,
+  today: Today,
+  night: Int,
+) -> Bool {
+  gains(state, key, wanted, night) and night > today.tonight + 730
 }
 
 pub spec fn gains_on_closed_site(state: State, key: (Text, Text), wanted: Booking) -> Bool {

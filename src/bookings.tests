@@ -1,8 +1,8 @@
 import tasks
 import server/scenarios { TestClient, anonymous, day, move_clock }
 import ./scenes {
-  add_site, book, booked, booking_form, date, put_limit, first_ranger, is_refused, refuses_nights,
-  sign_up, with_server,
+  add_site, book, booked, booking_form, date, put_limit, first_ranger, is_refused, put_time_zone,
+  refuses_dates, refuses_nights, sign_up, with_server,
 }
 
 with scenarios
@@ -205,5 +205,39 @@ test "whatever fails, a change or a cancellation is all or nothing, and is kept 
     var taken: List<Int> = if has_moved { [3, 4, 8] } else { [2, 3, 8] }
     if not has_left { taken.insert(2, 6) }
     expect refuses_nights(book(bo, site, 2, 9), "site_taken", taken)
+  })
+}
+
+test "the last night that can be booked is 730 days ahead, for rangers too" {
+  with_server(() => {
+    (ann, ranger) = (sign_up("ann"), first_ranger())
+    site = add_site(ranger, "Pine", "1")
+    expect date(731) == "2029-02-28"
+    for camper in [ann, ranger] {
+      refused = book(camper, site, 730, 734)
+      expect refuses_dates(refused, "too_far_ahead", ["2029-03-01", "2029-03-02"])
+      expect refused.text_at("message") == "the last night that can be booked is 2029-02-28"
+    }
+
+    // This is over the limit too.
+    expect refuses_nights(book(ann, site, 704, 733), "too_far_ahead", [732])
+
+    path = booked(ann, site, 730, 732)
+    longer = `{"check_out":"2029-03-02"}`
+    move_clock(14h + 59m)  // It's 23:59.
+    expect refuses_nights(ann.patch(path, longer), "too_far_ahead", [732])
+    move_clock(1m)
+    expect ann.patch(path, longer).status() == 200
+  })
+}
+
+test "the 730 days are counted from the date at the campgrounds" {
+  with_server(() => {
+    (ann, ranger) = (sign_up("ann"), first_ranger())
+    site = add_site(ranger, "Pine", "1")
+
+    // It's 23:00 on February 28 there.
+    expect put_time_zone(ranger, "Pacific/Honolulu").status() == 200
+    expect refuses_nights(book(ann, site, 730, 732), "too_far_ahead", [731])
   })
 }

@@ -17,6 +17,7 @@ pub const max_upcoming_bookings = 1000
 pub type Refusal =
   | already_begun(List<Night>)
   | in_the_past(List<Night>)
+  | too_far_ahead(nights: List<Night>, last_allowed: Night)
   | over_limit(Limit, Overrun)
   | too_many_bookings
   | no_such_site
@@ -36,6 +37,7 @@ pub fn save(edit state: State, camper: Camper, id: Str, wanted: Booking, today: 
   claim if (old state).has_no_double_booking() { state.has_no_double_booking() }
   claim state.keeps_limit_since(old state)
   claim state.keeps_begun_nights_since(old state, today)
+  claim state.keeps_window_since(old state, today)
 
   current = camper.find(state, id)
   gained = nights_gained(current, wanted)
@@ -43,6 +45,7 @@ pub fn save(edit state: State, camper: Camper, id: Str, wanted: Booking, today: 
   // The limit comes before the site, since trying another site wouldn't help with it.
   refusal = begun_refusal(current?.stay, wanted.stay, today)
     else past_refusal(gained, today)
+    else window_refusal(gained, today)
     else limit_refusal(state, camper, id, wanted.stay)
     else quota_refusal(state, camper, id, today)
     else site_refusal(state, wanted.site, gained)
@@ -71,6 +74,7 @@ pub fn cancel(edit state: State, camper: Camper, id: Str, today: Today) -> Refus
   claim if (old state).has_no_double_booking() { state.has_no_double_booking() }
   claim state.keeps_limit_since(old state)
   claim state.keeps_begun_nights_since(old state, today)
+  claim state.keeps_window_since(old state, today)
 
   refusal = begun_refusal(camper.booking(state, id).stay, none, today)
   if refusal is none { state.bookings.remove(camper.key(id)) }
@@ -123,6 +127,21 @@ fn past_refusal(gained: [Night], today: Today) -> Refusal? {
 
   past = gained.filter(night => today.is_past(night))
   if past.is_empty() { none } else { :in_the_past(past) }
+}
+
+fn window_refusal(gained: [Night], today: Today) -> Refusal? {
+  proved require is_in_order(gained)
+  claim if gained.any(night => night > today.tonight + 730) {
+    result is some(:too_far_ahead(nights, last_allowed))
+      and are_just(nights, night => gained.has(night) and night > today.tonight + 730)
+      and last_allowed == today.tonight + 730
+  } else {
+    result is none
+  }
+
+  too_far = gained.filter(night => today.is_too_far(night))
+  if too_far.is_empty() { return none }
+  :too_far_ahead(nights: too_far, last_allowed: today.last_bookable())
 }
 
 fn limit_refusal(state: State, camper: Camper, id: Str, wanted: Stay) -> Refusal? {

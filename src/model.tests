@@ -11,7 +11,9 @@ import ./scenes {
 type OneOfTwo = Int where 0 <= it <= 1
 type Day = Int where 1 <= it <= 12
 type Few = Int where 1 <= it <= 4
-data Wish { site: OneOfTwo, first: Day, size: Few }
+
+// A wish that `is_far` is for days around the last that can be booked.
+data Wish { site: OneOfTwo, day: Day, size: Few, is_far: Bool }
 
 // None of these changes its clocks in March 2027.
 table Zone | title: Str         | hours_ahead: Int {
@@ -47,9 +49,14 @@ type Model {
 }
 
 const names = ["ann", "bo"]
-const calendar = List.filled_by(20, i => i + 1)
+const far_offset = 724
+const calendar = List.filled_by(20, i => i + 1) + List.filled_by(20, i => far_offset + i + 1)
 
-fn Wish.has(self, night: Int) -> Bool { @first <= night < @first + @size }
+fn Wish.first(self) -> Int {
+  if @is_far { far_offset + @day } else { @day }
+}
+
+fn Wish.has(self, night: Int) -> Bool { @first() <= night < @first() + @size }
 
 fn is_camping(rows: [Row], camper: Int, night: Int) -> Bool {
   rows.any(row => row.camper == camper and row.wish.has(night))
@@ -104,6 +111,7 @@ fn Model.apply(edit self, camper: Int, old_row: Row?, new_row: Row?) -> Refused?
   reasons = [
     Refused { code: "already_begun", nights: dropped.filter(night => @begun.has(night)) },
     Refused { code: "in_the_past", nights: gained.filter(night => night < today) },
+    Refused { code: "too_far_ahead", nights: gained.filter(night => night - today > 730) },
     Refused {
       code: "over_limit",
       nights: if run.is_empty() { [] } else { run[@max_nights..] },
@@ -163,7 +171,7 @@ fn listed_booking(page: Reply, at: Str) -> Text {
 
 fn Row.listed(self, sites: [Text]) -> Text {
   id = @path.trim_prefix("/bookings/")
-  "{id} {sites[@wish.site]} {date(@wish.first)} {date(@wish.first + @wish.size)}"
+  "{id} {sites[@wish.site]} {date(@wish.first())} {date(@wish.first() + @wish.size)}"
 }
 
 fn Model.compare_own_list(self, client: TestClient, camper: Int, sites: [Text]) {
@@ -195,7 +203,7 @@ fn Model.compare_free_sites(self, client: TestClient, first: Int, size: Int, sit
     == free.map(site => sites[site])
 }
 
-fn Wish.form(self, sites: [Text]) -> Text { booking_form(sites[@site], @first, @first + @size) }
+fn Wish.form(self, sites: [Text]) -> Text { booking_form(sites[@site], @first(), @first() + @size) }
 
 fn compare(actions: [Action]) {
   with_server(() => {
@@ -249,8 +257,8 @@ fn compare(actions: [Action]) {
       for row in model.rows {
         shown = campers[row.camper].get(row.path)
         expect shown.text_at("site") == sites[row.wish.site]
-          and shown.text_at("check_in") == date(row.wish.first)
-          and shown.text_at("check_out") == date(row.wish.first + row.wish.size)
+          and shown.text_at("check_in") == date(row.wish.first())
+          and shown.text_at("check_out") == date(row.wish.first() + row.wish.size)
       }
 
       // Each step looks at one part of the calendar, and the end looks at all of it.
@@ -275,12 +283,13 @@ test "the server agrees with a plain list of bookings" (actions: Actions) with s
 // other's way.
 test "they still agree when the campgrounds are busy" with scenarios {
   set_time_limit(120s)
-  var rng = random.new(each(0..6))
-  compare(List.filled_by(144, _ => busy_action(edit rng)))
+  seed = each(0..8)
+  var rng = random.new(seed)
+  compare(List.filled_by(144, _ => busy_action(edit rng, is_far: seed >= 6)))
 }
 
-fn busy_action(edit rng: random.Rng) -> Action {
-  wish = Wish { site: rng.below(2), first: 1 + rng.below(12), size: 1 + rng.below(4) }
+fn busy_action(edit rng: random.Rng, is_far: Bool) -> Action {
+  wish = Wish { site: rng.below(2), day: 1 + rng.below(12), size: 1 + rng.below(4), is_far }
   match rng.below(48) {
     0 => :crash
     1..=2 => :wait_half_a_day

@@ -1,14 +1,18 @@
 // Starts the server on data that the earlier program could save, and that no request can make now.
+import json
 import time { Date }
 import server/members
 import server/private_rows { Private }
 import server/rules
 import server/saved_state { Tx }
-import server/scenarios { TestClient, start }
+import server/scenarios { TestClient, day, move_clock, start }
 import server/store
 import ./main
 import ./nights { Night, Stay }
-import ./scenes { first_ranger, is_refused, post_site, ranger_settings, rename_site, log_in }
+import ./scenes {
+  add_site, first_ranger, is_refused, log_in, post_site, ranger_settings, refuses_dates,
+  rename_site,
+}
 import ./state { Booking, Site }
 
 with scenarios
@@ -45,7 +49,7 @@ fn save_old_data() {
       state.sites.put("blank", Site { campground: "\u{feff}", name: "\u{200b}" })
 
       ann = members.add_account(edit tx, "ann", password, earlier_database)
-      state.book(ann.id, "first", "2027-03-05", "2027-03-07")
+      state.book(ann.id, "first", "2035-07-01", "2035-07-11")
       state.book(ann.id, "twin", "2027-03-05", "2027-03-07")
       state.book(ann.id, "blank", "2027-03-05", "2027-03-07")
     })
@@ -111,5 +115,29 @@ test "a page of sites can end between twins" {
   with_old_data(ann => {
     next = ann.get("/sites?limit=2").text_at("next")
     expect ann.get("/sites?from={next}").text_at("sites.0.id") == "twin"
+  })
+}
+
+test "a booking that's too far ahead can be renamed, shortened or canceled, but gains no night" {
+  with_old_data(ann => {
+    path = "/bookings/first"
+    expect ann.patch(path, `{"guest":"Al"}`).status() == 200
+    expect ann.patch(path, `{"check_out":"2035-07-04"}`).status() == 200
+
+    lengthened = ann.patch(path, `{"check_out":"2035-07-05"}`)
+    expect refuses_dates(lengthened, "too_far_ahead", ["2035-07-04"])
+
+    lake = add_site(first_ranger(), "Lake", "1")
+    moved = ann.patch(path, json.object().put("site", lake).finish())
+    expect refuses_dates(moved, "too_far_ahead", ["2035-07-01", "2035-07-02", "2035-07-03"])
+    expect ann.delete(path).status() == 204
+  })
+}
+
+test "a booking that's too far ahead counts toward the limit" {
+  with_old_data(_ => {
+    move_clock(day * (night("2035-06-30") - night("2029-02-28")))
+    form = `{"site":"first","check_in":"2035-06-26","check_out":"2035-07-01"}`
+    expect refuses_dates(log_in("ann").post("/bookings", form), "over_limit", ["2035-07-10"])
   })
 }

@@ -5,8 +5,8 @@ import error
 import server/http { Response }
 import ./access { Camper }
 import ./answers {
-  drops_begun, gains, gains_on_closed_site, gains_past, gains_taken, goes_over, is_answer_to_save,
-  is_overrun, is_past_quota, is_promised_to_anyone, would_be_streak, would_camp,
+  drops_begun, gains, gains_on_closed_site, gains_past, gains_taken, gains_too_far, goes_over,
+  is_answer_to_save, is_overrun, is_past_quota, is_promised_to_anyone, would_be_streak, would_camp,
 }
 import ./bookings { BookingForm, BookingView }
 import ./desk { Refusal }
@@ -148,6 +148,10 @@ proof fn same_answer_to_save(
   }
 
   prove every night: Night {
+    gains_too_far(one, key, wanted, today, night) == gains_too_far(other, key, wanted, today, night)
+  }
+
+  prove every night: Night {
     gains_taken(one, key, wanted, night) == gains_taken(other, key, wanted, night)
   }
 
@@ -158,6 +162,7 @@ proof fn same_answer_to_save(
   match (first, second) {
     (some(:already_begun(a)), some(:already_begun(b)))
         | (some(:in_the_past(a)), some(:in_the_past(b)))
+        | (some(:too_far_ahead(a, _)), some(:too_far_ahead(b, _)))
         | (some(:site_taken(a)), some(:site_taken(b))) => {
       same_members_sorted(a, b, (x, y) => x < y)
     }

@@ -30,6 +30,11 @@ fn view(refusal: Refusal) -> RefusalView {
       message: "these nights are in the past",
       nights: dates(nights),
     }
+    :too_far_ahead(nights, last_allowed) => RefusalView {
+      error: "too_far_ahead",
+      message: "the last night that can be booked is {Date.from_day_number(last_allowed)}",
+      nights: dates(nights),
+    }
     :over_limit(limit, overrun) => RefusalView {
       error: "over_limit",
       message: "these nights would go over the limit of {limit.max_nights}, and the count starts "

@@ -79,5 +79,9 @@ pub fn booked(camper: TestClient, site: Str, check_in: Int, check_out: Int) -> T
 
 // Whether this is a refusal that names just these nights.
 pub fn refuses_nights(reply: Reply, code: Str, days: [Int]) -> Bool {
-  is_refused(reply, code) and reply.json_at("nights") == json.encode(days.map(day => date(day)))
+  refuses_dates(reply, code, days.map(day => date(day)))
+}
+
+pub fn refuses_dates(reply: Reply, code: Str, dates: [Text]) -> Bool {
+  is_refused(reply, code) and reply.json_at("nights") == json.encode(dates)
 }

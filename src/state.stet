@@ -178,6 +178,15 @@ pub spec fn State.keeps_begun_nights_since(self, before: State, today: Today) ->
   }
 }
 
+// Whether each booking already had, on the same site, any night of its that's over 730 days ahead.
+pub spec fn State.keeps_window_since(self, before: State, today: Today) -> Bool {
+  every key: (Text, Text), site: Text, night: Night {
+    if night > today.tonight + 730 and @is_promised(key, site, night) {
+      before.is_promised(key, site, night)
+    }
+  }
+}
+
 pub proof fn a_new_store_has_no_double_booking(state: State) {
   claim if state.bookings.size() == 0 { state.has_no_double_booking() }
 }
@@ -192,11 +201,12 @@ pub State is saved_state.Stored {
     today = before.today(tx.now)
 
     // These are proved of every route. As the server runs, the first is checked by the index
-    // `night_and_site`, and the others by `within_limit` and `keeps_begun_nights` below.
+    // `night_and_site`, and the others by `within_limit`, `keeps_begun_nights` and `within_window`.
     if not tx.skips_proof {
       proved require if before.has_no_double_booking() { after.has_no_double_booking() }
       proved require after.keeps_limit_since(before)
       proved require after.keeps_begun_nights_since(before, today)
+      proved require after.keeps_window_since(before, today)
     }
 
     // A new field won't compile until it's listed here.
@@ -258,5 +268,14 @@ pub State is saved_state.Stored {
     })
 
     tx.guard_rule("a night that has begun stays on the count", keeps_begun_nights)
+
+    within_window = bookings.all_changes(before.bookings, (_, old_row, new_row) => {
+      booking = opened(new_row else return true, camper)
+      earlier = old_row.map(row => opened(row, camper))
+      held = if earlier?.site == booking.site { earlier?.stay } else { none }
+      not booking.stay.nights_outside(held).any(night => today.is_too_far(night))
+    })
+
+    tx.guard_rule("nobody gains a night that's too far ahead", within_window)
   }
 }

@@ -82,6 +82,25 @@ test "nobody gets a night that's over the limit" {
   expect broken_rule("ann", state => put_booking(edit state, "ann", "first", 10, 25)) == rule
 }
 
+test "nobody gains a night that's too far ahead" {
+  rule = "nobody gains a night that's too far ahead"
+  user = each("ann", "rae")
+  expect broken_rule(user, state => put_booking(edit state, user, "new", 729, 731)) is none
+  expect broken_rule(user, state => put_booking(edit state, user, "new", 729, 732)) == rule
+
+  var before = State {}
+  before.sites.put("pine", Site { campground: "Pine", name: "1" })
+  before.sites.put("lake", Site { campground: "Lake", name: "1" })
+  put_booking(edit before, user, "far", 900, 905)
+  expect rule_broken_from(before, user, state => put_booking(edit state, user, "far", 901, 904))
+    is none
+  expect rule_broken_from(before, user, state => put_booking(edit state, user, "far", 899, 904))
+    == rule
+
+  moved = Private(user, Booking { site: "lake", stay: Stay { check_in: 900, check_out: 905 } })
+  expect rule_broken_from(before, user, state => state.bookings.put((user, "far"), moved)) == rule
+}
+
 test "only rangers change the time zone" {
   expect broken_rule("rae", state => state.time_zone = "Asia/Tokyo") is none
   expect broken_rule("ann", state => state.time_zone = "Asia/Tokyo")

@@ -9,6 +9,9 @@ pub type ZoneName = Text
 // a camper could cancel each night once they had settled in, and never have one counted.
 const check_out_hour = 12
 
+// Otherwise a stranger could fill the store with nights that are centuries away.
+const most_days_ahead = 730
+
 // No zone's clocks are further ahead of UTC than this.
 const most_hours_ahead = 14
 
@@ -37,6 +40,10 @@ pub fn Today.at(now: Moment, zone_name: ZoneName) -> Today {
 }
 
 pub fn Today.is_past(self, night: Night) -> Bool { night < @tonight }
+
+pub fn Today.last_bookable(self) -> Int { @tonight + most_days_ahead }
+
+pub fn Today.is_too_far(self, night: Night) -> Bool { night > @last_bookable() }
 
 pub fn Today.has_begun(self, night: Night) -> Bool { night <= @last_begun }
 
