@@ -3,8 +3,8 @@
 import server/scenarios { Reply, TestClient, anonymous, move_clock }
 import server/two_worlds
 import ./scenes {
-  add_site, book, booked, booking_form, date, first_ranger, put_limit, refuses_nights, sign_up,
-  with_server,
+  add_site, book, booked, booking_form, date, first_ranger, post_password, put_limit,
+  refuses_nights, sign_up, with_server,
 }
 
 with scenarios
@@ -45,6 +45,7 @@ fn bo_cant_tell_apart(first: fn(Neighbors) -> Reply, second: fn(Neighbors) -> Re
 
     expect bo.delete("/sites/{pine}").status() == 403
     expect anonymous().delete("/sites/{pine}").status() == 401
+    expect post_password(bo, "ann password", "a new password").status() == 403
 
     // A full last page mustn't show whether other rows follow it.
     next = bo.get("/bookings?limit=1").text_at("next")

@@ -1,5 +1,8 @@
 // Signing up and logging in. There's no way to delete an account, since signing up again under the
 // same name would then start a camper's count over.
+import error
+import unicode
+import server/account
 import server/http { Anyone, NoLimit, Request, Response, SignedIn }
 import server/members
 import server/verbs { Verbs }
@@ -12,6 +15,7 @@ pub fn add_routes(edit router: http.Router<Text>) {
   router.with(members.slow, group => {
     group.write("POST /join", join)
     group.write("POST /login", log_in)
+    group.write("POST /password", change_password)
   })
 }
 
@@ -26,4 +30,33 @@ fn log_in(_: Anyone<NoLimit>, request: Request) -> Response {
 
 fn log_out(caller: SignedIn<Text>, request: Request) -> Response {
   members.log_out(request, caller, database)
+}
+
+// This ends all of the account's tokens, and the reply has a new one.
+fn change_password(caller: SignedIn<Text>, request: Request) -> Response {
+  password = account.password_in(request)
+  new_password = account.password_in(request, "new_password")
+  refuse_name_as_new_password(caller, request)
+  members.new_password(request, caller, password, new_password, database, (_, member) => {
+    member.to_response()
+  })
+}
+
+// server/members applies all of joining's rules to a new password, except for this one.
+fn refuse_name_as_new_password(caller: SignedIn<Text>, request: Request) {
+  member = database.members().get(caller.id) else panic("accounts are never deleted")
+
+  // `text_in` fails on a NUL, which a password may have and a name can't.
+  typed = account.text_in(request, "new_password") catch error.Error { status: 400, .. } { return }
+  error.check(
+    without_case(typed) != without_case(member.name),
+    "the password can't be the name that you sign in with",
+    code: "bad_password",
+  )
+}
+
+// This is how joining compares the two. `unicode.name_key` would miss the Turkish forms of i.
+fn without_case(text: Str) -> Text {
+  folded = unicode.fold_simple(unicode.nfc(unicode.trim(text)))
+  folded.replace("ß", "ss").replace("İ", "i").replace("ı", "i")
 }

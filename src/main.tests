@@ -3,12 +3,15 @@ import json
 import server/access_test { Customer }
 import server/request_search
 import server/scenarios
-import ./scenes { add_site, book, booked, first_ranger, log_in, put_limit, sign_up, with_server }
+import ./scenes {
+  add_site, book, booked, first_ranger, log_in, post_password, put_limit, sign_up, with_server,
+}
 
 with scenarios
 
 fn set_up_camper(name: Str) -> Customer {
-  (camper, spare, ranger) = (sign_up(name), log_in(name), first_ranger())
+  expect post_password(sign_up(name), "{name} password", "{name} password").status() == 200
+  (camper, spare, ranger) = (log_in(name), log_in(name), first_ranger())
   site = add_site(ranger, "Pine", "{name.size}")
   closed = json.object()
     .put("campground", "Lake")

@@ -18,6 +18,11 @@ pub fn log_in(name: Str) -> TestClient {
     .with_login(anonymous().post("/login", "name={name}&password={name}+password", :form))
 }
 
+pub fn post_password(client: TestClient, password: Str, new_password: Str) -> Reply {
+  form = json.object().put("password", password).put("new_password", new_password).finish()
+  client.post("/password", form)
+}
+
 pub fn first_ranger() -> TestClient { log_in("rae") }
 
 pub fn post_site(client: TestClient, campground: Str, name: Str) -> Reply {
