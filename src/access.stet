@@ -28,11 +28,11 @@ pub fn Camper.id(self) -> Str { @reader.owner }
 // The key of one of the camper's bookings.
 pub fn Camper.key(self, id: Str) -> (Text, Text) { (@id(), id) }
 
-// Returns none if the booking is someone else's.
-pub fn Camper.read(self, stored: Private<Booking>) -> Booking? {
-  claim (result is not none) == (stored.owner == @reader.owner)
+// Panics if the booking is someone else's, since no camper's request should have reached it.
+pub fn Camper.read(self, stored: Private<Booking>) -> Booking {
+  claim stored.owner == @reader.owner
 
-  stored.read(@reader)
+  opened(stored, @reader)
 }
 
 pub fn Camper.find(self, state: State, id: Str) -> Booking? {

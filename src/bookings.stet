@@ -53,8 +53,7 @@ fn list(caller: SignedIn<Text>, request: Request, query: ListQuery) -> BookingLi
   database.read(request, state => {
     camper = access.camper_for(caller)
     rows = state.bookings.all().under(camper.id())
-    page =
-      rows.page(query.from, query.limit, ((_, id), stored) => view(id, try camper.read(stored)))
+    page = rows.page(query.from, query.limit, ((_, id), stored) => view(id, camper.read(stored)))
     BookingList { bookings: page.items, next: page.next }
   })
 }

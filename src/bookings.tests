@@ -30,6 +30,32 @@ test "a camper's bookings are listed in the order that they were made" {
   })
 }
 
+// Ann's rows come before Bo's and Cy's after, and a list that reaches one of them panics.
+test "paging through a camper's bookings touches nobody else's" {
+  with_server(() => {
+    (ann, bo, cy) = (sign_up("ann"), sign_up("bo"), sign_up("cy"))
+    site = add_site(first_ranger(), "Pine", "1")
+    for night in [2, 3] { _ = booked(ann, site, night, night + 1) }
+    own = [4, 5].map(night => booked(bo, site, night, night + 1))
+    for night in [6, 7] { _ = booked(cy, site, night, night + 1) }
+
+    first = bo.get("/bookings?limit=1")
+    second = bo.get("/bookings?limit=1&from={first.text_at("next")}")
+    for i, page in [first, second] {
+      expect page.int_at("bookings.size") == 1
+      expect "/bookings/{page.text_at("bookings.0.id")}" == own[i]
+    }
+
+    expect not second.body.contains(`"next"`)
+
+    // Someone else's cursor doesn't lead to their rows.
+    for other in [ann, cy] {
+      cursor = other.get("/bookings?limit=1").text_at("next")
+      expect bo.get("/bookings?limit=1&from={cursor}").body == first.body
+    }
+  })
+}
+
 test "a booking needs an open site and 1 to 366 nights" {
   with_server(() => {
     (ann, ranger) = (sign_up("ann"), first_ranger())
