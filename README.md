@@ -9,8 +9,8 @@ row with no booking. NOTES.md has the finer rules and the open questions.
     stet build
     RANGER_NAME=rae RANGER_PASSWORD='a long password' tmp/main
 
-Those two settings create the head ranger, once. A different `RANGER_PASSWORD` later is ignored, and
-the first one still works. The server listens on 127.0.0.1:8080 and saves in data/, unless you set
+Those two settings create the head ranger, once. `RANGER_PASSWORD` is ignored after that, so change
+it with `POST /password`. The server listens on 127.0.0.1:8080 and saves in data/, unless you set
 `HOST`, `PORT` or `DATA`. Set `HOSTS` to the names that it's served under. Behind a proxy, set
 `STET_BEHIND_PROXY` to `https` or `http`, or a stranger's wrong guesses will hold up the real
 owner's logins. Have a ranger set the time zone before anyone books, since it's UTC at first.
@@ -45,6 +45,7 @@ a reply's `next` as `?from=`, and up to 200 as `?limit=`. To retry a write safel
 | Anyone | `POST /join`, `POST /login` | `{name, password}`, which returns a `token` |
 | Anyone | `GET /healthz` | Whether the server is up |
 | Campers | `POST /logout` | Ends the token |
+| Campers | `POST /password` | `{password, new_password}`, which ends all their tokens and returns a new `token` |
 | Campers | `GET /sites`, `GET /sites/:id` | With `?check_in=&check_out=`, lists just the free sites |
 | Campers | `GET /limit`, `GET /time-zone` | What rangers have set |
 | Campers | `POST /bookings` | `{site, check_in, check_out}`, and optionally `guest`, a name |
@@ -56,8 +57,19 @@ a reply's `next` as `?from=`, and up to 200 as `?limit=`. To retry a write safel
 | Head ranger | `PUT DELETE /rangers/:name` | Makes an account a ranger, or a camper again |
 
 A refused booking, change or cancellation gets 409, with the first `error` that applies of
-`already_begun`, `in_the_past`, `over_limit`, `too_many_bookings`, `no_such_site`, `site_closed` and
-`site_taken`. The first three and the last list their `nights`.
+`already_begun`, `in_the_past`, `too_far_ahead`, `over_limit`, `too_many_bookings`, `no_such_site`,
+`site_closed` and `site_taken`. The first four and the last list their `nights`. The last night that
+anyone can book is 730 days after today's date at the campgrounds.
+
+Giving a site another's campground and name gets 409 `site_exists`. Names are compared without their
+case, Unicode's default ignorable characters, or control characters that aren't white space. A run of
+white space counts as one space, or as none at either end. A name that this leaves blank gets 400.
+Letters that merely look alike, such as a Latin and a Cyrillic A, still differ. Names are shown as
+they were sent.
+
+`POST /password` gets 403 for a wrong `password`, and 400 for a `new_password` that joining would
+refuse. Wrong guesses are slowed after five. After ten, the account gets one try every 30 s, and any
+other gets 429, even with the right password. If the reply is lost, log in with the new password.
 
 ## What's proved, and what's tested
 
@@ -67,6 +79,10 @@ cover the calls that return, and don't rule out a panic, which ends its request 
 **Proved of every route,** and checked again at each change before it's saved:
 - No site is promised to two bookings for the same night.
 - Nobody gains a night in a run that's over the cap, counting all of their account's bookings.
+- No booking gains a night more than 730 days ahead, or takes one to another site. Working out
+  today's date from the clock is only tested.
+- No site is added or renamed so that its campground and name compare the same as another's. Which
+  names compare the same, and that free names are accepted and blank ones refused, are only tested.
 - A night that has begun stays on its camper's count, and a new time zone doesn't reopen it. Working
   out from the clock which nights have begun is only tested, and nothing makes up for a machine
   whose clock is set back.
@@ -98,8 +114,11 @@ sites are taken. Any handler can search that index, and see whose account a book
 
 **Checked at each change:** every booking's site exists.
 
-**Only tested:** reading requests and writing replies, what the lists hold, appointing rangers, and
+**Checked on every call:** a camper's list of bookings panics if it comes to someone else's.
+
+**Only tested:** reading requests and writing replies, what the lists hold, appointing rangers,
+changing a password and ending its tokens, starting on old data with twin sites or far bookings, and
 that confirmed bookings, changes and cancellations outlast crashes and disk faults. The tests compare
 the whole server with a plain model, send requests at the same time, try each route as the wrong
 caller, and compare what a camper is sent when others' bookings differ. test/run.stet runs the built
-server on the largest account allowed.
+server on an account with the most bookings allowed, each of the longest stay.
