@@ -1,9 +1,7 @@
 # Notes
 
 ## Open questions about the spec
-- **Should rangers be able to cancel a booking, or shut an account?** We say no, since the spec only
-  lets them see bookings. But two accounts can book every site for a whole summer within the limit,
-  and nobody could undo it. Nor can anyone free the site of a camper who has lost their password.
+None.
 
 ## Rules that must always hold
 1. No site is promised to two campers for the same night, even when requests arrive together.
@@ -12,14 +10,20 @@
 4. A refused request leaves every booking as it was, and a confirmed booking is never lost.
 5. A night that has begun stays on the camper's count, even if rangers then change the time zone.
    This trusts the machine's clock: if that's set back, nights that had begun may be open again.
-6. Only I can change or cancel my bookings, and only I and the rangers can see them. Other campers
-   learn only which sites are taken on which nights. Listing mine never touches anyone else's.
-7. Only rangers change the sites and the limit.
+6. Only I can change or cancel my bookings, except that a ranger can move one, cancel it or close its
+   nights. Only I and the rangers can see my bookings and notices. Other campers learn only which
+   sites are taken on which nights. Listing mine never touches anyone else's.
+7. Only rangers change the sites, the closures and the limit.
 8. A night can be given back until it's noon on its date somewhere on Earth, whatever zones were set
    before and whatever the clock said then.
 9. No request makes two sites that differ only by case, spacing or invisible characters.
 10. Nobody gains a night more than 730 days after today's date at the campgrounds.
 11. Once I've changed my password, neither the old one nor an earlier token gets into my account.
+12. I never lose a night or my site to a ranger without a notice that says just which nights, and why.
+    Notices are kept for good.
+13. No booking has a closed night, unless it had that night, already begun, when the closure was made.
+    That holds even when requests arrive together.
+14. A ranger never adds a night to my count, or takes off one that has begun.
 
 ## Other rules that a user would notice
 - A break that's shorter than the nights away doesn't start the count over, but its own nights aren't
@@ -42,7 +46,13 @@
   first night they can't change its site, but can shorten it and book another.
 - A camper's bookings are listed by the millisecond in which they were made.
 - A canceled booking is deleted. One that has ended is kept, and its `guest` can still be changed.
-- Rangers book as campers do, under the same limit. They can't change or cancel others' bookings.
+- Rangers book as campers do, under the same limit. A ranger who moves, cancels or displaces their own
+  booking as a ranger gets a notice too. Rangers can't shut accounts.
+- The later part of a split booking is listed as if it were made at the split. Splitting is never
+  refused, even if it takes a camper past 1,000 bookings or the nights are over 730 days ahead.
+- A camper who keeps a begun night on a closed site can leave that site, but can't come back to it.
+- A closure stays listed after its last night, and keeps its sites from being removed, until it's lifted.
+- Campers see a closure's reason, but not which ranger made it or sent a notice.
 - A closed site keeps its bookings and takes no new nights. A site that has any booking, even a past
   one, can't be removed.
 - A campground is just a name on its sites. Sites are listed by campground and name, ignoring the same
