@@ -5,7 +5,7 @@ import server/http
 import server/private_rows { Private, Reader }
 import server/saved_state { Tx }
 import ./nights { Stay }
-import ./state { Booking, head_ranger_role, opened, State }
+import ./state { Booking, contents, head_ranger_role, opened, State }
 
 // The camper who is asking. The field is private, so that handlers can't read a row themselves.
 pub check Camper { reader: Reader }
@@ -33,6 +33,16 @@ pub fn Camper.read(self, stored: Private<Booking>) -> Booking {
   claim stored.owner == @reader.owner
 
   opened(stored, @reader)
+}
+
+// Nothing calls this. It proves that `read`, which the list uses, opens each of the camper's own.
+pub fn own_booking_opens(camper: Camper, stored: Private<Booking>) -> Booking {
+  require stored.owner == camper.id()
+  claim never panics
+  claim terminates
+  claim result == contents(stored)
+
+  camper.read(stored)
 }
 
 pub fn Camper.find(self, state: State, id: Str) -> Booking? {

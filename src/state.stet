@@ -129,7 +129,7 @@ pub fn opened(stored: Private<Booking>, camper: Reader) -> Booking {
 }
 
 // The terms that claims about bookings use. No code can call them, so they may open any row.
-spec fn contents(stored: Private<Booking>) -> Booking? {
+pub spec fn contents(stored: Private<Booking>) -> Booking? {
   stored.read(private_rows.read_as(stored.owner))
 }
 
