@@ -116,7 +116,7 @@ fn begun_refusal(current: Stay?, wanted: Stay?, today: Today) -> Refusal? {
   if begun.is_empty() { none } else { :already_begun(begun) }
 }
 
-fn past_refusal(gained: [Night], today: Today) -> Refusal? {
+pub fn past_refusal(gained: [Night], today: Today) -> Refusal? {
   proved require is_in_order(gained)
   claim if gained.any(night => night < today.tonight) {
     result is some(:in_the_past(nights))

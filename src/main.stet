@@ -12,6 +12,7 @@ import server/saved_state
 import ./access
 import ./accounts
 import ./bookings
+import ./closures
 import ./policy
 import ./privacy
 import ./rangers
@@ -34,6 +35,7 @@ fn add_routes(edit router: http.Router<Text>) {
   policy.add_routes(edit router)
   sites.add_routes(edit router)
   bookings.add_routes(edit router)
+  closures.add_routes(edit router)
   rangers.add_routes(edit router)
   router.health("/healthz", () => true)
 }

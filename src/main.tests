@@ -4,7 +4,8 @@ import server/access_test { Customer }
 import server/request_search
 import server/scenarios
 import ./scenes {
-  add_site, book, booked, first_ranger, log_in, post_password, put_limit, sign_up, with_server,
+  add_site, book, booked, close, first_ranger, log_in, post_password, put_limit, sign_up,
+  with_server,
 }
 
 with scenarios
@@ -25,6 +26,9 @@ fn set_up_camper(name: Str) -> Customer {
   expect ranger.put("/time-zone", `{"name":"Europe/Paris"}`).status() == 200
   expect ranger.put("/time-zone", `{"name":"UTC"}`).status() == 200
 
+  expect ranger.delete("/closures/{close(ranger, [site], 6, 7).text_at("id")}").status() == 204
+  expect close(ranger, [site], 5, 6).status() == 201
+
   // The tests copy these requests, so the canceled one gives them a booking that can be made again.
   expect camper.delete(booked(camper, site, 10, 12)).status() == 204
   expect book(camper, site, 2, 4, guest: name).status() == 201
@@ -33,6 +37,7 @@ fn set_up_camper(name: Str) -> Customer {
     staff: [ranger],
     staff_only: [
       "POST PATCH DELETE /sites/*",
+      "POST DELETE /closures/*",
       "PUT /limit",
       "PUT /time-zone",
       "/all-bookings",
@@ -46,6 +51,7 @@ test "each route keeps campers apart" {
   set_time_limit(5m)
   access_test.run(with_server, set_up_camper, [
     :shared("GET /sites/*"),
+    :shared("GET /closures"),
     :shared_input("POST /bookings", "site"),
     :shared_input("PATCH /bookings/:id", "site"),
   ])

@@ -43,6 +43,23 @@ pub fn Stay.nights_outside(self, other: Stay?) -> List<Night> {
   @nights().filter(night => night < stay.check_in or night >= stay.check_out)
 }
 
+// The nights from `first` through `last`. Unlike a stay, it can have the calendar's last night.
+pub data Span { first: Night, last: Night } where 0 <= last - first < longest_stay
+
+// Returns none unless the dates are the ends of 1 to `longest_stay` nights.
+pub fn Span.through(first_night: Date, last_night: Date) -> Span? {
+  (first, last) = (first_night.day_number(), last_night.day_number())
+  if 0 <= last - first < longest_stay { Span { first, last } } else { none }
+}
+
+pub spec fn Span.covers(self, night: Int) -> Bool { @first <= night <= @last }
+
+pub fn Span.nights(self) -> List<Night> {
+  claim every night: Night { result.has(night) == @covers(night) }
+
+  List.filled_by(@last - @first + 1, i => Night(@first + i))
+}
+
 // Returns the nights of these stays in order. A night that's in several of them comes once.
 pub fn nights_of(stays: [Stay]) -> List<Night> {
   claim every night: Night { result.has(night) == holds(stays, night) }

@@ -19,7 +19,7 @@ pub fn add_routes(edit router: http.Router<Text>) {
 }
 
 data ListQuery is http.Query { night: Date?, from: Text = "", limit: PageSize = 50 }
-data CamperBooking is Json { camper: Text, booking: format.Flat<BookingView> }
+pub data CamperBooking is Json { camper: Text, booking: format.Flat<BookingView> }
 data BookingList is Json { bookings: List<CamperBooking>, next: Text? }
 
 fn list_bookings(ranger: Staff<Text>, query: ListQuery) -> BookingList {
@@ -38,7 +38,7 @@ fn list_bookings(ranger: Staff<Text>, query: ListQuery) -> BookingList {
   BookingList { bookings: page.items, next: page.next }
 }
 
-fn view(
+pub fn view(
   ranger: Staff<Text>,
   accounts: members.Members,
   id: Str,

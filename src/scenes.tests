@@ -82,6 +82,27 @@ pub fn booked(camper: TestClient, site: Str, check_in: Int, check_out: Int) -> T
   "/bookings/{book(camper, site, check_in, check_out).text_at("id")}"
 }
 
+// Adds Pine's sites 1, 2 and 3, and returns their ids.
+pub fn add_pine_sites(ranger: TestClient) -> (Text, Text, Text) {
+  (add_site(ranger, "Pine", "1"), add_site(ranger, "Pine", "2"), add_site(ranger, "Pine", "3"))
+}
+
+// Returns the scene's day for a date in July 2027.
+pub fn july(day: Int) -> Int { 122 + day }
+
+pub fn closure_form(sites: [Text], first_night: Str, last_night: Str) -> Text {
+  json.object()
+    .put("sites", copy sites)
+    .put("first_night", first_night)
+    .put("last_night", last_night)
+    .put("reason", "Flooded")
+    .finish()
+}
+
+pub fn close(ranger: TestClient, sites: [Text], first: Int, last: Int) -> Reply {
+  ranger.post("/closures", closure_form(sites, date(first), date(last)))
+}
+
 // Whether this is a refusal that names just these nights.
 pub fn refuses_nights(reply: Reply, code: Str, days: [Int]) -> Bool {
   refuses_dates(reply, code, days.map(day => date(day)))

@@ -84,6 +84,13 @@ fn remove(ranger: Staff<Text>, request: Request, id: Str) -> Response {
       fail error.conflict("that site has bookings, so close it instead", code: "site_has_bookings")
     }
 
+    if state.has_closures(id) {
+      fail error.conflict(
+        "that site is in a closure, so lift that first",
+        code: "site_has_closures",
+      )
+    }
+
     state.sites.remove(id)
     http.empty(204)
   })

@@ -3,7 +3,7 @@ import unicode
 import server/private_rows { Private, Reader }
 import server/saved_state { Tx }
 import server/store
-import ./nights { Night, Stay }
+import ./nights { Night, Span, Stay }
 import ./site_names
 import ./stay_limit { Limit }
 import ./today { Today, ZoneName, is_noon_somewhere, last_begun_anywhere }
@@ -60,6 +60,18 @@ pub BookingIndexes is store.Indexes<(Text, Text), Private<Booking>> {
   }
 }
 
+// Nights on which these sites can't be booked. Closures may overlap.
+pub data Closure { sites: List<Text>, nights: Span, reason: Name }
+
+pub data ClosureIndexes { site: store.Index<Text>, first_night: store.Index<Night> }
+
+pub ClosureIndexes is store.Indexes<Text, Closure> {
+  fn add_keys(edit self, _id: Text, closure: Closure) {
+    @first_night.add(closure.nights.first)
+    for site in closure.sites { @site.add(site) }
+  }
+}
+
 pub type State {
   pub limit: Limit = Limit { max_nights: 14, nights_away: 7 },
   pub time_zone: ZoneName = "UTC",
@@ -69,6 +81,7 @@ pub type State {
   // A booking's key is its camper and its id.
   pub bookings: store.Table<(Text, Text), Private<Booking>, store.InMemory, BookingIndexes> =
     store.Table(),
+  pub closures: store.Table<Text, Closure, store.InMemory, ClosureIndexes> = store.Table(),
 }
 
 pub State is store.Tables
@@ -107,6 +120,8 @@ pub fn State.has_twin(self, id: Str, site: Site) -> Bool {
 }
 
 pub fn State.has_bookings(self, site: Str) -> Bool { @bookings.count_by(it => it.site, site) > 0 }
+
+pub fn State.has_closures(self, site: Str) -> Bool { @closures.count_by(it => it.site, site) > 0 }
 
 // Returns the dates of all of one camper's bookings by id, past and future, at every campground.
 pub fn State.stays(self, camper: Reader) -> Map<Text, Stay> {
@@ -210,7 +225,7 @@ pub State is saved_state.Stored {
     }
 
     // A new field won't compile until it's listed here.
-    State { limit, time_zone, begun_before_zone, sites, bookings } = after
+    State { limit, time_zone, begun_before_zone, sites, bookings, closures } = after
 
     is_ranger = tx.role >= ranger_role
     kept_limit = tx.keeps_rule("only rangers change the limit", is_ranger or limit == before.limit)
@@ -240,6 +255,29 @@ pub State is saved_state.Stored {
     booked_sites_stay =
       sites.all_changes(before.sites, (id, _, _) => sites.has(id) or not after.has_bookings(id))
     tx.guard_rule("a site that has bookings isn't removed", booked_sites_stay)
+
+    closures_by_ranger = closures.all_changes(before.closures, (_, _, _) => is_ranger)
+    kept_closures_by_ranger = tx.keeps_rule("only rangers change closures", closures_by_ranger)
+    proved require kept_closures_by_ranger
+
+    closed_sites_stay =
+      sites.all_changes(before.sites, (id, _, _) => sites.has(id) or not after.has_closures(id))
+    tx.guard_rule("a site that's in a closure isn't removed", closed_sites_stay)
+
+    closed_sites_exist = closures.all_changes(before.closures, (_, _, new_closure) => {
+      closure = new_closure else return true
+      closure.sites.all(site => sites.has(site))
+    })
+
+    tx.guard_rule("a closure is for sites that exist", closed_sites_exist)
+
+    closed_nights_free = closures.all_changes(before.closures, (_, _, new_closure) => {
+      closure = new_closure else return true
+      nights = closure.nights.nights().filter(night => not today.has_begun(night))
+      closure.sites.all(site => not nights.any(night => after.is_taken(site, night)))
+    })
+
+    tx.guard_rule("a new closure leaves only begun nights booked", closed_nights_free)
 
     only_own = bookings.all_changes(before.bookings, ((camper, _), _, _) => camper == tx.user_id)
       and bookings.all_new_values(before.bookings, row => row.owner, owner => owner == tx.user_id)

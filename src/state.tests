@@ -140,3 +140,36 @@ test "a night that a fast clock saved begins early once, unless the zone is set 
   state.set_time_zone("UTC", Moment.epoch())
   expect state.today(noon_on_day_100 - 1s).last_begun == 99
 }
+
+fn put_closure(edit state: State, site: Str, first: Night, last: Night) {
+  state.closures.put("flood", Closure {
+    sites: [site],
+    nights: Span { first, last },
+    reason: "Wet",
+  })
+}
+
+test "only rangers change closures" {
+  expect broken_rule("rae", state => put_closure(edit state, "lake", 5, 6)) is none
+  expect broken_rule("ann", state => put_closure(edit state, "lake", 5, 6))
+    == "only rangers change closures"
+}
+
+test "every closure has its sites" {
+  expect broken_rule("rae", state => put_closure(edit state, "nowhere", 5, 6))
+    == "a closure is for sites that exist"
+
+  var before = State {}
+  before.sites.put("lake", Site { campground: "Lake", name: "1" })
+  put_closure(edit before, "lake", 5, 6)
+  expect rule_broken_from(before, "rae", state => state.sites.remove("lake"))
+    == "a site that's in a closure isn't removed"
+}
+
+test "a new closure leaves only begun nights booked" {
+  rule = "a new closure leaves only begun nights booked"
+  expect broken_rule("rae", state => put_closure(edit state, "pine", 3, 9)) is none
+  expect broken_rule("rae", state => put_closure(edit state, "pine", 3, 10)) == rule
+  expect broken_rule("rae", state => put_closure(edit state, "pine", -1, -1)) is none
+  expect broken_rule("rae", state => put_closure(edit state, "pine", -1, 0)) == rule
+}

@@ -1,0 +1,104 @@
+// The routes for closures, with which rangers close some sites for some nights.
+import error
+import json { Json }
+import time { Date }
+import server/http { Request, Response, SignedIn, Staff }
+import server/members
+import server/verbs { Verbs }
+import ./inputs { PageSize }
+import ./nights { Span }
+import ./ranger_desk
+import ./rangers { CamperBooking }
+import ./refusals
+import ./state { Closure, database, Name, State }
+
+const most_sites = 200
+const most_bookings_shown = 200
+
+pub fn add_routes(edit router: http.Router<Text>) {
+  router.read("GET /closures", list)
+  router.write("POST /closures", create)
+  router.write("DELETE /closures/:id", lift)
+}
+
+type SiteIds = List<Text>
+  where 1 <= it.size <= most_sites and Set.of(it).size == it.size, "must be 1 to 200 distinct ids"
+
+data ClosureForm is Json { sites: SiteIds, first_night: Date, last_night: Date, reason: Name }
+
+fn ClosureForm.closure(self) -> Closure {
+  nights = error.check_field(
+    "last_night",
+    Span.through(@first_night, @last_night),
+    "must be 0 to 365 days after first_night",
+  )
+
+  Closure { sites: @sites, nights, reason: @reason }
+}
+
+data ClosureView is Json {
+  id: Text,
+  sites: List<Text>,
+  first_night: Date,
+  last_night: Date,
+  reason: Text,
+}
+
+fn view(id: Str, closure: Closure) -> ClosureView {
+  ClosureView {
+    id,
+    sites: closure.sites,
+    first_night: Date.from_day_number(closure.nights.first),
+    last_night: Date.from_day_number(closure.nights.last),
+    reason: closure.reason,
+  }
+}
+
+data ListQuery is http.Query { from: Text = "", limit: PageSize = 50 }
+data ClosureList is Json { closures: List<ClosureView>, next: Text? }
+
+fn list(_: SignedIn<Text>, request: Request, query: ListQuery) -> ClosureList {
+  database.read(request, state => {
+    rows = state.closures.all_by(it => it.first_night)
+    page = rows.page(query.from, query.limit, (id, closure) => view(id, closure))
+    ClosureList { closures: page.items, next: page.next }
+  })
+}
+
+fn create(ranger: Staff<Text>, request: Request, form: ClosureForm) -> Response {
+  closure = form.closure()
+  database.write(request, ranger, (state, tx) => {
+    id = tx.new_id()
+    match ranger_desk.close(edit state, ranger, id, closure, state.today(tx.now)) {
+      some(:refused(refusal)) => refusals.respond(refusal)
+      some(:has_bookings(keys)) => refuse_for_bookings(state, ranger, tx.members, keys)
+      none => http.json_of(201, view(id, closure))
+    }
+  })
+}
+
+data HasBookings is Json { error: Text, message: Text, count: Int, bookings: List<CamperBooking> }
+
+fn refuse_for_bookings(
+  state: State,
+  ranger: Staff<Text>,
+  accounts: members.Members,
+  keys: [(Text, Text)],
+) -> Response {
+  bookings = keys.first_items(most_bookings_shown).map(key => {
+    stored = state.bookings.get(key) else panic("the desk has just found it")
+    rangers.view(ranger, accounts, key.1, stored)
+  })
+
+  message = "some of these nights are booked"
+  refusal = HasBookings { error: "has_bookings", message, count: keys.size, bookings }
+  http.json(409, json.encode(refusal))
+}
+
+fn lift(ranger: Staff<Text>, request: Request, id: Str) -> Response {
+  database.write(request, ranger, (state, _) => {
+    if not state.closures.has(id) { fail error.not_found() }
+    state.closures.remove(id)
+    http.empty(204)
+  })
+}
