@@ -1,7 +1,8 @@
+import tasks
 import server/scenarios { anonymous, day, move_clock }
 import ./scenes {
-  add_pine_sites, add_site, book, booked, close, closure_form, date, first_ranger, is_refused, july,
-  put_limit, refuses_nights, sign_up, with_server,
+  add_pine_sites, add_site, book, booked, booking_form, close, closure_form, date, first_ranger,
+  is_refused, july, put_limit, refuses_nights, sign_up, with_server,
 }
 
 with scenarios
@@ -111,5 +112,55 @@ test "a site can't be removed until its closures are lifted, even those that are
     expect is_refused(ranger.delete("/sites/{two}"), "site_has_closures")
     expect ranger.delete("/closures/{id}").status() == 204
     expect ranger.delete("/sites/{two}").status() == 204
+  })
+}
+
+test "closed nights can't be booked or found until every closure that has them is lifted" {
+  with_server(() => {
+    (ann, bo, ranger) = (sign_up("ann"), sign_up("bo"), first_ranger())
+    (one, two, three) = add_pine_sites(ranger)
+    first = close(ranger, [one, two], july(4), july(6)).text_at("id")
+    expect refuses_nights(book(ann, one, july(2), july(6)), "site_closed", [july(4), july(5)])
+    expect book(ann, one, july(2), july(4)).status() == 201
+
+    free = ann.get("/sites?check_in=2027-07-06&check_out=2027-07-08")
+    expect free.int_at("sites.size") == 1 and free.text_at("sites.0.id") == three
+    expect is_refused(ranger.delete("/sites/{two}"), "site_has_closures")
+
+    expect close(ranger, [one], july(6), july(7)).status() == 201
+    expect ranger.delete("/closures/{first}").status() == 204
+    expect refuses_nights(book(bo, one, july(4), july(9)), "site_closed", [july(6), july(7)])
+    expect ranger.delete("/sites/{two}").status() == 204
+  })
+}
+
+test "a change can't gain a closed night, and a site that's closed altogether lists none" {
+  with_server(() => {
+    (ann, bo, ranger) = (sign_up("ann"), sign_up("bo"), first_ranger())
+    site = add_site(ranger, "Pine", "1")
+    path = booked(ann, site, 2, 4)
+    _ = booked(bo, site, 4, 5)
+    expect close(ranger, [site], 5, 6).status() == 201
+    expect refuses_nights(ann.patch(path, booking_form(site, 2, 6)), "site_closed", [5])
+
+    expect ranger.patch("/sites/{site}", `{"is_open":false}`).status() == 200
+    refused = book(ann, site, 5, 6)
+    expect is_refused(refused, "site_closed") and not refused.contains(`"nights"`)
+  })
+}
+
+test "when a night is booked and closed at once, one of the two is refused" {
+  with_server(() => {
+    (ann, ranger) = (sign_up("ann"), first_ranger())
+    site = add_site(ranger, "Pine", "1")
+    (booking, closure) = simulate(
+      only: [],
+      () => tasks.all(() => book(ann, site, 2, 4), () => close(ranger, [site], 3, 5)),
+    )
+    if booking.status() == 201 {
+      expect is_refused(closure, "has_bookings")
+    } else {
+      expect refuses_nights(booking, "site_closed", [3]) and closure.status() == 201
+    }
   })
 }

@@ -22,6 +22,7 @@ pub type Refusal =
   | too_many_bookings
   | no_such_site
   | site_closed
+  | nights_closed(List<Night>)
   | site_taken(List<Night>)
 
 // Saves a new booking or replaces the one that has this id, or else says why not.
@@ -211,6 +212,9 @@ fn site_refusal(state: State, site_id: Str, gained: [Night]) -> Refusal? {
     result is some(:no_such_site)
   } else if state.sites.row(site_id)?.is_open == false and not gained.is_empty() {
     result is some(:site_closed)
+  } else if any night in gained { state.is_closed(site_id, night) } {
+    result is some(:nights_closed(nights))
+      and are_just(nights, night => gained.has(night) and state.is_closed(site_id, night))
   } else if any night in gained { is_promised_to_anyone(state, site_id, night) } {
     result is some(:site_taken(nights))
       and are_just(
@@ -223,6 +227,8 @@ fn site_refusal(state: State, site_id: Str, gained: [Night]) -> Refusal? {
 
   site = state.sites.get(site_id) else return :no_such_site
   if not site.is_open and not gained.is_empty() { return :site_closed }
+  closed = state.closed_among(site_id, gained)
+  if not closed.is_empty() { return :nights_closed(closed) }
   taken = gained.filter(night => state.is_taken(site_id, night))
   if taken.is_empty() { none } else { :site_taken(taken) }
 }

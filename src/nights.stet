@@ -54,6 +54,10 @@ pub fn Span.through(first_night: Date, last_night: Date) -> Span? {
 
 pub spec fn Span.covers(self, night: Int) -> Bool { @first <= night <= @last }
 
+pub fn Span.has(self, night: Night) -> Bool { @first <= night <= @last }
+
+pub fn Span.meets(self, stay: Stay) -> Bool { @first < stay.check_out and stay.check_in <= @last }
+
 pub fn Span.nights(self) -> List<Night> {
   claim every night: Night { result.has(night) == @covers(night) }
 

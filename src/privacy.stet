@@ -5,8 +5,9 @@ import error
 import server/http { Response }
 import ./access { Camper }
 import ./answers {
-  drops_begun, gains, gains_on_closed_site, gains_past, gains_taken, gains_too_far, goes_over,
-  is_answer_to_save, is_overrun, is_past_quota, is_promised_to_anyone, would_be_streak, would_camp,
+  drops_begun, gains, gains_closed, gains_on_closed_site, gains_past, gains_taken, gains_too_far,
+  goes_over, is_answer_to_save, is_overrun, is_past_quota, is_promised_to_anyone, would_be_streak,
+  would_camp,
 }
 import ./bookings { BookingForm, BookingView }
 import ./desk { Refusal }
@@ -24,6 +25,7 @@ spec fn look_alike(one: State, other: State, camper: Str) -> Bool {
     and one.time_zone == other.time_zone
     and one.begun_before_zone == other.begun_before_zone
     and (every site: Text { one.sites.row(site) == other.sites.row(site) })
+    and (every id: Text { identical(one.closures.row(id), other.closures.row(id)) })
     and (every id: Text {
       identical(one.booking_at((camper, id)), other.booking_at((camper, id)))
     })
@@ -152,6 +154,10 @@ proof fn same_answer_to_save(
   }
 
   prove every night: Night {
+    gains_closed(one, key, wanted, night) == gains_closed(other, key, wanted, night)
+  }
+
+  prove every night: Night {
     gains_taken(one, key, wanted, night) == gains_taken(other, key, wanted, night)
   }
 
@@ -163,6 +169,7 @@ proof fn same_answer_to_save(
     (some(:already_begun(a)), some(:already_begun(b)))
         | (some(:in_the_past(a)), some(:in_the_past(b)))
         | (some(:too_far_ahead(a, _)), some(:too_far_ahead(b, _)))
+        | (some(:nights_closed(a)), some(:nights_closed(b)))
         | (some(:site_taken(a)), some(:site_taken(b))) => {
       same_members_sorted(a, b, (x, y) => x < y)
     }

@@ -48,6 +48,11 @@ fn view(refusal: Refusal) -> RefusalView {
     }
     :no_such_site => RefusalView { error: "no_such_site", message: "there's no such site" }
     :site_closed => RefusalView { error: "site_closed", message: "that site is closed" }
+    :nights_closed(nights) => RefusalView {
+      error: "site_closed",
+      message: "that site is closed on these nights",
+      nights: dates(nights),
+    }
     :site_taken(nights) => RefusalView {
       error: "site_taken",
       message: "that site is already booked on these nights",

@@ -5,7 +5,7 @@ import time { Date }
 import server/http { Created, Reply, Request, Response, SignedIn, Staff }
 import server/verbs { Verbs }
 import ./inputs { PageSize, requested_stay }
-import ./nights { Night }
+import ./nights { Stay }
 import ./site_names
 import ./state { database, Name, Site, State }
 
@@ -33,9 +33,9 @@ data ListQuery is http.Query {
 
 data SiteList is Json { sites: List<SiteView>, next: Text? }
 
-fn ListQuery.nights(self) -> List<Night>? {
+fn ListQuery.stay(self) -> Stay? {
   match (@check_in, @check_out) {
-    (some(check_in), some(check_out)) => requested_stay(check_in, check_out).nights()
+    (some(check_in), some(check_out)) => requested_stay(check_in, check_out)
     (none, none) => none
     else => fail error.bad_request("send both check_in and check_out, or neither")
   }
@@ -43,11 +43,12 @@ fn ListQuery.nights(self) -> List<Night>? {
 
 // Lists the sites by campground and name. With dates, it lists those that are open and free then.
 fn list(_: SignedIn<Text>, request: Request, query: ListQuery) -> SiteList {
-  wanted_nights = query.nights()
+  wanted = query.stay().map(stay => (stay, stay.nights()))
   database.read(request, state => {
     page = state.sites.all_by(it => it.name).page<SiteView>(query.from, query.limit, (id, site) => {
-      if wanted_nights is some(nights) {
+      if wanted is some((stay, nights)) {
         if not site.is_open or nights.any(night => state.is_taken(id, night)) { return none }
+        if state.closed_spans(id).any(span => span.meets(stay)) { return none }
       }
 
       view(id, site)

@@ -123,6 +123,16 @@ pub fn State.has_bookings(self, site: Str) -> Bool { @bookings.count_by(it => it
 
 pub fn State.has_closures(self, site: Str) -> Bool { @closures.count_by(it => it.site, site) > 0 }
 
+// Returns the nights of each closure that has this site.
+pub fn State.closed_spans(self, site: Str) -> List<Span> {
+  @closures.all_with_key(it => it.site, site).map(row => row.read(closure => closure.nights))
+}
+
+pub fn State.closed_among(self, site: Str, nights: [Night]) -> List<Night> {
+  spans = @closed_spans(site)
+  nights.filter(night => spans.any(span => span.has(night)))
+}
+
 // Returns the dates of all of one camper's bookings by id, past and future, at every campground.
 pub fn State.stays(self, camper: Reader) -> Map<Text, Stay> {
   claim every id: Text { result.get(id) == @booking_at((camper.owner, id))?.stay }
@@ -158,6 +168,16 @@ pub spec fn State.booking_at(self, key: (Text, Text)) -> Booking? {
 
 pub spec fn State.is_promised(self, key: (Text, Text), site: Str, night: Int) -> Bool {
   @bookings.row(key) is some(stored) and promises(stored, site, night)
+}
+
+pub spec fn Closure.closes(self, site: Str, night: Int) -> Bool {
+  @nights.covers(night) and @sites.has(site)
+}
+
+pub spec fn State.is_closed(self, site: Str, night: Int) -> Bool {
+  any id: Text {
+    @closures.row(id) is some(closure) and closure.closes(site, night)
+  }
 }
 
 pub spec fn State.has_no_double_booking(self) -> Bool {
@@ -315,5 +335,14 @@ pub State is saved_state.Stored {
     })
 
     tx.guard_rule("nobody gains a night that's too far ahead", within_window)
+
+    respects_closures = bookings.all_changes(before.bookings, (_, old_row, new_row) => {
+      booking = opened(new_row else return true, camper)
+      earlier = old_row.map(row => opened(row, camper))
+      held = if earlier?.site == booking.site { earlier?.stay } else { none }
+      after.closed_among(booking.site, booking.stay.nights_outside(held)).is_empty()
+    })
+
+    tx.guard_rule("nobody gains a closed night", respects_closures)
   }
 }

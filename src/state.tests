@@ -173,3 +173,17 @@ test "a new closure leaves only begun nights booked" {
   expect broken_rule("rae", state => put_closure(edit state, "pine", -1, -1)) is none
   expect broken_rule("rae", state => put_closure(edit state, "pine", -1, 0)) == rule
 }
+
+test "nobody gains a closed night" {
+  rule = "nobody gains a closed night"
+  var before = State {}
+  before.sites.put("pine", Site { campground: "Pine", name: "1" })
+  put_booking(edit before, "cy", "under way", -3, 0)
+  put_closure(edit before, "pine", -1, 4)
+  expect rule_broken_from(before, "bo", state => put_booking(edit state, "bo", "new", 5, 7)) is none
+  expect rule_broken_from(before, "bo", state => put_booking(edit state, "bo", "new", 4, 7)) == rule
+  expect rule_broken_from(before, "cy", state => put_booking(edit state, "cy", "under way", -4, 0))
+    is none
+  expect rule_broken_from(before, "cy", state => put_booking(edit state, "cy", "under way", -3, 1))
+    == rule
+}
