@@ -18,7 +18,8 @@ pub fn add_routes(edit router: http.Router<Text>) {
   router.write("DELETE /rangers/:name", dismiss)
 }
 
-data ListQuery is http.Query { night: Date?, from: Text = "", limit: PageSize = 50 }
+// A blank `camper` is a name that nobody has, and not a request for everyone's bookings.
+data ListQuery is http.Query { camper: Text??, night: Date?, from: Text = "", limit: PageSize = 50 }
 pub data CamperBooking is Json { camper: Text, booking: format.Flat<BookingView> }
 data BookingList is Json { bookings: List<CamperBooking>, next: Text? }
 
@@ -26,12 +27,22 @@ fn list_bookings(ranger: Staff<Text>, query: ListQuery) -> BookingList {
   // The accounts are read last, so that every booking's camper is among them.
   state = database.state()
   accounts = database.members()
-  page = match query.night {
-    some(night) => state.bookings
+  camper = query.camper.map(name => error.found(accounts.by_name(name else "")).id)
+  page = match (camper, query.night) {
+    (_, some(night)) => state.bookings
       .all_by(it => it.night_and_site)
-      .under(night.day_number())
+      .under(night.day_number()).page<CamperBooking>(
+        query.from,
+        query.limit,
+        ((owner, id), stored) => {
+          if camper is some(wanted) and owner != wanted { return none }
+          view(ranger, accounts, id, stored)
+        },
+      )
+    (some(wanted), none) => state.bookings.all()
+      .under(wanted)
       .page(query.from, query.limit, ((_, id), stored) => view(ranger, accounts, id, stored))
-    none => state.bookings.all()
+    (none, none) => state.bookings.all()
       .page(query.from, query.limit, ((_, id), stored) => view(ranger, accounts, id, stored))
   }
 

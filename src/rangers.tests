@@ -1,5 +1,8 @@
-import server/scenarios
-import ./scenes { add_site, book, booked, date, first_ranger, put_limit, sign_up, with_server }
+import json
+import server/scenarios { anonymous }
+import ./scenes {
+  add_pine_sites, add_site, book, booked, date, first_ranger, put_limit, sign_up, with_server,
+}
 
 with scenarios
 
@@ -42,5 +45,54 @@ test "a ranger's own stays are held to the limit" {
   with_server(() => {
     ranger = first_ranger()
     expect book(ranger, add_site(ranger, "Pine", "1"), 2, 17).text_at("error") == "over_limit"
+  })
+}
+
+test "rangers list one camper's bookings, on any night or on one" {
+  with_server(() => {
+    (ann, bo, cy, ranger) = (sign_up("ann"), sign_up("bo"), sign_up("cy"), first_ranger())
+    (one, two, three) = add_pine_sites(ranger)
+    _ = (booked(ann, one, 2, 5), booked(cy, three, 2, 5))
+    own = [booked(bo, two, 2, 4), booked(bo, two, 4, 5)]
+
+    first = ranger.get("/all-bookings?camper=bo&limit=1")
+    second = ranger.get("/all-bookings?camper=bo&limit=1&from={first.text_at("next")}")
+    for i, page in [first, second] { expect "/bookings/{page.text_at("bookings.0.id")}" == own[i] }
+    expect not second.contains(`"next"`)
+
+    expect ranger.get("/all-bookings?camper=bo&night={date(4)}&limit=1").body == second.body
+    expect ranger.get("/all-bookings?camper=bo&night={date(5)}").int_at("bookings.size") == 0
+    expect ranger.get("/all-bookings?camper=rae").int_at("bookings.size") == 0
+    expect ranger.get("/all-bookings?camper=nobody&night={date(4)}").status() == 404
+    expect ranger.get("/all-bookings?camper={"x".repeat(20_000)}").status() == 404
+    expect ann.get("/all-bookings?camper=nobody").status() == 403
+  })
+}
+
+test "a camper's name is matched as at login" {
+  with_server(() => {
+    ranger = first_ranger()
+    form = json.object().put("name", "Zoë").put("password", "a long password").finish()
+    expect anonymous().post("/join", form).status() == 200
+    spellings = [
+      "Zoë",
+      "ZOË",
+      "zoe\u{308}",
+      " zoë ",
+      "zoë\t",
+      "\u{a0}zoë",
+      "zoe",
+      "zo\u{200b}ë",
+      "\u{ff5a}oë",
+      "zoë\u{0}",
+      " ",
+      "",
+    ]
+
+    for name in spellings {
+      login = anonymous().post("/login", form.replace(`"Zoë"`, json.quote(name)))
+      listed = ranger.get("/all-bookings?camper={name.percent_encode()}")
+      expect listed.status() == if login.status() == 200 { 200 } else { 404 }
+    }
   })
 }
