@@ -1,5 +1,5 @@
-// Who may see a booking, and who may choose the rangers. Handlers look inside stored bookings only
-// through these functions.
+// Who may see a booking or a notice, and who may choose the rangers. Handlers look inside those
+// rows only through these functions.
 import error
 import server/http
 import server/private_rows { Private, Reader }
@@ -28,8 +28,8 @@ pub fn Camper.id(self) -> Str { @reader.owner }
 // The key of one of the camper's bookings.
 pub fn Camper.key(self, id: Str) -> (Text, Text) { (@id(), id) }
 
-// Panics if the booking is someone else's, since no camper's request should have reached it.
-pub fn Camper.read(self, stored: Private<Booking>) -> Booking {
+// Panics if the row is someone else's, since no camper's request should have reached it.
+pub fn Camper.read<T: Copy>(self, stored: Private<T>) -> T {
   claim stored.owner == @reader.owner
 
   opened(stored, @reader)
@@ -57,7 +57,7 @@ pub fn Camper.booking(self, state: State, id: Str) -> Booking { error.found(@fin
 pub fn Camper.stays(self, state: State) -> Map<Text, Stay> { state.stays(@reader) }
 
 // Only the server's sign-in can make a `Staff`, so no camper's route can call this.
-pub fn read_as_ranger(_: http.Staff<Text>, stored: Private<Booking>) -> Booking {
+pub fn read_as_ranger<T: Copy>(_: http.Staff<Text>, stored: Private<T>) -> T {
   stored.read(private_rows.read_as(stored.owner)) else panic("a row opens for its owner")
 }
 

@@ -1,11 +1,11 @@
 // The routes for a camper's own bookings.
-import codec
 import json { Json }
 import time { Date }
 import server/http { Request, Response, SignedIn }
 import server/verbs { Verbs }
 import ./access { Camper }
 import ./desk
+import ./ids { new_id }
 import ./inputs { PageSize, requested_stay }
 import ./refusals
 import ./state { Booking, database, Name, State }
@@ -91,10 +91,6 @@ fn cancel(caller: SignedIn<Text>, request: Request, id: Str) -> Response {
     (state, tx) => cancel_booking(edit state, access.writer_for(tx), id, tx.now),
   )
 }
-
-// Ids sort by when they were made, as those of `tx.new_id()` do. But those have a counter, from
-// which a camper could work out how many bookings others had made.
-fn new_id(now: Moment) -> Text { "{(now.ms() * 1000).hex(14)}{codec.hex(Random.bytes(9))}" }
 
 pub fn show_booking(state: State, camper: Camper, id: Str) -> BookingView {
   view(id, camper.booking(state, id))

@@ -1,5 +1,5 @@
-// The booking desk, which decides whether a camper gets what they ask for. Every change to a
-// booking goes through it.
+// The booking desk, which decides whether a camper gets what they ask for. Every change that a
+// camper makes to a booking goes through it.
 import server/private_rows { Private }
 import ./access { Camper }
 import ./answers {
@@ -16,6 +16,7 @@ pub const max_upcoming_bookings = 1000
 
 pub type Refusal =
   | already_begun(List<Night>)
+  | all_begun(List<Night>)  // Only a ranger gets this.
   | in_the_past(List<Night>)
   | too_far_ahead(nights: List<Night>, last_allowed: Night)
   | over_limit(Limit, Overrun)

@@ -19,7 +19,8 @@ import ./rangers
 import ./sites
 import ./state { database, head_ranger_role, ranger_role }
 
-// Only these functions can get a reader for bookings. Each does so for one camper, or for a ranger.
+// Only these functions can get a reader for bookings and notices. Each does so for one camper, for
+// a ranger, or for the rules.
 claim never uses private_rows.read_as except [
   access.camper_for,
   access.writer_for,
@@ -27,8 +28,11 @@ claim never uses private_rows.read_as except [
   state.State.rules,
 ]
 
-// The index opens one too, and keeps just its site and its nights.
-claim never uses private_rows.Private.read_for_index except [state.BookingIndexes.add_keys]
+// The indexes open them too, and keep just a booking's site and nights, and a notice's position.
+claim never uses private_rows.Private.read_for_index except [
+  state.BookingIndexes.add_keys,
+  state.NoticeIndexes.add_keys,
+]
 
 fn add_routes(edit router: http.Router<Text>) {
   accounts.add_routes(edit router)

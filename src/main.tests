@@ -4,7 +4,7 @@ import server/access_test { Customer }
 import server/request_search
 import server/scenarios
 import ./scenes {
-  add_site, book, booked, close, first_ranger, log_in, post_password, put_limit, sign_up,
+  add_site, book, booked, cancel, close, first_ranger, log_in, post_password, put_limit, sign_up,
   with_server,
 }
 
@@ -31,6 +31,7 @@ fn set_up_camper(name: Str) -> Customer {
 
   // The tests copy these requests, so the canceled one gives them a booking that can be made again.
   expect camper.delete(booked(camper, site, 10, 12)).status() == 204
+  expect cancel(ranger, book(camper, site, 20, 22).text_at("id")).status() == 200
   expect book(camper, site, 2, 4, guest: name).status() == 201
   Customer {
     people: [camper],
@@ -40,7 +41,7 @@ fn set_up_camper(name: Str) -> Customer {
       "POST DELETE /closures/*",
       "PUT /limit",
       "PUT /time-zone",
-      "/all-bookings",
+      "/all-bookings/*",
       "/rangers/*",
     ],
     leavers: [(spare, spare.new_request("POST", "/logout", ""))],

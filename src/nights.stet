@@ -4,6 +4,8 @@ import time { Date }
 // A night is known by the date of its evening, as a number of days since 1970.
 pub type Night = time.DayNumber
 
+pub fn dates(nights: [Night]) -> List<Date> { nights.map(night => Date.from_day_number(night)) }
+
 // This bounds the work that one request can ask for.
 pub const longest_stay = 366
 
@@ -41,6 +43,18 @@ pub fn Stay.nights_outside(self, other: Stay?) -> List<Night> {
 
   stay = other else return @nights()
   @nights().filter(night => night < stay.check_in or night >= stay.check_out)
+}
+
+// Returns the part of this stay that comes before a night, if there is one.
+pub fn Stay.before(self, night: Int) -> Stay? {
+  if night <= @check_in { return none }
+  Stay { check_in: @check_in, check_out: Night(min(@check_out, night)) }
+}
+
+// Returns the part of this stay from a night on, if there is one.
+pub fn Stay.since(self, night: Int) -> Stay? {
+  if night >= @check_out { return none }
+  Stay { check_in: Night(max(@check_in, night)), check_out: @check_out }
 }
 
 // The nights from `first` through `last`. Unlike a stay, it can have the calendar's last night.

@@ -1,9 +1,14 @@
 // The rangers' desk, which decides on what they ask to do to anyone's bookings.
 import server/http { Staff }
+import server/private_rows { Private }
 import ./access
 import ./desk { Refusal }
-import ./state { Closure, State }
+import ./ids { new_id }
+import ./nights { Stay }
+import ./state { Booking, Closure, Name, Notice, NoticeKind, State }
 import ./today { Today }
+
+pub type Outcome = done(Notice) | refused(Refusal)
 
 // `has_bookings` has the key of each booking that's in the way.
 pub type ClosureRefusal = refused(Refusal) | has_bookings(List<(Text, Text)>)
@@ -38,4 +43,54 @@ fn bookings_met(state: State, ranger: Staff<Text>, closure: Closure) -> List<(Te
   }
 
   check_ins.entry_list().sorted_by(it => (it.value, it.key.1[..])).map(it => it.key)
+}
+
+// Removes the nights that haven't begun from the booking with this key.
+pub fn cancel(
+  edit state: State,
+  ranger: Staff<Text>,
+  key: (Text, Text),
+  reason: Name,
+  now: Moment,
+) -> Outcome {
+  stay = stored_booking(state, ranger, key).stay
+  lost = stay.since(state.today(now).last_begun + 1) else return :refused(:all_begun(stay.nights()))
+  :done(take_nights(edit state, ranger, key, lost, :canceled, reason, now))
+}
+
+fn stored_booking(state: State, ranger: Staff<Text>, key: (Text, Text)) -> Booking {
+  access.read_as_ranger(ranger, state.bookings.get(key) else panic("the key has just been found"))
+}
+
+// Takes some of a booking's nights off its site, and tells its camper. Rangers change a booking in
+// no other way.
+fn take_nights(
+  edit state: State,
+  ranger: Staff<Text>,
+  key: (Text, Text),
+  nights: Stay,
+  kind: NoticeKind,
+  reason: Name,
+  now: Moment,
+) -> Notice {
+  (camper, id) = key
+  booking = stored_booking(state, ranger, key)
+  match booking.stay.before(nights.check_in) {
+    some(stay) => state.bookings.put(key, Private(camper, Booking { ..booking, stay }))
+    none => state.bookings.remove(key)
+  }
+
+  notice = Notice {
+    id: new_id(now),
+    kind,
+    booking: id,
+    site: booking.site,
+    nights,
+    reason,
+    ranger: ranger.id,
+    position: state.notices.size(),
+  }
+
+  state.notices.insert((camper, state.notices.count_under(camper)), Private(camper, notice))
+  notice
 }

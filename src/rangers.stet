@@ -1,4 +1,5 @@
-// The routes with which rangers see every booking, and the head ranger chooses the other rangers.
+// The routes with which rangers see and change anyone's bookings, and the head ranger chooses the
+// other rangers.
 import error
 import format
 import json { Json }
@@ -10,10 +11,14 @@ import server/verbs { Verbs }
 import ./access
 import ./bookings { BookingView }
 import ./inputs { PageSize }
-import ./state { Booking, camper_role, database, ranger_role }
+import ./notices
+import ./ranger_desk { Outcome }
+import ./refusals
+import ./state { Booking, camper_role, database, Name, ranger_role, State }
 
 pub fn add_routes(edit router: http.Router<Text>) {
   router.read("GET /all-bookings", list_bookings)
+  router.write("POST /all-bookings/:id/cancel", cancel)
   router.write("PUT /rangers/:name", appoint)
   router.write("DELETE /rangers/:name", dismiss)
 }
@@ -59,6 +64,32 @@ pub fn view(
   CamperBooking {
     camper: camper.name,
     booking: format.Flat(bookings.view(id, access.read_as_ranger(ranger, stored))),
+  }
+}
+
+data CancelForm is Json { reason: Name }
+
+fn cancel(
+  ranger: Staff<Text>,
+  request: Request,
+  id: Str,
+  body: http.Later<CancelForm>,
+) -> Response {
+  database.write(request, ranger, (state, tx) => {
+    (key, _) = find_booking(state, id)
+    outcome = ranger_desk.cancel(edit state, ranger, key, body.read().reason, tx.now)
+    respond(tx.members, key.0, outcome)
+  })
+}
+
+fn find_booking(state: State, id: Str) -> ((Text, Text), Private<Booking>) {
+  error.found(state.bookings.find(it => it.id, id))
+}
+
+fn respond(accounts: members.Members, camper: Str, outcome: Outcome) -> Response {
+  match outcome {
+    :done(notice) => http.json_of(200, notices.view_for_rangers(accounts, camper, notice))
+    :refused(refusal) => refusals.respond(refusal)
   }
 }
 

@@ -1,9 +1,9 @@
-// What a camper is told when the desk refuses them.
+// What a camper or a ranger is told when a desk refuses them.
 import json { Json }
 import time { Date }
 import server/http { Response }
 import ./desk { Refusal }
-import ./nights { Night }
+import ./nights { Night, dates }
 
 // This has the fields of the server's other errors, and the nights that the refusal is about.
 data RefusalView is Json {
@@ -23,6 +23,11 @@ fn view(refusal: Refusal) -> RefusalView {
     :already_begun(nights) => RefusalView {
       error: "already_begun",
       message: "it's too late to give these nights back; to leave early, change check_out",
+      nights: dates(nights),
+    }
+    :all_begun(nights) => RefusalView {
+      error: "already_begun",
+      message: "all of this booking's nights have begun",
       nights: dates(nights),
     }
     :in_the_past(nights) => RefusalView {
@@ -68,5 +73,3 @@ fn run_view(run: [Night]) -> RunView {
     night_count: run.size,
   }
 }
-
-fn dates(nights: [Night]) -> List<Date> { nights.map(night => Date.from_day_number(night)) }

@@ -103,6 +103,31 @@ pub fn close(ranger: TestClient, sites: [Text], first: Int, last: Int) -> Reply 
   ranger.post("/closures", closure_form(sites, date(first), date(last)))
 }
 
+pub fn cancel(ranger: TestClient, id: Str) -> Reply {
+  ranger.post("/all-bookings/{id}/cancel", `{"reason":"Bears"}`)
+}
+
+// Returns the new booking's id.
+pub fn booked_id(camper: TestClient, site: Str, check_in: Int, check_out: Int) -> Text {
+  book(camper, site, check_in, check_out).text_at("id")
+}
+
+// Whether the camper has just these bookings, each as its id, site, check-in and check-out.
+pub fn has_stays(camper: TestClient, stays: [(Text, Text, Int, Int)]) -> Bool {
+  camper.get("/bookings").int_at("bookings.size") == stays.size
+    and stays.all(((id, site, check_in, check_out)) => {
+      shown = camper.get("/bookings/{id}")
+      shown.text_at("site") == site
+        and shown.text_at("check_in") == date(check_in)
+        and shown.text_at("check_out") == date(check_out)
+    })
+}
+
+// Returns the JSON for the nights from `first` through `last`.
+pub fn nights_json(first: Int, last: Int) -> Text {
+  json.encode(List.filled_by(last - first + 1, i => date(first + i)))
+}
+
 // Whether this is a refusal that names just these nights.
 pub fn refuses_nights(reply: Reply, code: Str, days: [Int]) -> Bool {
   refuses_dates(reply, code, days.map(day => date(day)))

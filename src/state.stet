@@ -3,6 +3,7 @@ import unicode
 import server/private_rows { Private, Reader }
 import server/saved_state { Tx }
 import server/store
+import ./booking_rules
 import ./nights { Night, Span, Stay }
 import ./site_names
 import ./stay_limit { Limit }
@@ -35,17 +36,22 @@ pub SiteIndexes is store.Indexes<Text, Site> {
 // `guest` is only a label. A booking belongs to the account that made it, and counts against that.
 pub data Booking { site: Text, stay: Stay, guest: Name? = none }
 
-pub data BookingIndexes { site: store.Index<Text>, night_and_site: store.Index<(Night, Text)> }
+pub data BookingIndexes {
+  id: store.Index<Text>,
+  site: store.Index<Text>,
+  night_and_site: store.Index<(Night, Text)>,
+}
 
 pub BookingIndexes is store.Indexes<(Text, Text), Private<Booking>> {
   // The store refuses any change that would give one night on one site to two bookings.
-  fn add_keys(edit self, _key: (Text, Text), stored: Private<Booking>) {
+  fn add_keys(edit self, key: (Text, Text), stored: Private<Booking>) {
     claim every night: Night, site: Text {
       @night_and_site.has((night, site))
         == ((old @night_and_site).has((night, site)) or promises(stored, site, night))
     }
 
     booking = stored.read_for_index(@site)
+    @id.add_unique(key.1)
     @site.add(booking.site)
     nights = booking.stay.nights()
     for done, night in nights {
@@ -72,6 +78,31 @@ pub ClosureIndexes is store.Indexes<Text, Closure> {
   }
 }
 
+pub type NoticeKind = canceled
+
+// What a ranger did to a booking, which had this id and site. `nights` are those that were taken
+// off the site, and `ranger` is an account's id.
+pub data Notice {
+  id: Text,
+  kind: NoticeKind,
+  booking: Text,
+  site: Text,
+  nights: Stay?,
+  reason: Name,
+  ranger: Text,
+  // How many notices anyone had been given before this one, which no camper may learn.
+  position: Int,
+}
+
+pub data NoticeIndexes { position: store.Index<Int> }
+
+pub NoticeIndexes is store.Indexes<(Text, Int), Private<Notice>> {
+  fn add_keys(edit self, _key: (Text, Int), stored: Private<Notice>) {
+    position = stored.read_for_index(@position).position
+    @position.add(position)
+  }
+}
+
 pub type State {
   pub limit: Limit = Limit { max_nights: 14, nights_away: 7 },
   pub time_zone: ZoneName = "UTC",
@@ -82,6 +113,9 @@ pub type State {
   pub bookings: store.Table<(Text, Text), Private<Booking>, store.InMemory, BookingIndexes> =
     store.Table(),
   pub closures: store.Table<Text, Closure, store.InMemory, ClosureIndexes> = store.Table(),
+  // A notice's key is its camper and how many they'd had before, since the clock can't order them.
+  pub notices: store.Table<(Text, Int), Private<Notice>, store.InMemory, NoticeIndexes> =
+    store.Table(),
 }
 
 pub State is store.Tables
@@ -112,6 +146,11 @@ pub fn State.is_taken(self, site: Str, night: Night) -> Bool {
   claim result == any key: (Text, Text) { @is_promised(key, site, night) }
 
   @bookings.count_by(it => it.night_and_site, (night, site)) > 0
+}
+
+// Whether one of this camper's bookings has the site on that night.
+pub fn State.is_taken_by(self, camper: Str, site: Str, night: Night) -> Bool {
+  @bookings.all_with_key(it => it.night_and_site, (night, site)).keys().any(key => key.0 == camper)
 }
 
 // Whether a site with another id has the same campground and name as this one.
@@ -149,8 +188,8 @@ pub fn State.stays(self, camper: Reader) -> Map<Text, Stay> {
   stays
 }
 
-pub fn opened(stored: Private<Booking>, camper: Reader) -> Booking {
-  stored.read(camper) else panic("a booking belongs to the camper in its key")
+pub fn opened<T: Copy>(stored: Private<T>, camper: Reader) -> T {
+  stored.read(camper) else panic("a row belongs to the camper in its key")
 }
 
 // The terms that claims about bookings use. No code can call them, so they may open any row.
@@ -236,7 +275,7 @@ pub State is saved_state.Stored {
     today = before.today(tx.now)
 
     // These are proved of every route. As the server runs, the first is checked by the index
-    // `night_and_site`, and the others by `within_limit`, `keeps_begun_nights` and `within_window`.
+    // `night_and_site`, and the others by booking_rules.stet.
     if not tx.skips_proof {
       proved require if before.has_no_double_booking() { after.has_no_double_booking() }
       proved require after.keeps_limit_since(before)
@@ -245,7 +284,7 @@ pub State is saved_state.Stored {
     }
 
     // A new field won't compile until it's listed here.
-    State { limit, time_zone, begun_before_zone, sites, bookings, closures } = after
+    State { limit, time_zone, begun_before_zone, sites, bookings, closures, notices } = after
 
     is_ranger = tx.role >= ranger_role
     kept_limit = tx.keeps_rule("only rangers change the limit", is_ranger or limit == before.limit)
@@ -299,50 +338,31 @@ pub State is saved_state.Stored {
 
     tx.guard_rule("a new closure leaves only begun nights booked", closed_nights_free)
 
-    only_own = bookings.all_changes(before.bookings, ((camper, _), _, _) => camper == tx.user_id)
-      and bookings.all_new_values(before.bookings, row => row.owner, owner => owner == tx.user_id)
+    only_own = bookings.all_changes(
+      before.bookings,
+      ((camper, _), _, _) => is_ranger or camper == tx.user_id,
+    )
     kept_only_own = tx.keeps_rule("campers change only their own bookings", only_own)
     proved require kept_only_own
 
-    // The remaining rules open the changed bookings as the caller's.
-    if not only_own { return }
+    notices_by_ranger = notices.all_changes(before.notices, (_, _, _) => is_ranger)
+    kept_notices_by_ranger = tx.keeps_rule("only rangers send notices", notices_by_ranger)
+    proved require kept_notices_by_ranger
 
-    camper = private_rows.read_as(tx.user_id)
-    sites_exist = bookings.all_changes(before.bookings, (_, _, new_row) => {
-      if new_row is some(row) { sites.has(opened(row, camper).site) } else { true }
-    })
+    notices_stay = notices.all_old_rows(before.notices, _ => false)
+    kept_notices_stay = tx.keeps_rule("notices are kept for good", notices_stay)
+    proved require kept_notices_stay
 
-    tx.guard_rule("a booking is for a site that exists", sites_exist)
+    owners_match = bookings.all_changes(before.bookings, (key, _, row) => is_owned_by(row, key.0))
+      and notices.all_changes(before.notices, (key, _, row) => is_owned_by(row, key.0))
+    kept_owners_match = tx.keeps_rule("a row belongs to the camper in its key", owners_match)
+    proved require kept_owners_match
 
-    no_booking_changed = bookings.all_changes(before.bookings, (_, _, _) => false)
-    within_limit = no_booking_changed
-      or limit.overrun(before.stays(camper).values(), after.stays(camper).values()) is none
-    tx.guard_rule("nobody gets a night that's over the limit", within_limit)
-
-    keeps_begun_nights = bookings.all_changes(before.bookings, (_, old_row, new_row) => {
-      old_stay = old_row.map(row => opened(row, camper).stay)
-      new_stay = new_row.map(row => opened(row, camper).stay)
-      today.begun_nights_dropped(old_stay, new_stay).is_empty()
-    })
-
-    tx.guard_rule("a night that has begun stays on the count", keeps_begun_nights)
-
-    within_window = bookings.all_changes(before.bookings, (_, old_row, new_row) => {
-      booking = opened(new_row else return true, camper)
-      earlier = old_row.map(row => opened(row, camper))
-      held = if earlier?.site == booking.site { earlier?.stay } else { none }
-      not booking.stay.nights_outside(held).any(night => today.is_too_far(night))
-    })
-
-    tx.guard_rule("nobody gains a night that's too far ahead", within_window)
-
-    respects_closures = bookings.all_changes(before.bookings, (_, old_row, new_row) => {
-      booking = opened(new_row else return true, camper)
-      earlier = old_row.map(row => opened(row, camper))
-      held = if earlier?.site == booking.site { earlier?.stay } else { none }
-      after.closed_among(booking.site, booking.stay.nights_outside(held)).is_empty()
-    })
-
-    tx.guard_rule("nobody gains a closed night", respects_closures)
+    // The remaining rules open the changed rows as the camper in their key.
+    if owners_match { booking_rules.guard(before, after, today, edit tx) }
   }
+}
+
+fn is_owned_by<T>(row: Private<T>?, camper: Str) -> Bool {
+  if row is some(stored) { stored.owner == camper } else { true }
 }

@@ -54,7 +54,13 @@ test "campers change only their own bookings" {
   rule = "campers change only their own bookings"
   expect broken_rule("ann", state => state.bookings.remove(("ann", "first"))) is none
   expect broken_rule("bo", state => state.bookings.remove(("ann", "first"))) == rule
-  expect broken_rule("rae", state => put_booking(edit state, "ann", "new", 20, 21)) == rule
+  expect broken_rule("bo", state => put_booking(edit state, "ann", "new", 20, 21)) == rule
+}
+
+test "a row belongs to the camper in its key" {
+  rule = "a row belongs to the camper in its key"
+  for_bo = Private("bo", notice("first", 10, 12))
+  expect broken_rule("rae", state => state.notices.put(("ann", 0), for_bo)) == rule
 
   in_anns_name =
     Private("ann", Booking { site: "pine", stay: Stay { check_in: 20, check_out: 21 } })
@@ -186,4 +192,55 @@ test "nobody gains a closed night" {
     is none
   expect rule_broken_from(before, "cy", state => put_booking(edit state, "cy", "under way", -3, 1))
     == rule
+}
+
+test "a ranger adds no night to anyone's count" {
+  rule = "a ranger adds no night to anyone's count"
+  expect broken_rule("rae", state => put_booking(edit state, "ann", "new", 20, 21)) == rule
+  expect broken_rule("rae", state => put_booking(edit state, "ann", "first", 10, 13)) == rule
+}
+
+fn notice(booking: Str, check_in: Night, check_out: Night, site: Str = "pine") -> Notice {
+  Notice {
+    id: "notice",
+    kind: :canceled,
+    booking,
+    site,
+    nights: Stay { check_in, check_out },
+    reason: "Bears",
+    ranger: "rae",
+    position: 0,
+  }
+}
+
+// Takes night 11 from Ann.
+fn shorten(edit state: State, told: Str, notice: Notice) {
+  put_booking(edit state, "ann", "first", 10, 11)
+  state.notices.put((told, 0), Private(told, notice))
+}
+
+test "nobody loses a night to a ranger without a true notice" {
+  right = notice("first", 11, 12)
+  expect broken_rule("rae", state => shorten(edit state, "ann", right)) is none
+
+  untold = "a ranger changes nobody's booking without a notice"
+  expect broken_rule("rae", state => state.bookings.remove(("ann", "first"))) == untold
+  expect broken_rule("rae", state => shorten(edit state, "cy", right)) == untold
+  expect broken_rule("rae", state => shorten(edit state, "ann", notice("other", 11, 12))) == untold
+
+  wrong =
+    each(notice("first", 10, 12), notice("first", 11, 12, "lake"), Notice { ..right, nights: none })
+  expect broken_rule("rae", state => shorten(edit state, "ann", wrong))
+    == "a notice says just which nights were taken"
+}
+
+test "only rangers send notices, and nobody changes one" {
+  sent = notice("first", 11, 12)
+  expect broken_rule("ann", state => shorten(edit state, "ann", sent))
+    == "only rangers send notices"
+
+  var before = State {}
+  before.notices.put(("ann", 0), Private("ann", sent))
+  expect rule_broken_from(before, "rae", state => state.notices.remove(("ann", 0)))
+    == "notices are kept for good"
 }
