@@ -3,14 +3,14 @@
 import server/scenarios { Reply, TestClient, anonymous, move_clock }
 import server/two_worlds
 import ./scenes {
-  add_site, book, booked, booking_form, date, first_ranger, post_password, put_limit,
-  refuses_nights, sign_up, with_server,
+  add_site, book, booked, booked_id, booking_form, cancel, date, first_ranger, post_password,
+  put_limit, refuses_nights, sign_up, with_server,
 }
 
 with scenarios
 
 // Ann signs up before Bo and Cy after him, so their rows are on each side of his.
-data Neighbors { ann: TestClient, cy: TestClient, site: Text }
+data Neighbors { ann: TestClient, cy: TestClient, ranger: TestClient, site: Text }
 
 // Each of the two functions has to take nights 5 to 7 on the site, and return a booking.
 fn bo_cant_tell_apart(first: fn(Neighbors) -> Reply, second: fn(Neighbors) -> Reply) {
@@ -23,7 +23,7 @@ fn bo_cant_tell_apart(first: fn(Neighbors) -> Reply, second: fn(Neighbors) -> Re
     // Now the store's own ids can't follow the clock, and so they count its changes.
     move_clock(-1h)
 
-    neighbors = Neighbors { ann, cy, site: pine }
+    neighbors = Neighbors { ann, cy, ranger, site: pine }
     secret = worlds.secretly_either(
       owner: ranger,
       outsiders: [bo, anonymous()],
@@ -47,9 +47,16 @@ fn bo_cant_tell_apart(first: fn(Neighbors) -> Reply, second: fn(Neighbors) -> Re
     expect anonymous().delete("/sites/{pine}").status() == 401
     expect post_password(bo, "ann password", "a new password").status() == 403
 
+    // Nor may his own notices show how many others have had.
+    for night in [20, 30] {
+      expect cancel(ranger, booked_id(bo, lake, night, night + 1)).status() == 200
+    }
+
     // A full last page mustn't show whether other rows follow it.
     next = bo.get("/bookings?limit=1").text_at("next")
     worlds.also_get([
+      "/notices?limit=1",
+      "/notices?limit=2",
       "/bookings?limit=2",
       "/bookings?limit=1&from={next}",
       "/sites?check_in={date(7)}&check_out={date(9)}&limit=1",
@@ -77,6 +84,19 @@ test "a camper can't tell how many bookings there are, or were" {
       _ = booked(it.ann, it.site, 5, 6)
       _ = booked(it.cy, it.site, 6, 7)
       book(it.ann, it.site, 7, 8)
+    },
+  )
+}
+
+test "a camper can't tell that others have had notices" {
+  bo_cant_tell_apart(
+    it => book(it.ann, it.site, 5, 8),
+    it => {
+      for camper in [it.ann, it.cy] {
+        expect cancel(it.ranger, booked_id(camper, it.site, 5, 8)).status() == 200
+      }
+
+      book(it.ann, it.site, 5, 8)
     },
   )
 }

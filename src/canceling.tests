@@ -27,6 +27,16 @@ test "canceling removes the nights that haven't begun, and only those leave the 
 
     expect cancel(ranger, summer).json_at("nights") == nights_json(july(1), july(2))
     expect has_stays(ann, [(march, one, 1, 4)])
+
+    (own, all) = (ann.get("/notices"), ranger.get("/all-notices"))
+    expect own.int_at("notices.size") == 2 and all.int_at("notices.size") == 2
+    for i, id in [summer, march] {
+      expect own.text_at("notices.{i}.booking") == id and all.text_at("notices.{i}.booking") == id
+      expect all.text_at("notices.{i}.camper") == "ann"
+        and all.text_at("notices.{i}.ranger") == "rae"
+    }
+
+    expect all.json_at("notices.1") == canceled.body and bo.get("/all-notices").status() == 403
   })
 }
 

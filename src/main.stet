@@ -13,6 +13,7 @@ import ./access
 import ./accounts
 import ./bookings
 import ./closures
+import ./notices
 import ./policy
 import ./privacy
 import ./rangers
@@ -40,6 +41,7 @@ fn add_routes(edit router: http.Router<Text>) {
   sites.add_routes(edit router)
   bookings.add_routes(edit router)
   closures.add_routes(edit router)
+  notices.add_routes(edit router)
   rangers.add_routes(edit router)
   router.health("/healthz", () => true)
 }

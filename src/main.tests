@@ -42,6 +42,7 @@ fn set_up_camper(name: Str) -> Customer {
       "PUT /limit",
       "PUT /time-zone",
       "/all-bookings/*",
+      "/all-notices",
       "/rangers/*",
     ],
     leavers: [(spare, spare.new_request("POST", "/logout", ""))],

@@ -1,10 +1,19 @@
-// What campers are told of rangers' changes to their bookings.
+// The routes for notices, which tell campers what rangers have done to their bookings.
 import format
 import json { Json }
 import time { Date }
+import server/http { Request, SignedIn, Staff }
 import server/members
+import server/verbs { Verbs }
+import ./access
+import ./inputs { PageSize }
 import ./nights { dates }
-import ./state { Notice }
+import ./state { database, Notice }
+
+pub fn add_routes(edit router: http.Router<Text>) {
+  router.read("GET /notices", list_own)
+  router.read("GET /all-notices", list_all)
+}
 
 data NoticeView is Json {
   id: Text,
@@ -40,4 +49,29 @@ pub fn view_for_rangers(accounts: members.Members, camper: Str, notice: Notice) 
 
 fn name_of(accounts: members.Members, id: Str) -> Text {
   accounts.get(id)?.name else panic("accounts are never deleted")
+}
+
+data ListQuery is http.Query { from: Text = "", limit: PageSize = 50 }
+data OwnNotices is Json { notices: List<NoticeView>, next: Text? }
+data AllNotices is Json { notices: List<CamperNotice>, next: Text? }
+
+fn list_own(caller: SignedIn<Text>, request: Request, query: ListQuery) -> OwnNotices {
+  database.read(request, state => {
+    camper = access.camper_for(caller)
+    rows = state.notices.all().under(camper.id()).reversed()
+    page = rows.page(query.from, query.limit, (_, stored) => view(camper.read(stored)))
+    OwnNotices { notices: page.items, next: page.next }
+  })
+}
+
+fn list_all(ranger: Staff<Text>, query: ListQuery) -> AllNotices {
+  // The accounts are read last, so that every notice's camper and ranger are among them.
+  state = database.state()
+  accounts = database.members()
+  rows = state.notices.all_by(it => it.position).reversed()
+  page = rows.page(query.from, query.limit, ((camper, _), stored) => {
+    view_for_rangers(accounts, camper, access.read_as_ranger(ranger, stored))
+  })
+
+  AllNotices { notices: page.items, next: page.next }
 }
