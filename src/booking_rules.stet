@@ -23,8 +23,12 @@ pub fn guard(before: State, after: State, today: Today, edit tx: Tx) {
   adds_none = edits.all(it => it.camper == tx.user_id or is_camping(before, it.camper, it.gained))
   tx.guard_rule("a ranger adds no night to anyone's count", adds_none)
 
-  keeps_begun_nights =
-    edits.all(it => today.begun_nights_dropped(it.before?.stay, it.after?.stay).is_empty())
+  // A ranger's move can pass tonight to the later part of a booking.
+  keeps_begun_nights = edits.all(it => {
+    dropped = today.begun_nights_dropped(it.before?.stay, it.after?.stay)
+    dropped.is_empty() or (told.has((it.camper, it.id)) and is_camping(after, it.camper, dropped))
+  })
+
   tx.guard_rule("a night that has begun stays on the count", keeps_begun_nights)
 
   within_window = edits.all(it => not it.gained.any(night => today.is_too_far(night)))

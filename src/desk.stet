@@ -131,7 +131,7 @@ pub fn past_refusal(gained: [Night], today: Today) -> Refusal? {
   if past.is_empty() { none } else { :in_the_past(past) }
 }
 
-fn window_refusal(gained: [Night], today: Today) -> Refusal? {
+pub fn window_refusal(gained: [Night], today: Today) -> Refusal? {
   proved require is_in_order(gained)
   claim if gained.any(night => night > today.tonight + 730) {
     result is some(:too_far_ahead(nights, last_allowed))
@@ -207,7 +207,7 @@ fn quota_refusal(state: State, camper: Camper, id: Str, today: Today) -> Refusal
   if upcoming >= max_upcoming_bookings { :too_many_bookings } else { none }
 }
 
-fn site_refusal(state: State, site_id: Str, gained: [Night]) -> Refusal? {
+pub fn site_refusal(state: State, site_id: Str, gained: [Night]) -> Refusal? {
   proved require is_in_order(gained)
   claim if state.sites.row(site_id) is none {
     result is some(:no_such_site)

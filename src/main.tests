@@ -4,8 +4,8 @@ import server/access_test { Customer }
 import server/request_search
 import server/scenarios
 import ./scenes {
-  add_site, book, booked, cancel, close, first_ranger, log_in, post_password, put_limit, sign_up,
-  with_server,
+  add_site, book, booked, booked_id, cancel, move_to, close, first_ranger, log_in, post_password,
+  put_limit, sign_up, with_server,
 }
 
 with scenarios
@@ -31,7 +31,9 @@ fn set_up_camper(name: Str) -> Customer {
 
   // The tests copy these requests, so the canceled one gives them a booking that can be made again.
   expect camper.delete(booked(camper, site, 10, 12)).status() == 204
-  expect cancel(ranger, book(camper, site, 20, 22).text_at("id")).status() == 200
+  (moved, other_site) = (booked_id(camper, site, 20, 22), add_site(ranger, "Fir", "{name.size}"))
+  expect move_to(ranger, moved, other_site).status() == 200
+    and cancel(ranger, moved).status() == 200
   expect book(camper, site, 2, 4, guest: name).status() == 201
   Customer {
     people: [camper],

@@ -22,18 +22,23 @@ data NoticeView is Json {
   site: Text,
   reason: Text,
   nights: List<Date>,
+  new_site: Text?,
+  new_booking: Text?,
 }
 
 fn view(notice: Notice) -> NoticeView {
   NoticeView {
     id: notice.id,
     kind: match notice.kind {
+      :moved(_) => "moved"
       :canceled => "canceled"
     },
     booking: notice.booking,
     site: notice.site,
     reason: notice.reason,
     nights: dates(notice.nights?.nights() else []),
+    new_site: notice.kind.new_site(),
+    new_booking: notice.new_booking,
   }
 }
 

@@ -10,7 +10,7 @@ import server/store
 import ./main
 import ./nights { Night, Stay }
 import ./scenes {
-  add_site, first_ranger, is_refused, log_in, post_site, ranger_settings, refuses_dates,
+  add_site, first_ranger, is_refused, log_in, move_to, post_site, ranger_settings, refuses_dates,
   rename_site,
 }
 import ./state { Booking, Site }
@@ -139,5 +139,12 @@ test "a booking that's too far ahead counts toward the limit" {
     move_clock(day * (night("2035-06-30") - night("2029-02-28")))
     form = `{"site":"first","check_in":"2035-06-26","check_out":"2035-07-01"}`
     expect refuses_dates(log_in("ann").post("/bookings", form), "over_limit", ["2035-07-10"])
+  })
+}
+
+test "a ranger can't move a booking that's too far ahead" {
+  with_old_data(_ => {
+    refused = move_to(first_ranger(), "first", "nowhere")
+    expect is_refused(refused, "too_far_ahead") and refused.int_at("nights.size") == 10
   })
 }

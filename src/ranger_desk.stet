@@ -45,6 +45,23 @@ fn bookings_met(state: State, ranger: Staff<Text>, closure: Closure) -> List<(Te
   check_ins.entry_list().sorted_by(it => (it.value, it.key.1[..])).map(it => it.key)
 }
 
+// Moves the nights from tonight on to another site. That adds none, so the limit doesn't matter.
+pub fn move(
+  edit state: State,
+  ranger: Staff<Text>,
+  key: (Text, Text),
+  site: Str,
+  reason: Name,
+  now: Moment,
+) -> Outcome {
+  (stay, today) = (stored_booking(state, ranger, key).stay, state.today(now))
+  moved = stay.since(today.tonight) else return :refused(:in_the_past(stay.nights()))
+  nights = moved.nights()
+  refusal = desk.window_refusal(nights, today) else desk.site_refusal(state, site, nights)
+  if refusal is some(found) { return :refused(found) }
+  :done(take_nights(edit state, ranger, key, moved, :moved(site), reason, now))
+}
+
 // Removes the nights that haven't begun from the booking with this key.
 pub fn cancel(
   edit state: State,
@@ -75,17 +92,14 @@ fn take_nights(
 ) -> Notice {
   (camper, id) = key
   booking = stored_booking(state, ranger, key)
-  match booking.stay.before(nights.check_in) {
-    some(stay) => state.bookings.put(key, Private(camper, Booking { ..booking, stay }))
-    none => state.bookings.remove(key)
-  }
-
+  new_booking = replace_booking(edit state, key, parts_left(booking, nights, kind.new_site()), now)
   notice = Notice {
     id: new_id(now),
     kind,
     booking: id,
     site: booking.site,
     nights,
+    new_booking,
     reason,
     ranger: ranger.id,
     position: state.notices.size(),
@@ -93,4 +107,34 @@ fn take_nights(
 
   state.notices.insert((camper, state.notices.count_under(camper)), Private(camper, notice))
   notice
+}
+
+// Returns the parts of a booking before and after these nights. If they move, they're the later
+// part.
+fn parts_left(booking: Booking, nights: Stay, new_site: Text?) -> (Booking?, Booking?) {
+  earlier = booking.stay.before(nights.check_in).map(stay => Booking { ..booking, stay })
+  if new_site is some(site) { return (earlier, Booking { ..booking, site, stay: nights }) }
+  (earlier, booking.stay.since(nights.check_out).map(stay => Booking { ..booking, stay }))
+}
+
+// The first part that's left keeps the id. Returns the second's, if there are two.
+fn replace_booking(
+  edit state: State,
+  key: (Text, Text),
+  parts: (Booking?, Booking?),
+  now: Moment,
+) -> Text? {
+  camper = key.0
+  match parts {
+    (none, none) => state.bookings.remove(key)
+    (some(only), none) | (none, some(only)) => state.bookings.put(key, Private(camper, only))
+    (some(earlier), some(later)) => {
+      id = new_id(now)
+      state.bookings.put(key, Private(camper, earlier))
+      state.bookings.insert((camper, id), Private(camper, later))
+      return id
+    }
+  }
+
+  none
 }

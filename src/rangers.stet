@@ -18,6 +18,7 @@ import ./state { Booking, camper_role, database, Name, ranger_role, State }
 
 pub fn add_routes(edit router: http.Router<Text>) {
   router.read("GET /all-bookings", list_bookings)
+  router.write("POST /all-bookings/:id/move", move)
   router.write("POST /all-bookings/:id/cancel", cancel)
   router.write("PUT /rangers/:name", appoint)
   router.write("DELETE /rangers/:name", dismiss)
@@ -65,6 +66,21 @@ pub fn view(
     camper: camper.name,
     booking: format.Flat(bookings.view(id, access.read_as_ranger(ranger, stored))),
   }
+}
+
+data MoveForm is Json { site: Text, reason: Name }
+
+fn move(ranger: Staff<Text>, request: Request, id: Str, body: http.Later<MoveForm>) -> Response {
+  database.write(request, ranger, (state, tx) => {
+    (key, stored) = find_booking(state, id)
+    form = body.read()
+    if form.site == access.read_as_ranger(ranger, stored).site {
+      fail error.with_field(error.bad_request("must not be the booking's own site"), "site")
+    }
+
+    outcome = ranger_desk.move(edit state, ranger, key, form.site, form.reason, tx.now)
+    respond(tx.members, key.0, outcome)
+  })
 }
 
 data CancelForm is Json { reason: Name }

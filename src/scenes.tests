@@ -103,6 +103,11 @@ pub fn close(ranger: TestClient, sites: [Text], first: Int, last: Int) -> Reply 
   ranger.post("/closures", closure_form(sites, date(first), date(last)))
 }
 
+pub fn move_to(ranger: TestClient, id: Str, site: Str) -> Reply {
+  form = json.object().put("site", site).put("reason", "Fallen tree").finish()
+  ranger.post("/all-bookings/{id}/move", form)
+}
+
 pub fn cancel(ranger: TestClient, id: Str) -> Reply {
   ranger.post("/all-bookings/{id}/cancel", `{"reason":"Bears"}`)
 }

@@ -78,7 +78,11 @@ pub ClosureIndexes is store.Indexes<Text, Closure> {
   }
 }
 
-pub type NoticeKind = canceled
+pub type NoticeKind = moved(new_site: Text) | canceled
+
+pub fn NoticeKind.new_site(self) -> Text? {
+  if self is :moved(site) { site } else { none }
+}
 
 // What a ranger did to a booking, which had this id and site. `nights` are those that were taken
 // off the site, and `ranger` is an account's id.
@@ -88,6 +92,8 @@ pub data Notice {
   booking: Text,
   site: Text,
   nights: Stay?,
+  // The later part's id, if the booking was split.
+  new_booking: Text?,
   reason: Name,
   ranger: Text,
   // How many notices anyone had been given before this one, which no camper may learn.

@@ -207,6 +207,7 @@ fn notice(booking: Str, check_in: Night, check_out: Night, site: Str = "pine") -
     booking,
     site,
     nights: Stay { check_in, check_out },
+    new_booking: none,
     reason: "Bears",
     ranger: "rae",
     position: 0,
@@ -243,4 +244,16 @@ test "only rangers send notices, and nobody changes one" {
   before.notices.put(("ann", 0), Private("ann", sent))
   expect rule_broken_from(before, "rae", state => state.notices.remove(("ann", 0)))
     == "notices are kept for good"
+}
+
+test "a ranger takes no begun night off anyone's count, though it can change site" {
+  is_moved = each(true, false)
+  broken = broken_rule("rae", state => {
+    put_booking(edit state, "cy", "under way", -2, -1)
+    state.notices.put(("cy", 0), Private("cy", notice("under way", -1, 3)))
+    later = Booking { site: "lake", stay: Stay { check_in: -1, check_out: 3 } }
+    if is_moved { state.bookings.put(("cy", "later"), Private("cy", later)) }
+  })
+
+  expect broken == if is_moved { none } else { "a night that has begun stays on the count" }
 }
