@@ -47,8 +47,8 @@ pub fn guard(before: State, after: State, today: Today, edit tx: Tx) {
   tx.guard_rule("a notice says just which nights were taken", all_true)
 }
 
-// A booking that's added, changed or removed. `gained` has the nights on its site that are new to
-// it.
+// A booking that's added, changed or removed. `gained` has those of its nights for which the camper
+// didn't already have its site, so the later part of a split has none.
 data Edit { camper: Text, id: Text, before: Booking?, after: Booking?, gained: List<Night> }
 
 fn edits_between(before: State, after: State) -> List<Edit> {
@@ -57,7 +57,12 @@ fn edits_between(before: State, after: State) -> List<Edit> {
     earlier = old_row.map(row => opened_for(camper, row))
     booking = new_row.map(row => opened_for(camper, row))
     held = if earlier?.site == booking?.site { earlier?.stay } else { none }
-    gained = booking?.stay.nights_outside(held) else []
+    gained = match booking {
+      some(new) => new.stay.nights_outside(held)
+        .filter(night => not before.is_taken_by(camper, new.site, night))
+      none => []
+    }
+
     edits.push(Edit { camper, id, before: earlier, after: booking, gained })
     true
   })

@@ -24,7 +24,13 @@ pub fn add_routes(edit router: http.Router<Text>) {
 type SiteIds = List<Text>
   where 1 <= it.size <= most_sites and Set.of(it).size == it.size, "must be 1 to 200 distinct ids"
 
-data ClosureForm is Json { sites: SiteIds, first_night: Date, last_night: Date, reason: Name }
+data ClosureForm is Json {
+  sites: SiteIds,
+  first_night: Date,
+  last_night: Date,
+  reason: Name,
+  displace: Bool = false,
+}
 
 fn ClosureForm.closure(self) -> Closure {
   nights = error.check_field(
@@ -69,7 +75,7 @@ fn create(ranger: Staff<Text>, request: Request, form: ClosureForm) -> Response 
   closure = form.closure()
   database.write(request, ranger, (state, tx) => {
     id = tx.new_id()
-    match ranger_desk.close(edit state, ranger, id, closure, state.today(tx.now)) {
+    match ranger_desk.close(edit state, ranger, id, closure, form.displace, tx.now) {
       some(:refused(refusal)) => refusals.respond(refusal)
       some(:has_bookings(keys)) => refuse_for_bookings(state, ranger, tx.members, keys)
       none => http.json_of(201, view(id, closure))

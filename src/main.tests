@@ -4,8 +4,8 @@ import server/access_test { Customer }
 import server/request_search
 import server/scenarios
 import ./scenes {
-  add_site, book, booked, booked_id, cancel, move_to, close, first_ranger, log_in, post_password,
-  put_limit, sign_up, with_server,
+  add_site, book, booked, booked_id, cancel, move_to, close, displace, first_ranger, log_in,
+  post_password, put_limit, sign_up, with_server,
 }
 
 with scenarios
@@ -34,6 +34,8 @@ fn set_up_camper(name: Str) -> Customer {
   (moved, other_site) = (booked_id(camper, site, 20, 22), add_site(ranger, "Fir", "{name.size}"))
   expect move_to(ranger, moved, other_site).status() == 200
     and cancel(ranger, moved).status() == 200
+  _ = booked(camper, other_site, 13, 16)
+  expect displace(ranger, [other_site], 14, 14).status() == 201
   expect book(camper, site, 2, 4, guest: name).status() == 201
   Customer {
     people: [camper],

@@ -70,13 +70,14 @@ pub spec fn Span.covers(self, night: Int) -> Bool { @first <= night <= @last }
 
 pub fn Span.has(self, night: Night) -> Bool { @first <= night <= @last }
 
-pub fn Span.meets(self, stay: Stay) -> Bool { @first < stay.check_out and stay.check_in <= @last }
-
 pub fn Span.nights(self) -> List<Night> {
   claim every night: Night { result.has(night) == @covers(night) }
 
   List.filled_by(@last - @first + 1, i => Night(@first + i))
 }
+
+// Returns the part of a stay that's in this span, if there is one.
+pub fn Span.part_of(self, stay: Stay) -> Stay? { stay.since(@first)?.before(@last + 1) }
 
 // Returns the nights of these stays in order. A night that's in several of them comes once.
 pub fn nights_of(stays: [Stay]) -> List<Night> {

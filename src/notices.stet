@@ -24,6 +24,7 @@ data NoticeView is Json {
   nights: List<Date>,
   new_site: Text?,
   new_booking: Text?,
+  begun_nights: List<Date>?,
 }
 
 fn view(notice: Notice) -> NoticeView {
@@ -32,6 +33,7 @@ fn view(notice: Notice) -> NoticeView {
     kind: match notice.kind {
       :moved(_) => "moved"
       :canceled => "canceled"
+      :closed(_) => "closed"
     },
     booking: notice.booking,
     site: notice.site,
@@ -39,6 +41,7 @@ fn view(notice: Notice) -> NoticeView {
     nights: dates(notice.nights?.nights() else []),
     new_site: notice.kind.new_site(),
     new_booking: notice.new_booking,
+    begun_nights: if notice.kind is :closed(some(begun)) { dates(begun.nights()) } else { none },
   }
 }
 

@@ -10,8 +10,8 @@ import server/store
 import ./main
 import ./nights { Night, Stay }
 import ./scenes {
-  add_site, first_ranger, is_refused, log_in, move_to, post_site, ranger_settings, refuses_dates,
-  rename_site,
+  add_site, closure_form, first_ranger, is_refused, log_in, move_to, post_site, ranger_settings,
+  refuses_dates, rename_site,
 }
 import ./state { Booking, Site }
 
@@ -146,5 +146,15 @@ test "a ranger can't move a booking that's too far ahead" {
   with_old_data(_ => {
     refused = move_to(first_ranger(), "first", "nowhere")
     expect is_refused(refused, "too_far_ahead") and refused.int_at("nights.size") == 10
+  })
+}
+
+test "a closure splits a booking that's too far ahead" {
+  with_old_data(ann => {
+    form = closure_form(["first"], "2035-07-04", "2035-07-06", displaces: true)
+    expect first_ranger().post("/closures", form).status() == 201
+    later = ann.get("/bookings/{ann.get("/notices").text_at("notices.0.new_booking")}")
+    expect later.text_at("check_in") == "2035-07-07" and later.text_at("check_out") == "2035-07-11"
+    expect ann.get("/bookings/first").text_at("check_out") == "2035-07-04"
   })
 }

@@ -13,22 +13,40 @@ pub type Outcome = done(Notice) | refused(Refusal)
 // `has_bookings` has the key of each booking that's in the way.
 pub type ClosureRefusal = refused(Refusal) | has_bookings(List<(Text, Text)>)
 
-// Saves a new closure, or else says why not.
+// Saves a new closure, or else says why not. Bookings are in its way unless it `displaces` them.
 pub fn close(
   edit state: State,
   ranger: Staff<Text>,
   id: Str,
   closure: Closure,
-  today: Today,
+  displaces: Bool,
+  now: Moment,
 ) -> ClosureRefusal? {
+  today = state.today(now)
   past = desk.past_refusal(closure.nights.nights(), today)
   if past is some(refusal) { return :refused(refusal) }
   if not closure.sites.all(site => state.sites.has(site)) { return :refused(:no_such_site) }
 
   met = bookings_met(state, ranger, closure)
-  if not met.is_empty() { return :has_bookings(met) }
+  if not displaces and not met.is_empty() { return :has_bookings(met) }
+  for key in met { displace(edit state, ranger, key, closure, today, now) }
   state.closures.insert(id, closure)
   none
+}
+
+// Takes a booking's closed nights, except for those that have begun.
+fn displace(
+  edit state: State,
+  ranger: Staff<Text>,
+  key: (Text, Text),
+  closure: Closure,
+  today: Today,
+  now: Moment,
+) {
+  closed = closure.nights.part_of(stored_booking(state, ranger, key).stay)
+    else panic("the closure meets this booking")
+  (begun, lost) = (closed.before(today.last_begun + 1), closed.since(today.last_begun + 1))
+  _ = take_nights(edit state, ranger, key, lost, :closed(begun), closure.reason, now)
 }
 
 // Returns the keys of the bookings that have any of a closure's nights, by check-in and then id.
@@ -85,14 +103,19 @@ fn take_nights(
   edit state: State,
   ranger: Staff<Text>,
   key: (Text, Text),
-  nights: Stay,
+  nights: Stay?,
   kind: NoticeKind,
   reason: Name,
   now: Moment,
 ) -> Notice {
   (camper, id) = key
   booking = stored_booking(state, ranger, key)
-  new_booking = replace_booking(edit state, key, parts_left(booking, nights, kind.new_site()), now)
+  new_booking = match nights {
+    some(taken) =>
+      replace_booking(edit state, key, parts_left(booking, taken, kind.new_site()), now)
+    none => none
+  }
+
   notice = Notice {
     id: new_id(now),
     kind,

@@ -90,17 +90,26 @@ pub fn add_pine_sites(ranger: TestClient) -> (Text, Text, Text) {
 // Returns the scene's day for a date in July 2027.
 pub fn july(day: Int) -> Int { 122 + day }
 
-pub fn closure_form(sites: [Text], first_night: Str, last_night: Str) -> Text {
-  json.object()
+pub fn closure_form(
+  sites: [Text],
+  first_night: Str,
+  last_night: Str,
+  displaces: Bool = false,
+) -> Text {
+  form = json.object()
     .put("sites", copy sites)
     .put("first_night", first_night)
     .put("last_night", last_night)
     .put("reason", "Flooded")
-    .finish()
+  if displaces { form.put("displace", true).finish() } else { form.finish() }
 }
 
 pub fn close(ranger: TestClient, sites: [Text], first: Int, last: Int) -> Reply {
   ranger.post("/closures", closure_form(sites, date(first), date(last)))
+}
+
+pub fn displace(ranger: TestClient, sites: [Text], first: Int, last: Int) -> Reply {
+  ranger.post("/closures", closure_form(sites, date(first), date(last), displaces: true))
 }
 
 pub fn move_to(ranger: TestClient, id: Str, site: Str) -> Reply {

@@ -48,7 +48,7 @@ fn list(_: SignedIn<Text>, request: Request, query: ListQuery) -> SiteList {
     page = state.sites.all_by(it => it.name).page<SiteView>(query.from, query.limit, (id, site) => {
       if wanted is some((stay, nights)) {
         if not site.is_open or nights.any(night => state.is_taken(id, night)) { return none }
-        if state.closed_spans(id).any(span => span.meets(stay)) { return none }
+        if state.closed_spans(id).any(span => span.part_of(stay) is not none) { return none }
       }
 
       view(id, site)

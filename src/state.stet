@@ -78,7 +78,8 @@ pub ClosureIndexes is store.Indexes<Text, Closure> {
   }
 }
 
-pub type NoticeKind = moved(new_site: Text) | canceled
+// `begun` has the closed nights that the booking kept.
+pub type NoticeKind = moved(new_site: Text) | canceled | closed(begun: Stay?)
 
 pub fn NoticeKind.new_site(self) -> Text? {
   if self is :moved(site) { site } else { none }
@@ -258,11 +259,16 @@ pub spec fn State.keeps_begun_nights_since(self, before: State, today: Today) ->
   }
 }
 
-// Whether each booking already had, on the same site, any night of its that's over 730 days ahead.
+pub spec fn State.has_site(self, camper: Str, site: Str, night: Int) -> Bool {
+  any id: Text { @is_promised((camper, id), site, night) }
+}
+
+// Whether each camper already had, on the same site, any night of theirs that's over 730 days
+// ahead.
 pub spec fn State.keeps_window_since(self, before: State, today: Today) -> Bool {
   every key: (Text, Text), site: Text, night: Night {
     if night > today.tonight + 730 and @is_promised(key, site, night) {
-      before.is_promised(key, site, night)
+      before.has_site(key.0, site, night)
     }
   }
 }

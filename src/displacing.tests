@@ -1,0 +1,182 @@
+// A ranger closes nights that are booked.
+import tasks
+import server/scenarios { TestClient, day, kill, move_clock, start }
+import ./scenes {
+  add_pine_sites, add_site, book, booked_id, booking_form, close, displace, first_ranger, has_stays,
+  is_refused, july, nights_json, put_limit, refuses_nights, sign_up, with_server,
+}
+
+with scenarios
+
+fn all_that_is_shown(campers: [TestClient]) -> List<Text> {
+  campers.flat_map(camper => [camper.get("/bookings").body, camper.get("/notices").body])
+}
+
+test "displacing splits or deletes each booking that's in the way, and tells its camper" {
+  with_server(() => {
+    (ann, bo, cy, ranger) = (sign_up("ann"), sign_up("bo"), sign_up("cy"), first_ranger())
+    (one, two, three) = add_pine_sites(ranger)
+    anns = book(ann, one, july(1), july(11), guest: "Kim").text_at("id")
+    (bos, cys) = (booked_id(bo, two, july(4), july(6)), booked_id(cy, three, july(1), july(11)))
+
+    before = all_that_is_shown([ann, bo, cy])
+    refused = close(ranger, [one, two], july(4), july(6))
+    expect is_refused(refused, "has_bookings") and refused.int_at("count") == 2
+    expect refused.text_at("bookings.0.id") == anns and refused.text_at("bookings.1.id") == bos
+    expect all_that_is_shown([ann, bo, cy]) == before
+
+    closure = displace(ranger, [one, two], july(4), july(6))
+    expect closure.status() == 201
+
+    told = ann.get("/notices")
+    later = told.text_at("notices.0.new_booking")
+    expect has_stays(ann, [(anns, one, july(1), july(4)), (later, one, july(7), july(11))])
+    for id in [anns, later] { expect ann.get("/bookings/{id}").text_at("guest") == "Kim" }
+    expect told.int_at("notices.size") == 1
+    expect told.json_at("notices.0.nights") == nights_json(july(4), july(6))
+    expect ["kind", "booking", "site", "reason"].map(it => told.text_at("notices.0.{it}"))
+      == ["closed", anns, one, "Flooded"]
+
+    expect has_stays(bo, []) and bo.get("/notices").int_at("notices.size") == 1
+    expect bo.get("/notices").json_at("notices.0.nights") == nights_json(july(4), july(5))
+    expect has_stays(cy, [(cys, three, july(1), july(11))])
+    expect cy.get("/notices").int_at("notices.size") == 0
+
+    after = all_that_is_shown([ann, bo, cy])
+    kill()
+    start([])
+    expect all_that_is_shown([ann, bo, cy]) == after
+    expect ranger.delete("/closures/{closure.text_at("id")}").status() == 204
+    expect all_that_is_shown([ann, bo, cy]) == after
+  })
+}
+
+test "lost nights leave the count, but don't start it over" {
+  with_server(() => {
+    (ann, ranger) = (sign_up("ann"), first_ranger())
+    (one, two, _) = add_pine_sites(ranger)
+    _ = booked_id(ann, one, july(1), july(15))
+    expect displace(ranger, [one], july(4), july(6)).status() == 201
+    expect refuses_nights(book(ann, two, july(15), july(19)), "over_limit", [july(18)])
+    expect book(ann, two, july(15), july(18)).status() == 201
+    expect refuses_nights(book(ann, two, july(4), july(5)), "over_limit", [july(17)])
+  })
+}
+
+test "a booking keeps a closed night that has begun" {
+  is_afternoon = each(true, false)
+  with_server(() => {
+    (ann, ranger) = (sign_up("ann"), first_ranger())
+    site = add_site(ranger, "Pine", "1")
+    id = booked_id(ann, site, 1, 8)
+    move_clock(day * 2 + if is_afternoon { 6h } else { 2h })  // It's 15:00 or 11:00 on March 3.
+    expect refuses_nights(displace(ranger, [site], 2, 5), "in_the_past", [2])
+    expect displace(ranger, [site], 3, 5).status() == 201
+
+    (told, first_lost) = (ann.get("/notices"), if is_afternoon { 4 } else { 3 })
+    later = told.text_at("notices.0.new_booking")
+    expect has_stays(ann, [(id, site, 1, first_lost), (later, site, 6, 8)])
+    expect told.json_at("notices.0.nights") == nights_json(first_lost, 5)
+    if is_afternoon {
+      expect told.json_at("notices.0.begun_nights") == nights_json(3, 3)
+    } else {
+      expect not told.contains("begun_nights")
+    }
+  })
+}
+
+test "a camper who loses no night is still told, and can leave the closed site but not return" {
+  with_server(() => {
+    (ann, ranger) = (sign_up("ann"), first_ranger())
+    (one, two, _) = add_pine_sites(ranger)
+    id = booked_id(ann, one, 1, 4)
+    move_clock(6h)
+    expect displace(ranger, [one], 1, 1).status() == 201 and has_stays(ann, [(id, one, 1, 4)])
+
+    told = ann.get("/notices")
+    expect told.json_at("notices.0.nights") == "[]" and not told.contains("new_booking")
+    expect told.json_at("notices.0.begun_nights") == nights_json(1, 1)
+
+    expect ann.patch("/bookings/{id}", booking_form(one, 1, 5)).status() == 200
+    expect ann.patch("/bookings/{id}", booking_form(two, 1, 5)).status() == 200
+    expect refuses_nights(ann.patch("/bookings/{id}", booking_form(one, 1, 5)), "site_closed", [1])
+  })
+}
+
+test "campers who book as their nights are closed are either refused or told" {
+  with_server(() => {
+    ranger = first_ranger()
+    site = add_site(ranger, "Pine", "1")
+    campers = List.filled_by(20, i => sign_up("camper{i}"))
+    replies = simulate(only: [], () => tasks.map_index(21, i => {
+      if i == 10 { return displace(ranger, [site], july(1), july(20)) }
+      n = if i < 10 { i } else { i - 1 }
+      book(campers[n], site, july(n + 1), july(n + 2))
+    }))
+
+    expect replies[10].status() == 201 and ranger.get("/all-bookings").int_at("bookings.size") == 0
+    for n, camper in campers {
+      (reply, told) = (replies[if n < 10 { n } else { n + 1 }], camper.get("/notices"))
+      if reply.status() == 201 {
+        expect told.int_at("notices.size") == 1
+        expect told.json_at("notices.0.nights") == nights_json(july(n + 1), july(n + 1))
+      } else {
+        expect is_refused(reply, "site_closed") and told.int_at("notices.size") == 0
+      }
+    }
+  })
+}
+
+test "whatever fails, a closure happens whole or not at all, and a retry doesn't make two" {
+  with_server(() => {
+    (ann, bo, ranger) = (sign_up("ann"), sign_up("bo"), first_ranger())
+    (one, two, _) = add_pine_sites(ranger)
+    (anns, bos) = (booked_id(ann, one, 2, 9), booked_id(bo, two, 4, 6))
+    with_key = ranger.with_header("idempotency-key", "flood")
+    reply = simulate(() => displace(with_key, [one, two], 4, 6))
+
+    if ranger.get("/closures").int_at("closures.size") == 0 {
+      expect reply.end is not :status(201)
+        and ranger.get("/all-notices").int_at("notices.size") == 0
+      expect has_stays(ann, [(anns, one, 2, 9)]) and has_stays(bo, [(bos, two, 4, 6)])
+    }
+
+    expect displace(with_key, [one, two], 4, 6).status() == 201
+    expect ranger.get("/closures").int_at("closures.size") == 1
+    expect ranger.get("/all-notices").int_at("notices.size") == 2
+    later = ann.get("/notices").text_at("notices.0.new_booking")
+    expect has_stays(ann, [(anns, one, 2, 4), (later, one, 7, 9)]) and has_stays(bo, [])
+  })
+}
+
+// Returns how many bookings are on all the pages of a list, which has to have only Ann's.
+fn count_anns(ranger: TestClient, query: Str) -> Int {
+  var count = 0, cursor = ""
+  loop {
+    page = ranger.get("/all-bookings?{query}&limit=200&from={cursor}")
+    size = page.int_at("bookings.size")
+    expect page.body.count(`"camper":"ann"`) == size
+    count += size
+    if not page.contains(`"next"`) { return count }
+    cursor = page.text_at("next")
+  }
+}
+
+test "nothing refuses a split, not even the 1,000 bookings, a tighter limit or a closed site" {
+  set_time_limit(120s)
+  with_server(() => {
+    (ann, bo, ranger) = (sign_up("ann"), sign_up("bo"), first_ranger())
+    (one, two, _) = add_pine_sites(ranger)
+    _ = (booked_id(ann, one, july(1), july(11)), booked_id(bo, two, july(1), july(11)))
+    for i in 0..999 {
+      _ = booked_id(ann, add_site(ranger, "Lake", "{i}"), july(1), july(11))
+    }
+
+    expect put_limit(ranger, 3, 7).status() == 200
+    expect ranger.patch("/sites/{one}", `{"is_open":false}`).status() == 200
+
+    expect displace(ranger, [one], july(4), july(6)).status() == 201
+    expect count_anns(ranger, "camper=ann") == 1001
+    expect count_anns(ranger, "camper=ann&night=2027-07-05") == 999
+  })
+}
