@@ -1,11 +1,11 @@
 // Runs generated requests on the real server and on a plain list of bookings, and compares every
 // answer. The model is written from the spec and NOTES.md, and calls none of the server's code.
-import json
+import json { Json }
 import random
 import server/scenarios { Reply, TestClient, kill, move_clock, start }
 import ./scenes {
-  add_site, booking_form, date, first_ranger, is_refused, put_limit, put_time_zone, refuses_nights,
-  sign_up, with_server,
+  add_site, booking_form, cancel, closure_form, date, first_ranger, is_refused, move_to, put_limit,
+  put_time_zone, refuses_nights, sign_up, with_server,
 }
 
 type OneOfTwo = Int where 0 <= it <= 1
@@ -14,6 +14,9 @@ type Few = Int where 1 <= it <= 4
 
 // A wish that `is_far` is for days around the last that can be booked.
 data Wish { site: OneOfTwo, day: Day, size: Few, is_far: Bool }
+
+// A site for some nights in a row.
+data Spot { site: OneOfTwo, first: Int, size: Int }
 
 // None of these changes its clocks in March 2027.
 table Zone | title: Str         | hours_ahead: Int {
@@ -27,6 +30,10 @@ type Action =
   | book(OneOfTwo, Wish)
   | change(u8, Wish)
   | cancel(u8)
+  | close(Wish, is_both_sites: Bool, displaces: Bool)
+  | lift(u8)
+  | ranger_move(u8)
+  | ranger_cancel(u8)
   | set_limit(max_nights: Few, nights_away: Few)
   | set_open(OneOfTwo, Bool)
   | set_zone(Zone)
@@ -35,11 +42,23 @@ type Action =
 
 type Actions = List<Action> where it.size <= 24
 
-data Row { path: Text, camper: OneOfTwo, wish: Wish }
-data Refused { code: Text, nights: List<Int>, run: List<Int> = [] }
+data Row { id: Text, camper: OneOfTwo, spot: Spot }
+data Refused { code: Text, nights: List<Int>, run: List<Int> = [], shows_nights: Bool = true }
+data Closed { id: Text, spots: List<Spot> }
+
+data Told {
+  row: Row,
+  kind: Text,
+  nights: List<Int>,
+  new_site: OneOfTwo? = none,
+  new_booking: Text? = none,
+  begun: List<Int> = [],
+}
 
 type Model {
   rows: List<Row> = [],
+  closures: List<Closed> = [],
+  notices: List<Told> = [],
   max_nights: Int = 4,
   nights_away: Int = 2,
   is_open: [Bool; 2] = [true, true],
@@ -52,14 +71,18 @@ const names = ["ann", "bo"]
 const far_offset = 724
 const calendar = List.filled_by(20, i => i + 1) + List.filled_by(20, i => far_offset + i + 1)
 
-fn Wish.first(self) -> Int {
-  if @is_far { far_offset + @day } else { @day }
+fn Wish.spot(self) -> Spot {
+  Spot { site: @site, first: if @is_far { far_offset + @day } else { @day }, size: @size }
 }
 
-fn Wish.has(self, night: Int) -> Bool { @first() <= night < @first() + @size }
+fn Spot.has(self, night: Int) -> Bool { @first <= night < @first + @size }
+
+fn Spot.nights(self) -> List<Int> { calendar.filter(night => @has(night)) }
+
+fn Row.path(self) -> Text { "/bookings/{@id}" }
 
 fn is_camping(rows: [Row], camper: Int, night: Int) -> Bool {
-  rows.any(row => row.camper == camper and row.wish.has(night))
+  rows.any(row => row.camper == camper and row.spot.has(night))
 }
 
 fn Model.local_hour(self) -> Int { @utc_hour + @zone.hours_ahead }
@@ -93,22 +116,41 @@ fn Model.long_run(self, after: [Row], camper: Int) -> List<Int> {
   []
 }
 
+fn Model.is_closed(self, site: Int, night: Int) -> Bool {
+  @closures.any(closed => closed.spots.any(spot => spot.site == site and spot.has(night)))
+}
+
+// The reasons why a site can't be had on these nights, besides the limit.
+fn Model.site_reasons(self, site: OneOfTwo, nights: [Int]) -> List<Refused> {
+  on_the_site = @rows.filter(row => row.spot.site == site)
+  [
+    Refused {
+      code: "site_closed",
+      nights: nights.filter(_ => not @is_open[site]),
+      shows_nights: false,
+    },
+    Refused { code: "site_closed", nights: nights.filter(night => @is_closed(site, night)) },
+    Refused {
+      code: "site_taken",
+      nights: nights.filter(night => on_the_site.any(row => row.spot.has(night))),
+    },
+  ]
+}
+
 // Judges replacing `old_row` with `new_row`, and does so if it's allowed.
 fn Model.apply(edit self, camper: Int, old_row: Row?, new_row: Row?) -> Refused? {
   others = @rows.filter(row => some(row) != old_row)
   after = if new_row is some(row) { others + [row] } else { others }
   dropped =
-    calendar.filter(night => old_row?.wish.has(night) == true and new_row?.wish.has(night) != true)
+    calendar.filter(night => old_row?.spot.has(night) == true and new_row?.spot.has(night) != true)
   gained = calendar.filter(night => {
-    new_row?.wish.has(night) == true
-      and not (old_row?.wish.has(night) == true and old_row?.wish.site == new_row?.wish.site)
+    new_row?.spot.has(night) == true
+      and not (old_row?.spot.has(night) == true and old_row?.spot.site == new_row?.spot.site)
   })
 
   today = @local_hour() / 24
-  is_closed = new_row is some(row) and not @is_open[row.wish.site]
-  on_the_site = others.filter(row => some(row.wish.site) == new_row?.wish.site)
   run = @long_run(after, camper)
-  reasons = [
+  var reasons: List<Refused> = [
     Refused { code: "already_begun", nights: dropped.filter(night => @begun.has(night)) },
     Refused { code: "in_the_past", nights: gained.filter(night => night < today) },
     Refused { code: "too_far_ahead", nights: gained.filter(night => night - today > 730) },
@@ -117,13 +159,9 @@ fn Model.apply(edit self, camper: Int, old_row: Row?, new_row: Row?) -> Refused?
       nights: if run.is_empty() { [] } else { run[@max_nights..] },
       run,
     },
-    Refused { code: "site_closed", nights: gained.filter(_ => is_closed) },
-    Refused {
-      code: "site_taken",
-      nights: gained.filter(night => on_the_site.any(row => row.wish.has(night))),
-    },
   ]
 
+  if new_row is some(row) { reasons.extend(@site_reasons(row.spot.site, gained)) }
   for reason in reasons {
     if not reason.nights.is_empty() { return reason }
   }
@@ -132,9 +170,93 @@ fn Model.apply(edit self, camper: Int, old_row: Row?, new_row: Row?) -> Refused?
   none
 }
 
+// Rebuilds a booking night by night after a ranger has acted on it. A second part's id is the
+// server's to choose, so it's read from the newest notice about the booking.
+fn Model.tell(edit self, take told: Told, ranger: TestClient) {
+  row = told.row
+  var parts = List<Spot>()
+  for night in row.spot.nights() {
+    site = if told.nights.has(night) { told.new_site else continue } else { row.spot.site }
+    if parts.last() is some(last) and last.site == site and last.has(night - 1) {
+      parts[parts.size - 1].size += 1
+    } else {
+      parts.push(Spot { site, first: night, size: 1 })
+    }
+  }
+
+  @rows.retain(it => it.id != row.id)
+  if parts.first() is some(spot) { @rows.push(Row { ..row, spot }) }
+  if parts.get(1) is some(spot) {
+    page = ranger.get("/all-notices")
+    var at = 0
+    while page.text_at("notices.{at}.booking") != row.id { at += 1 }
+    id = page.text_at("notices.{at}.new_booking")
+    @rows.push(Row { ..row, id, spot })
+    told.new_booking = id
+  }
+
+  @notices.push(told)
+}
+
+fn Model.move(edit self, row: Row, site: OneOfTwo, ranger: TestClient) -> Refused? {
+  today = @local_hour() / 24
+  nights = row.spot.nights().filter(night => night >= today)
+  if nights.is_empty() {
+    return Refused { code: "in_the_past", nights: row.spot.nights() }
+  }
+
+  too_far = Refused { code: "too_far_ahead", nights: nights.filter(night => night - today > 730) }
+  for reason in [too_far] + @site_reasons(site, nights) {
+    if not reason.nights.is_empty() { return reason }
+  }
+
+  @tell(Told { row, kind: "moved", nights, new_site: site }, ranger)
+  none
+}
+
+fn Model.cancel(edit self, row: Row, ranger: TestClient) -> Refused? {
+  nights = row.spot.nights().filter(night => not @begun.has(night))
+  if nights.is_empty() {
+    return Refused { code: "already_begun", nights: row.spot.nights() }
+  }
+
+  @tell(Told { row, kind: "canceled", nights }, ranger)
+  none
+}
+
+// Asks for a closure, whose spots all have the same nights, and compares the answer.
+fn Model.close(edit self, spots: List<Spot>, displaces: Bool, ranger: TestClient, sites: [Text]) {
+  nights = spots[0].nights()
+  (first, last) = (date(nights[0]), date(nights[nights.size - 1]))
+  form = closure_form(spots.map(spot => sites[spot.site]), first, last, displaces)
+  reply = ranger.post("/closures", form)
+
+  past = nights.filter(night => night < @local_hour() / 24)
+  met = @rows
+    .filter(row => spots.any(it => it.site == row.spot.site) and nights.any(it => row.spot.has(it)))
+    .sorted_by(row => (row.spot.first, row.id[..]))
+  if not past.is_empty() {
+    expect refuses_nights(reply, "in_the_past", past)
+  } else if not displaces and not met.is_empty() {
+    expect is_refused(reply, "has_bookings") and reply.int_at("count") == met.size
+    for i, row in met {
+      expect listed_booking(reply, "bookings.{i}") == row.listed(sites)
+    }
+  } else {
+    expect reply.status() == 201
+    @closures.push(Closed { id: reply.text_at("id"), spots })
+    for row in met {
+      closed = nights.filter(night => row.spot.has(night))
+      (begun, lost) = (closed.filter(it => @begun.has(it)), closed.filter(it => not @begun.has(it)))
+      @tell(Told { row, kind: "closed", nights: lost, begun }, ranger)
+    }
+  }
+}
+
 fn agrees(reply: Reply, refused: Refused?, success: Int) -> Bool {
   match refused {
-    some(reason) if reason.code == "site_closed" => is_refused(reply, reason.code)
+    some(reason) if not reason.shows_nights =>
+      is_refused(reply, reason.code) and not reply.contains(`"nights"`)
     some(reason) =>
       refuses_nights(reply, reason.code, reason.nights) and shows_run(reply, reason.run)
     none => reply.status() == success
@@ -170,8 +292,7 @@ fn listed_booking(page: Reply, at: Str) -> Text {
 }
 
 fn Row.listed(self, sites: [Text]) -> Text {
-  id = @path.trim_prefix("/bookings/")
-  "{id} {sites[@wish.site]} {date(@wish.first())} {date(@wish.first() + @wish.size)}"
+  "{@id} {sites[@spot.site]} {date(@spot.first)} {date(@spot.first + @spot.size)}"
 }
 
 fn Model.compare_own_list(self, client: TestClient, camper: Int, sites: [Text]) {
@@ -180,12 +301,44 @@ fn Model.compare_own_list(self, client: TestClient, camper: Int, sites: [Text]) 
     == own.map(row => row.listed(sites)).sorted()
 }
 
+// Returns the notice's JSON without its id and its reason.
+fn Told.listed(self, sites: [Text]) -> Text {
+  json.encode(ListedNotice {
+    kind: @kind,
+    booking: @row.id,
+    site: sites[@row.spot.site],
+    nights: @nights.map(night => date(night)),
+    new_site: @new_site.map(site => copy sites[site]),
+    new_booking: @new_booking,
+    begun_nights: if @begun.is_empty() { none } else { @begun.map(night => date(night)) },
+  })
+}
+
+data ListedNotice is Json {
+  kind: Text,
+  booking: Text,
+  site: Text,
+  nights: List<Text>,
+  new_site: Text?,
+  new_booking: Text?,
+  begun_nights: List<Text>?,
+}
+
+fn Model.compare_notices(self, client: TestClient, camper: Int, sites: [Text]) {
+  listed = read_list(client, "/notices?", "notices", 5, (page, at) => {
+    json.encode(json.decode<ListedNotice>(page.json_at(at)) catch e { panic("it's a notice") })
+  })
+
+  own = @notices.filter(told => told.row.camper == camper)
+  expect listed == own.reversed().map(told => told.listed(sites))
+}
+
 fn Model.compare_night(self, ranger: TestClient, night: Int, sites: [Text]) {
   listed = read_list(ranger, "/all-bookings?night={date(night)}&", "bookings", 1, (page, at) => {
     "{page.text_at("{at}.camper")} {listed_booking(page, at)}"
   })
 
-  camping = @rows.filter(row => row.wish.has(night))
+  camping = @rows.filter(row => row.spot.has(night))
   expect listed.sorted() == camping.map(row => "{names[row.camper]} {row.listed(sites)}").sorted()
 }
 
@@ -195,7 +348,8 @@ fn Model.compare_free_sites(self, client: TestClient, first: Int, size: Int, sit
   // Lake comes before Pine.
   free = [1, 0].filter(site => {
     @is_open[site]
-      and not @rows.any(row => row.wish.site == site and wanted.any(night => row.wish.has(night)))
+      and not wanted.any(night => @is_closed(site, night))
+      and not @rows.any(row => row.spot.site == site and wanted.any(night => row.spot.has(night)))
   })
 
   query = "/sites?check_in={date(first)}&check_out={date(first + size)}&"
@@ -203,7 +357,7 @@ fn Model.compare_free_sites(self, client: TestClient, first: Int, size: Int, sit
     == free.map(site => sites[site])
 }
 
-fn Wish.form(self, sites: [Text]) -> Text { booking_form(sites[@site], @first(), @first() + @size) }
+fn Spot.form(self, sites: [Text]) -> Text { booking_form(sites[@site], @first, @first + @size) }
 
 fn compare(actions: [Action]) {
   with_server(() => {
@@ -215,19 +369,42 @@ fn compare(actions: [Action]) {
     for step, action in actions {
       match action {
         :book(camper, wish) => {
-          reply = campers[camper].post("/bookings", wish.form(sites))
-          path = if reply.status() == 201 { "/bookings/{reply.text_at("id")}" } else { "" }
-          expect agrees(reply, model.apply(camper, none, Row { path, camper, wish }), 201)
+          reply = campers[camper].post("/bookings", wish.spot().form(sites))
+          id = if reply.status() == 201 { reply.text_at("id") } else { "" }
+          expect agrees(
+            reply,
+            model.apply(camper, none, Row { id, camper, spot: wish.spot() }),
+            201,
+          )
         }
         :change(which, wish) => if not model.rows.is_empty() {
           row = model.rows[Int(which) % model.rows.size]
-          reply = campers[row.camper].patch(row.path, wish.form(sites))
-          expect agrees(reply, model.apply(row.camper, row, Row { ..row, wish }), 200)
+          reply = campers[row.camper].patch(row.path(), wish.spot().form(sites))
+          expect agrees(reply, model.apply(row.camper, row, Row { ..row, spot: wish.spot() }), 200)
         }
         :cancel(which) => if not model.rows.is_empty() {
           row = model.rows[Int(which) % model.rows.size]
-          reply = campers[row.camper].delete(row.path)
+          reply = campers[row.camper].delete(row.path())
           expect agrees(reply, model.apply(row.camper, row, none), 204)
+        }
+        :close(wish, is_both_sites, displaces) => {
+          var spots: List<Spot> = [wish.spot()]
+          if is_both_sites { spots.push(Spot { ..wish.spot(), site: 1 - wish.site }) }
+          model.close(spots, displaces, ranger, sites)
+        }
+        :lift(which) => if not model.closures.is_empty() {
+          closed = model.closures.remove(Int(which) % model.closures.size)
+          expect ranger.delete("/closures/{closed.id}").status() == 204
+        }
+        :ranger_move(which) => if not model.rows.is_empty() {
+          row = model.rows[Int(which) % model.rows.size]
+          reply = move_to(ranger, row.id, sites[1 - row.spot.site])
+          expect agrees(reply, model.move(row, 1 - row.spot.site, ranger), 200)
+        }
+        :ranger_cancel(which) => if not model.rows.is_empty() {
+          row = model.rows[Int(which) % model.rows.size]
+          reply = cancel(ranger, row.id)
+          expect agrees(reply, model.cancel(row, ranger), 200)
         }
         :set_limit(max_nights, nights_away) => {
           expect put_limit(ranger, max_nights, nights_away).status() == 200
@@ -255,19 +432,21 @@ fn compare(actions: [Action]) {
       model.look_at_clock()
       expect ranger.get("/all-bookings").int_at("bookings.size") == model.rows.size
       for row in model.rows {
-        shown = campers[row.camper].get(row.path)
-        expect shown.text_at("site") == sites[row.wish.site]
-          and shown.text_at("check_in") == date(row.wish.first())
-          and shown.text_at("check_out") == date(row.wish.first() + row.wish.size)
+        shown = campers[row.camper].get(row.path())
+        expect shown.text_at("site") == sites[row.spot.site]
+          and shown.text_at("check_in") == date(row.spot.first)
+          and shown.text_at("check_out") == date(row.spot.first + row.spot.size)
       }
 
       // Each step looks at one part of the calendar, and the end looks at all of it.
       (camper, night) = (step % 2, 1 + step % 15)
       model.compare_own_list(campers[camper], camper, sites)
+      model.compare_notices(campers[camper], camper, sites)
       model.compare_night(ranger, night, sites)
       model.compare_free_sites(campers[camper], night, 1 + step % 4, sites)
     }
 
+    for camper in 0..2 { model.compare_notices(campers[camper], camper, sites) }
     for night in calendar {
       model.compare_night(ranger, night, sites)
       model.compare_free_sites(campers[0], night, 1, sites)
@@ -286,6 +465,26 @@ test "they still agree when the campgrounds are busy" with scenarios {
   seed = each(0..8)
   var rng = random.new(seed)
   compare(List.filled_by(144, _ => busy_action(edit rng, is_far: seed >= 6)))
+}
+
+test "they still agree when rangers step in" with scenarios {
+  set_time_limit(120s)
+  seed = each(0..8)
+  var rng = random.new(seed)
+  compare(List.filled_by(144, _ => ranger_or_busy_action(edit rng, is_far: seed >= 7)))
+}
+
+fn ranger_or_busy_action(edit rng: random.Rng, is_far: Bool) -> Action {
+  wish = Wish { site: rng.below(2), day: 1 + rng.below(12), size: 1 + rng.below(2), is_far }
+  match rng.below(24) {
+    0..=2 => :close(wish, is_both_sites: rng.below(3) == 0, displaces: rng.below(4) > 0)
+    3..=4 => :lift(u8(rng.below(256)))
+    5..=7 => :ranger_move(u8(rng.below(256)))
+    8 => :ranger_cancel(u8(rng.below(256)))
+    9 => :wait_half_a_day
+    10 => :set_limit(max_nights: 4, nights_away: 1)
+    else => busy_action(edit rng, is_far)
+  }
 }
 
 fn busy_action(edit rng: random.Rng, is_far: Bool) -> Action {
