@@ -359,7 +359,9 @@ fn Model.compare_free_sites(self, client: TestClient, first: Int, size: Int, sit
 
 fn Spot.form(self, sites: [Text]) -> Text { booking_form(sites[@site], @first, @first + @size) }
 
-fn compare(actions: [Action]) {
+// Returns the notices that were sent.
+fn compare(actions: [Action]) -> List<Told> {
+  var sent = List<Told>()
   with_server(() => {
     (campers, ranger) = (names.map(name => sign_up(name)), first_ranger())
     sites = [add_site(ranger, "Pine", "1"), add_site(ranger, "Lake", "1")]
@@ -451,11 +453,15 @@ fn compare(actions: [Action]) {
       model.compare_night(ranger, night, sites)
       model.compare_free_sites(campers[0], night, 1, sites)
     }
+
+    sent = model.notices
   })
+
+  sent
 }
 
 test "the server agrees with a plain list of bookings" (actions: Actions) with scenarios {
-  compare(actions)
+  _ = compare(actions)
 }
 
 // Generated lists are short, and seldom fill the calendar enough for bookings to get in each
@@ -464,26 +470,47 @@ test "they still agree when the campgrounds are busy" with scenarios {
   set_time_limit(120s)
   seed = each(0..8)
   var rng = random.new(seed)
-  compare(List.filled_by(144, _ => busy_action(edit rng, is_far: seed >= 6)))
+  _ = compare(List.filled_by(144, _ => busy_action(edit rng, is_far: seed >= 6)))
 }
 
 test "they still agree when rangers step in" with scenarios {
   set_time_limit(120s)
-  seed = each(0..8)
-  var rng = random.new(seed)
-  compare(List.filled_by(144, _ => ranger_or_busy_action(edit rng, is_far: seed >= 7)))
+  var sent = List<Told>()
+  for seed in 0..8 {
+    var rng = random.new(seed)
+    sent.extend(
+      compare(List.filled_by(144, step => ranger_action(edit rng, step, is_far: seed == 7)))
+    )
+  }
+
+  // The runs have to reach the rare cases.
+  for kind in ["moved", "closed"] {
+    expect sent.any(told => told.kind == kind and told.new_booking is not none)
+  }
+
+  expect sent.any(told => told.nights.is_empty())
+  expect sent.any(told => not told.nights.is_empty() and not told.begun.is_empty())
 }
 
-fn ranger_or_busy_action(edit rng: random.Rng, is_far: Bool) -> Action {
-  wish = Wish { site: rng.below(2), day: 1 + rng.below(12), size: 1 + rng.below(2), is_far }
+// A day passes in about 16 steps, and the wishes keep near it so that rangers meet stays under way.
+fn ranger_action(edit rng: random.Rng, step: Int, is_far: Bool) -> Action {
+  if step % 8 == 7 { return :wait_half_a_day }
+  wish = Wish {
+    site: rng.below(2),
+    day: 1 + step / 16 + rng.below(3),
+    size: 1 + rng.below(4),
+    is_far,
+  }
+
+  brief = Wish { ..wish, size: 1 + rng.below(2) }
   match rng.below(24) {
-    0..=2 => :close(wish, is_both_sites: rng.below(3) == 0, displaces: rng.below(4) > 0)
-    3..=4 => :lift(u8(rng.below(256)))
-    5..=7 => :ranger_move(u8(rng.below(256)))
-    8 => :ranger_cancel(u8(rng.below(256)))
-    9 => :wait_half_a_day
-    10 => :set_limit(max_nights: 4, nights_away: 1)
-    else => busy_action(edit rng, is_far)
+    0..=2 => :close(brief, is_both_sites: rng.below(3) == 0, displaces: rng.below(4) > 0)
+    3..=7 => :lift(u8(rng.below(256)))
+    8..=11 => :ranger_move(u8(rng.below(256)))
+    12 => :ranger_cancel(u8(rng.below(256)))
+    13..=14 => :set_limit(max_nights: 4, nights_away: 1)
+    15..=16 => busy_action(edit rng, is_far)
+    else => :book(rng.below(2), wish)
   }
 }
 
