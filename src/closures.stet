@@ -17,8 +17,14 @@ const most_bookings_shown = 200
 
 pub fn add_routes(edit router: http.Router<Text>) {
   router.read("GET /closures", list)
-  router.write("POST /closures", create)
   router.write("DELETE /closures/:id", lift)
+
+  // A closure is one change, and can displace a booking from each of 200 sites on each of 366
+  // nights.
+  router.with(
+    http.Options { cpu: 20s, memory: 1 << 30 },
+    group => group.write("POST /closures", create),
+  )
 }
 
 type SiteIds = List<Text>

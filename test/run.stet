@@ -1,71 +1,19 @@
 // Tries the built server on real sockets, cores and files: a race for one site, the most that one
-// camper can book, and a kill. It runs in an empty folder, with the program's path in PROGRAM, a
-// free port in PORT, and its address in URL.
+// camper can book, what rangers can do to that, and a kill.
 import exec
 import json { Json }
-import settings
 import tasks
 import time { Date }
 import unix
 import web
+import ./driver {
+  add_site, book, booking, Booking, expect_refusal, Limit, longest_stay, post, set_limit, signed_in,
+  start,
+}
 
-data Login is Json { name: Text, password: Text }
-data Session is Json { token: Text }
-data Added is Json { id: Text }
-data Limit is Json { max_nights: Int, nights_away: Int }
-data Booking is Json { site: Text, check_in: Date, check_out: Date, guest: Text }
 data Page is Json { bookings: List<Booking>, next: Text? }
 
-const longest_stay = 366
 const most_bookings = 1000
-
-// Starts the server, and waits until it says that it's ready.
-fn start() -> exec.Child {
-  program = settings.program("PROGRAM") else panic("PROGRAM isn't set")
-  options = exec.Start {
-    output: :pipe,
-    error: :inherit,
-    overrides: exec.any_environment(),
-    settings: [
-      exec.EnvVar { name: "RANGER_NAME", value: "rae" },
-      exec.EnvVar { name: "RANGER_PASSWORD", value: "a long password" },
-    ],
-  }
-
-  :started(server) = exec.start(program, options) else panic("the server didn't start")
-  if Exec.stream(server, :output)?.next() is none { panic("the server didn't start") }
-  server
-}
-
-fn signed_in(route: Url, name: Str) -> web.Client {
-  url = settings.url("URL") else panic("URL isn't set")
-  login = json.encode(Login { name, password: "a long password" })
-  token = web.Client { site: web.site(url) }.post_json<Session>(route, login).token
-  web.Client { site: web.site(url), auth: web.bearer_from_secret(copy token, url) }
-}
-
-fn set_limit(ranger: web.Client, limit: Limit) {
-  _ = ranger.request("/limit", web.Request { method: "PUT", body: :json(json.encode(limit)) })
-}
-
-fn add_site(ranger: web.Client, campground: Str, name: Str) -> Text {
-  form = json.object().put("campground", campground).put("name", name).finish()
-  ranger.post_json<Added>("/sites", form).id
-}
-
-// A booking of `size` nights, from `first` days after today.
-fn booking(site: Str, today: Date, first: Int, size: Int) -> Booking {
-  check_in = today.plus_days(first) else panic("that's a date")
-  check_out = check_in.plus_days(size) else panic("that's a date")
-  Booking { site, check_in, check_out, guest: "g".repeat(200) }
-}
-
-fn book(camper: web.Client, wanted: Booking) -> web.Response {
-  form = json.encode(wanted)
-  :response(reply) = camper.send("/bookings", web.Request { method: "POST", body: :json(form) })
-    else panic("the server didn't answer")
-  reply
-}
 
 fn list_bookings(camper: web.Client) -> List<Booking> {
   var bookings = List<Booking>(), cursor = ""
@@ -73,12 +21,6 @@ fn list_bookings(camper: web.Client) -> List<Booking> {
     page = camper.get_json<Page>("/bookings?limit=200&from={cursor}")
     bookings.extend(page.bookings)
     cursor = page.next else return bookings
-  }
-}
-
-fn expect_refusal(reply: web.Response, code: Str) {
-  if reply.status != 409 or reply.json().at("error").text() != code {
-    panic("a booking wasn't refused for the right reason")
   }
 }
 
@@ -108,6 +50,30 @@ fn book_the_most(camper: web.Client, ranger: web.Client, today: Date) -> List<Bo
   confirmed
 }
 
+// Moves one of the camper's longest bookings, cancels it, and splits 200 others.
+fn step_in(ranger: web.Client, camper: web.Client, confirmed: [Booking], today: Date) {
+  listed = ranger.get_json<json.Tree>("/all-bookings?camper=gus&limit=200")
+  id = listed.at("bookings").item(0).at("id").text()
+  reason = "r".repeat(200)
+  move = json.object().put("site", add_site(ranger, "Fir", "1")).put("reason", reason).finish()
+  for reply in [
+    post(ranger, "/all-bookings/{id}/move", move),
+    post(ranger, "/all-bookings/{id}/cancel", json.object().put("reason", reason).finish()),
+  ] {
+    if reply.json().at("nights").items().count() != longest_stay { panic("a notice lacks nights") }
+  }
+
+  middle = booking("", today, 11, longest_stay - 3)
+  closure = json.object()
+    .put("sites", confirmed.last_items(200).map(it => it.site))
+    .put("first_night", "{middle.check_in}")
+    .put("last_night", "{middle.check_out}")
+    .put("reason", reason)
+    .put("displace", true)
+  if post(ranger, "/closures", closure.finish()).status != 201 { panic("a closure was refused") }
+  if list_bookings(camper).size != most_bookings - 1 + 200 { panic("the bookings weren't split") }
+}
+
 fn main() {
   var server = start()
   (ranger, camper) = (signed_in("/login", "rae"), signed_in("/join", "gus"))
@@ -130,6 +96,8 @@ fn main() {
   if refused.json().at("run").at("night_count").int() != longest_stay + 1 {
     panic("the run has the wrong count")
   }
+
+  step_in(ranger, camper, confirmed, today)
 
   // On Windows, :term is a kill.
   stopped = exec.stop(server, :term, 10s)
