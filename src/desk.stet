@@ -40,6 +40,7 @@ pub fn save(edit state: State, camper: Camper, id: Str, wanted: Booking, today: 
   claim state.keeps_limit_since(old state)
   claim state.keeps_begun_nights_since(old state, today)
   claim state.keeps_window_since(old state, today)
+  claim state.keeps_closures_since(old state, today)
 
   current = camper.find(state, id)
   gained = nights_gained(current, wanted)
@@ -77,6 +78,7 @@ pub fn cancel(edit state: State, camper: Camper, id: Str, today: Today) -> Refus
   claim state.keeps_limit_since(old state)
   claim state.keeps_begun_nights_since(old state, today)
   claim state.keeps_window_since(old state, today)
+  claim state.keeps_closures_since(old state, today)
 
   refusal = begun_refusal(camper.booking(state, id).stay, none, today)
   if refusal is none { state.bookings.remove(camper.key(id)) }

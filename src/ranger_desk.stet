@@ -4,8 +4,15 @@ import server/private_rows { Private }
 import ./access
 import ./desk { Refusal }
 import ./ids { new_id }
-import ./nights { Stay }
+import ./nights { Night, Stay }
+import ./ranger_answers {
+  is_answer_to_close, is_answer_to_move, is_answer_to_ranger_cancel, is_due, is_met, is_outcome,
+  takes_just_closed_nights, tells_of_closure,
+}
 import ./state { Booking, Closure, Name, Notice, NoticeKind, State }
+import ./takings {
+  is_fair, is_taking, keeps_notices, keeps_rules, only_takes, taking_is_fair, takings_add_up,
+}
 import ./today { Today }
 
 pub type Outcome = done(Notice) | refused(Refusal)
@@ -22,16 +29,81 @@ pub fn close(
   displaces: Bool,
   now: Moment,
 ) -> ClosureRefusal? {
+  claim is_answer_to_close(result, old state, closure, displaces, (old state).today(now))
+  claim if result is not none { identical(state, old state) }
+  claim if result is none {
+    identical(state.closures.row(id), some(closure))
+      and state.closures.differs_only_at(old state.closures, id)
+      and takes_just_closed_nights(state, old state, closure, (old state).today(now))
+      and tells_of_closure(state, old state, closure)
+  }
+
+  claim keeps_rules(state, old state, (old state).today(now))
+
   today = state.today(now)
   past = desk.past_refusal(closure.nights.nights(), today)
   if past is some(refusal) { return :refused(refusal) }
   if not closure.sites.all(site => state.sites.has(site)) { return :refused(:no_such_site) }
 
   met = bookings_met(state, ranger, closure)
+  prove if not met.is_empty() { is_met(state, met[0], closure) }
   if not displaces and not met.is_empty() { return :has_bookings(met) }
-  for key in met { displace(edit state, ranger, key, closure, today, now) }
+  displace_all(edit state, ranger, met, closure, today, now)
+  prove every key: (Text, Text), site: Text, night: Night {
+    if state.is_promised(key, site, night) {
+      state.has_site(key.0, site, night) and not is_due(closure, today, site, night)
+    }
+  }
+
   state.closures.insert(id, closure)
   none
+}
+
+fn displace_all(
+  edit state: State,
+  ranger: Staff<Text>,
+  met: [(Text, Text)],
+  closure: Closure,
+  today: Today,
+  now: Moment,
+) {
+  proved require met.all_distinct(key => key)
+  proved require every key: (Text, Text) { met.has(key) == is_met(state, key, closure) }
+  claim is_fair(state, old state, today) and only_takes(state, old state)
+  claim keeps_notices(state, old state) and tells_of_closure(state, old state, closure)
+  claim takes_just_closed_nights(state, old state, closure, today)
+  claim identical(state, State { ..old state, bookings: state.bookings, notices: state.notices })
+
+  for done, key in met {
+    invariant is_fair(state, old state, today) and only_takes(state, old state)
+    invariant keeps_notices(state, old state) and tells_of_closure(state, old state, closure)
+    invariant identical(state, State {
+      ..old state,
+      bookings: state.bookings,
+      notices: state.notices,
+    })
+
+    invariant every i in done..met.size {
+      identical(state.bookings.row(met[i]), (old state).bookings.row(met[i]))
+    }
+
+    // Only closed nights have been taken, and any that are left are in the bookings still to come.
+    invariant every camper: Text, site: Text, night: Night {
+      if (old state).has_site(camper, site, night) and not is_due(closure, today, site, night) {
+        state.has_site(camper, site, night)
+      }
+    }
+
+    invariant every other: (Text, Text), site: Text, night: Night {
+      if state.is_promised(other, site, night) and is_due(closure, today, site, night) {
+        any i in done..met.size { met[i] == other }
+      }
+    }
+
+    spec earlier = state
+    displace(edit state, ranger, key, closure, today, now)
+    proof takings_add_up(old state, earlier, state, today)
+  }
 }
 
 // Takes a booking's closed nights, except for those that have begun.
@@ -43,18 +115,62 @@ fn displace(
   today: Today,
   now: Moment,
 ) {
+  proved require is_met(state, key, closure)
+  claim is_fair(state, old state, today) and only_takes(state, old state)
+  claim keeps_notices(state, old state) and tells_of_closure(state, old state, closure)
+  claim identical(state, State { ..old state, bookings: state.bookings, notices: state.notices })
+  claim every other: (Text, Text) {
+    if other != key and (old state).bookings.row(other) is not none {
+      identical(state.bookings.row(other), (old state).bookings.row(other))
+    }
+  }
+
+  claim every camper: Text, site: Text, night: Night {
+    if (old state).has_site(camper, site, night) and not is_due(closure, today, site, night) {
+      state.has_site(camper, site, night)
+    }
+  }
+
+  claim every other: (Text, Text), site: Text, night: Night {
+    if state.is_promised(other, site, night) and is_due(closure, today, site, night) {
+      other != key and (old state).is_promised(other, site, night)
+    }
+  }
+
   closed = closure.nights.part_of(stored_booking(state, ranger, key).stay)
     else panic("the closure meets this booking")
   (begun, lost) = (closed.before(today.last_begun + 1), closed.since(today.last_begun + 1))
-  _ = take_nights(edit state, ranger, key, lost, :closed(begun), closure.reason, now)
+  notice = take_nights(edit state, ranger, key, lost, :closed(begun), closure.reason, now)
+  proof taking_is_fair(state, old state, key, notice, today)
 }
 
 // Returns the keys of the bookings that have any of a closure's nights, by check-in and then id.
 fn bookings_met(state: State, ranger: Staff<Text>, closure: Closure) -> List<(Text, Text)> {
+  claim result.all_distinct(key => key)
+  claim every key: (Text, Text) { result.has(key) == is_met(state, key, closure) }
+
   var check_ins = Map<(Text, Text), Int>()
   nights = closure.nights.nights()
-  for site in closure.sites {
-    for night in nights {
+  for sites_done, site in closure.sites {
+    invariant every key, _ in check_ins { is_met(state, key, closure) }
+    invariant every key: (Text, Text), done_site: Text, night: Night {
+      if closure.sites[..sites_done].has(done_site)
+          and nights.has(night)
+          and state.is_promised(key, done_site, night) {
+        check_ins.has(key)
+      }
+    }
+
+    spec earlier = check_ins
+    for nights_done, night in nights {
+      invariant every key, _ in check_ins { is_met(state, key, closure) }
+      invariant every key, _ in earlier { check_ins.has(key) }
+      invariant every key: (Text, Text), done_night: Night {
+        if nights[..nights_done].has(done_night) and state.is_promised(key, site, done_night) {
+          check_ins.has(key)
+        }
+      }
+
       (key, stored) = state.bookings.find(it => it.night_and_site, (night, site)) else continue
       check_ins[key] = access.read_as_ranger(ranger, stored).stay.check_in
     }
@@ -72,12 +188,18 @@ pub fn move(
   reason: Name,
   now: Moment,
 ) -> Outcome {
+  claim is_answer_to_move(result, old state, key, site, (old state).today(now))
+  claim is_outcome(result, state, old state, key, reason)
+  claim keeps_rules(state, old state, (old state).today(now))
+
   (stay, today) = (stored_booking(state, ranger, key).stay, state.today(now))
   moved = stay.since(today.tonight) else return :refused(:in_the_past(stay.nights()))
   nights = moved.nights()
   refusal = desk.window_refusal(nights, today) else desk.site_refusal(state, site, nights)
   if refusal is some(found) { return :refused(found) }
-  :done(take_nights(edit state, ranger, key, moved, :moved(site), reason, now))
+  notice = take_nights(edit state, ranger, key, moved, :moved(site), reason, now)
+  proof taking_is_fair(state, old state, key, notice, today)
+  :done(notice)
 }
 
 // Removes the nights that haven't begun from the booking with this key.
@@ -88,9 +210,15 @@ pub fn cancel(
   reason: Name,
   now: Moment,
 ) -> Outcome {
-  stay = stored_booking(state, ranger, key).stay
-  lost = stay.since(state.today(now).last_begun + 1) else return :refused(:all_begun(stay.nights()))
-  :done(take_nights(edit state, ranger, key, lost, :canceled, reason, now))
+  claim is_answer_to_ranger_cancel(result, old state, key, (old state).today(now))
+  claim is_outcome(result, state, old state, key, reason)
+  claim keeps_rules(state, old state, (old state).today(now))
+
+  (stay, today) = (stored_booking(state, ranger, key).stay, state.today(now))
+  lost = stay.since(today.last_begun + 1) else return :refused(:all_begun(stay.nights()))
+  notice = take_nights(edit state, ranger, key, lost, :canceled, reason, now)
+  proof taking_is_fair(state, old state, key, notice, today)
+  :done(notice)
 }
 
 fn stored_booking(state: State, ranger: Staff<Text>, key: (Text, Text)) -> Booking {
@@ -108,6 +236,17 @@ fn take_nights(
   reason: Name,
   now: Moment,
 ) -> Notice {
+  proved require every night: Night {
+    if nights is some(taken) and taken.covers(night) {
+      state.booking_at(key)?.stay.covers(night) == true
+    }
+  }
+
+  proved require if kind is :moved(_) { nights?.check_out == state.booking_at(key)?.stay.check_out }
+  claim is_taking(state, old state, key, result)
+  claim result.nights == nights and result.kind == kind
+  claim result.reason == reason and result.ranger == ranger.id
+
   (camper, id) = key
   booking = stored_booking(state, ranger, key)
   new_booking = match nights {
@@ -147,6 +286,20 @@ fn replace_booking(
   parts: (Booking?, Booking?),
   now: Moment,
 ) -> Text? {
+  claim (result is not none) == (parts is (some(_), some(_)))
+  claim identical(state.booking_at(key), parts.0 else parts.1)
+  claim if result is some(id) {
+    (old state).bookings.row((key.0, id)) is none
+      and id != key.1
+      and identical(state.booking_at((key.0, id)), parts.1)
+  }
+
+  claim every other: (Text, Text) {
+    if other != key and other != (key.0, result else key.1) {
+      identical(state.bookings.row(other), (old state).bookings.row(other))
+    }
+  }
+
   camper = key.0
   match parts {
     (none, none) => state.bookings.remove(key)

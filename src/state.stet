@@ -73,8 +73,18 @@ pub data ClosureIndexes { site: store.Index<Text>, first_night: store.Index<Nigh
 
 pub ClosureIndexes is store.Indexes<Text, Closure> {
   fn add_keys(edit self, _id: Text, closure: Closure) {
+    claim every site: Text {
+      @site.has(site) == ((old @site).has(site) or closure.sites.has(site))
+    }
+
     @first_night.add(closure.nights.first)
-    for site in closure.sites { @site.add(site) }
+    for done, site in closure.sites {
+      invariant every each_site: Text {
+        @site.has(each_site) == ((old @site).has(each_site) or closure.sites[..done].has(each_site))
+      }
+
+      @site.add(site)
+    }
   }
 }
 
@@ -171,10 +181,24 @@ pub fn State.has_closures(self, site: Str) -> Bool { @closures.count_by(it => it
 
 // Returns the nights of each closure that has this site.
 pub fn State.closed_spans(self, site: Str) -> List<Span> {
-  @closures.all_with_key(it => it.site, site).map(row => row.read(closure => closure.nights))
+  claim every night: Night {
+    result.any(span => span.covers(night)) == @is_closed(site, night)
+  }
+
+  ids = @closures.all_with_key(it => it.site, site).keys()
+  prove every id: Text { ids.has(id) == (@closures.row(id)?.sites.has(site) == true) }
+  ids.map(
+    id => @closures.read(id, closure => closure.nights) else panic("the index has just found it")
+  )
 }
 
 pub fn State.closed_among(self, site: Str, nights: [Night]) -> List<Night> {
+  claim every night: Night {
+    result.has(night) == (nights.has(night) and @is_closed(site, night))
+  }
+
+  claim if nights.strictly_sorted((a, b) => a < b) { result.strictly_sorted((a, b) => a < b) }
+
   spans = @closed_spans(site)
   nights.filter(night => spans.any(span => span.has(night)))
 }
@@ -200,7 +224,7 @@ pub fn opened<T: Copy>(stored: Private<T>, camper: Reader) -> T {
 }
 
 // The terms that claims about bookings use. No code can call them, so they may open any row.
-pub spec fn contents(stored: Private<Booking>) -> Booking? {
+pub spec fn contents<T: Copy>(stored: Private<T>) -> T? {
   stored.read(private_rows.read_as(stored.owner))
 }
 
@@ -273,6 +297,45 @@ pub spec fn State.keeps_window_since(self, before: State, today: Today) -> Bool 
   }
 }
 
+// Whether each closed night in a booking was already its camper's, and had begun if the closure is
+// new.
+pub spec fn State.keeps_closures_since(self, before: State, today: Today) -> Bool {
+  every key: (Text, Text), site: Text, night: Night, id: Text {
+    if @is_promised(key, site, night) and @closures.row(id) is some(it) and it.closes(site, night) {
+      before.has_site(key.0, site, night)
+        and (night <= today.last_begun or identical(before.closures.row(id), @closures.row(id)))
+    }
+  }
+}
+
+pub spec fn State.adds_no_night_since(self, before: State, camper: Str) -> Bool {
+  every night: Night {
+    if @is_camping(camper, night) { before.is_camping(camper, night) }
+  }
+}
+
+pub spec fn Notice.lists(self, night: Int) -> Bool { @nights is some(stay) and stay.covers(night) }
+
+pub spec fn State.notice_at(self, key: (Text, Int)) -> Notice? { contents(try @notices.row(key)) }
+
+// Whether the camper has a new notice which says that this night was taken off this site.
+pub spec fn State.is_told_since(self, before: State, camper: Str, site: Str, night: Int) -> Bool {
+  any number: Int {
+    before.notices.row((camper, number)) is none
+      and @notice_at((camper, number)) is some(notice)
+      and notice.site == site
+      and notice.lists(night)
+  }
+}
+
+// Whether the camper's new notices list just the nights for which they've lost a site.
+pub spec fn State.tells_of_losses_since(self, before: State, camper: Str) -> Bool {
+  every site: Text, night: Night {
+    @is_told_since(before, camper, site, night)
+      == (before.has_site(camper, site, night) and not @has_site(camper, site, night))
+  }
+}
+
 pub proof fn a_new_store_has_no_double_booking(state: State) {
   claim if state.bookings.size() == 0 { state.has_no_double_booking() }
 }
@@ -287,12 +350,22 @@ pub State is saved_state.Stored {
     today = before.today(tx.now)
 
     // These are proved of every route. As the server runs, the first is checked by the index
-    // `night_and_site`, and the others by booking_rules.stet.
+    // `night_and_site`, and the others by the rules below and in booking_rules.stet.
     if not tx.skips_proof {
       proved require if before.has_no_double_booking() { after.has_no_double_booking() }
       proved require after.keeps_limit_since(before)
       proved require after.keeps_begun_nights_since(before, today)
       proved require after.keeps_window_since(before, today)
+      proved require after.keeps_closures_since(before, today)
+      proved require every camper: Text {
+        if camper != tx.user_id { after.adds_no_night_since(before, camper) }
+      }
+
+      proved require every camper: Text {
+        if camper != tx.user_id and before.has_no_double_booking() {
+          after.tells_of_losses_since(before, camper)
+        }
+      }
     }
 
     // A new field won't compile until it's listed here.
