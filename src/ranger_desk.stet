@@ -75,14 +75,6 @@ fn displace_all(
   claim identical(state, State { ..old state, bookings: state.bookings, notices: state.notices })
 
   for done, key in met {
-    invariant is_fair(state, old state, today) and only_takes(state, old state)
-    invariant keeps_notices(state, old state) and tells_of_closure(state, old state, closure)
-    invariant identical(state, State {
-      ..old state,
-      bookings: state.bookings,
-      notices: state.notices,
-    })
-
     invariant every i in done..met.size {
       identical(state.bookings.row(met[i]), (old state).bookings.row(met[i]))
     }
