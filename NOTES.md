@@ -7,7 +7,8 @@ None.
 1. No site is promised to two campers for the same night, even when requests arrive together.
 2. Nobody gets a night that takes their run over the cap, whatever sites, names or pieces they use.
 3. A booking within the limit isn't refused for it, and a refusal says just which nights go over.
-4. A refused request leaves every booking as it was, and a confirmed booking is never lost.
+4. A refused request leaves every booking as it was, and a confirmed booking is never lost, except
+   as rule 12 allows.
 5. A night that has begun stays on the camper's count, even if rangers then change the time zone.
    This trusts the machine's clock: if that's set back, nights that had begun may be open again.
 6. Only I can change or cancel my bookings, except that a ranger can move one, cancel it or close its
@@ -42,7 +43,7 @@ None.
   even for a booking that's made afterward, while it's still morning in the new one.
 - Putting a wrong time zone or clock right undoes it only in part. A zone that's set too far east, even
   for a moment, can lock a night up to 26 hours early. A clock that's set back reopens begun nights.
-- A stay that has begun can't be canceled. The camper leaves early by changing `check_out`. After the
+- A camper can't cancel a stay that has begun, but leaves early by changing `check_out`. After the
   first night they can't change its site, but can shorten it and book another.
 - A camper's bookings are listed by the millisecond in which they were made.
 - A canceled booking is deleted. One that has ended is kept, and its `guest` can still be changed.
@@ -52,6 +53,9 @@ None.
   refused, even if it takes a camper past 1,000 bookings or the nights are over 730 days ahead.
 - A camper who keeps a begun night on a closed site can leave that site, but can't come back to it.
 - A closure stays listed after its last night, and keeps its sites from being removed, until it's lifted.
+- A move or cancellation of an unknown booking gets 404 even if its body is bad. A move to the
+  booking's own site gets 400 even if it has ended. An empty `?camper=` gets 404, and doesn't list
+  everyone's.
 - Campers see a closure's reason, but not which ranger made it or sent a notice.
 - A closed site keeps its bookings and takes no new nights. A site that has any booking, even a past
   one, can't be removed.

@@ -50,22 +50,49 @@ a reply's `next` as `?from=`, and up to 200 as `?limit=`. To retry a write safel
 | Campers | `GET /limit`, `GET /time-zone` | What rangers have set |
 | Campers | `POST /bookings` | `{site, check_in, check_out}`, and optionally `guest`, a name |
 | Campers | `GET /bookings`, `GET PATCH DELETE /bookings/:id` | Their own bookings |
+| Campers | `GET /closures` | Every closure, by first night and then id |
+| Campers | `GET /notices` | What rangers have done to their bookings, newest first |
 | Rangers | `POST /sites`, `PATCH DELETE /sites/:id` | `{campground, name}`, and optionally `is_open` |
 | Rangers | `PUT /limit` | `{max_nights, nights_away}`, which start at 14 and 7 |
 | Rangers | `PUT /time-zone` | `{name}`, such as `America/Denver` |
-| Rangers | `GET /all-bookings` | Every booking with its account's name, or those on one `?night=` |
+| Rangers | `GET /all-bookings` | Every booking with its account's name. `?night=` and `?camper=` narrow it |
+| Rangers | `POST /closures` | `{sites, first_night, last_night, reason}`, and optionally `displace` |
+| Rangers | `DELETE /closures/:id` | Lifts a closure, and restores no booking |
+| Rangers | `POST /all-bookings/:id/move` | `{site, reason}`, which moves the nights from tonight on |
+| Rangers | `POST /all-bookings/:id/cancel` | `{reason}`, which removes the nights that haven't begun |
+| Rangers | `GET /all-notices` | Every notice, with the names of its `camper` and `ranger` |
 | Head ranger | `PUT DELETE /rangers/:name` | Makes an account a ranger, or a camper again |
 
 A refused booking, change or cancellation gets 409, with the first `error` that applies of
 `already_begun`, `in_the_past`, `too_far_ahead`, `over_limit`, `too_many_bookings`, `no_such_site`,
-`site_closed` and `site_taken`. The first four and the last list their `nights`. The last night that
-anyone can book is 730 days after today's date at the campgrounds.
+`site_closed` and `site_taken`. The first four and the last list their `nights`, and so does
+`site_closed` unless the site is closed altogether. The last night that anyone can book is 730 days
+after today's date at the campgrounds.
+
+A closure has 1 to 200 distinct sites and 1 to 366 nights, both ends included, however far ahead.
+Closures may overlap. One is refused with the first that applies of `in_the_past`, `no_such_site`
+and `has_bookings`, which gives their `count` and the first 200 `bookings` by check-in and then id.
+With `"displace": true`, those bookings lose their closed nights instead, except any that have
+begun. Removing an unbooked site that's in a closure gets `site_has_closures`. Other writes wait
+while a closure is saved. The largest, which displaces 73,200 bookings, takes about 3 s and 300 MB.
+
+A move to the booking's own site gets 400, and an ended booking gets `in_the_past`. Otherwise the
+moved nights can get `too_far_ahead`, `no_such_site`, `site_closed` or `site_taken`. A ranger's
+cancellation gets `already_begun` if every night has. A booking with no nights left is deleted, and
+one that's left in two parts becomes two bookings, of which the earlier keeps the id.
+
+Each booking that's moved, canceled or met by a closure gives its camper one notice,
+`{id, kind, booking, site, reason, nights}`. `kind` is `moved`, `canceled` or `closed`, `booking`
+and `site` are the old ids, and `nights` are those moved or lost. Where they apply, it also has
+`new_site`, `new_booking` for the later part, and `begun_nights` for closed nights that the booking
+kept. Move and cancel return the notice as `GET /all-notices` shows it. A `reason` is limited as a
+`guest` is.
 
 Giving a site another's campground and name gets 409 `site_exists`. Names are compared without their
-case, Unicode's default ignorable characters, or control characters that aren't white space. A run of
-white space counts as one space, or as none at either end. A name that this leaves blank gets 400.
-Letters that merely look alike, such as a Latin and a Cyrillic A, still differ. Names are shown as
-they were sent.
+case, Unicode's default ignorable characters, or control characters that aren't white space. A run
+of white space counts as one space, or as none at either end. A name that this leaves blank gets
+400. Letters that merely look alike, such as a Latin and a Cyrillic A, still differ. Names are shown
+as they were sent.
 
 `POST /password` gets 403 for a wrong `password`, and 400 for a `new_password` that joining would
 refuse. Wrong guesses are slowed after five. After ten, the account gets one try every 30 s, and any
@@ -79,17 +106,23 @@ cover the calls that return, and don't rule out a panic, which ends its request 
 **Proved of every route,** and checked again at each change before it's saved:
 - No site is promised to two bookings for the same night.
 - Nobody gains a night in a run that's over the cap, counting all of their account's bookings.
-- No booking gains a night more than 730 days ahead, or takes one to another site. Working out
+- Nobody gains a night more than 730 days ahead, or takes one to another site. Working out
   today's date from the clock is only tested.
 - No site is added or renamed so that its campground and name compare the same as another's. Which
   names compare the same, and that free names are accepted and blank ones refused, are only tested.
 - A night that has begun stays on its camper's count, and a new time zone doesn't reopen it. Working
   out from the clock which nights have begun is only tested, and nothing makes up for a machine
   whose clock is set back.
-- Campers change only their own bookings, and only rangers change sites, the limit or the time zone.
+- Nobody gains a closed night on its site, and a new closure leaves only begun nights booked.
+- Nobody adds a night to someone else's count.
+- When someone else takes a night or a site from a camper, the same change gives the camper new
+  notices that list just those sites and nights. No notice is ever changed or removed.
+- Campers change only their own bookings, and only rangers send notices or change sites, closures,
+  the limit or the time zone.
+- Each booking and notice is saved under its own camper.
 
-**Proved of the desk,** which decides on each booking, change and cancellation (src/desk.stet, whose
-right answers are spelled out in src/answers.stet):
+**Proved of the desk,** which decides on each camper's booking, change and cancellation
+(src/desk.stet, whose right answers are spelled out in src/answers.stet):
 - A new booking, or a change to or cancellation of one's own, is accepted unless one of the refusals
   above applies. Then it gets the first that does, with just the nights that it applies to.
 - It refuses for the limit only if the request adds a night to a run that would be too long. It then
@@ -97,28 +130,53 @@ right answers are spelled out in src/answers.stet):
 - A refusal changes nothing. A booking that's accepted is saved as asked, one that's canceled is
   removed, and nothing else is touched.
 
-These stop at the desk. Reading a request's dates, and writing the answer as JSON, are only tested.
+**Proved of the rangers' desk** (src/ranger_desk.stet, with src/ranger_answers.stet and
+src/takings.stet):
+- A closure, move or cancellation is accepted unless one of its 409s applies. Then it gets the first
+  that does, with just the nights or bookings that it applies to, and changes nothing.
+- A move takes just the nights from tonight on to the new site, and a cancellation removes just
+  those that haven't begun. Each sends one notice, with the booking, the site, those nights and the
+  reason, and touches no other booking.
+- A closure takes from campers just its nights on its sites that haven't begun, and its notices give
+  its reason. That each booking it meets gets exactly one notice, and their `begun_nights`, are only
+  tested.
+- So are the order of `has_bookings`, which part of a split keeps the id, and that both keep the
+  guest.
 
-**Proved of the calendar:** whatever has been saved, no night counts as begun before it's noon on its
-date somewhere on Earth, and until then a stay that starts with it can be canceled. That no time
+These stop at the desks. Reading a request, finding its booking by id, and writing the answer as
+JSON are only tested.
+
+**Proved of the calendar:** whatever has been saved, no night counts as begun before it's noon on
+its date somewhere on Earth, and until then a stay that starts with it can be canceled. That no time
 zone is ahead of UTC+14 is checked on every call.
 
 **Proved of what a camper is told** (src/privacy.stet): when they fetch, make, change or cancel one
 booking, the reply or refusal depends on others' bookings only by which sites are taken on which
-nights. That trusts the handlers to pass on their inputs. The same is only tested of the lists, their
-pages and new ids. Nothing checks what the time that a reply takes gives away.
+nights. That trusts the handlers to pass on their inputs. The same is only tested of the lists,
+their pages, notices and new ids. Nothing checks what the time that a reply takes gives away.
 
-**Checked by the compiler:** there are only five ways to open a stored booking. Two are proved to do
-so only for the caller, one needs a ranger, one is the store's rules, and one is the index of which
-sites are taken. Any handler can search that index, and see whose account a booking is on.
+**Proved of a camper's list:** opening one of their own bookings for it always returns, without a
+panic, and gives the booking that's stored. Which bookings are on each page is only tested.
 
-**Checked at each change:** every booking's site exists.
+**Checked by the compiler:** there are only six ways to open a stored booking or notice. Two are
+proved to do so only for the caller, one needs a ranger, one is the store's rules, and two are
+indexes: of which sites are taken, and of the order of notices. Any handler can search those, and
+see whose account a row is on.
 
-**Checked on every call:** a camper's list of bookings panics if it comes to someone else's.
+**Checked at each change:** the sites of every booking and closure exist.
 
-**Only tested:** reading requests and writing replies, what the lists hold, appointing rangers,
-changing a password and ending its tokens, starting on old data with twin sites or far bookings, and
-that confirmed bookings, changes and cancellations outlast crashes and disk faults. The tests compare
-the whole server with a plain model, send requests at the same time, try each route as the wrong
-caller, and compare what a camper is sent when others' bookings differ. test/run.stet runs the built
-server on an account with the most bookings allowed, each of the longest stay.
+**Checked on every call:** a camper's list of bookings or notices panics if it comes to someone
+else's.
+
+**Only tested:** reading requests and writing replies, what the lists and the search for free sites
+hold, appointing rangers, changing a password and ending its tokens, starting on old data with twin
+sites or far bookings, and that confirmed bookings, changes, cancellations and closures outlast
+crashes and disk faults. The tests compare the whole server with a plain model, send requests at the
+same time, try each route as the wrong caller, and compare what a camper is sent when others'
+bookings and notices differ. test/run.stet runs the built server on an account with the most
+bookings allowed, each of the longest stay. The largest closure is too slow for `stet test`, so try
+it by hand:
+
+    stet build && stet build slow/largest_closure.stet --dev -o tmp/largest
+    top=$PWD && cd "$(mktemp -d)"
+    PROGRAM=$top/tmp/main PORT=8090 URL=http://127.0.0.1:8090 $top/tmp/largest
