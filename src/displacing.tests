@@ -3,7 +3,7 @@ import tasks
 import server/scenarios { TestClient, day, kill, move_clock, start }
 import ./scenes {
   add_pine_sites, add_site, book, booked_id, booking_form, close, displace, first_ranger, has_stays,
-  is_refused, july, nights_json, put_limit, refuses_nights, sign_up, with_server,
+  is_refused, july, move_to, nights_json, put_limit, refuses_nights, sign_up, with_server,
 }
 
 with scenarios
@@ -123,6 +123,29 @@ test "campers who book as their nights are closed are either refused or told" {
       } else {
         expect is_refused(reply, "site_closed") and told.int_at("notices.size") == 0
       }
+    }
+  })
+}
+
+// This is short, so that its requests can be tried in many more orders.
+test "a stay that's lengthened and moved as a night is closed doesn't end up with that night" {
+  with_server(() => {
+    (ann, ranger) = (sign_up("ann"), first_ranger())
+    (one, two, _) = add_pine_sites(ranger)
+    id = booked_id(ann, one, 2, 4)
+    replies = simulate(only: [], () => tasks.map_index(3, i => match i {
+      0 => ann.patch("/bookings/{id}", `{"check_out":"2027-03-05"}`)
+      1 => displace(ranger, [one, two], 4, 4)
+      else => move_to(ranger, id, two)
+    }))
+
+    expect replies[1].status() == 201 and replies[2].status() == 200
+    expect has_stays(ann, [(id, two, 2, 4)])
+    told = ann.get("/notices")
+    if replies[0].status() == 200 {
+      expect told.int_at("notices.size") == 2 and told.contains(`"nights":["2027-03-04"]`)
+    } else {
+      expect refuses_nights(replies[0], "site_closed", [4]) and told.int_at("notices.size") == 1
     }
   })
 }
