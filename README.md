@@ -74,7 +74,7 @@ Closures may overlap. One is refused with the first that applies of `in_the_past
 and `has_bookings`, which gives their `count` and the first 200 `bookings` by check-in and then id.
 With `"displace": true`, those bookings lose their closed nights instead, except any that have
 begun. Removing an unbooked site that's in a closure gets `site_has_closures`. Other writes wait
-while a closure is saved. The largest, which displaces 73,200 bookings, takes about 3 s and 300 MB.
+while a closure is saved. The largest, which displaces 73,200 bookings, takes 3 to 5 s and 300 MB.
 
 A move to the booking's own site gets 400, and an ended booking gets `in_the_past`. Otherwise the
 moved nights can get `too_far_ahead`, `no_such_site`, `site_closed` or `site_taken`. A ranger's
@@ -156,7 +156,8 @@ nights. That trusts the handlers to pass on their inputs. The same is only teste
 their pages, notices and new ids. Nothing checks what the time that a reply takes gives away.
 
 **Proved of a camper's list:** opening one of their own bookings for it always returns, without a
-panic, and gives the booking that's stored. Which bookings are on each page is only tested.
+panic, and gives the booking that's stored. That the list opens them as the camper who asked, and
+which bookings are on each page, are only tested.
 
 **Checked by the compiler:** there are only six ways to open a stored booking or notice. Two are
 proved to do so only for the caller, one needs a ranger, one is the store's rules, and two are
