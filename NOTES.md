@@ -1,7 +1,12 @@
 # Notes
 
 ## Open questions about the spec
-None.
+- **What if a booked site is moved into a closed campground?** The closure would cover it, and its
+  bookings would have closed nights, which rule 13 forbids. So the change of campground gets 409
+  `has_bookings`. The ranger can first move or cancel them, or close that site with `displace`.
+- **Should nights that have begun, or are long past, be let off that?** Rule 13 lets off only those
+  that had begun when the closure was made, which isn't saved, so today they all count. Nothing can
+  clear a past night, so the ranger lifts the closure, after making another for any nights to come.
 
 ## Rules that must always hold
 1. No site is promised to two campers for the same night, even when requests arrive together.
@@ -25,6 +30,9 @@ None.
 13. No booking has a closed night, unless it had that night, already begun, when the closure was made.
     That holds even when requests arrive together.
 14. A ranger never adds a night to my count, or takes off one that has begun.
+15. Closing a campground covers all of its sites, however they spell its name, and no site of another
+    campground.
+16. A closure that lists its sites covers just those sites, whatever they're called later.
 
 ## Other rules that a user would notice
 - A break that's shorter than the nights away doesn't start the count over, but its own nights aren't
@@ -52,7 +60,10 @@ None.
 - The later part of a split booking is listed as if it were made at the split. Splitting is never
   refused, even if it takes a camper past 1,000 bookings or the nights are over 730 days ahead.
 - A camper who keeps a begun night on a closed site can leave that site, but can't come back to it.
-- A closure stays listed after its last night, and keeps its sites from being removed, until it's lifted.
+- A closure stays listed after its last night, until it's lifted. For that long, one that lists its
+  sites keeps them from being removed. One of a campground doesn't, and stands even with no sites left.
+- A campground's closure stays with the name. Giving all of its sites a new campground reopens them.
+- A closure's `sites` or `campground` that's null counts as not sent.
 - A move or cancellation of an unknown booking gets 404 even if its body is bad. A move to the
   booking's own site gets 400 even if it has ended. An empty `?camper=` gets 404, and doesn't list
   everyone's.
