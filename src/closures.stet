@@ -1,11 +1,11 @@
-// The routes for closures, with which rangers close some sites for some nights.
+// The routes for closures, with which rangers close some sites or a campground for some nights.
 import error
 import json { Json }
 import time { Date }
 import server/http { Request, Response, SignedIn, Staff }
 import server/members
 import server/verbs { Verbs }
-import ./inputs { PageSize }
+import ./inputs { PageSize, refuse_blank }
 import ./nights { Span }
 import ./ranger_desk
 import ./rangers { CamperBooking }
@@ -31,7 +31,8 @@ type SiteIds = List<Text>
   where 1 <= it.size <= most_sites and Set.of(it).size == it.size, "must be 1 to 200 distinct ids"
 
 data ClosureForm is Json {
-  sites: SiteIds,
+  sites: SiteIds?,
+  campground: Name?,
   first_night: Date,
   last_night: Date,
   reason: Name,
@@ -39,18 +40,24 @@ data ClosureForm is Json {
 }
 
 fn ClosureForm.closure(self) -> Closure {
+  if (@sites is none) == (@campground is none) {
+    fail error.bad_request("send either sites or campground, and not both")
+  }
+
+  if @campground is some(name) { refuse_blank("campground", name) }
   nights = error.check_field(
     "last_night",
     Span.through(@first_night, @last_night),
     "must be 0 to 365 days after first_night",
   )
 
-  Closure { sites: @sites, nights, reason: @reason }
+  Closure { sites: @sites else [], campground: @campground, nights, reason: @reason }
 }
 
 data ClosureView is Json {
   id: Text,
-  sites: List<Text>,
+  sites: List<Text>?,
+  campground: Text?,
   first_night: Date,
   last_night: Date,
   reason: Text,
@@ -59,7 +66,8 @@ data ClosureView is Json {
 fn view(id: Str, closure: Closure) -> ClosureView {
   ClosureView {
     id,
-    sites: closure.sites,
+    sites: if closure.campground is none { closure.sites } else { none },
+    campground: closure.campground,
     first_night: Date.from_day_number(closure.nights.first),
     last_night: Date.from_day_number(closure.nights.last),
     reason: closure.reason,

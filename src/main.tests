@@ -4,8 +4,8 @@ import server/access_test { Customer }
 import server/request_search
 import server/scenarios
 import ./scenes {
-  add_site, book, booked, booked_id, cancel, move_to, close, displace, first_ranger, log_in,
-  post_password, put_limit, sign_up, with_server,
+  add_site, book, booked, booked_id, cancel, move_to, close, close_campground, displace,
+  first_ranger, log_in, post_password, put_limit, sign_up, with_server,
 }
 
 with scenarios
@@ -36,6 +36,7 @@ fn set_up_camper(name: Str) -> Customer {
     and cancel(ranger, moved).status() == 200
   _ = booked(camper, other_site, 13, 16)
   expect displace(ranger, [other_site], 14, 14).status() == 201
+  expect close_campground(ranger, "Fir", 11, 12).status() == 201
   expect book(camper, site, 2, 4, guest: name).status() == 201
   Customer {
     people: [camper],

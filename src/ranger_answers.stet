@@ -17,7 +17,7 @@ pub spec fn is_answer_to_close(
   if closure.nights.first < today.tonight {
     answer is some(:refused(:in_the_past(nights)))
       and are_just(nights, night => closure.nights.covers(night) and night < today.tonight)
-  } else if any site in closure.sites { state.sites.row(site) is none } {
+  } else if lacks_site(state, closure) {
     answer is some(:refused(:no_such_site))
   } else if not displaces and any key: (Text, Text) { is_met(state, key, closure) } {
     answer is some(:has_bookings(keys))
@@ -28,15 +28,27 @@ pub spec fn is_answer_to_close(
   }
 }
 
+// Whether the closure lists a site that doesn't exist, or names a campground that has none.
+spec fn lacks_site(state: State, closure: Closure) -> Bool {
+  (any site in closure.sites { state.sites.row(site) is none })
+    or not any site: Text { closure.covers(state, site) }
+}
+
 pub spec fn is_met(state: State, key: (Text, Text), closure: Closure) -> Bool {
   any site: Text, night: Night {
-    closure.closes(site, night) and state.is_promised(key, site, night)
+    closure.closes(state, site, night) and state.is_promised(key, site, night)
+  }
+}
+
+pub spec fn is_on(state: State, key: (Text, Text), sites: [Text], nights: [Night]) -> Bool {
+  any site: Text, night: Night {
+    sites.has(site) and nights.has(night) and state.is_promised(key, site, night)
   }
 }
 
 // Whether the closure takes this night from whoever has it.
-pub spec fn is_due(closure: Closure, today: Today, site: Str, night: Int) -> Bool {
-  closure.closes(site, night) and night > today.last_begun
+pub spec fn is_due(state: State, closure: Closure, today: Today, site: Str, night: Int) -> Bool {
+  closure.closes(state, site, night) and night > today.last_begun
 }
 
 pub spec fn takes_just_closed_nights(
@@ -47,7 +59,7 @@ pub spec fn takes_just_closed_nights(
 ) -> Bool {
   every camper: Text, site: Text, night: Night {
     after.has_site(camper, site, night)
-      == (before.has_site(camper, site, night) and not is_due(closure, today, site, night))
+      == (before.has_site(camper, site, night) and not is_due(before, closure, today, site, night))
   }
 }
 

@@ -6,8 +6,8 @@ import ./desk { Refusal }
 import ./ids { new_id }
 import ./nights { Night, Stay }
 import ./ranger_answers {
-  is_answer_to_close, is_answer_to_move, is_answer_to_ranger_cancel, is_due, is_met, is_outcome,
-  takes_just_closed_nights, tells_of_closure,
+  is_answer_to_close, is_answer_to_move, is_answer_to_ranger_cancel, is_due, is_met, is_on,
+  is_outcome, takes_just_closed_nights, tells_of_closure,
 }
 import ./state { Booking, Closure, Name, Notice, NoticeKind, State }
 import ./takings {
@@ -43,15 +43,18 @@ pub fn close(
   today = state.today(now)
   past = desk.past_refusal(closure.nights.nights(), today)
   if past is some(refusal) { return :refused(refusal) }
-  if not closure.sites.all(site => state.sites.has(site)) { return :refused(:no_such_site) }
+  sites = state.sites_of(closure)
+  if sites.is_empty() or not sites.all(site => state.sites.has(site)) {
+    return :refused(:no_such_site)
+  }
 
-  met = bookings_met(state, ranger, closure)
+  met = bookings_on(state, ranger, sites, closure.nights.nights())
   prove if not met.is_empty() { is_met(state, met[0], closure) }
   if not displaces and not met.is_empty() { return :has_bookings(met) }
   displace_all(edit state, ranger, met, closure, today, now)
   prove every key: (Text, Text), site: Text, night: Night {
     if state.is_promised(key, site, night) {
-      state.has_site(key.0, site, night) and not is_due(closure, today, site, night)
+      state.has_site(key.0, site, night) and not is_due(old state, closure, today, site, night)
     }
   }
 
@@ -81,13 +84,14 @@ fn displace_all(
 
     // Only closed nights have been taken, and any that are left are in the bookings still to come.
     invariant every camper: Text, site: Text, night: Night {
-      if (old state).has_site(camper, site, night) and not is_due(closure, today, site, night) {
+      if (old state).has_site(camper, site, night)
+          and not is_due(old state, closure, today, site, night) {
         state.has_site(camper, site, night)
       }
     }
 
     invariant every other: (Text, Text), site: Text, night: Night {
-      if state.is_promised(other, site, night) and is_due(closure, today, site, night) {
+      if state.is_promised(other, site, night) and is_due(old state, closure, today, site, night) {
         any i in done..met.size { met[i] == other }
       }
     }
@@ -118,13 +122,14 @@ fn displace(
   }
 
   claim every camper: Text, site: Text, night: Night {
-    if (old state).has_site(camper, site, night) and not is_due(closure, today, site, night) {
+    if (old state).has_site(camper, site, night)
+        and not is_due(old state, closure, today, site, night) {
       state.has_site(camper, site, night)
     }
   }
 
   claim every other: (Text, Text), site: Text, night: Night {
-    if state.is_promised(other, site, night) and is_due(closure, today, site, night) {
+    if state.is_promised(other, site, night) and is_due(old state, closure, today, site, night) {
       other != key and (old state).is_promised(other, site, night)
     }
   }
@@ -136,17 +141,22 @@ fn displace(
   proof taking_is_fair(state, old state, key, notice, today)
 }
 
-// Returns the keys of the bookings that have any of a closure's nights, by check-in and then id.
-fn bookings_met(state: State, ranger: Staff<Text>, closure: Closure) -> List<(Text, Text)> {
+// Returns the keys of the bookings that have any of these sites on any of these nights, by check-in
+// and then id.
+fn bookings_on(
+  state: State,
+  ranger: Staff<Text>,
+  sites: [Text],
+  nights: [Night],
+) -> List<(Text, Text)> {
   claim result.all_distinct(key => key)
-  claim every key: (Text, Text) { result.has(key) == is_met(state, key, closure) }
+  claim every key: (Text, Text) { result.has(key) == is_on(state, key, sites, nights) }
 
   var check_ins = Map<(Text, Text), Int>()
-  nights = closure.nights.nights()
-  for sites_done, site in closure.sites {
-    invariant every key, _ in check_ins { is_met(state, key, closure) }
+  for sites_done, site in sites {
+    invariant every key, _ in check_ins { is_on(state, key, sites, nights) }
     invariant every key: (Text, Text), done_site: Text, night: Night {
-      if closure.sites[..sites_done].has(done_site)
+      if sites[..sites_done].has(done_site)
           and nights.has(night)
           and state.is_promised(key, done_site, night) {
         check_ins.has(key)
@@ -155,7 +165,7 @@ fn bookings_met(state: State, ranger: Staff<Text>, closure: Closure) -> List<(Te
 
     spec earlier = check_ins
     for nights_done, night in nights {
-      invariant every key, _ in check_ins { is_met(state, key, closure) }
+      invariant every key, _ in check_ins { is_on(state, key, sites, nights) }
       invariant every key, _ in earlier { check_ins.has(key) }
       invariant every key: (Text, Text), done_night: Night {
         if nights[..nights_done].has(done_night) and state.is_promised(key, site, done_night) {

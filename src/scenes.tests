@@ -38,6 +38,10 @@ pub fn rename_site(ranger: TestClient, id: Str, name: Str) -> Reply {
   ranger.patch("/sites/{id}", json.object().put("name", name).finish())
 }
 
+pub fn set_campground(ranger: TestClient, id: Str, campground: Str) -> Reply {
+  ranger.patch("/sites/{id}", json.object().put("campground", campground).finish())
+}
+
 pub fn put_limit(client: TestClient, max_nights: Int, nights_away: Int) -> Reply {
   client.put(
     "/limit",
@@ -110,6 +114,24 @@ pub fn close(ranger: TestClient, sites: [Text], first: Int, last: Int) -> Reply 
 
 pub fn displace(ranger: TestClient, sites: [Text], first: Int, last: Int) -> Reply {
   ranger.post("/closures", closure_form(sites, date(first), date(last), displaces: true))
+}
+
+pub fn close_campground(
+  ranger: TestClient,
+  name: Str,
+  first: Int,
+  last: Int,
+  displaces: Bool = false,
+) -> Reply {
+  form = json.object()
+    .put("campground", name)
+    .put("first_night", date(first))
+    .put("last_night", date(last))
+    .put("reason", "Winter")
+  ranger.post(
+    "/closures",
+    if displaces { form.put("displace", true).finish() } else { form.finish() },
+  )
 }
 
 pub fn move_to(ranger: TestClient, id: Str, site: Str) -> Reply {

@@ -4,9 +4,8 @@ import json { Json }
 import time { Date }
 import server/http { Created, Reply, Request, Response, SignedIn, Staff }
 import server/verbs { Verbs }
-import ./inputs { PageSize, requested_stay }
+import ./inputs { PageSize, refuse_blank, requested_stay }
 import ./nights { Stay }
-import ./site_names
 import ./state { database, Name, Site, State }
 
 pub fn add_routes(edit router: http.Router<Text>) {
@@ -109,10 +108,4 @@ fn save(edit state: State, id: Str, form: SiteForm) -> SiteView {
 
   state.sites.put(id, site)
   view(id, site)
-}
-
-fn refuse_blank(field: Str, name: Str) {
-  if site_names.is_blank(name) {
-    fail error.with_field(error.bad_request("must not be blank"), field)
-  }
 }

@@ -66,10 +66,18 @@ pub BookingIndexes is store.Indexes<(Text, Text), Private<Booking>> {
   }
 }
 
-// Nights on which these sites can't be booked. Closures may overlap.
-pub data Closure { sites: List<Text>, nights: Span, reason: Name }
+// Nights on which some sites can't be booked: those that it lists, or else whichever are in its
+// campground at the time. Closures may overlap.
+pub data Closure { sites: List<Text>, campground: Name? = none, nights: Span, reason: Name }
+  where campground is none or sites.is_empty()
 
-pub data ClosureIndexes { site: store.Index<Text>, first_night: store.Index<Night> }
+fn Closure.campground_key(self) -> Text? { site_names.key(try @campground) }
+
+pub data ClosureIndexes {
+  site: store.Index<Text>,
+  campground: store.Index<Text>,
+  first_night: store.Index<Night>,
+}
 
 pub ClosureIndexes is store.Indexes<Text, Closure> {
   fn add_keys(edit self, _id: Text, closure: Closure) {
@@ -77,7 +85,12 @@ pub ClosureIndexes is store.Indexes<Text, Closure> {
       @site.has(site) == ((old @site).has(site) or closure.sites.has(site))
     }
 
+    claim every key: Text {
+      @campground.has(key) == ((old @campground).has(key) or closure.campground_key() == key)
+    }
+
     @first_night.add(closure.nights.first)
+    if closure.campground_key() is some(key) { @campground.add(key) }
     for done, site in closure.sites {
       invariant every each_site: Text {
         @site.has(each_site) == ((old @site).has(each_site) or closure.sites[..done].has(each_site))
@@ -177,9 +190,18 @@ pub fn State.has_twin(self, id: Str, site: Site) -> Bool {
 
 pub fn State.has_bookings(self, site: Str) -> Bool { @bookings.count_by(it => it.site, site) > 0 }
 
+// Whether a closure lists this site. One of its campground doesn't count.
 pub fn State.has_closures(self, site: Str) -> Bool { @closures.count_by(it => it.site, site) > 0 }
 
-// Returns the nights of each closure that has this site.
+// Returns the ids of the sites that a closure covers now.
+pub fn State.sites_of(self, closure: Closure) -> List<Text> {
+  claim every site: Text { result.has(site) == closure.covers(self, site) }
+
+  key = closure.campground_key() else return closure.sites
+  @sites.all_by(it => it.name).under(key).keys()
+}
+
+// Returns the nights of each closure that covers this site.
 pub fn State.closed_spans(self, site: Str) -> List<Span> {
   claim every night: Night {
     result.any(span => span.covers(night)) == @is_closed(site, night)
@@ -187,8 +209,22 @@ pub fn State.closed_spans(self, site: Str) -> List<Span> {
 
   ids = @closures.all_with_key(it => it.site, site).keys()
   prove every id: Text { ids.has(id) == (@closures.row(id)?.sites.has(site) == true) }
-  ids.map(
-    id => @closures.read(id, closure => closure.nights) else panic("the index has just found it")
+  listed = @spans_of(ids)
+  listed + @campground_spans(@sites.get(site)?.campground else return listed)
+}
+
+// Returns the nights of each closure of this whole campground.
+pub fn State.campground_spans(self, campground: Str) -> List<Span> {
+  claim every night: Night {
+    result.any(span => span.covers(night)) == @is_campground_closed(campground, night)
+  }
+
+  @spans_of(@closures.all_with_key(it => it.campground, site_names.key(campground)).keys())
+}
+
+fn State.spans_of(self, closure_ids: [Text]) -> List<Span> {
+  closure_ids.map(
+    id => @closures.read(id, closure => closure.nights) else panic("an index has just found it")
   )
 }
 
@@ -240,13 +276,29 @@ pub spec fn State.is_promised(self, key: (Text, Text), site: Str, night: Int) ->
   @bookings.row(key) is some(stored) and promises(stored, site, night)
 }
 
-pub spec fn Closure.closes(self, site: Str, night: Int) -> Bool {
-  @nights.covers(night) and @sites.has(site)
+pub spec fn Closure.is_of(self, campground: Str) -> Bool {
+  @campground is some(name) and site_names.key(name) == site_names.key(campground)
+}
+
+pub spec fn Closure.covers(self, state: State, site: Str) -> Bool {
+  @sites.has(site) or (state.sites.row(site) is some(found) and @is_of(found.campground))
+}
+
+pub spec fn Closure.closes(self, state: State, site: Str, night: Int) -> Bool {
+  @nights.covers(night) and @covers(state, site)
+}
+
+pub spec fn State.is_campground_closed(self, campground: Str, night: Int) -> Bool {
+  any id: Text {
+    @closures.row(id) is some(closure)
+      and closure.is_of(campground)
+      and closure.nights.covers(night)
+  }
 }
 
 pub spec fn State.is_closed(self, site: Str, night: Int) -> Bool {
   any id: Text {
-    @closures.row(id) is some(closure) and closure.closes(site, night)
+    @closures.row(id) is some(closure) and closure.closes(self, site, night)
   }
 }
 
@@ -301,7 +353,9 @@ pub spec fn State.keeps_window_since(self, before: State, today: Today) -> Bool 
 // new.
 pub spec fn State.keeps_closures_since(self, before: State, today: Today) -> Bool {
   every key: (Text, Text), site: Text, night: Night, id: Text {
-    if @is_promised(key, site, night) and @closures.row(id) is some(it) and it.closes(site, night) {
+    if @is_promised(key, site, night)
+        and @closures.row(id) is some(it)
+        and it.closes(self, site, night) {
       before.has_site(key.0, site, night)
         and (night <= today.last_begun or identical(before.closures.row(id), @closures.row(id)))
     }
@@ -418,7 +472,7 @@ pub State is saved_state.Stored {
     closed_nights_free = closures.all_changes(before.closures, (_, _, new_closure) => {
       closure = new_closure else return true
       nights = closure.nights.nights().filter(night => not today.has_begun(night))
-      closure.sites.all(site => not nights.any(night => after.is_taken(site, night)))
+      after.sites_of(closure).all(site => not nights.any(night => after.is_taken(site, night)))
     })
 
     tx.guard_rule("a new closure leaves only begun nights booked", closed_nights_free)

@@ -155,6 +155,11 @@ fn put_closure(edit state: State, site: Str, first: Night, last: Night) {
   })
 }
 
+fn close_campground(edit state: State, name: Name, first: Night, last: Night) {
+  nights = Span { first, last }
+  state.closures.put("winter", Closure { sites: [], campground: name, nights, reason: "Cold" })
+}
+
 test "only rangers change closures" {
   expect broken_rule("rae", state => put_closure(edit state, "lake", 5, 6)) is none
   expect broken_rule("ann", state => put_closure(edit state, "lake", 5, 6))
@@ -178,6 +183,10 @@ test "a new closure leaves only begun nights booked" {
   expect broken_rule("rae", state => put_closure(edit state, "pine", 3, 10)) == rule
   expect broken_rule("rae", state => put_closure(edit state, "pine", -1, -1)) is none
   expect broken_rule("rae", state => put_closure(edit state, "pine", -1, 0)) == rule
+
+  expect broken_rule("rae", state => close_campground(edit state, "PINE", 3, 9)) is none
+  expect broken_rule("rae", state => close_campground(edit state, "PINE", 3, 10)) == rule
+  expect broken_rule("rae", state => close_campground(edit state, "Lake", 3, 10)) is none
 }
 
 test "nobody gains a closed night" {
@@ -185,7 +194,12 @@ test "nobody gains a closed night" {
   var before = State {}
   before.sites.put("pine", Site { campground: "Pine", name: "1" })
   put_booking(edit before, "cy", "under way", -3, 0)
-  put_closure(edit before, "pine", -1, 4)
+  if each(true, false) {
+    put_closure(edit before, "pine", -1, 4)
+  } else {
+    close_campground(edit before, "PINE", -1, 4)
+  }
+
   expect rule_broken_from(before, "bo", state => put_booking(edit state, "bo", "new", 5, 7)) is none
   expect rule_broken_from(before, "bo", state => put_booking(edit state, "bo", "new", 4, 7)) == rule
   expect rule_broken_from(before, "cy", state => put_booking(edit state, "cy", "under way", -4, 0))

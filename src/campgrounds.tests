@@ -1,0 +1,152 @@
+// A ranger closes a whole campground by its name.
+import json
+import server/scenarios { TestClient, kill, start }
+import ./scenes {
+  add_pine_sites, add_site, book, booked_id, booking_form, close, close_campground, closure_form,
+  first_ranger, has_stays, is_refused, july, move_to, nights_json, refuses_dates, refuses_nights,
+  set_campground, sign_up, with_server,
+}
+
+with scenarios
+
+data Sites { pine_1: Text, pine_2: Text, pine_3: Text, lake_1: Text }
+
+// The scene is given Ann, a ranger and the sites.
+fn with_campgrounds(scene: fn(TestClient, TestClient, Sites)) {
+  with_server(() => {
+    (ann, ranger) = (sign_up("ann"), first_ranger())
+    (pine_1, pine_2, pine_3) = add_pine_sites(ranger)
+    scene(ann, ranger, Sites { pine_1, pine_2, pine_3, lake_1: add_site(ranger, "Lake", "1") })
+  })
+}
+
+test "a campground's closure is shown as it was sent, and closes its sites until it's lifted" {
+  with_campgrounds((ann, ranger, sites) => {
+    made = close_campground(ranger, "PINE", july(4), july(6))
+    expect made.status() == 201 and made.text_at("campground") == "PINE"
+    expect not made.contains(`"sites"`)
+    expect ann.get("/closures").json_at("closures") == "[{made.body}]"
+
+    closed = [july(4), july(5)]
+    expect refuses_nights(book(ann, sites.pine_2, july(2), july(6)), "site_closed", closed)
+    path = "/bookings/{booked_id(ann, sites.pine_2, july(2), july(4))}"
+    lengthened = ann.patch(path, booking_form(sites.pine_2, july(2), july(6)))
+    expect refuses_nights(lengthened, "site_closed", closed)
+
+    search = "/sites?check_in=2027-07-06&check_out=2027-07-08"
+    free = ann.get(search)
+    expect free.int_at("sites.size") == 1 and free.text_at("sites.0.id") == sites.lake_1
+    expect ranger.delete("/closures/{made.text_at("id")}").status() == 204
+    expect ann.get(search).int_at("sites.size") == 4
+  })
+}
+
+test "only a ranger closes a campground, by a name that one has, and for nights to come" {
+  with_campgrounds((ann, ranger, sites) => {
+    expect close_campground(ann, "Pine", july(4), july(6)).status() == 403
+
+    form = closure_form([sites.pine_1], "2027-07-04", "2027-07-06")
+    listed = `"sites":` + json.encode([sites.pine_1]) + ","
+    pine = `"campground":"Pine",`
+    for wrong in [listed + pine, `"sites":[],` + pine, "", `"sites":null,"campground":null,`] {
+      expect ranger.post("/closures", form.replace(listed, wrong)).status() == 400
+    }
+
+    for name in ["", " ", "\u{200b}", "x".repeat(201)] {
+      expect close_campground(ranger, name, july(4), july(6)).status() == 400
+    }
+
+    for last in [4, 371] {
+      expect close_campground(ranger, "Pine", 5, last).status() == 400
+    }
+
+    for name in ["Oak", "Pin", "Pine 1", "x".repeat(200)] {
+      expect is_refused(close_campground(ranger, name, july(4), july(6)), "no_such_site")
+    }
+
+    expect refuses_dates(close_campground(ranger, "Oak", 0, 2), "in_the_past", ["2027-02-28"])
+    expect ann.get("/closures").int_at("closures.size") == 0
+  })
+}
+
+test "closing a campground displaces its bookings and no others" {
+  with_campgrounds((ann, ranger, sites) => {
+    bo = sign_up("bo")
+    anns = booked_id(ann, sites.pine_1, july(1), july(11))
+    bos = booked_id(bo, sites.lake_1, july(1), july(11))
+    refused = close_campground(ranger, "Pine", july(4), july(6))
+    expect is_refused(refused, "has_bookings") and refused.int_at("count") == 1
+    expect refused.int_at("bookings.size") == 1 and refused.text_at("bookings.0.id") == anns
+
+    expect close_campground(ranger, "Pine", july(4), july(6), displaces: true).status() == 201
+    told = ann.get("/notices")
+    later = told.text_at("notices.0.new_booking")
+    expect has_stays(ann, [
+      (anns, sites.pine_1, july(1), july(4)),
+      (later, sites.pine_1, july(7), july(11)),
+    ])
+    expect told.int_at("notices.size") == 1 and told.text_at("notices.0.reason") == "Winter"
+    expect told.json_at("notices.0.nights") == nights_json(july(4), july(6))
+
+    expect has_stays(bo, [(bos, sites.lake_1, july(1), july(11))])
+    expect bo.get("/notices").int_at("notices.size") == 0
+    moved = move_to(ranger, bos, sites.pine_2)
+    expect refuses_nights(moved, "site_closed", [july(4), july(5), july(6)])
+  })
+}
+
+test "a campground's closure outlasts a kill, and covers a site that's added later" {
+  with_campgrounds((ann, ranger, _) => {
+    expect close_campground(ranger, "Pine", july(4), july(6)).status() == 201
+    kill()
+    start([])
+    (pine_4, lake_2) = (add_site(ranger, "pine", "4"), add_site(ranger, "Lake", "2"))
+    expect refuses_nights(book(ann, pine_4, july(5), july(8)), "site_closed", [july(5), july(6)])
+    expect book(ann, lake_2, july(5), july(8)).status() == 201
+  })
+}
+
+test "sites can leave a closed campground or be removed, and its closure stands" {
+  with_campgrounds((ann, ranger, sites) => {
+    made = close_campground(ranger, "Pine", july(4), july(6))
+    expect set_campground(ranger, sites.pine_3, "Lake").status() == 200
+    expect book(ann, sites.pine_3, july(4), july(7)).status() == 201
+    for id in [sites.pine_1, sites.pine_2] { expect ranger.delete("/sites/{id}").status() == 204 }
+    expect ann.get("/closures").json_at("closures") == "[{made.body}]"
+
+    refused = book(sign_up("bo"), add_site(ranger, "Pine", "5"), july(4), july(5))
+    expect refuses_nights(refused, "site_closed", [july(4)])
+  })
+}
+
+test "a closure that lists a campground's sites stays with those sites" {
+  with_campgrounds((ann, ranger, sites) => {
+    made = close(ranger, [sites.pine_1, sites.pine_2, sites.pine_3], july(4), july(6))
+    expect made.int_at("sites.size") == 3 and not made.contains("campground")
+
+    pine_4 = add_site(ranger, "Pine", "4")
+    expect set_campground(ranger, sites.pine_3, "Lake").status() == 200
+    expect refuses_nights(book(ann, sites.pine_3, july(4), july(5)), "site_closed", [july(4)])
+    expect book(ann, pine_4, july(4), july(5)).status() == 201
+    expect is_refused(ranger.delete("/sites/{sites.pine_2}"), "site_has_closures")
+  })
+}
+
+test "a campground of over 200 sites can be closed" {
+  set_time_limit(120s)
+  with_campgrounds((ann, ranger, sites) => {
+    more = List.filled_by(247, i => add_site(ranger, "Pine", "{4 + i}"))
+    for site in more + [sites.pine_1, sites.pine_2, sites.pine_3] {
+      _ = booked_id(ann, site, july(4), july(6))
+    }
+
+    refused = close_campground(ranger, "Pine", july(4), july(6))
+    expect is_refused(refused, "has_bookings") and refused.int_at("count") == 250
+    expect refused.int_at("bookings.size") == 200
+
+    expect close_campground(ranger, "Pine", july(4), july(6), displaces: true).status() == 201
+    first = ann.get("/notices?limit=200")
+    rest = ann.get("/notices?limit=200&from={first.text_at("next")}")
+    expect has_stays(ann, []) and first.int_at("notices.size") + rest.int_at("notices.size") == 250
+  })
+}
