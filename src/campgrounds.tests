@@ -1,10 +1,11 @@
 // A ranger closes a whole campground by its name.
 import json
-import server/scenarios { TestClient, kill, start }
+import tasks
+import server/scenarios { TestClient, day, kill, move_clock, start }
 import ./scenes {
   add_pine_sites, add_site, book, booked_id, booking_form, close, close_campground, closure_form,
-  first_ranger, has_stays, is_refused, july, move_to, nights_json, refuses_dates, refuses_nights,
-  set_campground, sign_up, with_server,
+  displace, first_ranger, has_stays, is_refused, july, move_to, nights_json, refuses_dates,
+  refuses_nights, set_campground, sign_up, with_server,
 }
 
 with scenarios
@@ -148,5 +149,73 @@ test "a campground of over 200 sites can be closed" {
     first = ann.get("/notices?limit=200")
     rest = ann.get("/notices?limit=200&from={first.text_at("next")}")
     expect has_stays(ann, []) and first.int_at("notices.size") + rest.int_at("notices.size") == 250
+  })
+}
+
+test "a site can't join a campground that's closed on its booked nights, until they're cleared" {
+  with_campgrounds((ann, ranger, sites) => {
+    lake = sites.lake_1
+    _ = (booked_id(ann, lake, july(1), july(4)), booked_id(ann, lake, july(9), july(10)))
+    (second, first) =
+      (booked_id(ann, lake, july(6), july(9)), booked_id(ann, lake, july(4), july(5)))
+    for (from, through) in [(4, 6), (6, 7)] {
+      expect close_campground(ranger, "Pine", july(from), july(through)).status() == 201
+    }
+
+    expect is_refused(set_campground(ranger, lake, "pine"), "site_exists")
+    (path, form) = ("/sites/{lake}", `{"campground":"pine","name":"4"}`)
+    before = [path, "/bookings", "/notices"].map(it => ann.get(it).body)
+    refused = ranger.patch(path, form)
+    expect is_refused(refused, "has_bookings") and refused.int_at("count") == 2
+    expect refused.text_at("bookings.0.id") == first and refused.text_at("bookings.1.id") == second
+    expect [path, "/bookings", "/notices"].map(it => ann.get(it).body) == before
+
+    cleared = displace(ranger, [lake], july(4), july(7))
+    expect ranger.delete("/closures/{cleared.text_at("id")}").status() == 204
+    expect ranger.patch(path, form).status() == 200
+    expect refuses_nights(book(ann, lake, july(4), july(5)), "site_closed", [july(4)])
+  })
+}
+
+test "a booked night that's past keeps its site out of a closed campground too" {
+  with_campgrounds((ann, ranger, sites) => {
+    _ = booked_id(ann, sites.pine_2, 2, 3)
+    id = close_campground(ranger, "Lake", 1, 5).text_at("id")
+    move_clock(day * 10)
+    expect is_refused(set_campground(ranger, sites.pine_2, "Lake"), "has_bookings")
+    expect ranger.delete("/closures/{id}").status() == 204
+    expect set_campground(ranger, sites.pine_2, "Lake").status() == 200
+  })
+}
+
+test "a begun night that's already closed doesn't stop a site from being changed" {
+  with_campgrounds((ann, ranger, sites) => {
+    id = booked_id(ann, sites.pine_2, 1, 4)
+    move_clock(6h)
+    for name in ["Pine", "Lake"] {
+      expect close_campground(ranger, name, 1, 5, displaces: true).status() == 201
+    }
+
+    expect ranger.patch("/sites/{sites.pine_2}", `{"is_open":false,"name":"9"}`).status() == 200
+    for name in ["PINE ", "Lake"] {
+      expect set_campground(ranger, sites.pine_2, name).status() == 200
+    }
+
+    expect has_stays(ann, [(id, sites.pine_2, 1, 2)])
+  })
+}
+
+test "when a site is booked as it joins a campground that's being closed, one is refused" {
+  with_campgrounds((ann, ranger, sites) => {
+    replies = simulate(only: [], () => tasks.map_index(3, i => match i {
+      0 => book(ann, sites.pine_2, 2, 4)
+      1 => set_campground(ranger, sites.pine_2, "Lake")
+      else => close_campground(ranger, "Lake", 3, 5)
+    }))
+
+    expect replies.count(reply => reply.status() is 200 | 201) == 2
+    expect is_refused(replies[0], "site_closed")
+      or is_refused(replies[1], "has_bookings")
+      or is_refused(replies[2], "has_bookings")
   })
 }

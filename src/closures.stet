@@ -99,7 +99,7 @@ fn create(ranger: Staff<Text>, request: Request, form: ClosureForm) -> Response 
 
 data HasBookings is Json { error: Text, message: Text, count: Int, bookings: List<CamperBooking> }
 
-fn refuse_for_bookings(
+pub fn refuse_for_bookings(
   state: State,
   ranger: Staff<Text>,
   accounts: members.Members,

@@ -143,7 +143,7 @@ fn displace(
 
 // Returns the keys of the bookings that have any of these sites on any of these nights, by check-in
 // and then id.
-fn bookings_on(
+pub fn bookings_on(
   state: State,
   ranger: Staff<Text>,
   sites: [Text],

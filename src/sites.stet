@@ -2,10 +2,13 @@
 import error
 import json { Json }
 import time { Date }
-import server/http { Created, Reply, Request, Response, SignedIn, Staff }
+import server/http { Request, Response, SignedIn, Staff }
+import server/members
 import server/verbs { Verbs }
+import ./closures
 import ./inputs { PageSize, refuse_blank, requested_stay }
 import ./nights { Stay }
+import ./ranger_desk
 import ./state { database, Name, Site, State }
 
 pub fn add_routes(edit router: http.Router<Text>) {
@@ -62,18 +65,17 @@ fn show(_: SignedIn<Text>, id: Str) -> SiteView {
 }
 
 fn add(ranger: Staff<Text>, request: Request, form: SiteForm) -> Response {
-  database.write(
-    request,
-    ranger,
-    (state, tx) => Created(save(edit state, tx.new_id(), form)).respond(),
-  )
+  database.write(request, ranger, (state, tx) => {
+    id = tx.new_id()
+    save(edit state, ranger, tx.members, id, form)
+  })
 }
 
 fn change(ranger: Staff<Text>, request: Request, id: Str, patch: http.Patch<SiteForm>) -> Response {
-  database.write(request, ranger, (state, _) => {
+  database.write(request, ranger, (state, tx) => {
     Site { campground, name, is_open } = error.found(state.sites.get(id))
     form = patch.applied_to(SiteForm { campground, name, is_open })
-    http.json_of(200, save(edit state, id, form))
+    save(edit state, ranger, tx.members, id, form)
   })
 }
 
@@ -97,7 +99,13 @@ fn remove(ranger: Staff<Text>, request: Request, id: Str) -> Response {
 }
 
 // A site that's already saved with a twin or blank name may keep it.
-fn save(edit state: State, id: Str, form: SiteForm) -> SiteView {
+fn save(
+  edit state: State,
+  ranger: Staff<Text>,
+  accounts: members.Members,
+  id: Str,
+  form: SiteForm,
+) -> Response {
   site = Site { campground: form.campground, name: form.name, is_open: form.is_open }
   current = state.sites.get(id)
   if current?.campground != site.campground { refuse_blank("campground", site.campground) }
@@ -106,6 +114,12 @@ fn save(edit state: State, id: Str, form: SiteForm) -> SiteView {
     fail error.conflict("that campground already has a site of that name", code: "site_exists")
   }
 
+  // The campground's closures will cover the site, and no booking may be left with a closed night.
+  met = ranger_desk.bookings_on(state, ranger, [id], state.closed_by_joining(id, site.campground))
+  if not met.is_empty() {
+    return closures.refuse_for_bookings(state, ranger, accounts, met)
+  }
+
   state.sites.put(id, site)
-  view(id, site)
+  http.json_of(if current is none { 201 } else { 200 }, view(id, site))
 }

@@ -228,6 +228,19 @@ fn State.spans_of(self, closure_ids: [Text]) -> List<Span> {
   )
 }
 
+// Returns the nights that would become closed on a site if it were put in this campground.
+pub fn State.closed_by_joining(self, site: Str, campground: Str) -> List<Night> {
+  claim every night: Night {
+    result.has(night) == (@is_campground_closed(campground, night) and not @is_closed(site, night))
+  }
+
+  if @sites.get(site)?.campground == campground { return [] }
+  closed = @closed_spans(site)
+  @campground_spans(campground)
+    .flat_map(span => span.nights())
+    .filter(night => not closed.any(span => span.has(night)))
+}
+
 pub fn State.closed_among(self, site: Str, nights: [Night]) -> List<Night> {
   claim every night: Night {
     result.has(night) == (nights.has(night) and @is_closed(site, night))
@@ -349,15 +362,19 @@ pub spec fn State.keeps_window_since(self, before: State, today: Today) -> Bool 
   }
 }
 
-// Whether each closed night in a booking was already its camper's, and had begun if the closure is
-// new.
+// Whether each closed night in a booking was already its camper's. If the closure is new, the night
+// has to have begun, and otherwise it has to have been closed already.
 pub spec fn State.keeps_closures_since(self, before: State, today: Today) -> Bool {
   every key: (Text, Text), site: Text, night: Night, id: Text {
     if @is_promised(key, site, night)
         and @closures.row(id) is some(it)
         and it.closes(self, site, night) {
       before.has_site(key.0, site, night)
-        and (night <= today.last_begun or identical(before.closures.row(id), @closures.row(id)))
+        and if identical(before.closures.row(id), @closures.row(id)) {
+          before.is_closed(site, night)
+        } else {
+          night <= today.last_begun
+        }
     }
   }
 }
@@ -476,6 +493,13 @@ pub State is saved_state.Stored {
     })
 
     tx.guard_rule("a new closure leaves only begun nights booked", closed_nights_free)
+
+    joins_unbooked = sites.all_changes(before.sites, (id, _, new_site) => {
+      site = new_site else return true
+      not before.closed_by_joining(id, site.campground).any(night => after.is_taken(id, night))
+    })
+
+    tx.guard_rule("a site's new campground closes no booked night", joins_unbooked)
 
     only_own = bookings.all_changes(
       before.bookings,

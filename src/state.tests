@@ -189,6 +189,18 @@ test "a new closure leaves only begun nights booked" {
   expect broken_rule("rae", state => close_campground(edit state, "Lake", 3, 10)) is none
 }
 
+test "a site's new campground closes no booked night" {
+  var before = State {}
+  before.sites.put("pine", Site { campground: "Pine", name: "1" })
+  put_booking(edit before, "cy", "under way", -2, 3)
+  night = each(-3..=3)
+  close_campground(edit before, "Lake", night, night)
+
+  joined = Site { campground: "LAKE", name: "1" }
+  expect rule_broken_from(before, "rae", state => state.sites.put("pine", joined))
+    == if -2 <= night < 3 { "a site's new campground closes no booked night" } else { none }
+}
+
 test "nobody gains a closed night" {
   rule = "nobody gains a closed night"
   var before = State {}
