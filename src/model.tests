@@ -4,8 +4,8 @@ import json { Json }
 import random
 import server/scenarios { Reply, TestClient, kill, move_clock, start }
 import ./scenes {
-  add_site, booking_form, cancel, closure_form, date, first_ranger, is_refused, move_to, put_limit,
-  put_time_zone, refuses_nights, sign_up, with_server,
+  add_site, booking_form, cancel, close_campground, closure_form, date, first_ranger, is_refused,
+  move_to, put_limit, put_time_zone, refuses_nights, set_campground, sign_up, with_server,
 }
 
 type OneOfTwo = Int where 0 <= it <= 1
@@ -26,11 +26,15 @@ table Zone | title: Str         | hours_ahead: Int {
   auckland | "Pacific/Auckland" | 13
 }
 
+type Campground = lake | pine
+
 type Action =
   | book(OneOfTwo, Wish)
   | change(u8, Wish)
   | cancel(u8)
   | close(Wish, is_both_sites: Bool, displaces: Bool)
+  | close_campground(Campground, Wish, displaces: Bool)
+  | set_campground(OneOfTwo, Campground, is_shouted: Bool)
   | lift(u8)
   | ranger_move(u8)
   | ranger_cancel(u8)
@@ -44,7 +48,7 @@ type Actions = List<Action> where it.size <= 24
 
 data Row { id: Text, camper: OneOfTwo, spot: Spot }
 data Refused { code: Text, nights: List<Int>, run: List<Int> = [], shows_nights: Bool = true }
-data Closed { id: Text, spots: List<Spot> }
+data Closed { id: Text, sites: List<OneOfTwo>, campground: Campground?, nights: List<Int> }
 
 data Told {
   row: Row,
@@ -62,9 +66,11 @@ type Model {
   max_nights: Int = 4,
   nights_away: Int = 2,
   is_open: [Bool; 2] = [true, true],
+  campgrounds: [Campground; 2] = [:pine, :lake],
   zone: Zone = :utc,
   utc_hour: Int = 24 + 9,  // The scene starts at 09:00 on day 1.
   begun: Set<Int> = Set(),
+  refused_joins: Int = 0,
 }
 
 const names = ["ann", "bo"]
@@ -116,8 +122,12 @@ fn Model.long_run(self, after: [Row], camper: Int) -> List<Int> {
   []
 }
 
-fn Model.is_closed(self, site: Int, night: Int) -> Bool {
-  @closures.any(closed => closed.spots.any(spot => spot.site == site and spot.has(night)))
+fn Model.covers(self, closed: Closed, site: OneOfTwo) -> Bool {
+  closed.sites.has(site) or closed.campground == @campgrounds[site]
+}
+
+fn Model.is_closed(self, site: OneOfTwo, night: Int) -> Bool {
+  @closures.any(closed => @covers(closed, site) and closed.nights.has(night))
 }
 
 // The reasons why a site can't be had on these nights, besides the limit.
@@ -224,32 +234,66 @@ fn Model.cancel(edit self, row: Row, ranger: TestClient) -> Refused? {
   none
 }
 
-// Asks for a closure, whose spots all have the same nights, and compares the answer.
-fn Model.close(edit self, spots: List<Spot>, displaces: Bool, ranger: TestClient, sites: [Text]) {
-  nights = spots[0].nights()
-  (first, last) = (date(nights[0]), date(nights[nights.size - 1]))
-  form = closure_form(spots.map(spot => sites[spot.site]), first, last, displaces)
-  reply = ranger.post("/closures", form)
+// Asks for a closure, and compares the answer.
+fn Model.close(edit self, wanted: Closed, displaces: Bool, ranger: TestClient, sites: [Text]) {
+  nights = wanted.nights
+  (first, last) = (nights[0], nights[nights.size - 1])
+  reply = match wanted.campground {
+    some(campground) => close_campground(ranger, campground.name, first, last, displaces)
+    none => {
+      ids = wanted.sites.map(site => sites[site])
+      ranger.post("/closures", closure_form(ids, date(first), date(last), displaces))
+    }
+  }
 
   past = nights.filter(night => night < @local_hour() / 24)
   met = @rows
-    .filter(row => spots.any(it => it.site == row.spot.site) and nights.any(it => row.spot.has(it)))
+    .filter(row => @covers(wanted, row.spot.site) and nights.any(it => row.spot.has(it)))
     .sorted_by(row => (row.spot.first, row.id[..]))
   if not past.is_empty() {
     expect refuses_nights(reply, "in_the_past", past)
+  } else if not @covers(wanted, 0) and not @covers(wanted, 1) {
+    expect is_refused(reply, "no_such_site")
   } else if not displaces and not met.is_empty() {
-    expect is_refused(reply, "has_bookings") and reply.int_at("count") == met.size
-    for i, row in met {
-      expect listed_booking(reply, "bookings.{i}") == row.listed(sites)
-    }
+    expect_in_the_way(reply, met, sites)
   } else {
     expect reply.status() == 201
-    @closures.push(Closed { id: reply.text_at("id"), spots })
+    @closures.push(Closed { ..wanted, id: reply.text_at("id") })
     for row in met {
       closed = nights.filter(night => row.spot.has(night))
       (begun, lost) = (closed.filter(it => @begun.has(it)), closed.filter(it => not @begun.has(it)))
       @tell(Told { row, kind: "closed", nights: lost, begun }, ranger)
     }
+  }
+}
+
+// A site changes campground unless that would close a night on which it's booked.
+fn Model.set_campground(
+  edit self,
+  site: OneOfTwo,
+  campground: Campground,
+  reply: Reply,
+  sites: [Text],
+) {
+  var after = copy self
+  after.campgrounds[site] = campground
+  closing = calendar.filter(night => after.is_closed(site, night) and not @is_closed(site, night))
+  met = @rows
+    .filter(row => row.spot.site == site and closing.any(night => row.spot.has(night)))
+    .sorted_by(row => (row.spot.first, row.id[..]))
+  if met.is_empty() {
+    expect reply.status() == 200
+    self = after
+  } else {
+    expect_in_the_way(reply, met, sites)
+    @refused_joins += 1
+  }
+}
+
+fn expect_in_the_way(reply: Reply, met: [Row], sites: [Text]) {
+  expect is_refused(reply, "has_bookings") and reply.int_at("count") == met.size
+  for i, row in met {
+    expect listed_booking(reply, "bookings.{i}") == row.listed(sites)
   }
 }
 
@@ -345,8 +389,8 @@ fn Model.compare_night(self, ranger: TestClient, night: Int, sites: [Text]) {
 fn Model.compare_free_sites(self, client: TestClient, first: Int, size: Int, sites: [Text]) {
   wanted = calendar.filter(night => first <= night < first + size)
 
-  // Lake comes before Pine.
-  free = [1, 0].filter(site => {
+  in_order = [OneOfTwo(0), 1].sorted_by(site => (@campgrounds[site].name, site))
+  free = in_order.filter(site => {
     @is_open[site]
       and not wanted.any(night => @is_closed(site, night))
       and not @rows.any(row => row.spot.site == site and wanted.any(night => row.spot.has(night)))
@@ -359,13 +403,12 @@ fn Model.compare_free_sites(self, client: TestClient, first: Int, size: Int, sit
 
 fn Spot.form(self, sites: [Text]) -> Text { booking_form(sites[@site], @first, @first + @size) }
 
-// Returns the notices that were sent.
-fn compare(actions: [Action]) -> List<Told> {
-  var sent = List<Told>()
+// Returns the model as it ends up.
+fn compare(actions: [Action]) -> Model {
+  var model = Model {}
   with_server(() => {
     (campers, ranger) = (names.map(name => sign_up(name)), first_ranger())
-    sites = [add_site(ranger, "Pine", "1"), add_site(ranger, "Lake", "1")]
-    var model = Model {}
+    sites = [add_site(ranger, "Pine", "1"), add_site(ranger, "Lake", "2")]
     expect put_limit(ranger, model.max_nights, model.nights_away).status() == 200
 
     for step, action in actions {
@@ -390,9 +433,23 @@ fn compare(actions: [Action]) -> List<Told> {
           expect agrees(reply, model.apply(row.camper, row, none), 204)
         }
         :close(wish, is_both_sites, displaces) => {
-          var spots: List<Spot> = [wish.spot()]
-          if is_both_sites { spots.push(Spot { ..wish.spot(), site: 1 - wish.site }) }
-          model.close(spots, displaces, ranger, sites)
+          var wanted = Closed {
+            id: "",
+            sites: [wish.site],
+            campground: none,
+            nights: wish.spot().nights(),
+          }
+
+          if is_both_sites { wanted.sites.push(1 - wish.site) }
+          model.close(wanted, displaces, ranger, sites)
+        }
+        :close_campground(campground, wish, displaces) => {
+          wanted = Closed { id: "", sites: [], campground, nights: wish.spot().nights() }
+          model.close(wanted, displaces, ranger, sites)
+        }
+        :set_campground(site, campground, is_shouted) => {
+          name = if is_shouted { campground.name.upper_ascii() } else { "{campground.name}" }
+          model.set_campground(site, campground, set_campground(ranger, sites[site], name), sites)
         }
         :lift(which) => if not model.closures.is_empty() {
           closed = model.closures.remove(Int(which) % model.closures.size)
@@ -453,11 +510,9 @@ fn compare(actions: [Action]) -> List<Told> {
       model.compare_night(ranger, night, sites)
       model.compare_free_sites(campers[0], night, 1, sites)
     }
-
-    sent = model.notices
   })
 
-  sent
+  model
 }
 
 test "the server agrees with a plain list of bookings" (actions: Actions) with scenarios {
@@ -479,7 +534,7 @@ test "they still agree when rangers step in" with scenarios {
   for seed in 0..8 {
     var rng = random.new(seed)
     sent.extend(
-      compare(List.filled_by(144, step => ranger_action(edit rng, step, is_far: seed == 7)))
+      compare(List.filled_by(144, step => ranger_action(edit rng, step, is_far: seed == 7))).notices
     )
   }
 
@@ -490,6 +545,26 @@ test "they still agree when rangers step in" with scenarios {
 
   expect sent.any(told => told.nights.is_empty())
   expect sent.any(told => not told.nights.is_empty() and not told.begun.is_empty())
+}
+
+test "they still agree when campgrounds are closed, and sites move between them" with scenarios {
+  set_time_limit(120s)
+  ends = List.filled_by(6, seed => {
+    var rng = random.new(seed)
+    compare(List.filled_by(144, step => campground_action(edit rng, step)))
+  })
+
+  expect ends.any(model => model.refused_joins > 0)
+}
+
+fn campground_action(edit rng: random.Rng, step: Int) -> Action {
+  campground = Campground.all[rng.below(2)]
+  wish = Wish { site: 0, day: 1 + step / 16 + rng.below(3), size: 1 + rng.below(2), is_far: false }
+  match rng.below(12) {
+    0 => :close_campground(campground, wish, displaces: rng.below(3) > 0)
+    1..=2 => :set_campground(rng.below(2), campground, is_shouted: rng.below(2) == 0)
+    else => ranger_action(edit rng, step, is_far: false)
+  }
 }
 
 // A day passes in about 16 steps, and the wishes keep near it so that rangers meet stays under way.

@@ -3,7 +3,7 @@
 import json
 import random { Rng }
 import server/scenarios
-import ./scenes { first_ranger, is_refused, with_server }
+import ./scenes { add_site, close_campground, date, first_ranger, is_refused, with_server }
 
 with scenarios
 
@@ -81,5 +81,26 @@ test "a site is listed once, however its names are spelled" (seed: u32) {
     }
 
     expect ranger.get("/sites").int_at("sites.size") == listed.size
+  })
+}
+
+test "a campground's closure covers just its own sites, however its name is spelled" (seed: u32) {
+  with_server(() => {
+    ranger = first_ranger()
+    var rng = random.new(seed), campgrounds = Map<Text, Text>()
+    names = plain_names[1..]
+
+    // Each campground is closed for a night of its own, between getting its two sites.
+    for i, plain in names {
+      campgrounds[add_site(ranger, respell(edit rng, plain), "1")] = plain
+      expect close_campground(ranger, respell(edit rng, plain), 2 + i, 2 + i).status() == 201
+      campgrounds[add_site(ranger, respell(edit rng, plain), "2")] = plain
+    }
+
+    for i, plain in names {
+      page = ranger.get("/sites?check_in={date(2 + i)}&check_out={date(3 + i)}")
+      free = List.filled_by(page.int_at("sites.size"), at => page.text_at("sites.{at}.id"))
+      expect Set.of(free) == Set.of(campgrounds.keys().filter(id => campgrounds.get(id) != plain))
+    }
   })
 }
