@@ -3,6 +3,7 @@
 import ./answers { are_just, is_promised_to_anyone }
 import ./nights { Night }
 import ./ranger_desk { ClosureRefusal, Outcome }
+import ./site_names
 import ./state { Closure, State }
 import ./takings { is_taking, moves_to }
 import ./today { Today }
@@ -32,6 +33,27 @@ pub spec fn is_answer_to_close(
 spec fn lacks_site(state: State, closure: Closure) -> Bool {
   (any site in closure.sites { state.sites.row(site) is none })
     or not any site: Text { closure.covers(state, site) }
+}
+
+// `Closure.covers` could reach too few sites or too many. So this says that closing one site's
+// campground covers another site just if they're in the same one.
+pub proof fn a_campground_closes_whole_and_alone(
+  state: State,
+  closure: Closure,
+  one: Text,
+  other: Text,
+) {
+  require closure.campground is not none and closure.covers(state, one)
+  claim state.sites.row(one) is not none
+  claim if state.sites.row(one) is some(a) and state.sites.row(other) is some(b) {
+    closure.covers(state, other) == (site_names.key(a.campground) == site_names.key(b.campground))
+  }
+}
+
+// The state has the sites' names, so this holds whatever they're called.
+pub proof fn a_list_covers_just_its_sites(state: State, closure: Closure, site: Text) {
+  require not closure.sites.is_empty()
+  claim closure.covers(state, site) == closure.sites.has(site)
 }
 
 pub spec fn is_met(state: State, key: (Text, Text), closure: Closure) -> Bool {

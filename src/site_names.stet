@@ -12,6 +12,9 @@ pub fn key(name: Str) -> Text {
   unicode.name_key(unicode.words(visible).join(" "))
 }
 
+// This is for claims, in which `key` isn't known to return.
+pub spec fn has_key(name: Str, wanted: Str) -> Bool { key(name) returns _ and key(name) == wanted }
+
 pub fn is_blank(name: Str) -> Bool { key(name).is_empty() }
 
 fn is_invisible(c: Char) -> Bool {

@@ -86,7 +86,9 @@ pub ClosureIndexes is store.Indexes<Text, Closure> {
     }
 
     claim every key: Text {
-      @campground.has(key) == ((old @campground).has(key) or closure.campground_key() == key)
+      @campground.has(key)
+        == ((old @campground).has(key)
+          or (closure.campground is some(name) and site_names.has_key(name, key)))
     }
 
     @first_night.add(closure.nights.first)
@@ -198,7 +200,19 @@ pub fn State.sites_of(self, closure: Closure) -> List<Text> {
   claim every site: Text { result.has(site) == closure.covers(self, site) }
 
   key = closure.campground_key() else return closure.sites
-  @sites.all_by(it => it.name).under(key).keys()
+  ids = @sites.all_by(it => it.name).under(key).keys()
+  prove closure.campground is some(name) and site_names.has_key(name, key)
+  prove every id: Text {
+    if ids.has(id) { @sites.row(id) is some(site) and site.name_key() returns _ }
+  }
+
+  prove every id: Text {
+    if ids.has(id) {
+      @sites.row(id) is some(site) and site_names.has_key(site.campground, key)
+    }
+  }
+
+  ids
 }
 
 // Returns the nights of each closure that covers this site.
@@ -219,7 +233,12 @@ pub fn State.campground_spans(self, campground: Str) -> List<Span> {
     result.any(span => span.covers(night)) == @is_campground_closed(campground, night)
   }
 
-  @spans_of(@closures.all_with_key(it => it.campground, site_names.key(campground)).keys())
+  ids = @closures.all_with_key(it => it.campground, site_names.key(campground)).keys()
+  prove every id: Text {
+    ids.has(id) == (@closures.row(id)?.is_of(campground) == true)
+  }
+
+  @spans_of(ids)
 }
 
 fn State.spans_of(self, closure_ids: [Text]) -> List<Span> {
@@ -290,10 +309,12 @@ pub spec fn State.is_promised(self, key: (Text, Text), site: Str, night: Int) ->
 }
 
 pub spec fn Closure.is_of(self, campground: Str) -> Bool {
-  @campground is some(name) and site_names.key(name) == site_names.key(campground)
+  @campground is some(name) and any key: Text {
+    site_names.has_key(name, key) and site_names.has_key(campground, key)
+  }
 }
 
-pub spec fn Closure.covers(self, state: State, site: Str) -> Bool {
+pub spec fn Closure.covers(self, state: State, site: Text) -> Bool {
   @sites.has(site) or (state.sites.row(site) is some(found) and @is_of(found.campground))
 }
 
