@@ -1,6 +1,6 @@
 // Runs the largest closure through the built server: 200 sites for 366 nights, with a booking for
-// each site on each night. Making those takes about a minute, so README.md says how to run it by
-// hand.
+// each site on each night. Given a number, it closes a campground of that many sites by its name.
+// Making the bookings takes a minute or more, so README.md says how to run it by hand.
 import exec
 import json { Json }
 import tasks
@@ -13,7 +13,8 @@ import /test/driver {
 const most_sites = 200
 
 data Closure is Json {
-  sites: List<Text>,
+  sites: List<Text>?,
+  campground: Text?,
   first_night: Date,
   last_night: Date,
   reason: Text,
@@ -42,18 +43,21 @@ fn count_nights_in_notices(ranger: web.Client) -> Int {
 }
 
 fn main() {
+  campground_size = Env.args().first().map(arg => arg.to_int() else panic("that's not a number"))
+  site_count = campground_size else most_sites
   var server = start()
   ranger = signed_in("/login", "rae")
   today = Date.from_day_number(Clock.now().seconds() / 86_400)
   set_limit(ranger, Limit { max_nights: longest_stay, nights_away: 1 })
-  sites = List.filled_by(most_sites, i => add_site(ranger, "Pine", "{i}"))
+  sites = List.filled_by(site_count, i => add_site(ranger, "Pine", "{i}"))
   for batch in sites.chunks(10) {
     _ = tasks.map_index(batch.size, i => fill(batch[i], batch[i], today))
   }
 
   nights = booking("", today, 10, longest_stay - 1)
   closure = Closure {
-    sites,
+    sites: if campground_size is none { sites } else { none },
+    campground: if campground_size is none { none } else { "PINE" },
     first_night: nights.check_in,
     last_night: nights.check_out,
     reason: "r".repeat(200),
@@ -62,7 +66,7 @@ fn main() {
 
   refused = post(ranger, "/closures", json.encode(closure))
   expect_refusal(refused, "has_bookings")
-  if refused.json().at("count").int() != most_sites * longest_stay { panic("the count is wrong") }
+  if refused.json().at("count").int() != site_count * longest_stay { panic("the count is wrong") }
 
   displaced = post(ranger, "/closures", json.encode(Closure { ..closure, displace: true }))
   if displaced.status != 201 { panic("the closure was refused") }
@@ -70,7 +74,7 @@ fn main() {
   _ = exec.stop(server, :kill, 0s)
   server = start()
 
-  if count_nights_in_notices(ranger) != most_sites * longest_stay { panic("a notice is lost") }
+  if count_nights_in_notices(ranger) != site_count * longest_stay { panic("a notice is lost") }
   if post(ranger, "/closures", json.encode(closure)).status != 201 { panic("a booking is left") }
   _ = exec.stop(server, :term, 10s)
 }
