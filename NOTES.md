@@ -63,6 +63,7 @@
 - A closure stays listed after its last night, until it's lifted. For that long, one that lists its
   sites keeps them from being removed. One of a campground doesn't, and stands even with no sites left.
 - A campground's closure stays with the name. Giving all of its sites a new campground reopens them.
+- One closure can displace about 120,000 bookings. With many more it gets 413 or 422, and saves nothing.
 - A closure's `sites` or `campground` that's null counts as not sent.
 - A move or cancellation of an unknown booking gets 404 even if its body is bad. A move to the
   booking's own site gets 400 even if it has ended. An empty `?camper=` gets 404, and doesn't list

@@ -56,7 +56,7 @@ a reply's `next` as `?from=`, and up to 200 as `?limit=`. To retry a write safel
 | Rangers | `PUT /limit` | `{max_nights, nights_away}`, which start at 14 and 7 |
 | Rangers | `PUT /time-zone` | `{name}`, such as `America/Denver` |
 | Rangers | `GET /all-bookings` | Every booking with its account's name. `?night=` and `?camper=` narrow it |
-| Rangers | `POST /closures` | `{sites, first_night, last_night, reason}`, and optionally `displace` |
+| Rangers | `POST /closures` | `{sites, first_night, last_night, reason}`, or `campground` in place of `sites`, and optionally `displace` |
 | Rangers | `DELETE /closures/:id` | Lifts a closure, and restores no booking |
 | Rangers | `POST /all-bookings/:id/move` | `{site, reason}`, which moves the nights from tonight on |
 | Rangers | `POST /all-bookings/:id/cancel` | `{reason}`, which removes the nights that haven't begun |
@@ -69,12 +69,23 @@ A refused booking, change or cancellation gets 409, with the first `error` that 
 `site_closed` unless the site is closed altogether. The last night that anyone can book is 730 days
 after today's date at the campgrounds.
 
-A closure has 1 to 200 distinct sites and 1 to 366 nights, both ends included, however far ahead.
-Closures may overlap. One is refused with the first that applies of `in_the_past`, `no_such_site`
-and `has_bookings`, which gives their `count` and the first 200 `bookings` by check-in and then id.
-With `"displace": true`, those bookings lose their closed nights instead, except any that have
-begun. Removing an unbooked site that's in a closure gets `site_has_closures`. Other writes wait
-while a closure is saved. The largest, which displaces 73,200 bookings, takes 3 to 5 s and 300 MB.
+A closure has either 1 to 200 distinct `sites` or a `campground`, and is shown with the one that was
+sent. It has 1 to 366 nights, both ends included, however far ahead. Closures may overlap. One is
+refused with the first that applies of `in_the_past`, `no_such_site` and `has_bookings`, which gives
+their `count` and the first 200 `bookings` by check-in and then id. With `"displace": true`, those
+bookings lose their closed nights instead, except any that have begun. Removing an unbooked site
+that a closure lists gets `site_has_closures`.
+
+A campground's closure covers whichever sites are in it, now or later, however many. Its name is
+compared as for `site_exists`, below, and gets `no_such_site` if no site has it. Changing a site's
+campground gets `has_bookings`, in the same form, if that would close a night on which the site is
+or was booked. Move or cancel those bookings first, or close the site itself with `displace`. For a
+night that's past, lift the campground's closure.
+
+Other writes wait while a closure is saved. The largest that lists its sites displaces 73,200
+bookings, and takes 3 to 5 s and 300 MB. A campground's has displaced 120,000 in about 10 s. One
+with many more is too much for one change, so it gets 413 or 422 and saves nothing. Close those
+nights in shorter spans.
 
 A move to the booking's own site gets 400, and an ended booking gets `in_the_past`. Otherwise the
 moved nights can get `too_far_ahead`, `no_such_site`, `site_closed` or `site_taken`. A ranger's
@@ -113,7 +124,9 @@ cover the calls that return, and don't rule out a panic, which ends its request 
 - A night that has begun stays on its camper's count, and a new time zone doesn't reopen it. Working
   out from the clock which nights have begun is only tested, and nothing makes up for a machine
   whose clock is set back.
-- Nobody gains a closed night on its site, and a new closure leaves only begun nights booked.
+- Nobody gains a closed night on its site, a new closure leaves only begun nights booked, and
+  adding a site or changing its campground closes no booked night. That a site is refused for no
+  other booking is only tested.
 - Nobody adds a night to someone else's count.
 - When someone else takes a night or a site from a camper, the same change gives the camper new
   notices that list just those sites and nights. No notice is ever changed or removed.
@@ -146,6 +159,10 @@ src/takings.stet):
 These stop at the desks. Reading a request, finding its booking by id, and writing the answer as
 JSON are only tested.
 
+**Proved of which sites a closure covers,** for the rules and both desks above: one of a campground
+covers just the sites whose campground compares the same as its own at the time, and one that lists
+its sites covers just those, whatever their names. Which names compare the same is only tested.
+
 **Proved of the calendar:** whatever has been saved, no night counts as begun before it's noon on
 its date somewhere on Earth, and until then a stay that starts with it can be canceled. That no time
 zone is ahead of UTC+14 is checked on every call.
@@ -164,7 +181,7 @@ proved to do so only for the caller, one needs a ranger, one is the store's rule
 indexes: of which sites are taken, and of the order of notices. Any handler can search those, and
 see whose account a row is on.
 
-**Checked at each change:** the sites of every booking and closure exist.
+**Checked at each change:** every booking's site exists, and so does each site that a closure lists.
 
 **Checked on every call:** a camper's list of bookings or notices panics if it comes to someone
 else's.
@@ -181,3 +198,5 @@ it by hand:
     stet build && stet build slow/largest_closure.stet --dev -o tmp/largest
     top=$PWD && cd "$(mktemp -d)"
     PROGRAM=$top/tmp/main PORT=8090 URL=http://127.0.0.1:8090 $top/tmp/largest
+
+Add a number to that last line, such as 250, to close a campground of that many sites by its name.
