@@ -112,21 +112,27 @@ other gets 429, even with the right password. If the reply is lost, log in with 
 ## What's proved, and what's tested
 
 The proofs trust the server library's sign-in and its store, which makes one change at a time. They
-cover the calls that return, and don't rule out a panic, which ends its request and saves nothing.
+don't rule out a panic, or a request that runs out of time or memory, as a very large closure can.
+No request is left half saved.
+
+Many of the rules below depend on two things that are only tested:
+- Working out today's date, and which nights have begun, from the clock and the time zone. Nothing
+  makes up for a machine whose clock is set back.
+- Which names of sites and campgrounds compare the same.
 
 **Proved of every route,** and checked again at each change before it's saved:
 - No site is promised to two bookings for the same night.
 - Nobody gains a night in a run that's over the cap, counting all of their account's bookings.
-- Nobody gains a night more than 730 days ahead, or takes one to another site. Working out
-  today's date from the clock is only tested.
-- No site is added or renamed so that its campground and name compare the same as another's. Which
-  names compare the same, and that free names are accepted and blank ones refused, are only tested.
-- A night that has begun stays on its camper's count, and a new time zone doesn't reopen it. Working
-  out from the clock which nights have begun is only tested, and nothing makes up for a machine
-  whose clock is set back.
-- Nobody gains a closed night on its site, a new closure leaves only begun nights booked, and
-  adding a site or changing its campground closes no booked night. That a site is refused for no
-  other booking is only tested.
+- Nobody gains a night more than 730 days ahead, or moves such a night to another site.
+- A site isn't added or renamed if another is found with the same campground and name. Finding that
+  other site, accepting free names and refusing blank ones are only tested.
+- A night that has begun stays on its camper's count.
+- Setting the time zone reopens no begun night at that moment. That the night stays begun in the
+  hours after is only tested.
+- Nobody gains a night on a site while a closure covers it, and a new closure leaves only begun
+  nights booked.
+- Adding a site or changing its campground closes no booked night. That the change goes through when
+  no booking is in its way is only tested.
 - Nobody adds a night to someone else's count.
 - When someone else takes a night or a site from a camper, the same change gives the camper new
   notices that list just those sites and nights. No notice is ever changed or removed.
@@ -150,18 +156,19 @@ src/takings.stet):
 - A move takes just the nights from tonight on to the new site, and a cancellation removes just
   those that haven't begun. Each sends one notice, with the booking, the site, those nights and the
   reason, and touches no other booking.
-- A closure takes from campers just its nights on its sites that haven't begun, and its notices give
-  its reason. That each booking it meets gets exactly one notice, and their `begun_nights`, are only
-  tested.
-- So are the order of `has_bookings`, which part of a split keeps the id, and that both keep the
-  guest.
+- A closure takes from campers just those of its nights, on its sites, that haven't begun. Its
+  notices give its reason.
 
-These stop at the desks. Reading a request, finding its booking by id, and writing the answer as
-JSON are only tested.
+At the rangers' desk, these are only tested: that what's left of a booking keeps its guest and its
+id, that a closure sends one notice for each booking that it meets, that notice's `begun_nights`, and
+the order of the bookings in `has_bookings`.
 
-**Proved of which sites a closure covers,** for the rules and both desks above: one of a campground
-covers just the sites whose campground compares the same as its own at the time, and one that lists
-its sites covers just those, whatever their names. Which names compare the same is only tested.
+The proofs of both desks stop at the decision. Reading a request, finding its booking by id, and
+writing the answer as JSON are only tested.
+
+**Proved of which sites a closure covers,** for the rules and both desks above: a campground's
+closure covers just the sites that are in that campground at the time. A closure that lists its
+sites covers just those, whatever their names.
 
 **Proved of the calendar:** whatever has been saved, no night counts as begun before it's noon on
 its date somewhere on Earth, and until then a stay that starts with it can be canceled. That no time
@@ -170,11 +177,11 @@ zone is ahead of UTC+14 is checked on every call.
 **Proved of what a camper is told** (src/privacy.stet): when they fetch, make, change or cancel one
 booking, the reply or refusal depends on others' bookings only by which sites are taken on which
 nights. That trusts the handlers to pass on their inputs. The same is only tested of the lists,
-their pages, notices and new ids. Nothing checks what the time that a reply takes gives away.
+their pages, notices and new ids. Nothing checks whether a reply's speed gives anything away.
 
-**Proved of a camper's list:** opening one of their own bookings for it always returns, without a
-panic, and gives the booking that's stored. That the list opens them as the camper who asked, and
-which bookings are on each page, are only tested.
+**Proved of a camper's list:** only that a booking of their own can always be opened, and reads as it
+was stored. That the list opens them as the camper who asked, and which bookings are on each page,
+are only tested.
 
 **Checked by the compiler:** there are only six ways to open a stored booking or notice. Two are
 proved to do so only for the caller, one needs a ranger, one is the store's rules, and two are
