@@ -52,3 +52,50 @@ I saw each of these. They follow the written rules or fall between them, but cou
   couldn't cancel that night, though it wasn't yet noon.
 - **A search with blank or misspelled dates lists every site,** as with `?check_in=&check_out=` or
   `?checkin=`, and a client could show those as free. Booking a taken one is still refused.
+
+## 2027-01-06, at eb6f2db
+
+The code is as it was for the review above, so its two bugs are still open. I looked where it didn't,
+with the built server, and with uncommitted scenes for the clock and the disk. I tried:
+- the clock: minutes either side of midnight and noon on the day that Denver's clocks go forward,
+  with a move, a closure and cancellations; a token's 30 days; a clock set back; and setting each
+  of about 600 time zones
+- the data: each file removed or emptied, and the journal cut short, zeroed or with a bit flipped,
+  after a kill and after a clean stop; a second server, also through a link; the folder replaced
+  while in use; a full disk, a failed sync and full memory
+- upgrading data that was made by builds of 0fcb407, 96f9454 and 071289d, and going back to each.
+  Bookings, sites, settings, tokens and closures were kept, and each old build refused the newer data.
+- appointing and dismissing rangers with odd names, a dismissed ranger's repeat, and a stolen token
+- about 3,750 pairs of site names that differ only by a letter's case or composition. Only the
+  Turkish pair above made a twin.
+- the closure of 73,200 bookings while up to four campers wrote (4 to 5 s, and nobody was refused),
+  respelling a campground that has 1,500 closures, and paging through year-long notices
+
+### Bugs
+I found no new one.
+
+### For the owner to decide
+I saw each of these. They follow the written rules or come from the server library, but could hurt
+someone.
+- **A journal that's cut short after a crash loses bookings, with almost no sign.** Ann had 40
+  confirmed. I killed the server and cut the last quarter of the records off data/state.1, as a bad
+  copy might. It started with 16, and Bo then booked one of her sites for her nights. The log said
+  only that 184 bytes were being removed. After a clean stop, it refuses to start on such a cut.
+  README.md says that bookings outlast "disk faults", and nothing about backups.
+- **Whoever steals a token can hold off the change of password that would end it.** While the thief
+  sent about 40 wrong guesses a second to `POST /password`, the owner's right password got 429 fifteen
+  times, over nearly two minutes, before one try got through. No route lets a ranger end the token.
+- **A booked site can be renamed with no notice.** Ann had Lake 1. A ranger changed it to "Far Away" 9
+  and added a new Lake 1. She wasn't told, and so would turn up at a site that isn't hers. Should
+  rule 12 cover this?
+- **A clock that's set back lets a camper take nights off their count,** as rule 5 warns. With it two
+  days slow, Ann gave back two nights that had begun. Once it was right, she booked a stay that
+  would have been over the cap.
+- **Accounts can look alike.** `rаe`, with a Cyrillic а, joined beside the head ranger `rae`, and
+  `a  b` beside `a b`. Rangers know a camper only by that name.
+- **A reason or a guest can be invisible.** Both took just U+200B, so a notice of cancellation seemed
+  to give no reason. A site's name like that is refused as blank.
+- **A token can end before NOTES.md's 30 days.** After 20 more logins to the account, the first got 401.
+- **`GET /healthz` says 200 while nothing can be saved,** as when the data folder was replaced and
+  writes got 503. With `STET_MEMORY=64M` and the store full, even a ranger's login got 503, also after
+  a restart. At 256M it worked.
