@@ -1,7 +1,8 @@
 import json
 import server/scenarios { anonymous }
 import ./scenes {
-  add_pine_sites, add_site, book, booked, date, first_ranger, put_limit, sign_up, with_server,
+  add_pine_sites, add_site, book, booked, booked_id, date, first_ranger, july, put_limit, sign_up,
+  with_server,
 }
 
 with scenarios
@@ -70,29 +71,62 @@ test "rangers list one camper's bookings, on any night or on one" {
 }
 
 test "a camper's name is matched as at login" {
+  ending = each("", "@home", "@Example.com", "+camp@bücher.example")
   with_server(() => {
     ranger = first_ranger()
-    form = json.object().put("name", "Zoë").put("password", "a long password").finish()
+    joined = "Zoë{ending}"
+    form = json.object().put("name", joined).put("password", "a long password").finish()
     expect anonymous().post("/join", form).status() == 200
     spellings = [
-      "Zoë",
-      "ZOË",
-      "zoe\u{308}",
-      " zoë ",
-      "zoë\t",
-      "\u{a0}zoë",
-      "zoe",
-      "zo\u{200b}ë",
-      "\u{ff5a}oë",
-      "zoë\u{0}",
+      joined,
+      "ZOË{ending.upper_ascii()}",
+      "zoe\u{308}{ending}",
+      " zoë{ending} ",
+      "zoë{ending}\t",
+      "\u{a0}zoë{ending}",
+      "zoe{ending}",
+      "zo\u{200b}ë{ending}",
+      "\u{ff5a}oë{ending}",
+      "zoë{ending}\u{0}",
+      "zoë{ending}.",
+      "zoë{ending.replace("+camp", "")}",
+      "zoë{ending.replace("bücher", "xn--bcher-kva")}",
       " ",
       "",
     ]
 
     for name in spellings {
-      login = anonymous().post("/login", form.replace(`"Zoë"`, json.quote(name)))
-      listed = ranger.get("/all-bookings?camper={name.percent_encode()}")
-      expect listed.status() == if login.status() == 200 { 200 } else { 404 }
+      login = anonymous().post("/login", form.replace(json.quote(joined), json.quote(name)))
+      for night in ["", "&night={date(2)}"] {
+        listed = ranger.get("/all-bookings?camper={name.percent_encode()}{night}")
+        expect listed.status() == if login.status() == 200 { 200 } else { 404 }
+      }
+    }
+  })
+}
+
+test "rangers find a camper whose name is an email address" {
+  with_server(() => {
+    (mailed, bo, ann) = (sign_up("ann@example.com"), sign_up("Bo@Example.com"), sign_up("ann"))
+    ranger = first_ranger()
+    (one, two, three) = add_pine_sites(ranger)
+    for (camper, site, query, name) in [
+      (mailed, one, "ann%40example.com", "ann@example.com"),
+      (ann, three, "ann", "ann"),
+      (bo, two, "bo%40example.com&night=2027-07-03", "Bo@Example.com"),
+    ] {
+      id = booked_id(camper, site, july(1), july(4))
+      listed = ranger.get("/all-bookings?camper={query}")
+      expect listed.status() == 200 and listed.int_at("bookings.size") == 1
+      expect listed.text_at("bookings.0.id") == id and listed.text_at("bookings.0.camper") == name
+      expect ann.get("/all-bookings?camper={query}").status() == 403
+    }
+
+    (after_leaving, nobody) = ("bo%40example.com&night=2027-07-04", "zed%40example.com")
+    expect ranger.get("/all-bookings?camper={after_leaving}").int_at("bookings.size") == 0
+    expect ranger.get("/all-bookings?camper={nobody}").status() == 404
+    for query in [after_leaving, nobody] {
+      expect ann.get("/all-bookings?camper={query}").status() == 403
     }
   })
 }
