@@ -41,6 +41,8 @@
 - When rangers tighten the limit, existing bookings stand. They can be shortened, renamed or moved to
   another site, but no night can be added to a run that's too long.
 - Anyone may sign up, even for a second account, which has its own count. Accounts can't be deleted.
+- Rangers find an account by any spelling that logs in to it. A name may be an email address, but
+  nothing checks whose address it is.
 - The nights that go over are those after the cap in date order. When a request fills a gap, they may
   belong to a later booking, which stays as it was.
 - Tonight can be booked until midnight. From noon it can move to another site, but can't be given

@@ -33,7 +33,7 @@ fn list_bookings(ranger: Staff<Text>, query: ListQuery) -> BookingList {
   // The accounts are read last, so that every booking's camper is among them.
   state = database.state()
   accounts = database.members()
-  camper = query.camper.map(name => error.found(accounts.by_name(name else "")).id)
+  camper = query.camper.map(name => account_id(accounts, name else ""))
   page = match (camper, query.night) {
     (_, some(night)) => state.bookings
       .all_by(it => it.night_and_site)
@@ -53,6 +53,11 @@ fn list_bookings(ranger: Staff<Text>, query: ListQuery) -> BookingList {
   }
 
   BookingList { bookings: page.items, next: page.next }
+}
+
+// Nobody confirms an email address here, so it's a name like any other. `by_name` would miss it.
+fn account_id(accounts: members.Members, name: Str) -> Text {
+  error.found(accounts.any_by_name(name)).id
 }
 
 pub fn view(
@@ -120,8 +125,8 @@ fn dismiss(ranger: Staff<Text>, request: Request, name: Str) -> Response {
 fn set_role(ranger: Staff<Text>, request: Request, name: Str, role: Int) -> Response {
   access.require_head_ranger(ranger)
   database.write(request, ranger, (_, tx) => {
-    member = error.found(tx.members.any_by_name(name))
-    members.set_role(edit tx, member.id, role, members.as_staff(ranger), database)
+    id = account_id(tx.members, name)
+    members.set_role(edit tx, id, role, members.as_staff(ranger), database)
     http.empty(204)
   })
 }
