@@ -10,8 +10,8 @@ import server/store
 import ./main
 import ./nights { Night, Stay }
 import ./scenes {
-  add_site, closure_form, first_ranger, is_refused, log_in, move_to, post_site, ranger_settings,
-  refuses_dates, rename_site,
+  add_site, closure_form, first_ranger, is_outranked, is_refused, log_in, move_to, post_site,
+  ranger_named, ranger_settings, refuses_dates, rename_site,
 }
 import ./state { Booking, Site }
 
@@ -56,9 +56,17 @@ fn save_old_data() {
   }
 }
 
+// The earlier program gave every head ranger the same role.
+fn save_old_head_ranger() {
+  with saved_state.Store = earlier_database.open() {
+    members.add_admin_from_env("RANGER_NAME", "RANGER_PASSWORD", earlier_database, role: 2)
+  }
+}
+
 fn either_program() -> u8 {
-  if Env.get("BUILD") != "earlier" { return main.main() }
-  save_old_data() catch e {
+  build = Env.get("BUILD")
+  if build == "current" { return main.main() }
+  (if build == "earlier" { save_old_data() } else { save_old_head_ranger() }) catch e {
     Log.line("{e}")
     return 1
   }
@@ -156,5 +164,20 @@ test "a closure splits a booking that's too far ahead" {
     later = ann.get("/bookings/{ann.get("/notices").text_at("notices.0.new_booking")}")
     expect later.text_at("check_in") == "2035-07-07" and later.text_at("check_out") == "2035-07-11"
     expect ann.get("/bookings/first").text_at("check_out") == "2035-07-04"
+  })
+}
+
+test "a new head ranger outranks those already saved, who don't outrank each other" {
+  scenarios.run(either_program, autostart: false, () => {
+    for name in ["rae", "sam"] { start(["BUILD=earlier head ranger"] + ranger_named(name)) }
+    start(["BUILD=current"] + ranger_named("tia"))
+    (rae, sam, tia) = (log_in("rae"), log_in("sam"), log_in("tia"))
+    expect is_outranked(rae.delete("/rangers/sam")) and is_outranked(sam.delete("/rangers/rae"))
+    expect is_outranked(sam.put("/rangers/tia", ""))
+
+    expect tia.delete("/rangers/rae").status() == 204
+    expect tia.put("/rangers/sam", "").status() == 204
+    expect post_site(sam, "Pine", "1").status() == 201
+    expect sam.put("/rangers/rae", "").status() == 403
   })
 }

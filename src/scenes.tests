@@ -7,6 +7,11 @@ import ./main
 
 pub const ranger_settings = ["RANGER_NAME=rae", "RANGER_PASSWORD=rae password"]
 
+// The settings that make this the head ranger's name, with the password that `log_in` sends.
+pub fn ranger_named(name: Str) -> List<Text> {
+  ["RANGER_NAME={name}", "RANGER_PASSWORD={name} password"]
+}
+
 pub fn with_server(scene: fn()) { scenarios.run(main.main, settings: ranger_settings, scene) }
 
 pub fn sign_up(name: Str) -> TestClient {
@@ -55,6 +60,10 @@ pub fn put_time_zone(client: TestClient, name: Str) -> Reply {
 
 pub fn is_refused(reply: Reply, code: Str) -> Bool {
   reply.status() == 409 and reply.text_at("error") == code
+}
+
+pub fn is_outranked(reply: Reply) -> Bool {
+  reply.status() == 403 and reply.text_at("error") == "outranked"
 }
 
 // Tests count days from the scene's start, so day 1 is March 1 and day 32 is April 1.
