@@ -1,5 +1,7 @@
 // A head ranger is replaced by starting the server with a new name.
-import server/scenarios { start }
+import random
+import tasks
+import server/scenarios { TestClient, kill, start }
 import ./scenes {
   add_site, booked_id, first_ranger, has_stays, is_outranked, july, log_in, ranger_named, sign_up,
   with_server,
@@ -27,4 +29,116 @@ test "a new head ranger dismisses the earlier one, whom a restart doesn't bring 
     expect sam.delete("/rangers/dee").status() == 204
     expect dee.get("/all-bookings").status() == 403
   })
+}
+
+test "a head ranger who's being dismissed can't strike back" {
+  with_server(() => {
+    rae = first_ranger()
+    start(ranger_named("sam"))
+    sam = log_in("sam")
+    replies = simulate(only: [], () => tasks.map_index(3, i => match i {
+      0 => sam.delete("/rangers/rae")
+      1 => rae.delete("/rangers/sam")
+      else => rae.put("/rangers/rae", "")
+    }))
+
+    expect replies.map(reply => reply.status()) == [204, 403, 403]
+    expect rae.get("/all-bookings").status() == 403 and sam.get("/all-bookings").status() == 200
+  })
+}
+
+// The rest compares the server with a plain model of who may do what. It has no roles, and only
+// remembers the order in which accounts were made.
+const names = ["rae", "sam", "tia", "dee@example.com", "ed"]
+
+type Who = Int where 0 <= it < 5
+type Job = camper | ranger | head_ranger
+
+type Step =
+  | join(Who)
+  | restart(Who, is_shouted: Bool, is_killed: Bool)
+  | give_job(by: Who, to: Who, is_dismissal: Bool)
+
+type Steps = List<Step> where it.size <= 20
+
+type Account { job: Job, made_at: Int, client: TestClient }
+
+// Returns how many times one head ranger took away another's job.
+fn compare(steps: [Step]) -> Int {
+  var replaced = 0
+  with_server(() => {
+    var accounts = Map<Int, Account>()
+    accounts[0] = Account { job: :head_ranger, made_at: -1, client: first_ranger() }
+    for now, step in steps {
+      match step {
+        :join(who) => if not accounts.has(who) {
+          accounts[who] = Account { job: :camper, made_at: now, client: sign_up(names[who]) }
+        }
+        :restart(who, is_shouted, is_killed) => {
+          if is_killed { kill() }
+          name = if is_shouted { names[who].upper_ascii() } else { "{names[who]}" }
+          start(["RANGER_NAME={name}", "RANGER_PASSWORD={names[who]} password"])
+          if not accounts.has(who) {
+            accounts[who] = Account { job: :head_ranger, made_at: now, client: log_in(names[who]) }
+          }
+        }
+        :give_job(by, to, is_dismissal) => {
+          (caller, path) = (accounts.get(by) else continue, "/rangers/{names[to]}")
+          reply = if is_dismissal {
+            caller.client.delete(path)
+          } else {
+            caller.client.put(path, "")
+          }
+
+          if caller.job is not :head_ranger {
+            expect reply.status() == 403 and not is_outranked(reply)
+          } else if edit accounts.get(to) is some(target) {
+            if target.job is :head_ranger and target.made_at >= caller.made_at {
+              expect is_outranked(reply)
+            } else {
+              expect reply.status() == 204
+              if target.job is :head_ranger { replaced += 1 }
+              target.job = if is_dismissal { :camper } else { :ranger }
+            }
+          } else {
+            expect reply.status() == 404
+          }
+        }
+      }
+
+      for _, account in accounts { expect job_of(account.client) == account.job }
+    }
+  })
+
+  replaced
+}
+
+// Finds out what a client may do, without changing anything.
+fn job_of(client: TestClient) -> Job {
+  match (client.get("/all-bookings").status(), client.put("/rangers/nobody", "").status()) {
+    (403, 403) => :camper
+    (200, 403) => :ranger
+    (200, 404) => :head_ranger
+    else => panic("no job gets those answers")
+  }
+}
+
+test "each head ranger outranks just the earlier ones, and a restart changes nobody's job" (
+  steps: Steps,
+) {
+  _ = compare(steps)
+}
+
+// Generated lists are short, and seldom have one head ranger act on another.
+test "that holds when head rangers come and go" {
+  replaced = List.filled_by(8, seed => {
+    var rng = random.new(seed)
+    compare(List.filled_by(60, _ => match rng.below(12) {
+      0 => Step.join(rng.below(5))
+      1..=3 => :restart(rng.below(5), is_shouted: rng.below(2) == 0, is_killed: rng.below(2) == 0)
+      else => :give_job(by: rng.below(5), to: rng.below(5), is_dismissal: rng.below(2) == 0)
+    }))
+  })
+
+  expect replaced.any(count => count >= 3)
 }
