@@ -33,6 +33,8 @@
 15. Closing a campground covers all of its sites, however they spell its name, and no site of another
     campground.
 16. A closure that lists its sites covers just those sites, whatever they're called later.
+17. A head ranger can never take away a later one's rights, and a dismissed one doesn't get theirs
+    back by a restart.
 
 ## Other rules that a user would notice
 - A break that's shorter than the nights away doesn't start the count over, but its own nights aren't
@@ -59,6 +61,11 @@
 - A canceled booking is deleted. One that has ended is kept, and its `guest` can still be changed.
 - Rangers book as campers do, under the same limit. A ranger who moves, cancels or displaces their own
   booking as a ranger gets a notice too. Rangers can't shut accounts.
+- Head rangers who were saved before they had ranks are equals, so neither can dismiss the other. Any
+  who's created now outranks them all. A login's `role` is 0 for a camper, 1 for a ranger, and 2 or more
+  for a head ranger, by rank.
+- A dismissed head ranger keeps their account, tokens and bookings, and the rangers whom they appointed
+  stay. They can be made an ordinary ranger again, but never a head ranger.
 - The later part of a split booking is listed as if it were made at the split. Splitting is never
   refused, even if it takes a camper past 1,000 bookings or the nights are over 730 days ahead.
 - A camper who keeps a begun night on a closed site can leave that site, but can't come back to it.

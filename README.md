@@ -33,6 +33,16 @@ The first booking gets 201, and the second gets 409, with next year in place of 
      "nights":["YEAR-07-16","YEAR-07-17"],
      "run":{"first_night":"YEAR-07-01","last_night":"YEAR-07-17","night_count":16}}
 
+### Replacing a head ranger
+1. Restart the server with a `RANGER_NAME` that no account has, and a new `RANGER_PASSWORD`. That
+   creates a head ranger who outranks all earlier ones. A name that has an account gets nothing, even
+   if it was a head ranger's, so someone who already camps or works here needs a second name.
+2. Log in by that name, and send `DELETE /rangers/rae` to make Rae a camper, or `PUT /rangers/rae` to
+   make her an ordinary ranger. Until then she's still a head ranger.
+3. Dismiss any of her rangers who should go too, since they keep their rights.
+
+Doing either to yourself or to a later head ranger gets 403 `outranked`.
+
 ## Routes
 
 Send the token as `Authorization: Bearer TOKEN`. A night is named by the date of its evening, and
@@ -61,7 +71,7 @@ a reply's `next` as `?from=`, and up to 200 as `?limit=`. To retry a write safel
 | Rangers | `POST /all-bookings/:id/move` | `{site, reason}`, which moves the nights from tonight on |
 | Rangers | `POST /all-bookings/:id/cancel` | `{reason}`, which removes the nights that haven't begun |
 | Rangers | `GET /all-notices` | Every notice, with the names of its `camper` and `ranger` |
-| Head ranger | `PUT DELETE /rangers/:name` | Makes an account a ranger, or a camper again |
+| Head rangers | `PUT DELETE /rangers/:name` | Makes an account an ordinary ranger, or a camper again |
 
 A refused booking, change or cancellation gets 409, with the first `error` that applies of
 `already_begun`, `in_the_past`, `too_far_ahead`, `over_limit`, `too_many_bookings`, `no_such_site`,
@@ -194,7 +204,7 @@ see whose account a row is on.
 else's.
 
 **Only tested:** reading requests and writing replies, what the lists and the search for free sites
-hold, appointing rangers, changing a password and ending its tokens, starting on old data with twin
+hold, appointing rangers, which head ranger outranks which, changing a password and ending its tokens, starting on old data with twin
 sites or far bookings, and that confirmed bookings, changes, cancellations and closures outlast
 crashes and disk faults. The tests compare the whole server with a plain model, send requests at the
 same time, try each route as the wrong caller, and compare what a camper is sent when others'

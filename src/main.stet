@@ -18,7 +18,7 @@ import ./policy
 import ./privacy
 import ./rangers
 import ./sites
-import ./state { database, head_ranger_role, ranger_role }
+import ./state { database, ranger_role }
 
 // Only these functions can get a reader for bookings and notices. Each does so for one camper, for
 // a ranger, or for the rules.
@@ -65,7 +65,7 @@ fn main() {
   // Check the settings first, since opening the data may upgrade it, and that can't be undone.
   http_config.validate(host)
   with saved_state.Store = database.open() {
-    members.add_admin_from_env("RANGER_NAME", "RANGER_PASSWORD", database, role: head_ranger_role)
+    rangers.add_head_ranger_from_env()
     cores.each(config.core_count(port), _ => {
       http.serve(
         host,

@@ -1,4 +1,4 @@
-// The routes with which rangers see and change anyone's bookings, and the head ranger chooses the
+// The routes with which rangers see and change anyone's bookings, and head rangers choose the
 // other rangers.
 import error
 import format
@@ -14,7 +14,7 @@ import ./inputs { PageSize }
 import ./notices
 import ./ranger_desk { Outcome }
 import ./refusals
-import ./state { Booking, camper_role, database, Name, ranger_role, State }
+import ./state { Booking, camper_role, database, head_ranger_role, Name, ranger_role, State }
 
 pub fn add_routes(edit router: http.Router<Text>) {
   router.read("GET /all-bookings", list_bookings)
@@ -114,6 +114,14 @@ fn respond(accounts: members.Members, camper: Str, outcome: Outcome) -> Response
   }
 }
 
+// Adds the head ranger whom the settings name, unless that name has an account. They outrank all
+// who came before, since nobody can lower the highest role and accounts are never deleted.
+pub fn add_head_ranger_from_env() {
+  var role = head_ranger_role
+  for member in database.members().list().items { role = max(role, member.role + 1) }
+  members.add_admin_from_env("RANGER_NAME", "RANGER_PASSWORD", database, role)
+}
+
 fn appoint(ranger: Staff<Text>, request: Request, name: Str) -> Response {
   set_role(ranger, request, name, ranger_role)
 }
@@ -122,6 +130,7 @@ fn dismiss(ranger: Staff<Text>, request: Request, name: Str) -> Response {
   set_role(ranger, request, name, camper_role)
 }
 
+// `as_staff` refuses with `outranked` unless the account's role is lower than the caller's.
 fn set_role(ranger: Staff<Text>, request: Request, name: Str, role: Int) -> Response {
   access.require_head_ranger(ranger)
   database.write(request, ranger, (_, tx) => {

@@ -9,7 +9,8 @@ import ./site_names
 import ./stay_limit { Limit }
 import ./today { Today, ZoneName, is_noon_somewhere, last_begun_anywhere }
 
-// Each role may do all that the lower ones may.
+// Each role may do all that the lower ones may. `head_ranger_role` is the first head ranger's, and
+// each later one has a higher role than those before.
 pub const camper_role = 0
 pub const ranger_role = 1
 pub const head_ranger_role = 2
