@@ -1,7 +1,7 @@
 // A ranger closes a whole campground by its name.
 import json
 import tasks
-import server/scenarios { TestClient, day, kill, move_clock, start }
+import server/scenarios { Reply, TestClient, day, kill, move_clock, start }
 import ./scenes {
   add_pine_sites, add_site, book, booked_id, booking_form, close, close_campground, closure_form,
   displace, first_ranger, has_stays, is_refused, july, move_to, nights_json, refuses_dates,
@@ -177,14 +177,71 @@ test "a site can't join a campground that's closed on its booked nights, until t
   })
 }
 
-test "a booked night that's past keeps its site out of a closed campground too" {
+test "a booked night that's past doesn't keep its site out of a closed campground" {
   with_campgrounds((ann, ranger, sites) => {
-    _ = booked_id(ann, sites.pine_2, 2, 3)
-    id = close_campground(ranger, "Lake", 1, 5).text_at("id")
+    id = booked_id(ann, sites.pine_2, 2, 3)
+    expect close_campground(ranger, "Lake", 1, 5).status() == 201
     move_clock(day * 10)
-    expect is_refused(set_campground(ranger, sites.pine_2, "Lake"), "has_bookings")
-    expect ranger.delete("/closures/{id}").status() == 204
     expect set_campground(ranger, sites.pine_2, "Lake").status() == 200
+    expect has_stays(ann, [(id, sites.pine_2, 2, 3)])
+  })
+}
+
+test "a slip in a closed site's campground can be put right, at once or days later" {
+  days_later = each(0, 2)
+  with_campgrounds((ann, ranger, sites) => {
+    bo = sign_up("bo")
+    id = booked_id(bo, sites.pine_1, 1, 4)
+    move_clock(4h)
+    expect close_campground(ranger, "Pine", 1, 10, displaces: true).status() == 201
+    told = bo.get("/notices")
+    expect has_stays(bo, [(id, sites.pine_1, 1, 2)]) and told.int_at("notices.size") == 1
+
+    expect set_campground(ranger, sites.pine_1, "Pien").status() == 200
+    move_clock(day * days_later)
+    expect set_campground(ranger, sites.pine_1, "Pine").status() == 200
+    expect refuses_nights(book(ann, sites.pine_1, 5, 7), "site_closed", [5, 6])
+    expect has_stays(bo, [(id, sites.pine_1, 1, 2)]) and bo.get("/notices").body == told.body
+  })
+}
+
+fn make_pine_9(ranger: TestClient, site: Str) -> Reply {
+  ranger.patch("/sites/{site}", `{"campground":"Pine","name":"9"}`)
+}
+
+// Whether this is a refusal that counts and lists just these bookings.
+fn is_refused_for(reply: Reply, ids: [Text]) -> Bool {
+  is_refused(reply, "has_bookings")
+    and reply.int_at("count") == ids.size
+    and List.filled_by(reply.int_at("bookings.size"), i => reply.text_at("bookings.{i}.id")) == ids
+}
+
+test "only bookings with a closed night to come keep a site out of a campground" {
+  with_campgrounds((ann, ranger, sites) => {
+    (bo, lake) = (sign_up("bo"), sites.lake_1)
+    expect close_campground(ranger, "Pine", 1, 10).status() == 201
+    (anns, bos) = (booked_id(ann, lake, 1, 2), booked_id(bo, lake, 2, 4))
+    expect is_refused_for(make_pine_9(ranger, lake), [anns, bos])
+    move_clock(4h)
+    expect is_refused_for(make_pine_9(ranger, lake), [bos])
+
+    expect bo.delete("/bookings/{bos}").status() == 204
+    expect make_pine_9(ranger, lake).status() == 200
+    expect has_stays(ann, [(anns, lake, 1, 2)]) and ann.get("/notices").int_at("notices.size") == 0
+    lengthened = ann.patch("/bookings/{anns}", `{"check_out":"2027-03-03"}`)
+    expect refuses_nights(lengthened, "site_closed", [2])
+  })
+}
+
+test "a stay that's under way keeps its site out only until its closed nights have begun" {
+  with_campgrounds((ann, ranger, sites) => {
+    expect close_campground(ranger, "Pine", 1, 2).status() == 201
+    id = booked_id(ann, sites.lake_1, 1, 4)
+    move_clock(4h)
+    expect is_refused_for(make_pine_9(ranger, sites.lake_1), [id])
+    move_clock(day)
+    expect make_pine_9(ranger, sites.lake_1).status() == 200
+    expect has_stays(ann, [(id, sites.lake_1, 1, 4)])
   })
 }
 
