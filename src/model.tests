@@ -35,6 +35,7 @@ type Action =
   | close(Wish, is_both_sites: Bool, displaces: Bool)
   | close_campground(Campground, Wish, displaces: Bool)
   | set_campground(OneOfTwo, Campground, is_shouted: Bool)
+  | mistype_campground(OneOfTwo)
   | lift(u8)
   | ranger_move(u8)
   | ranger_cancel(u8)
@@ -71,6 +72,7 @@ type Model {
   utc_hour: Int = 24 + 9,  // The scene starts at 09:00 on day 1.
   begun: Set<Int> = Set(),
   refused_joins: Int = 0,
+  joins_over_begun_nights: Int = 0,
 }
 
 const names = ["ann", "bo"]
@@ -267,7 +269,7 @@ fn Model.close(edit self, wanted: Closed, displaces: Bool, ranger: TestClient, s
   }
 }
 
-// A site changes campground unless that would close a night on which it's booked.
+// A site changes campground unless that would close a booked night that hasn't begun.
 fn Model.set_campground(
   edit self,
   site: OneOfTwo,
@@ -278,12 +280,16 @@ fn Model.set_campground(
   var after = copy self
   after.campgrounds[site] = campground
   closing = calendar.filter(night => after.is_closed(site, night) and not @is_closed(site, night))
-  met = @rows
-    .filter(row => row.spot.site == site and closing.any(night => row.spot.has(night)))
+  on_the_site = @rows.filter(row => row.spot.site == site)
+  met = on_the_site
+    .filter(row => closing.any(night => row.spot.has(night) and not @begun.has(night)))
     .sorted_by(row => (row.spot.first, row.id[..]))
   if met.is_empty() {
     expect reply.status() == 200
     self = after
+    if on_the_site.any(row => closing.any(night => row.spot.has(night))) {
+      @joins_over_begun_nights += 1
+    }
   } else {
     expect_in_the_way(reply, met, sites)
     @refused_joins += 1
@@ -451,6 +457,10 @@ fn compare(actions: [Action]) -> Model {
           name = if is_shouted { campground.name.upper_ascii() } else { "{campground.name}" }
           model.set_campground(site, campground, set_campground(ranger, sites[site], name), sites)
         }
+        // Whatever is booked and closed, a ranger can put a slip right, and it leaves no trace.
+        :mistype_campground(site) => for name in ["Pien", model.campgrounds[site].name] {
+          expect set_campground(ranger, sites[site], name).status() == 200
+        }
         :lift(which) => if not model.closures.is_empty() {
           closed = model.closures.remove(Int(which) % model.closures.size)
           expect ranger.delete("/closures/{closed.id}").status() == 204
@@ -551,10 +561,17 @@ test "they still agree when campgrounds are closed, and sites move between them"
   set_time_limit(120s)
   ends = List.filled_by(6, seed => {
     var rng = random.new(seed)
-    compare(List.filled_by(144, step => campground_action(edit rng, step)))
+    actions = List.filled_by(144, step => campground_action(edit rng, step))
+
+    // Both sites' campgrounds are mistyped each time that the clock has moved.
+    compare(actions.flat_map(action => match action {
+      :wait_half_a_day => [action, :mistype_campground(0), :mistype_campground(1)]
+      else => [action]
+    }))
   })
 
   expect ends.any(model => model.refused_joins > 0)
+  expect ends.any(model => model.joins_over_begun_nights > 0)
 }
 
 fn campground_action(edit rng: random.Rng, step: Int) -> Action {

@@ -7,7 +7,7 @@ import server/members
 import server/verbs { Verbs }
 import ./closures
 import ./inputs { PageSize, refuse_blank, requested_stay }
-import ./nights { Stay }
+import ./nights { Night, Stay }
 import ./ranger_desk
 import ./state { database, Name, Site, State }
 
@@ -67,7 +67,7 @@ fn show(_: SignedIn<Text>, id: Str) -> SiteView {
 fn add(ranger: Staff<Text>, request: Request, form: SiteForm) -> Response {
   database.write(request, ranger, (state, tx) => {
     id = tx.new_id()
-    save(edit state, ranger, tx.members, id, form)
+    save(edit state, ranger, tx.members, id, form, tx.now)
   })
 }
 
@@ -75,7 +75,7 @@ fn change(ranger: Staff<Text>, request: Request, id: Str, patch: http.Patch<Site
   database.write(request, ranger, (state, tx) => {
     Site { campground, name, is_open } = error.found(state.sites.get(id))
     form = patch.applied_to(SiteForm { campground, name, is_open })
-    save(edit state, ranger, tx.members, id, form)
+    save(edit state, ranger, tx.members, id, form, tx.now)
   })
 }
 
@@ -105,7 +105,17 @@ fn save(
   accounts: members.Members,
   id: Str,
   form: SiteForm,
+  now: Moment,
 ) -> Response {
+  // Only a night that a ranger can still clear keeps a site out of a campground.
+  claim if succeeds and state.sites.row(id)?.campground != form.campground {
+    any key: (Text, Text), night: Night {
+      (old state).is_promised(key, id, night)
+        and (old state).is_campground_closed(form.campground, night)
+        and night > (old state).today(now).last_begun
+    }
+  }
+
   site = Site { campground: form.campground, name: form.name, is_open: form.is_open }
   current = state.sites.get(id)
   if current?.campground != site.campground { refuse_blank("campground", site.campground) }
