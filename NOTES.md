@@ -1,12 +1,7 @@
 # Notes
 
 ## Open questions about the spec
-- **What if a booked site is moved into a closed campground?** The closure would cover it, and its
-  bookings would have closed nights, which rule 13 forbids. So the change of campground gets 409
-  `has_bookings`. The ranger can first move or cancel them, or close that site with `displace`.
-- **Should nights that have begun, or are long past, be let off that?** Rule 13 lets off only those
-  that had begun when the closure was made, which isn't saved, so today they all count. Nothing can
-  clear a past night, so the ranger lifts the closure, after making another for any nights to come.
+None.
 
 ## Rules that must always hold
 1. No site is promised to two campers for the same night, even when requests arrive together.
@@ -27,8 +22,8 @@
 11. Once I've changed my password, neither the old one nor an earlier token gets into my account.
 12. I never lose a night or my site to a ranger without a notice that says just which nights, and why.
     Notices are kept for good.
-13. No booking has a closed night, unless it had that night, already begun, when the closure was made.
-    That holds even when requests arrive together.
+13. No booking has a closed night, unless it had that night, already begun, when its site came under
+    the closure. That holds even when requests arrive together.
 14. A ranger never adds a night to my count, or takes off one that has begun.
 15. Closing a campground covers all of its sites, however they spell its name, and no site of another
     campground.
@@ -71,7 +66,8 @@
 - A camper who keeps a begun night on a closed site can leave that site, but can't come back to it.
 - A closure stays listed after its last night, until it's lifted. For that long, one that lists its
   sites keeps them from being removed. One of a campground doesn't, and stands even with no sites left.
-- A campground's closure stays with the name. Giving all of its sites a new campground reopens them.
+- A campground's closure stays with the name. Giving a site another campground reopens it at once, even
+  by a slip. A night that's booked meanwhile, and hasn't begun, has to be cleared before it can go back.
 - One closure can displace about 120,000 bookings. With many more it gets 413 or 422, and saves nothing.
 - A closure's `sites` or `campground` that's null counts as not sent.
 - A move or cancellation of an unknown booking gets 404 even if its body is bad. A move to the

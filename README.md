@@ -88,9 +88,9 @@ that a closure lists gets `site_has_closures`.
 
 A campground's closure covers whichever sites are in it, now or later, however many. Its name is
 compared as for `site_exists`, below, and gets `no_such_site` if no site has it. Changing a site's
-campground gets `has_bookings`, in the same form, if that would close a night on which the site is
-or was booked. Move or cancel those bookings first, or close the site itself with `displace`. For a
-night that's past, lift the campground's closure.
+campground gets `has_bookings`, in the same form, if that would close a booked night that hasn't
+begun. It counts and lists just the bookings with such a night. Move or cancel those first, or close
+the site itself with `displace`. Begun and past nights stay booked, with no notice.
 
 Other writes wait while a closure is saved. The largest that lists its sites displaces 73,200
 bookings, and takes 3 to 5 s and 300 MB. A campground's has displaced 120,000 in about 10 s. One
@@ -141,8 +141,7 @@ Many of the rules below depend on two things that are only tested:
   hours after is only tested.
 - Nobody gains a night on a site while a closure covers it, and a new closure leaves only begun
   nights booked.
-- Adding a site or changing its campground closes no booked night. That the change goes through when
-  no booking is in its way is only tested.
+- Adding a site or changing its campground closes no booked night that hasn't begun.
 - Nobody adds a night to someone else's count.
 - When someone else takes a night or a site from a camper, the same change gives the camper new
   notices that list just those sites and nights. No notice is ever changed or removed.
@@ -179,6 +178,10 @@ writing the answer as JSON are only tested.
 **Proved of which sites a closure covers,** for the rules and both desks above: a campground's
 closure covers just the sites that are in that campground at the time. A closure that lists its
 sites covers just those, whatever their names.
+
+**Proved of changing a site's campground:** once its names are accepted, the site is saved there unless
+it's booked on a night that hasn't begun, and on which that campground is closed. Which bookings
+`has_bookings` then lists is only tested.
 
 **Proved of the calendar:** whatever has been saved, no night counts as begun before it's noon on
 its date somewhere on Earth, and until then a stay that starts with it can be canceled. That no time

@@ -8,6 +8,7 @@ import server/verbs { Verbs }
 import ./closures
 import ./inputs { PageSize, refuse_blank, requested_stay }
 import ./nights { Night, Stay }
+import ./ranger_answers { is_on }
 import ./ranger_desk
 import ./state { database, Name, Site, State }
 
@@ -124,9 +125,11 @@ fn save(
     fail error.conflict("that campground already has a site of that name", code: "site_exists")
   }
 
-  // The campground's closures will cover the site, and no booking may be left with a closed night.
-  met = ranger_desk.bookings_on(state, ranger, [id], state.closed_by_joining(id, site.campground))
+  // The campground's closures will cover the site, and may leave only begun nights booked.
+  closing = state.closed_by_joining(id, site.campground, state.today(now))
+  met = ranger_desk.bookings_on(state, ranger, [id], closing)
   if not met.is_empty() {
+    prove is_on(state, met[0], [id], closing)
     return closures.refuse_for_bookings(state, ranger, accounts, met)
   }
 

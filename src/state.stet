@@ -248,17 +248,21 @@ fn State.spans_of(self, closure_ids: [Text]) -> List<Span> {
   )
 }
 
-// Returns the nights that would become closed on a site if it were put in this campground.
-pub fn State.closed_by_joining(self, site: Str, campground: Str) -> List<Night> {
+// Returns the nights that would become closed on a site if it were put in this campground, except
+// for those that have begun.
+pub fn State.closed_by_joining(self, site: Str, campground: Str, today: Today) -> List<Night> {
   claim every night: Night {
-    result.has(night) == (@is_campground_closed(campground, night) and not @is_closed(site, night))
+    result.has(night)
+      == (night > today.last_begun
+        and @is_campground_closed(campground, night)
+        and not @is_closed(site, night))
   }
 
   if @sites.get(site)?.campground == campground { return [] }
   closed = @closed_spans(site)
   @campground_spans(campground)
     .flat_map(span => span.nights())
-    .filter(night => not closed.any(span => span.has(night)))
+    .filter(night => not today.has_begun(night) and not closed.any(span => span.has(night)))
 }
 
 pub fn State.closed_among(self, site: Str, nights: [Night]) -> List<Night> {
@@ -384,19 +388,17 @@ pub spec fn State.keeps_window_since(self, before: State, today: Today) -> Bool 
   }
 }
 
-// Whether each closed night in a booking was already its camper's. If the closure is new, the night
-// has to have begun, and otherwise it has to have been closed already.
+// Whether each closed night in a booking was already its camper's. It also has to have begun,
+// unless the closure is an old one and the night was closed already.
 pub spec fn State.keeps_closures_since(self, before: State, today: Today) -> Bool {
   every key: (Text, Text), site: Text, night: Night, id: Text {
     if @is_promised(key, site, night)
         and @closures.row(id) is some(it)
         and it.closes(self, site, night) {
       before.has_site(key.0, site, night)
-        and if identical(before.closures.row(id), @closures.row(id)) {
-          before.is_closed(site, night)
-        } else {
-          night <= today.last_begun
-        }
+        and (night <= today.last_begun
+          or (identical(before.closures.row(id), @closures.row(id))
+            and before.is_closed(site, night)))
     }
   }
 }
@@ -518,10 +520,11 @@ pub State is saved_state.Stored {
 
     joins_unbooked = sites.all_changes(before.sites, (id, _, new_site) => {
       site = new_site else return true
-      not before.closed_by_joining(id, site.campground).any(night => after.is_taken(id, night))
+      nights = before.closed_by_joining(id, site.campground, today)
+      not nights.any(night => after.is_taken(id, night))
     })
 
-    tx.guard_rule("a site's new campground closes no booked night", joins_unbooked)
+    tx.guard_rule("a site's new campground closes no booked night to come", joins_unbooked)
 
     only_own = bookings.all_changes(
       before.bookings,

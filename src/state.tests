@@ -189,7 +189,7 @@ test "a new closure leaves only begun nights booked" {
   expect broken_rule("rae", state => close_campground(edit state, "Lake", 3, 10)) is none
 }
 
-test "a site's new campground closes no booked night" {
+test "a site's new campground closes no booked night to come" {
   var before = State {}
   before.sites.put("pine", Site { campground: "Pine", name: "1" })
   put_booking(edit before, "cy", "under way", -2, 3)
@@ -198,7 +198,7 @@ test "a site's new campground closes no booked night" {
 
   joined = Site { campground: "LAKE", name: "1" }
   expect rule_broken_from(before, "rae", state => state.sites.put("pine", joined))
-    == if -2 <= night < 3 { "a site's new campground closes no booked night" } else { none }
+    == if 0 <= night < 3 { "a site's new campground closes no booked night to come" } else { none }
 }
 
 test "nobody gains a closed night" {
