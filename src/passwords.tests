@@ -4,7 +4,8 @@ import server/scenarios {
   Reply, TestClient, anonymous, as_user, checkpoint, count_writes_containing, kill, start, wait,
 }
 import ./scenes {
-  add_site, book, booked, first_ranger, log_in, post_password, refuses_dates, sign_up, with_server,
+  add_site, book, booked, first_ranger, is_signed_in, log_in, post_password, refuses_dates, sign_up,
+  with_server,
 }
 
 with scenarios
@@ -15,12 +16,6 @@ fn login_form(name: Str, password: Str) -> Text {
 
 fn post_login(name: Str, password: Str) -> Reply {
   anonymous().post("/login", login_form(name, password))
-}
-
-fn is_signed_in(client: TestClient) -> Bool {
-  status = client.get("/bookings").status()
-  expect status is 200 | 401
-  status == 200
 }
 
 test "a new password ends the old one and its tokens, and keeps the bookings and the count" {

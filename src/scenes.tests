@@ -23,6 +23,12 @@ pub fn log_in(name: Str) -> TestClient {
     .with_login(anonymous().post("/login", "name={name}&password={name}+password", :form))
 }
 
+pub fn is_signed_in(client: TestClient) -> Bool {
+  status = client.get("/bookings").status()
+  expect status is 200 | 401
+  status == 200
+}
+
 pub fn post_password(client: TestClient, password: Str, new_password: Str) -> Reply {
   form = json.object().put("password", password).put("new_password", new_password).finish()
   client.post("/password", form)
