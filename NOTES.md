@@ -30,6 +30,8 @@ None.
 16. A closure that lists its sites covers just those sites, whatever they're called later.
 17. A head ranger can never take away a later one's rights, and a dismissed one doesn't get theirs
     back by a restart.
+18. Once I've logged out everywhere, no earlier token gets into my account. Wrong guesses never hold
+    that up.
 
 ## Other rules that a user would notice
 - A break that's shorter than the nights away doesn't start the count over, but its own nights aren't
@@ -85,4 +87,6 @@ None.
   a guest, a site or a campground has at most 200 bytes, and can't be blank.
 - A camper can't make a new booking while they have 1,000 that haven't ended.
 - A token lasts 30 days. There's no reset for a forgotten password.
+- Logging out everywhere doesn't clear the count of wrong guesses, so a change of password may still
+  have to wait 30 s.
 - Changing a password to itself is allowed, and still ends the earlier tokens.

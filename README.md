@@ -55,6 +55,7 @@ a reply's `next` as `?from=`, and up to 200 as `?limit=`. To retry a write safel
 | Anyone | `POST /join`, `POST /login` | `{name, password}`, which returns a `token` |
 | Anyone | `GET /healthz` | Whether the server is up |
 | Campers | `POST /logout` | Ends the token |
+| Campers | `POST /logout-all` | Ends all of their tokens, including the one sent |
 | Campers | `POST /password` | `{password, new_password}`, which ends all their tokens and returns a new `token` |
 | Campers | `GET /sites`, `GET /sites/:id` | With `?check_in=&check_out=`, lists just the free sites |
 | Campers | `GET /limit`, `GET /time-zone` | What rangers have set |
@@ -118,6 +119,10 @@ as they were sent.
 `POST /password` gets 403 for a wrong `password`, and 400 for a `new_password` that joining would
 refuse. Wrong guesses are slowed after five. After ten, the account gets one try every 30 s, and any
 other gets 429, even with the right password. If the reply is lost, log in with the new password.
+
+If a token is stolen, send `POST /logout-all`, which wrong guesses never hold up, and log in again.
+It takes no body, gets 204, and changes no password. It ignores an `Idempotency-Key`, so a retry gets
+401 if the first try worked.
 
 ## What's proved, and what's tested
 
@@ -207,7 +212,7 @@ see whose account a row is on.
 else's.
 
 **Only tested:** reading requests and writing replies, what the lists and the search for free sites
-hold, appointing rangers, which head ranger outranks which, changing a password and ending its tokens, starting on old data with twin
+hold, appointing rangers, which head ranger outranks which, changing a password, ending tokens, starting on old data with twin
 sites or far bookings, and that confirmed bookings, changes, cancellations and closures outlast
 crashes and disk faults. The tests compare the whole server with a plain model, send requests at the
 same time, try each route as the wrong caller, and compare what a camper is sent when others'

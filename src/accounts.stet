@@ -5,11 +5,13 @@ import unicode
 import server/account
 import server/http { Anyone, NoLimit, Request, Response, SignedIn }
 import server/members
+import server/rules
 import server/verbs { Verbs }
 import ./state { database }
 
 pub fn add_routes(edit router: http.Router<Text>) {
   router.write("POST /logout", log_out)
+  router.write("POST /logout-all", log_out_everywhere)
 
   // These hash a password, so they get a longer time limit.
   router.with(members.slow, group => {
@@ -30,6 +32,16 @@ fn log_in(_: Anyone<NoLimit>, request: Request) -> Response {
 
 fn log_out(caller: SignedIn<Text>, request: Request) -> Response {
   members.log_out(request, caller, database)
+}
+
+// This has to run each time that it's sent. Otherwise a reused idempotency key would get 204 and end
+// nothing, and a thief could hold it up by using all of the account's keys.
+fn log_out_everywhere(caller: SignedIn<Text>, request: Request) -> Response {
+  database.write(request, rules.caller(caller).ignore_idempotency_key(), (_, tx) => {
+    tx.allow_when_full()
+    members.end_sessions(edit tx, caller.id, members.as_self(), database)
+    http.empty(204)
+  })
 }
 
 // This ends all of the account's tokens, and the reply has a new one.

@@ -12,6 +12,7 @@ with scenarios
 
 fn set_up_camper(name: Str) -> Customer {
   expect post_password(sign_up(name), "{name} password", "{name} password").status() == 200
+  expect log_in(name).post("/logout-all", "").status() == 204
   (camper, spare, ranger) = (log_in(name), log_in(name), first_ranger())
   site = add_site(ranger, "Pine", "{name.size}")
   closed = json.object()
