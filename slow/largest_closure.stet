@@ -1,5 +1,5 @@
-// Runs the largest closure through the built server: 200 sites for 366 nights, with a booking for
-// each site on each night. Given a number, it closes a campground of that many sites by its name.
+// Runs the largest closure through the built server: 200 sites for 366 nights, all of them booked.
+// Given a number, it closes a campground of that many sites by its name. A `Pattern` may follow.
 // Making the bookings takes a minute or more, so README.md says how to run it by hand.
 import exec
 import json { Json }
@@ -11,6 +11,9 @@ import /test/driver {
 }
 
 const most_sites = 200
+
+// The closure begins this many days from today.
+const first_closed = 183
 
 data Closure is Json {
   sites: List<Text>?,
@@ -24,12 +27,31 @@ data Closure is Json {
 data Told is Json { nights: List<Date> }
 data Page is Json { notices: List<Told>, next: Text? }
 
-fn fill(site: Str, name: Str, today: Date) {
-  camper = signed_in("/join", name)
-  for night in 10..10 + longest_stay {
-    if book(camper, booking(site, today, night, 1)).status != 201 {
-      panic("a free night was refused")
-    }
+// How each site is booked.
+type Pattern = nightly | yearly
+
+// Returns each stay's first night, in days from today, and its number of nights.
+fn Pattern.stays(self) -> List<(Int, Int)> {
+  match self {
+    :nightly => List.filled_by(longest_stay, i => (first_closed + i, 1))
+    :yearly => [(first_closed, longest_stay)]
+  }
+}
+
+// Books these stays on every site, for new campers who each keep well under 1,000 bookings.
+fn fill(sites: [Text], stays: [(Int, Int)], today: Date) {
+  shares = sites.chunks(if stays.size > 30 { 2 } else { 20 }).map(share => copy share)
+  for batch in shares.chunks(10) {
+    _ = tasks.map_index(batch.size, i => {
+      camper = signed_in("/join", "{batch[i][0]} {stays[0].0}")
+      for site in batch[i] {
+        for (first, size) in stays {
+          if book(camper, booking(site, today, first, size)).status != 201 {
+            panic("a free night was refused")
+          }
+        }
+      }
+    })
   }
 }
 
@@ -45,16 +67,16 @@ fn count_nights_in_notices(ranger: web.Client) -> Int {
 fn main() {
   campground_size = Env.args().first().map(arg => arg.to_int() else panic("that's not a number"))
   site_count = campground_size else most_sites
+  pattern =
+    Pattern.from_name(Env.args().get(1)?.text() else "nightly") else panic("no such pattern")
   var server = start()
-  ranger = signed_in("/login", "rae")
+  ranger = web.Client { ..signed_in("/login", "rae"), timeout: 60s }
   today = Date.from_day_number(Clock.now().seconds() / 86_400)
   set_limit(ranger, Limit { max_nights: longest_stay, nights_away: 1 })
   sites = List.filled_by(site_count, i => add_site(ranger, "Pine", "{i}"))
-  for batch in sites.chunks(10) {
-    _ = tasks.map_index(batch.size, i => fill(batch[i], batch[i], today))
-  }
+  fill(sites, pattern.stays(), today)
 
-  nights = booking("", today, 10, longest_stay - 1)
+  nights = booking("", today, first_closed, longest_stay - 1)
   closure = Closure {
     sites: if campground_size is none { sites } else { none },
     campground: if campground_size is none { none } else { "PINE" },
@@ -66,10 +88,12 @@ fn main() {
 
   refused = post(ranger, "/closures", json.encode(closure))
   expect_refusal(refused, "has_bookings")
-  if refused.json().at("count").int() != site_count * longest_stay { panic("the count is wrong") }
+  if refused.json().at("count").int() != site_count * pattern.stays().size {
+    panic("the count is wrong")
+  }
 
   displaced = post(ranger, "/closures", json.encode(Closure { ..closure, displace: true }))
-  if displaced.status != 201 { panic("the closure was refused") }
+  if displaced.status != 201 { panic("the closure got {displaced.status}") }
 
   _ = exec.stop(server, :kill, 0s)
   server = start()
