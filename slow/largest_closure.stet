@@ -1,5 +1,6 @@
 // Runs the largest closure through the built server: 200 sites for 366 nights, all of them booked.
-// Given a number, it closes a campground of that many sites by its name. A `Pattern` may follow.
+// Given a number, it closes a campground of that many sites by its name. It tries each
+// `Pattern` of stays, unless one is named after the number.
 // Making the bookings takes a minute or more, so README.md says how to run it by hand.
 import exec
 import json { Json }
@@ -12,8 +13,9 @@ import /test/driver {
 
 const most_sites = 200
 
-// The closure begins this many days from today.
+// The closure's nights, in days from today.
 const first_closed = 183
+const last_closed = first_closed + longest_stay - 1
 
 data Closure is Json {
   sites: List<Text>?,
@@ -27,15 +29,26 @@ data Closure is Json {
 data Told is Json { nights: List<Date> }
 data Page is Json { notices: List<Told>, next: Text? }
 
-// How each site is booked.
-type Pattern = nightly | yearly
+// How each site is booked. A closure's work grows with the nights of the bookings that it meets,
+// even those outside it, so `overhanging` has both the most bookings and the most nights.
+type Pattern = nightly | fortnightly | yearly | overhanging
 
-// Returns each stay's first night, in days from today, and its number of nights.
-fn Pattern.stays(self) -> List<(Int, Int)> {
+// Returns the stays of each of a site's campers, as a first night in days from today and a size.
+fn Pattern.stays(self) -> List<List<(Int, Int)>> {
   match self {
-    :nightly => List.filled_by(longest_stay, i => (first_closed + i, 1))
-    :yearly => [(first_closed, longest_stay)]
+    :nightly => [in_a_row(first_closed, count: longest_stay, size: 1)]
+    :fortnightly => [in_a_row(first_closed, count: 26, size: 14), [(last_closed - 1, 14)]]
+    :yearly => [[(first_closed, longest_stay)]]
+    :overhanging => [
+      [(2, first_closed - 1)],
+      in_a_row(first_closed + 1, count: longest_stay - 2, size: 1),
+      [(last_closed, 730 - last_closed)],
+    ]
   }
+}
+
+fn in_a_row(first: Int, count: Size, size: Int) -> List<(Int, Int)> {
+  List.filled_by(count, i => (first + i * size, size))
 }
 
 // Books these stays on every site, for new campers who each keep well under 1,000 bookings.
@@ -64,22 +77,42 @@ fn count_nights_in_notices(ranger: web.Client) -> Int {
   }
 }
 
-fn main() {
-  campground_size = Env.args().first().map(arg => arg.to_int() else panic("that's not a number"))
+// Sends a closure, and a camper's write that has to wait for it, which leaves it less time.
+fn close_among_writers(
+  ranger: web.Client,
+  closure: Closure,
+  rival: web.Client,
+  today: Date,
+) -> u16 {
+  began = Clock.monotonic()
+  (reply, _) = tasks.all(
+    () => post(ranger, "/closures", json.encode(closure)),
+    () => {
+      _ = tasks.sleep(100ms)
+      expect_refusal(book(rival, booking("nowhere", today, 10, 1)), "no_such_site")
+    },
+  )
+
+  Console.print("the closure got {reply.status} in {Clock.monotonic() - began}")
+  reply.status
+}
+
+fn try_closure(pattern: Pattern, campground_size: Int?) {
   site_count = campground_size else most_sites
-  pattern =
-    Pattern.from_name(Env.args().get(1)?.text() else "nightly") else panic("no such pattern")
+  Console.print("{site_count} sites, booked {pattern.name}")
   var server = start()
   ranger = web.Client { ..signed_in("/login", "rae"), timeout: 60s }
+  rival = web.Client { ..signed_in("/join", pattern.name), timeout: 60s }
   today = Date.from_day_number(Clock.now().seconds() / 86_400)
   set_limit(ranger, Limit { max_nights: longest_stay, nights_away: 1 })
-  sites = List.filled_by(site_count, i => add_site(ranger, "Pine", "{i}"))
-  fill(sites, pattern.stays(), today)
+  sites = List.filled_by(site_count, i => add_site(ranger, pattern.name, "{i}"))
+  for stays in pattern.stays() { fill(sites, stays, today) }
+  told_before = count_nights_in_notices(ranger)
 
   nights = booking("", today, first_closed, longest_stay - 1)
   closure = Closure {
     sites: if campground_size is none { sites } else { none },
-    campground: if campground_size is none { none } else { "PINE" },
+    campground: if campground_size is none { none } else { pattern.name.upper_ascii() },
     first_night: nights.check_in,
     last_night: nights.check_out,
     reason: "r".repeat(200),
@@ -88,17 +121,30 @@ fn main() {
 
   refused = post(ranger, "/closures", json.encode(closure))
   expect_refusal(refused, "has_bookings")
-  if refused.json().at("count").int() != site_count * pattern.stays().size {
+  if refused.json().at("count").int() != site_count * pattern.stays().sum(stays => stays.size) {
     panic("the count is wrong")
   }
 
-  displaced = post(ranger, "/closures", json.encode(Closure { ..closure, displace: true }))
-  if displaced.status != 201 { panic("the closure got {displaced.status}") }
+  status = close_among_writers(ranger, Closure { ..closure, displace: true }, rival, today)
+  if status != 201 { panic("the closure was refused") }
 
   _ = exec.stop(server, :kill, 0s)
   server = start()
 
-  if count_nights_in_notices(ranger) != site_count * longest_stay { panic("a notice is lost") }
+  if count_nights_in_notices(ranger) - told_before != site_count * longest_stay {
+    panic("a notice is lost")
+  }
+
   if post(ranger, "/closures", json.encode(closure)).status != 201 { panic("a booking is left") }
   _ = exec.stop(server, :term, 10s)
+}
+
+fn main() {
+  args = Env.args()
+  campground_size = args.first().map(arg => arg.to_int() else panic("that's not a number"))
+  match args.get(1) {
+    some(name) =>
+      try_closure(Pattern.from_name(name.text()) else panic("no such pattern"), campground_size)
+    none => for pattern in Pattern.all { try_closure(pattern, campground_size) }
+  }
 }
