@@ -1,7 +1,7 @@
 // A head ranger is replaced by starting the server with a new name.
 import random
 import tasks
-import server/scenarios { TestClient, kill, start }
+import server/scenarios { TestClient, checkpoint, kill, start }
 import ./scenes {
   add_site, booked_id, first_ranger, has_stays, is_outranked, july, log_in, ranger_named, sign_up,
   with_server,
@@ -28,6 +28,17 @@ test "a new head ranger dismisses the earlier one, whom a restart doesn't bring 
     for client in [rae, log_in("rae")] { expect client.get("/all-bookings").status() == 403 }
     expect sam.delete("/rangers/dee").status() == 204
     expect dee.get("/all-bookings").status() == 403
+  })
+}
+
+test "a restart warns just when its name is someone's who isn't a head ranger" {
+  with_server(() => {
+    _ = sign_up("dee")
+    for (name, warns) in [("rae", false), ("sam", false), ("RAE", false), ("dee", true)] {
+      since = checkpoint()
+      start(ranger_named(name))
+      expect since.was_logged("it isn't added again") == warns
+    }
   })
 }
 
