@@ -1,7 +1,8 @@
 // A head ranger is replaced by starting the server with a new name.
+import json
 import random
 import tasks
-import server/scenarios { TestClient, checkpoint, kill, start }
+import server/scenarios { TestClient, anonymous, as_user, checkpoint, kill, start }
 import ./scenes {
   add_site, booked_id, first_ranger, has_stays, is_outranked, july, log_in, ranger_named, sign_up,
   with_server,
@@ -38,6 +39,22 @@ test "a restart warns just when its name is someone's who isn't a head ranger" {
       since = checkpoint()
       start(ranger_named(name))
       expect since.was_logged("it isn't added again") == warns
+    }
+  })
+}
+
+test "any name that could join makes a head ranger who outranks the earlier one, and no other" {
+  name = each("Sam", " sam", "sam@example.com", "\u{ff52}ae", "r\u{200b}ae", " RAE ", "rae\u{a0}")
+  form = json.object().put("name", name).put("password", "another password").finish()
+  var can_join = false
+  with_server(() => { can_join = anonymous().post("/join", form).status() == 200 })
+
+  with_server(() => {
+    start(["RANGER_NAME={name}", "RANGER_PASSWORD=another password"])
+    login = anonymous().post("/login", form)
+    expect login.status() == if can_join { 200 } else { 401 }
+    if can_join {
+      expect as_user("new").with_login(login).delete("/rangers/rae").status() == 204
     }
   })
 }

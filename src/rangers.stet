@@ -117,8 +117,14 @@ fn respond(accounts: members.Members, camper: Str, outcome: Outcome) -> Response
 // Adds the head ranger whom the settings name, unless that name has an account. They outrank all
 // who came before, since nobody can lower the highest role and accounts are never deleted.
 pub fn add_head_ranger_from_env() {
+  accounts = database.members()
   var role = head_ranger_role
-  for member in database.members().list().items { role = max(role, member.role + 1) }
+
+  // For a name that has an account, `role` only decides whether the log warns that it's too low.
+  if accounts.any_by_name(Env.get("RANGER_NAME") else "") is none {
+    for member in accounts.list().items { role = max(role, member.role + 1) }
+  }
+
   members.add_admin_from_env("RANGER_NAME", "RANGER_PASSWORD", database, role)
 }
 
