@@ -93,11 +93,6 @@ campground gets `has_bookings`, in the same form, if that would close a booked n
 begun. It counts and lists just the bookings with such a night. Move or cancel those first, or close
 the site itself with `displace`. Begun and past nights stay booked, with no notice.
 
-Other writes wait while a closure is saved. The largest that lists its sites displaces 73,200
-bookings, and takes 3 to 5 s and 300 MB. A campground's has displaced 120,000 in about 10 s. One
-with many more is too much for one change, so it gets 413 or 422 and saves nothing. Close those
-nights in shorter spans.
-
 A move to the booking's own site gets 400, and an ended booking gets `in_the_past`. Otherwise the
 moved nights can get `too_far_ahead`, `no_such_site`, `site_closed` or `site_taken`. A ranger's
 cancellation gets `already_begun` if every night has. A booking with no nights left is deleted, and
@@ -123,6 +118,35 @@ other gets 429, even with the right password. If the reply is lost, log in with 
 If a token is stolen, send `POST /logout-all`, which wrong guesses never hold up, and log in again.
 It takes no body, gets 204, and changes no password. It ignores an `Idempotency-Key`, so a retry gets
 401 if the first try worked.
+
+### Large closures
+**One closure can displace everything on 200 sites for 366 nights, however long the stays are.** That
+goes for a campground's closure too. On a machine with four cores, it took 5 to 8 s for the worst case
+of 73,200 bookings, and 1 to 3 s for 200 year-long ones. The worst case needs about 300 MB more than
+the stored data. Other writes wait meanwhile.
+
+A campground with more sites may be too much for one change, even with few bookings or for one night.
+With year-long stays, 400 sites worked, 800 often failed and 2,400 always did. With one-night stays,
+400 failed. A slower machine, or one that's short of memory, may refuse even 200. Each of these
+refusals saves nothing and sends no notice:
+
+| Status | Why |
+|-|-|
+| 413 | It's too much for one change, which can write 64 MiB (`too_large`) |
+| 422 | It computed for 20 s (`over_cpu`) |
+| 503 | It kept another write waiting for 10 s, or the server is low on memory (`unavailable`) |
+| 507 | It needs more memory than it's allowed (`over_memory`), or the memory or disk is full |
+
+Don't just send it again, even after a 503's `Retry-After`. Shorter spans don't help with long stays
+either, since each booking that's met is saved again whole. Instead:
+1. Close the campground's sites by `sites`, up to 200 at a time, with `displace` and the same nights and
+   reason. If one of those is refused too, halve its list. If memory or the disk is full, add more.
+2. Close the campground by its name, with `displace`, so that later sites are covered too. That has
+   nothing left to take, though a camper who kept a begun night gets a second notice. With over 10,000
+   sites, this step may need shorter spans.
+3. Lift the closures of step 1, if you don't want them listed.
+
+After any other failure, or no reply, look in `GET /closures` to see whether it was saved.
 
 ## What's proved, and what's tested
 
@@ -212,16 +236,19 @@ see whose account a row is on.
 else's.
 
 **Only tested:** reading requests and writing replies, what the lists and the search for free sites
-hold, appointing rangers, which head ranger outranks which, changing a password, ending tokens, starting on old data with twin
-sites or far bookings, and that confirmed bookings, changes, cancellations and closures outlast
-crashes and disk faults. The tests compare the whole server with a plain model, send requests at the
-same time, try each route as the wrong caller, and compare what a camper is sent when others'
-bookings and notices differ. test/run.stet runs the built server on an account with the most
-bookings allowed, each of the longest stay. The largest closure is too slow for `stet test`, so try
-it by hand:
+hold, appointing rangers, which head ranger outranks which, changing a password, ending tokens,
+starting on old data with twin sites or far bookings, and that confirmed bookings, changes,
+cancellations and closures outlast crashes and disk faults. The tests compare the whole server with
+a plain model, send requests at the same time, try each route as the wrong caller, and compare what
+a camper is sent when others' bookings and notices differ. test/run.stet runs the built server on an
+account with the most bookings allowed, each of the longest stay. The largest closure is too slow
+for `stet test`, so try it by hand:
 
     stet build && stet build slow/largest_closure.stet --dev -o tmp/largest
     top=$PWD && cd "$(mktemp -d)"
     PROGRAM=$top/tmp/main PORT=8090 URL=http://127.0.0.1:8090 $top/tmp/largest
 
-Add a number to that last line, such as 250, to close a campground of that many sites by its name.
+That tries four patterns of stays while a camper writes. Add a number to the last line, such as 250, to
+close a campground of that many sites by its name, and then a pattern to try just that one. With
+`2400 yearly` it checks that the refusal saves nothing, and then takes steps 1 and 2 for a large
+closure.

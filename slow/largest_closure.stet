@@ -97,6 +97,19 @@ fn close_among_writers(
   reply.status
 }
 
+fn count_closures(ranger: web.Client) -> Int {
+  ranger.get_json<json.Tree>("/closures?limit=200").at("closures").items().count()
+}
+
+// This is what README.md tells a ranger to do when a campground's closure is too large.
+fn close_in_parts(ranger: web.Client, closure: Closure, sites: [Text]) {
+  parts =
+    sites.chunks(most_sites).map(part => Closure { ..closure, sites: copy part, campground: none })
+  for part in parts + [closure] {
+    if post(ranger, "/closures", json.encode(part)).status != 201 { panic("a part was refused") }
+  }
+}
+
 fn try_closure(pattern: Pattern, campground_size: Int?) {
   site_count = campground_size else most_sites
   Console.print("{site_count} sites, booked {pattern.name}")
@@ -107,7 +120,7 @@ fn try_closure(pattern: Pattern, campground_size: Int?) {
   set_limit(ranger, Limit { max_nights: longest_stay, nights_away: 1 })
   sites = List.filled_by(site_count, i => add_site(ranger, pattern.name, "{i}"))
   for stays in pattern.stays() { fill(sites, stays, today) }
-  told_before = count_nights_in_notices(ranger)
+  (told_before, closures_before) = (count_nights_in_notices(ranger), count_closures(ranger))
 
   nights = booking("", today, first_closed, longest_stay - 1)
   closure = Closure {
@@ -121,12 +134,22 @@ fn try_closure(pattern: Pattern, campground_size: Int?) {
 
   refused = post(ranger, "/closures", json.encode(closure))
   expect_refusal(refused, "has_bookings")
-  if refused.json().at("count").int() != site_count * pattern.stays().sum(stays => stays.size) {
-    panic("the count is wrong")
-  }
+  met = site_count * pattern.stays().sum(stays => stays.size)
+  if refused.json().at("count").int() != met { panic("the count is wrong") }
 
-  status = close_among_writers(ranger, Closure { ..closure, displace: true }, rival, today)
-  if status != 201 { panic("the closure was refused") }
+  displacing = Closure { ..closure, displace: true }
+  status = close_among_writers(ranger, displacing, rival, today)
+  if status != 201 {
+    if site_count <= most_sites { panic("a closure of the promised size was refused") }
+    if status is not 413 | 422 | 503 | 507 { panic("README.md doesn't give that status") }
+    if post(ranger, "/closures", json.encode(closure)).json().at("count").int() != met
+        or count_nights_in_notices(ranger) != told_before
+        or count_closures(ranger) != closures_before {
+      panic("a refused closure saved something")
+    }
+
+    close_in_parts(ranger, displacing, sites)
+  }
 
   _ = exec.stop(server, :kill, 0s)
   server = start()
