@@ -163,8 +163,8 @@ Many of the rules below depend on two things that are only tested:
 - No site is promised to two bookings for the same night.
 - Nobody gains a night in a run that's over the cap, counting all of their account's bookings.
 - Nobody gains a night more than 730 days ahead, or moves such a night to another site.
-- A site isn't added or renamed if another is found with the same campground and name. Finding that
-  other site, accepting free names and refusing blank ones are only tested.
+- A site isn't added or renamed if another has the same campground and name. Accepting free names and
+  refusing blank ones are only tested.
 - A night that has begun stays on its camper's count.
 - Setting the time zone reopens no begun night at that moment. That the night stays begun in the
   hours after is only tested.
@@ -208,9 +208,9 @@ writing the answer as JSON are only tested.
 closure covers just the sites that are in that campground at the time. A closure that lists its
 sites covers just those, whatever their names.
 
-**Proved of changing a site's campground:** once its names are accepted, the site is saved there unless
-it's booked on a night that hasn't begun, and on which that campground is closed. Which bookings
-`has_bookings` then lists is only tested.
+**Proved of changing a site's campground:** once its names are accepted, the route lets it through
+unless the site is booked on a night that hasn't begun, and on which that campground is closed. That
+the store's own checks then agree, and which bookings `has_bookings` lists, are only tested.
 
 **Proved of the calendar:** whatever has been saved, no night counts as begun before it's noon on
 its date somewhere on Earth, and until then a stay that starts with it can be canceled. That no time

@@ -188,6 +188,10 @@ pub fn State.is_taken_by(self, camper: Str, site: Str, night: Night) -> Bool {
 
 // Whether a site with another id has the same campground and name as this one.
 pub fn State.has_twin(self, id: Str, site: Site) -> Bool {
+  claim result == any other: Text {
+    other != id and @sites.row(other) is some(found) and found.name_key() == site.name_key()
+  }
+
   @sites.all_with_key(it => it.name, site.name_key()).keys().any(other => other != id)
 }
 
