@@ -70,9 +70,10 @@ None.
   sites keeps them from being removed. One of a campground doesn't, and stands even with no sites left.
 - A campground's closure stays with the name. Giving a site another campground reopens it at once, even
   by a slip. A night that's booked meanwhile, and hasn't begun, has to be cleared before it can go back.
-- One closure can displace everything on 200 sites for 366 nights, however long the stays are, as measured
-  on four cores. A larger one may get 413, 422, 503 or 507, and then saves nothing. The ranger should
-  close its sites in lists of up to 200 with `displace`, and then the campground, as README.md says.
+- One closure can displace everything on 200 sites for 366 nights, however long the stays are, as
+  measured on four cores. A larger one may get 413, 422, 503 or 507, and then saves nothing. The ranger
+  should close its sites in lists of up to 200 with `displace`, and then the campground, as README.md
+  says.
 - A closure's `sites` or `campground` that's null counts as not sent.
 - A move or cancellation of an unknown booking gets 404 even if its body is bad. A move to the
   booking's own site gets 400 even if it has ended. An empty `?camper=` gets 404, and doesn't list

@@ -41,7 +41,8 @@ The first booking gets 201, and the second gets 409, with next year in place of 
    make her an ordinary ranger. Until then she's still a head ranger.
 3. Dismiss any of her rangers who should go too, since they keep their rights.
 
-Doing either to yourself or to a later head ranger gets 403 `outranked`.
+Doing either to yourself or to a later head ranger gets 403 `outranked`. Head rangers who were saved
+before they had ranks are equals, so it takes a new one to dismiss any of them.
 
 ## Routes
 

@@ -34,8 +34,8 @@ fn log_out(caller: SignedIn<Text>, request: Request) -> Response {
   members.log_out(request, caller, database)
 }
 
-// This has to run each time that it's sent. Otherwise a reused idempotency key would get 204 and end
-// nothing, and a thief could hold it up by using all of the account's keys.
+// This has to run each time that it's sent. Otherwise a reused idempotency key would get 204 and
+// end nothing, and a thief could hold it up by using all of the account's keys.
 fn log_out_everywhere(caller: SignedIn<Text>, request: Request) -> Response {
   database.write(request, rules.caller(caller).ignore_idempotency_key(), (_, tx) => {
     tx.allow_when_full()
