@@ -1,8 +1,8 @@
 import tasks
 import server/scenarios { TestClient, anonymous, day, move_clock }
 import ./scenes {
-  add_site, book, booked, booking_form, date, put_limit, first_ranger, is_refused, put_time_zone,
-  refuses_dates, refuses_nights, sign_up, with_server,
+  add_site, book, booked, booking_form, date, put_limit, first_ranger, is_refused, july,
+  put_time_zone, refuses_dates, refuses_nights, sign_up, with_server,
 }
 
 with scenarios
@@ -66,6 +66,18 @@ test "a booking needs an open site and 1 to 366 nights" {
 
     closed = ranger.post("/sites", `{"campground":"Pine","name":"2","is_open":false}`).text_at("id")
     expect is_refused(book(ann, closed, 5, 6), "site_closed")
+  })
+}
+
+test "a guest's name has at most 200 bytes, and isn't blank" {
+  with_server(() => {
+    (ann, site) = (sign_up("ann"), add_site(first_ranger(), "Pine", "1"))
+    for guest in [" ", "\u{e9}".repeat(101)] {
+      refused = book(ann, site, july(1), july(4), guest)
+      expect refused.status() == 400 and refused.text_at("field") == "guest"
+    }
+
+    expect book(ann, site, july(1), july(4), guest: "\u{e9}".repeat(100)).status() == 201
   })
 }
 

@@ -3,9 +3,9 @@ import json
 import tasks
 import server/scenarios { Reply, TestClient, day, kill, move_clock, start }
 import ./scenes {
-  add_pine_sites, add_site, book, booked_id, booking_form, close, close_campground, closure_form,
-  displace, first_ranger, has_stays, is_refused, july, move_to, nights_json, refuses_dates,
-  refuses_nights, set_campground, sign_up, with_server,
+  add_pine_sites, add_site, book, booked_id, booking_form, cancel, close, close_campground,
+  closure_form, displace, first_ranger, has_stays, is_refused, july, move_to, nights_json,
+  refuses_dates, refuses_nights, set_campground, sign_up, with_server,
 }
 
 with scenarios
@@ -67,6 +67,21 @@ test "only a ranger closes a campground, by a name that one has, and for nights 
 
     expect refuses_dates(close_campground(ranger, "Oak", 0, 2), "in_the_past", ["2027-02-28"])
     expect ann.get("/closures").int_at("closures.size") == 0
+  })
+}
+
+test "a closure's sites or campground counts as not sent if it's null" {
+  with_campgrounds((_, ranger, sites) => {
+    form = closure_form([sites.pine_1], "2027-07-04", "2027-07-06")
+    listed = `"sites":` + json.encode([sites.pine_1])
+
+    by_name = ranger.post("/closures", form.replace(listed, `"sites":null,"campground":"Pine"`))
+    expect by_name.status() == 201 and by_name.text_at("campground") == "Pine"
+    expect not by_name.contains(`"sites"`)
+
+    by_list = ranger.post("/closures", form.replace(listed, listed + `,"campground":null`))
+    expect by_list.status() == 201 and by_list.contains(listed)
+    expect not by_list.contains(`"campground"`)
   })
 }
 
@@ -202,6 +217,44 @@ test "a slip in a closed site's campground can be put right, at once or days lat
     expect set_campground(ranger, sites.pine_1, "Pine").status() == 200
     expect refuses_nights(book(ann, sites.pine_1, 5, 7), "site_closed", [5, 6])
     expect has_stays(bo, [(id, sites.pine_1, 1, 2)]) and bo.get("/notices").body == told.body
+  })
+}
+
+test "a night that's booked during a slip has to be cleared before the site can go back" {
+  with_campgrounds((ann, ranger, sites) => {
+    expect close_campground(ranger, "Pine", july(4), july(6)).status() == 201
+    expect set_campground(ranger, sites.pine_2, "Pien").status() == 200
+    id = booked_id(ann, sites.pine_2, july(5), july(8))
+
+    refused = set_campground(ranger, sites.pine_2, "Pine")
+    expect is_refused_for(refused, [id]) and refused.text_at("bookings.0.camper") == "ann"
+    expect cancel(ranger, id).status() == 200
+    expect set_campground(ranger, sites.pine_2, "Pine").status() == 200
+
+    again = book(ann, sites.pine_2, july(5), july(8))
+    expect refuses_nights(again, "site_closed", [july(5), july(6)])
+  })
+}
+
+// These are README.md's steps for a large closure.
+test "closing by a list and then by name tells a camper twice of a begun night" {
+  with_campgrounds((ann, ranger, sites) => {
+    bo = sign_up("bo")
+    id = booked_id(bo, sites.pine_1, 1, 4)
+    move_clock(4h)
+    by_list = displace(ranger, [sites.pine_1, sites.pine_2, sites.pine_3], 1, 10)
+    expect close_campground(ranger, "Pine", 1, 10, displaces: true).status() == 201
+    expect ranger.delete("/closures/{by_list.text_at("id")}").status() == 204
+
+    told = bo.get("/notices")
+    expect has_stays(bo, [(id, sites.pine_1, 1, 2)]) and told.int_at("notices.size") == 2
+    expect told.json_at("notices.0.nights") == "[]"
+    expect told.json_at("notices.1.nights") == nights_json(2, 3)
+    for i in 0..2 {
+      expect told.json_at("notices.{i}.begun_nights") == nights_json(1, 1)
+    }
+
+    expect refuses_nights(book(ann, sites.pine_1, 5, 7), "site_closed", [5, 6])
   })
 }
 

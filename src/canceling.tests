@@ -40,6 +40,21 @@ test "canceling removes the nights that haven't begun, and only those leave the 
   })
 }
 
+test "a camper and a ranger are each told in their own words that a night has begun" {
+  with_server(() => {
+    (bo, ranger) = (sign_up("bo"), first_ranger())
+    (one, _, _) = add_pine_sites(ranger)
+    id = booked_id(bo, one, 1, 2)
+    move_clock(4h)  // It's 13:00 on March 1.
+
+    (by_camper, by_ranger) = (bo.delete("/bookings/{id}"), cancel(ranger, id))
+    for reply in [by_camper, by_ranger] { expect refuses_nights(reply, "already_begun", [1]) }
+    expect by_camper.text_at("message")
+      == "it's too late to give these nights back; to leave early, change check_out"
+    expect by_ranger.text_at("message") == "all of this booking's nights have begun"
+  })
+}
+
 test "an unknown booking gets 404, whatever the body is" {
   with_server(() => {
     ranger = first_ranger()

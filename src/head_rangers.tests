@@ -32,6 +32,24 @@ test "a new head ranger dismisses the earlier one, whom a restart doesn't bring 
   })
 }
 
+fn role_at_login(name: Str) -> Int {
+  anonymous().post("/login", "name={name}&password={name}+password", :form).int_at("role")
+}
+
+test "a login's role is 0 for a camper, 1 for a ranger, and higher for each new head ranger" {
+  with_server(() => {
+    _ = (sign_up("ann"), sign_up("dee"))
+    expect first_ranger().put("/rangers/dee", "").status() == 204
+    for name in ["sam", "tia"] { start(ranger_named(name)) }
+    expect ["ann", "dee", "rae", "sam", "tia"].map(name => role_at_login(name)) == [0, 1, 2, 3, 4]
+
+    tia = log_in("tia")
+    expect tia.delete("/rangers/rae").status() == 204
+    expect tia.put("/rangers/rae", "").status() == 204
+    expect role_at_login("rae") == 1
+  })
+}
+
 test "a restart warns just when its name is someone's who isn't a head ranger" {
   with_server(() => {
     _ = sign_up("dee")

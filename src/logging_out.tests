@@ -76,6 +76,14 @@ test "whatever fails, the tokens end together, and for good once confirmed" {
   })
 }
 
+test "an account keeps 20 tokens" {
+  with_server(() => {
+    from_joining = sign_up("cy")
+    from_logins = List.filled_by(20, _ => log_in("cy"))
+    expect not is_signed_in(from_joining) and from_logins.all(client => is_signed_in(client))
+  })
+}
+
 // The rest compares the server with a plain list of tokens. Rae is the head ranger.
 const names = ["ann", "rae"]
 

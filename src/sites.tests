@@ -1,8 +1,8 @@
 import tasks
-import server/scenarios { anonymous }
+import server/scenarios { Reply, anonymous }
 import ./scenes {
-  add_site, book, booked, date, first_ranger, is_refused, post_site, rename_site, sign_up,
-  with_server,
+  add_pine_sites, add_site, book, booked, date, first_ranger, is_refused, post_site, rename_site,
+  sign_up, with_server,
 }
 
 with scenarios
@@ -65,6 +65,31 @@ test "sites are listed in pages, and can be narrowed to those that are free" {
     expect free.int_at("sites.size") == 1 and free.text_at("sites.0.name") == "3"
     expect ann.get("/sites?check_in={date(5)}&check_out={date(6)}").int_at("sites.size") == 2
     expect ann.get("/sites?check_in={date(5)}").status() == 400
+  })
+}
+
+test "a page has 50 items, unless a list is asked for 1 to 200" {
+  with_server(() => {
+    ranger = first_ranger()
+    _ = (add_pine_sites(ranger), add_site(ranger, "Lake", "1"))
+    for number in 4..=50 { _ = add_site(ranger, "Pine", "{number}") }
+
+    first = ranger.get("/sites")
+    last = ranger.get("/sites?from={first.text_at("next")}")
+    expect names_on(first).size == 50
+    expect names_on(first)[..4] == ["Lake 1", "Pine 1", "Pine 10", "Pine 11"]
+    expect names_on(last) == ["Pine 9"] and not last.contains(`"next"`)
+
+    for path in ["/sites", "/bookings", "/closures", "/notices", "/all-bookings", "/all-notices"] {
+      expect [0, 1, 200, 201].map(limit => ranger.get("{path}?limit={limit}").status())
+        == [400, 200, 200, 400]
+    }
+  })
+}
+
+fn names_on(page: Reply) -> List<Text> {
+  List.filled_by(page.int_at("sites.size"), i => {
+    "{page.text_at("sites.{i}.campground")} {page.text_at("sites.{i}.name")}"
   })
 }
 
