@@ -1,11 +1,10 @@
-// Who may see a booking or a notice, and who may choose the rangers. Handlers look inside those
-// rows only through these functions.
+// Who may see a booking or a notice. Handlers look inside those rows only through these functions.
 import error
 import server/http
 import server/private_rows { Private, Reader }
 import server/saved_state { Tx }
 import ./nights { Stay }
-import ./state { Booking, contents, head_ranger_role, opened, State }
+import ./state { Booking, contents, opened, State }
 
 // The camper who is asking. The field is private, so that handlers can't read a row themselves.
 pub check Camper { reader: Reader }
@@ -59,8 +58,4 @@ pub fn Camper.stays(self, state: State) -> Map<Text, Stay> { state.stays(@reader
 // Only the server's sign-in can make a `Staff`, so no camper's route can call this.
 pub fn read_as_ranger<T: Copy>(_: http.Staff<Text>, stored: Private<T>) -> T {
   stored.read(private_rows.read_as(stored.owner)) else panic("a row opens for its owner")
-}
-
-pub fn require_head_ranger(ranger: http.Staff<Text>) {
-  if ranger.role < head_ranger_role { fail error.forbidden("only the head ranger may do that") }
 }

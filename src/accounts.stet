@@ -1,5 +1,5 @@
-// Signing up and logging in. There's no way to delete an account, since signing up again under the
-// same name would then start a camper's count over.
+// Signing up, logging in and finding an account. There's no way to delete one, since signing up
+// again under the same name would then start a camper's count over.
 import error
 import unicode
 import server/account
@@ -71,4 +71,9 @@ fn refuse_name_as_new_password(caller: SignedIn<Text>, request: Request) {
 fn without_case(text: Str) -> Text {
   folded = unicode.fold_simple(unicode.nfc(unicode.trim(text)))
   folded.replace("ß", "ss").replace("İ", "i").replace("ı", "i")
+}
+
+// Nobody confirms an email address here, so it's a name like any other. `by_name` would miss it.
+pub fn account_id(accounts: members.Members, name: Str) -> Text {
+  error.found(accounts.any_by_name(name)).id
 }

@@ -8,7 +8,7 @@ import server/verbs { Verbs }
 import ./inputs { PageSize, refuse_blank }
 import ./nights { Span }
 import ./ranger_desk
-import ./rangers { CamperBooking }
+import ./all_bookings { CamperBooking }
 import ./refusals
 import ./state { Closure, database, Name, State }
 
@@ -107,7 +107,7 @@ pub fn refuse_for_bookings(
 ) -> Response {
   bookings = keys.first_items(most_bookings_shown).map(key => {
     stored = state.bookings.get(key) else panic("the desk has just found it")
-    rangers.view(ranger, accounts, key.1, stored)
+    all_bookings.view(ranger, accounts, key.1, stored)
   })
 
   message = "some of these nights are booked"

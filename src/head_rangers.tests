@@ -1,14 +1,29 @@
-// A head ranger is replaced by starting the server with a new name.
+// A head ranger chooses the other rangers, and is replaced by starting the server with a new name.
 import json
 import random
 import tasks
 import server/scenarios { TestClient, anonymous, as_user, checkpoint, kill, start }
 import ./scenes {
-  add_site, booked_id, first_ranger, has_stays, is_outranked, july, log_in, ranger_named, sign_up,
-  with_server,
+  add_site, booked_id, first_ranger, has_stays, is_outranked, july, log_in, put_limit, ranger_named,
+  sign_up, with_server,
 }
 
 with scenarios
+
+test "only the head ranger appoints and dismisses rangers" {
+  with_server(() => {
+    (ann, bo, head) = (sign_up("ann"), sign_up("bo"), first_ranger())
+    expect ann.put("/rangers/ann", "").status() == 403
+    expect head.put("/rangers/nobody", "").status() == 404
+    expect head.put("/rangers/ann", "").status() == 204
+    expect put_limit(ann, 3, 1).status() == 200
+    expect ann.put("/rangers/bo", "").status() == 403 and bo.get("/all-bookings").status() == 403
+
+    expect head.delete("/rangers/rae").status() == 403
+    expect head.delete("/rangers/ann").status() == 204
+    expect put_limit(ann, 4, 1).status() == 403 and ann.get("/all-bookings").status() == 403
+  })
+}
 
 test "a new head ranger dismisses the earlier one, whom a restart doesn't bring back" {
   with_server(() => {

@@ -16,9 +16,10 @@ import ./closures
 import ./notices
 import ./policy
 import ./privacy
-import ./rangers
+import ./all_bookings
+import ./roles { ranger_role }
 import ./sites
-import ./state { database, ranger_role }
+import ./state { database }
 
 // Only these functions can get a reader for bookings and notices. Each does so for one camper, for
 // a ranger, or for the rules.
@@ -42,7 +43,8 @@ fn add_routes(edit router: http.Router<Text>) {
   bookings.add_routes(edit router)
   closures.add_routes(edit router)
   notices.add_routes(edit router)
-  rangers.add_routes(edit router)
+  all_bookings.add_routes(edit router)
+  roles.add_routes(edit router)
   router.health("/healthz", () => true)
 }
 
@@ -65,7 +67,7 @@ fn main() {
   // Check the settings first, since opening the data may upgrade it, and that can't be undone.
   http_config.validate(host)
   with saved_state.Store = database.open() {
-    rangers.add_head_ranger_from_env()
+    roles.add_head_ranger_from_env()
     cores.each(config.core_count(port), _ => {
       http.serve(
         host,

@@ -34,6 +34,13 @@ test "the count follows the account across sites, campgrounds and names" {
   })
 }
 
+test "a ranger's own stays are held to the limit" {
+  with_server(() => {
+    ranger = first_ranger()
+    expect book(ranger, add_site(ranger, "Pine", "1"), 2, 17).text_at("error") == "over_limit"
+  })
+}
+
 test "filling a gap is judged on the whole run, and a refusal changes nothing" {
   with_server(() => {
     (ann, site) = (sign_up("ann"), add_site(first_ranger(), "Pine", "1"))

@@ -5,15 +5,10 @@ import server/saved_state { Tx }
 import server/store
 import ./booking_rules
 import ./nights { Night, Span, Stay }
+import ./roles { ranger_role }
 import ./site_names
 import ./stay_limit { Limit }
 import ./today { Today, ZoneName, is_noon_somewhere, last_begun_anywhere }
-
-// Each role may do all that the lower ones may. `head_ranger_role` is the first head ranger's, and
-// each later one has a higher role than those before.
-pub const camper_role = 0
-pub const ranger_role = 1
-pub const head_ranger_role = 2
 
 pub type Name = Text
   where it.size <= 200 and not unicode.trim(it).is_empty(), "must be 1 to 200 bytes, and not blank"

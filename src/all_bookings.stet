@@ -1,5 +1,4 @@
-// The routes with which rangers see and change anyone's bookings, and head rangers choose the
-// other rangers.
+// The routes with which rangers see and change anyone's bookings.
 import error
 import format
 import json { Json }
@@ -9,19 +8,18 @@ import server/members
 import server/private_rows { Private }
 import server/verbs { Verbs }
 import ./access
+import ./accounts { account_id }
 import ./bookings { BookingView }
 import ./inputs { PageSize }
 import ./notices
 import ./ranger_desk { Outcome }
 import ./refusals
-import ./state { Booking, camper_role, database, head_ranger_role, Name, ranger_role, State }
+import ./state { Booking, database, Name, State }
 
 pub fn add_routes(edit router: http.Router<Text>) {
   router.read("GET /all-bookings", list_bookings)
   router.write("POST /all-bookings/:id/move", move)
   router.write("POST /all-bookings/:id/cancel", cancel)
-  router.write("PUT /rangers/:name", appoint)
-  router.write("DELETE /rangers/:name", dismiss)
 }
 
 // A blank `camper` is a name that nobody has, and not a request for everyone's bookings.
@@ -53,11 +51,6 @@ fn list_bookings(ranger: Staff<Text>, query: ListQuery) -> BookingList {
   }
 
   BookingList { bookings: page.items, next: page.next }
-}
-
-// Nobody confirms an email address here, so it's a name like any other. `by_name` would miss it.
-fn account_id(accounts: members.Members, name: Str) -> Text {
-  error.found(accounts.any_by_name(name)).id
 }
 
 pub fn view(
@@ -112,36 +105,4 @@ fn respond(accounts: members.Members, camper: Str, outcome: Outcome) -> Response
     :done(notice) => http.json_of(200, notices.view_for_rangers(accounts, camper, notice))
     :refused(refusal) => refusals.respond(refusal)
   }
-}
-
-// Adds the head ranger whom the settings name, unless that name has an account. They outrank all
-// who came before, since nobody can lower the highest role and accounts are never deleted.
-pub fn add_head_ranger_from_env() {
-  accounts = database.members()
-  var role = head_ranger_role
-
-  // For a name that has an account, `role` only decides whether the log warns that it's too low.
-  if accounts.any_by_name(Env.get("RANGER_NAME") else "") is none {
-    for member in accounts.list().items { role = max(role, member.role + 1) }
-  }
-
-  members.add_admin_from_env("RANGER_NAME", "RANGER_PASSWORD", database, role)
-}
-
-fn appoint(ranger: Staff<Text>, request: Request, name: Str) -> Response {
-  set_role(ranger, request, name, ranger_role)
-}
-
-fn dismiss(ranger: Staff<Text>, request: Request, name: Str) -> Response {
-  set_role(ranger, request, name, camper_role)
-}
-
-// `as_staff` refuses with `outranked` unless the account's role is lower than the caller's.
-fn set_role(ranger: Staff<Text>, request: Request, name: Str, role: Int) -> Response {
-  access.require_head_ranger(ranger)
-  database.write(request, ranger, (_, tx) => {
-    id = account_id(tx.members, name)
-    members.set_role(edit tx, id, role, members.as_staff(ranger), database)
-    http.empty(204)
-  })
 }

@@ -1,8 +1,7 @@
 import json
 import server/scenarios { anonymous }
 import ./scenes {
-  add_pine_sites, add_site, book, booked, booked_id, date, first_ranger, july, put_limit, sign_up,
-  with_server,
+  add_pine_sites, add_site, book, booked, booked_id, date, first_ranger, july, sign_up, with_server,
 }
 
 with scenarios
@@ -24,28 +23,6 @@ test "rangers see every booking and whose account it's on, but can't change it" 
 
     on_the_fifth = ranger.get("/all-bookings?night={date(5)}")
     expect on_the_fifth.json_at("bookings") == second.json_at("bookings")
-  })
-}
-
-test "only the head ranger appoints and dismisses rangers" {
-  with_server(() => {
-    (ann, bo, head) = (sign_up("ann"), sign_up("bo"), first_ranger())
-    expect ann.put("/rangers/ann", "").status() == 403
-    expect head.put("/rangers/nobody", "").status() == 404
-    expect head.put("/rangers/ann", "").status() == 204
-    expect put_limit(ann, 3, 1).status() == 200
-    expect ann.put("/rangers/bo", "").status() == 403 and bo.get("/all-bookings").status() == 403
-
-    expect head.delete("/rangers/rae").status() == 403
-    expect head.delete("/rangers/ann").status() == 204
-    expect put_limit(ann, 4, 1).status() == 403 and ann.get("/all-bookings").status() == 403
-  })
-}
-
-test "a ranger's own stays are held to the limit" {
-  with_server(() => {
-    ranger = first_ranger()
-    expect book(ranger, add_site(ranger, "Pine", "1"), 2, 17).text_at("error") == "over_limit"
   })
 }
 
