@@ -56,12 +56,12 @@ fn change_password(caller: SignedIn<Text>, request: Request) -> Response {
 
 // server/members applies all of joining's rules to a new password, except for this one.
 fn refuse_name_as_new_password(caller: SignedIn<Text>, request: Request) {
-  member = database.members().get(caller.id) else panic("accounts are never deleted")
+  name = account_name(database.members(), caller.id)
 
   // `text_in` fails on a NUL, which a password may have and a name can't.
   typed = account.text_in(request, "new_password") catch error.Error { status: 400, .. } { return }
   error.check(
-    without_case(typed) != without_case(member.name),
+    without_case(typed) != without_case(name),
     "the password can't be the name that you sign in with",
     code: "bad_password",
   )
@@ -76,4 +76,8 @@ fn without_case(text: Str) -> Text {
 // Nobody confirms an email address here, so it's a name like any other. `by_name` would miss it.
 pub fn account_id(accounts: members.Members, name: Str) -> Text {
   error.found(accounts.any_by_name(name)).id
+}
+
+pub fn account_name(accounts: members.Members, id: Str) -> Text {
+  accounts.get(id)?.name else panic("accounts are never deleted")
 }

@@ -1,6 +1,5 @@
 // The routes with which rangers see and change anyone's bookings.
 import error
-import format
 import json { Json }
 import time { Date }
 import server/http { Request, Response, Staff }
@@ -9,7 +8,7 @@ import server/private_rows { Private }
 import server/verbs { Verbs }
 import ./access
 import ./accounts { account_id }
-import ./bookings { BookingView }
+import ./booking_views { CamperBooking, view_for_rangers }
 import ./inputs { PageSize }
 import ./notices
 import ./ranger_desk { Outcome }
@@ -24,7 +23,6 @@ pub fn add_routes(edit router: http.Router<Text>) {
 
 // A blank `camper` is a name that nobody has, and not a request for everyone's bookings.
 data ListQuery is http.Query { camper: Text??, night: Date?, from: Text = "", limit: PageSize = 50 }
-pub data CamperBooking is Json { camper: Text, booking: format.Flat<BookingView> }
 data BookingList is Json { bookings: List<CamperBooking>, next: Text? }
 
 fn list_bookings(ranger: Staff<Text>, query: ListQuery) -> BookingList {
@@ -40,30 +38,24 @@ fn list_bookings(ranger: Staff<Text>, query: ListQuery) -> BookingList {
         query.limit,
         ((owner, id), stored) => {
           if camper is some(wanted) and owner != wanted { return none }
-          view(ranger, accounts, id, stored)
+          view_for_rangers(ranger, accounts, id, stored)
         },
       )
     (some(wanted), none) => state.bookings.all()
       .under(wanted)
-      .page(query.from, query.limit, ((_, id), stored) => view(ranger, accounts, id, stored))
-    (none, none) => state.bookings.all()
-      .page(query.from, query.limit, ((_, id), stored) => view(ranger, accounts, id, stored))
+      .page(
+        query.from,
+        query.limit,
+        ((_, id), stored) => view_for_rangers(ranger, accounts, id, stored),
+      )
+    (none, none) => state.bookings.all().page(
+      query.from,
+      query.limit,
+      ((_, id), stored) => view_for_rangers(ranger, accounts, id, stored),
+    )
   }
 
   BookingList { bookings: page.items, next: page.next }
-}
-
-pub fn view(
-  ranger: Staff<Text>,
-  accounts: members.Members,
-  id: Str,
-  stored: Private<Booking>,
-) -> CamperBooking {
-  camper = accounts.get(stored.owner) else panic("accounts are never deleted")
-  CamperBooking {
-    camper: camper.name,
-    booking: format.Flat(bookings.view(id, access.read_as_ranger(ranger, stored))),
-  }
 }
 
 data MoveForm is Json { site: Text, reason: Name }

@@ -4,6 +4,7 @@ import time { Date }
 import server/http { Request, Response, SignedIn }
 import server/verbs { Verbs }
 import ./access { Camper }
+import ./booking_views { BookingView, view }
 import ./desk
 import ./ids { new_id }
 import ./inputs { PageSize, requested_stay }
@@ -32,18 +33,6 @@ fn BookingForm.of(booking: Booking) -> BookingForm {
 
 fn BookingForm.booking(self) -> Booking {
   Booking { site: @site, stay: requested_stay(@check_in, @check_out), guest: @guest }
-}
-
-pub data BookingView is Json { id: Text, site: Text, check_in: Date, check_out: Date, guest: Text? }
-
-pub fn view(id: Str, booking: Booking) -> BookingView {
-  BookingView {
-    id,
-    site: booking.site,
-    check_in: booking.stay.arrival(),
-    check_out: booking.stay.departure(),
-    guest: booking.guest,
-  }
 }
 
 data ListQuery is http.Query { from: Text = "", limit: PageSize = 50 }

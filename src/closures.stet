@@ -3,17 +3,14 @@ import error
 import json { Json }
 import time { Date }
 import server/http { Request, Response, SignedIn, Staff }
-import server/members
 import server/verbs { Verbs }
 import ./inputs { PageSize, refuse_blank }
 import ./nights { Span }
 import ./ranger_desk
-import ./all_bookings { CamperBooking }
-import ./refusals
+import ./refusals { refuse_for_bookings }
 import ./state { Closure, database, Name, State }
 
 const most_sites = 200
-const most_bookings_shown = 200
 
 pub fn add_routes(edit router: http.Router<Text>) {
   router.read("GET /closures", list)
@@ -95,24 +92,6 @@ fn create(ranger: Staff<Text>, request: Request, form: ClosureForm) -> Response 
       none => http.json_of(201, view(id, closure))
     }
   })
-}
-
-data HasBookings is Json { error: Text, message: Text, count: Int, bookings: List<CamperBooking> }
-
-pub fn refuse_for_bookings(
-  state: State,
-  ranger: Staff<Text>,
-  accounts: members.Members,
-  keys: [(Text, Text)],
-) -> Response {
-  bookings = keys.first_items(most_bookings_shown).map(key => {
-    stored = state.bookings.get(key) else panic("the desk has just found it")
-    all_bookings.view(ranger, accounts, key.1, stored)
-  })
-
-  message = "some of these nights are booked"
-  refusal = HasBookings { error: "has_bookings", message, count: keys.size, bookings }
-  http.json(409, json.encode(refusal))
 }
 
 fn lift(ranger: Staff<Text>, request: Request, id: Str) -> Response {

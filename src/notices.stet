@@ -6,6 +6,7 @@ import server/http { Request, SignedIn, Staff }
 import server/members
 import server/verbs { Verbs }
 import ./access
+import ./accounts { account_name }
 import ./inputs { PageSize }
 import ./nights { dates }
 import ./state { database, Notice }
@@ -49,14 +50,10 @@ pub data CamperNotice is Json { camper: Text, ranger: Text, notice: format.Flat<
 
 pub fn view_for_rangers(accounts: members.Members, camper: Str, notice: Notice) -> CamperNotice {
   CamperNotice {
-    camper: name_of(accounts, camper),
-    ranger: name_of(accounts, notice.ranger),
+    camper: account_name(accounts, camper),
+    ranger: account_name(accounts, notice.ranger),
     notice: format.Flat(view(notice)),
   }
-}
-
-fn name_of(accounts: members.Members, id: Str) -> Text {
-  accounts.get(id)?.name else panic("accounts are never deleted")
 }
 
 data ListQuery is http.Query { from: Text = "", limit: PageSize = 50 }

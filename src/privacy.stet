@@ -9,7 +9,7 @@ import ./answers {
   goes_over, is_answer_to_save, is_overrun, is_past_quota, is_promised_to_anyone, would_be_streak,
   would_camp,
 }
-import ./bookings { BookingForm, BookingView }
+import ./bookings { BookingForm }
 import ./desk { Refusal }
 import ./nights { Night, Stay }
 import ./state { Booking, State }

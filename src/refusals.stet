@@ -1,9 +1,12 @@
 // What a camper or a ranger is told when a desk refuses them.
 import json { Json }
 import time { Date }
-import server/http { Response }
+import server/http { Response, Staff }
+import server/members
+import ./booking_views { CamperBooking, view_for_rangers }
 import ./desk { Refusal }
 import ./nights { Night, dates }
+import ./state { State }
 
 // This has the fields of the server's other errors, and the nights that the refusal is about.
 data RefusalView is Json {
@@ -72,4 +75,25 @@ fn run_view(run: [Night]) -> RunView {
     last_night: Date.from_day_number(run[run.size - 1]),
     night_count: run.size,
   }
+}
+
+const most_bookings_shown = 200
+
+data HasBookings is Json { error: Text, message: Text, count: Int, bookings: List<CamperBooking> }
+
+// Tells a ranger which bookings are in the way of a closure, or of a change of campground.
+pub fn refuse_for_bookings(
+  state: State,
+  ranger: Staff<Text>,
+  accounts: members.Members,
+  keys: [(Text, Text)],
+) -> Response {
+  bookings = keys.first_items(most_bookings_shown).map(key => {
+    stored = state.bookings.get(key) else panic("the desk has just found it")
+    view_for_rangers(ranger, accounts, key.1, stored)
+  })
+
+  message = "some of these nights are booked"
+  refusal = HasBookings { error: "has_bookings", message, count: keys.size, bookings }
+  http.json(409, json.encode(refusal))
 }

@@ -5,11 +5,11 @@ import time { Date }
 import server/http { Request, Response, SignedIn, Staff }
 import server/members
 import server/verbs { Verbs }
-import ./closures
 import ./inputs { PageSize, refuse_blank, requested_stay }
 import ./nights { Night, Stay }
 import ./ranger_answers { is_on }
 import ./ranger_desk
+import ./refusals { refuse_for_bookings }
 import ./state { database, Name, Site, State }
 
 pub fn add_routes(edit router: http.Router<Text>) {
@@ -130,7 +130,7 @@ fn save(
   met = ranger_desk.bookings_on(state, ranger, [id], closing)
   if not met.is_empty() {
     prove is_on(state, met[0], [id], closing)
-    return closures.refuse_for_bookings(state, ranger, accounts, met)
+    return refuse_for_bookings(state, ranger, accounts, met)
   }
 
   state.sites.put(id, site)
