@@ -1,5 +1,5 @@
-// The stored data, and the rules that every change to it has to pass. Each table's rows and lookups
-// are in a part of their own.
+// The stored data. Each table's rows and lookups are in a part under state/, and the rules that
+// every change has to pass are under rules/.
 part state/sites, state/bookings, state/closures, state/notices
 part state/calendar, state/terms, state/rule_terms
 
@@ -7,9 +7,11 @@ import unicode
 import server/private_rows { Private, Reader }
 import server/saved_state { Tx }
 import server/store
-import ./booking_rules
 import ./nights { Night, Span, Stay }
-import ./roles { ranger_role }
+import ./rules/booking_rules
+import ./rules/closure_rules
+import ./rules/policy_rules
+import ./rules/site_rules
 import ./site_names
 import ./stay_limit { Limit }
 import ./today { Today, ZoneName, is_noon_somewhere, last_begun_anywhere }
@@ -44,11 +46,27 @@ pub State is saved_state.Stored {
   keeps_members = true
 
   // This runs after every change, whichever route made it. If a rule is broken, nothing is saved.
+  // Each rule is checked as the server runs, in one of two ways:
+  // - `keeps_rule`, with a `proved require`, also proves that very check of every route.
+  // - `guard_rule` only checks. Most of these rules are proved too, but in the plainer terms of
+  //   state/rule_terms.stet. A comment on each names its term, or says that it's only checked.
   fn rules(before: State, after: State, edit tx: Tx) {
+    // A new field won't compile until it's listed here, as a reminder to give it rules.
+    State {
+      limit: _,
+      time_zone: _,
+      begun_before_zone: _,
+      sites: _,
+      bookings: _,
+      closures: _,
+      notices: _,
+    } = after
+
     today = before.today(tx.now)
 
     // These are proved of every route. As the server runs, the first is checked by the index
-    // `night_and_site`, and the others by the rules below and in booking_rules.stet.
+    // `night_and_site`, and each of the others by the rules that name it. They have to be in this
+    // function, or the helpers' `proved require` lines wouldn't be passed on to the routes.
     if not tx.skips_proof {
       proved require if before.has_no_double_booking() { after.has_no_double_booking() }
       proved require after.keeps_limit_since(before)
@@ -66,94 +84,9 @@ pub State is saved_state.Stored {
       }
     }
 
-    // A new field won't compile until it's listed here.
-    State { limit, time_zone, begun_before_zone, sites, bookings, closures, notices } = after
-
-    is_ranger = tx.role >= ranger_role
-    kept_limit = tx.keeps_rule("only rangers change the limit", is_ranger or limit == before.limit)
-    proved require kept_limit
-
-    same_zone = time_zone == before.time_zone and begun_before_zone == before.begun_before_zone
-    kept_time_zone = tx.keeps_rule("only rangers change the time zone", is_ranger or same_zone)
-    proved require kept_time_zone
-
-    stays_begun = same_zone or after.today(tx.now).last_begun >= today.last_begun
-    kept_stays_begun = tx.keeps_rule("a night that has begun stays begun", stays_begun)
-    proved require kept_stays_begun
-
-    sites_by_ranger = sites.all_changes(before.sites, (_, _, _) => is_ranger)
-    kept_sites_by_ranger = tx.keeps_rule("only rangers change sites", sites_by_ranger)
-    proved require kept_sites_by_ranger
-
-    // A site that was listed twice could be booked twice.
-    no_new_twins = sites.all_changes(before.sites, (id, old_site, new_site) => {
-      site = new_site else return true
-      site.keeps_names_of(old_site) or not after.has_twin(id, site)
-    })
-
-    kept_no_new_twins = tx.keeps_rule("no site is given another's name", no_new_twins)
-    proved require kept_no_new_twins
-
-    booked_sites_stay =
-      sites.all_changes(before.sites, (id, _, _) => sites.has(id) or not after.has_bookings(id))
-    tx.guard_rule("a site that has bookings isn't removed", booked_sites_stay)
-
-    closures_by_ranger = closures.all_changes(before.closures, (_, _, _) => is_ranger)
-    kept_closures_by_ranger = tx.keeps_rule("only rangers change closures", closures_by_ranger)
-    proved require kept_closures_by_ranger
-
-    closed_sites_stay =
-      sites.all_changes(before.sites, (id, _, _) => sites.has(id) or not after.has_closures(id))
-    tx.guard_rule("a site that's in a closure isn't removed", closed_sites_stay)
-
-    closed_sites_exist = closures.all_changes(before.closures, (_, _, new_closure) => {
-      closure = new_closure else return true
-      closure.sites.all(site => sites.has(site))
-    })
-
-    tx.guard_rule("a closure is for sites that exist", closed_sites_exist)
-
-    closed_nights_free = closures.all_changes(before.closures, (_, _, new_closure) => {
-      closure = new_closure else return true
-      nights = closure.nights.nights().filter(night => not today.has_begun(night))
-      after.sites_of(closure).all(site => not nights.any(night => after.is_taken(site, night)))
-    })
-
-    tx.guard_rule("a new closure leaves only begun nights booked", closed_nights_free)
-
-    joins_unbooked = sites.all_changes(before.sites, (id, _, new_site) => {
-      site = new_site else return true
-      nights = before.closed_by_joining(id, site.campground, today)
-      not nights.any(night => after.is_taken(id, night))
-    })
-
-    tx.guard_rule("a site's new campground closes no booked night to come", joins_unbooked)
-
-    only_own = bookings.all_changes(
-      before.bookings,
-      ((camper, _), _, _) => is_ranger or camper == tx.user_id,
-    )
-    kept_only_own = tx.keeps_rule("campers change only their own bookings", only_own)
-    proved require kept_only_own
-
-    notices_by_ranger = notices.all_changes(before.notices, (_, _, _) => is_ranger)
-    kept_notices_by_ranger = tx.keeps_rule("only rangers send notices", notices_by_ranger)
-    proved require kept_notices_by_ranger
-
-    notices_stay = notices.all_old_rows(before.notices, _ => false)
-    kept_notices_stay = tx.keeps_rule("notices are kept for good", notices_stay)
-    proved require kept_notices_stay
-
-    owners_match = bookings.all_changes(before.bookings, (key, _, row) => is_owned_by(row, key.0))
-      and notices.all_changes(before.notices, (key, _, row) => is_owned_by(row, key.0))
-    kept_owners_match = tx.keeps_rule("a row belongs to the camper in its key", owners_match)
-    proved require kept_owners_match
-
-    // The remaining rules open the changed rows as the camper in their key.
-    if owners_match { booking_rules.guard(before, after, today, edit tx) }
+    policy_rules.guard(before, after, today, edit tx)
+    site_rules.guard(before, after, today, edit tx)
+    closure_rules.guard(before, after, today, edit tx)
+    booking_rules.guard(before, after, today, edit tx)
   }
-}
-
-fn is_owned_by<T>(row: Private<T>?, camper: Str) -> Bool {
-  if row is some(stored) { stored.owner == camper } else { true }
 }

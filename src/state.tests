@@ -1,6 +1,6 @@
 // These tests break each rule in `State.rules` on purpose. The routes never do, so nothing else
 // would notice if a rule were weakened or removed.
-import ./roles { camper_role }
+import ./roles { camper_role, ranger_role }
 
 // Returns the name of the rule that stops `user` from making this edit. Only Rae is a ranger,
 // and Ann has booked nights 10 and 11. It's the morning before night 0, and Cy is two nights into a
