@@ -4,7 +4,7 @@ import server/http
 import server/private_rows { Private, Reader }
 import server/saved_state { Tx }
 import ./nights { Stay }
-import ./state { Booking, contents, opened, State }
+import ./state { Booking, BookingKey, contents, opened, State }
 
 // The camper who is asking. The field is private, so that handlers can't read a row themselves.
 pub check Camper { reader: Reader }
@@ -25,7 +25,7 @@ pub fn writer_for(tx: Tx) -> Camper {
 pub fn Camper.id(self) -> Str { @reader.owner }
 
 // The key of one of the camper's bookings.
-pub fn Camper.key(self, id: Str) -> (Text, Text) { (@id(), id) }
+pub fn Camper.key(self, id: Str) -> BookingKey { (@id(), id) }
 
 // Panics if the row is someone else's, since no camper's request should have reached it.
 pub fn Camper.read<T: Copy>(self, stored: Private<T>) -> T {

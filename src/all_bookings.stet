@@ -13,7 +13,7 @@ import ./inputs { PageSize }
 import ./notices
 import ./ranger_desk { Outcome }
 import ./refusals
-import ./state { Booking, database, Name, State }
+import ./state { Booking, BookingKey, database, Name, State }
 
 pub fn add_routes(edit router: http.Router<Text>) {
   router.read("GET /all-bookings", list_bookings)
@@ -69,7 +69,7 @@ fn move(ranger: Staff<Text>, request: Request, id: Str, body: http.Later<MoveFor
     }
 
     outcome = ranger_desk.move(edit state, ranger, key, form.site, form.reason, tx.now)
-    respond(tx.members, key.0, outcome)
+    respond(tx.members, key, outcome)
   })
 }
 
@@ -84,15 +84,16 @@ fn cancel(
   database.write(request, ranger, (state, tx) => {
     (key, _) = find_booking(state, id)
     outcome = ranger_desk.cancel(edit state, ranger, key, body.read().reason, tx.now)
-    respond(tx.members, key.0, outcome)
+    respond(tx.members, key, outcome)
   })
 }
 
-fn find_booking(state: State, id: Str) -> ((Text, Text), Private<Booking>) {
+fn find_booking(state: State, id: Str) -> (BookingKey, Private<Booking>) {
   error.found(state.bookings.find(it => it.id, id))
 }
 
-fn respond(accounts: members.Members, camper: Str, outcome: Outcome) -> Response {
+fn respond(accounts: members.Members, key: BookingKey, outcome: Outcome) -> Response {
+  (camper, _) = key
   match outcome {
     :done(notice) => http.json_of(200, notices.view_for_rangers(accounts, camper, notice))
     :refused(refusal) => refusals.respond(refusal)

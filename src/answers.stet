@@ -2,7 +2,7 @@
 // use these terms, and they share no code with the desk.
 import ./desk { Refusal }
 import ./nights { Night, Stay }
-import ./state { Booking, State }
+import ./state { Booking, BookingKey, camper_of, id_of, State }
 import ./stay_limit { Overrun }
 import ./today { Today }
 
@@ -11,7 +11,7 @@ import ./today { Today }
 pub spec fn is_answer_to_save(
   answer: Refusal?,
   state: State,
-  key: (Text, Text),
+  key: BookingKey,
   wanted: Booking,
   today: Today,
 ) -> Bool {
@@ -50,7 +50,7 @@ pub spec fn is_answer_to_save(
 pub spec fn is_answer_to_cancel(
   answer: Refusal?,
   state: State,
-  key: (Text, Text),
+  key: BookingKey,
   today: Today,
 ) -> Bool {
   if any night: Night { drops_begun(state, key, none, today, night) } {
@@ -67,12 +67,12 @@ pub spec fn is_answer_to_cancel(
 pub proof fn a_newcomer_gets_a_free_site(
   answer: Refusal?,
   state: State,
-  key: (Text, Text),
+  key: BookingKey,
   wanted: Booking,
   today: Today,
 ) {
   require is_answer_to_save(answer, state, key, wanted, today)
-  require every id: Text { state.booking_at((key.0, id)) is none }
+  require every id: Text { state.booking_at((camper_of(key), id)) is none }
   require wanted.stay.check_in >= today.tonight
   require wanted.stay.check_out - 1 <= today.tonight + 730
   require wanted.stay.check_out - wanted.stay.check_in <= state.limit.max_nights
@@ -96,7 +96,7 @@ pub proof fn a_newcomer_gets_a_free_site(
 // Whether the booking has this night, which has begun, and wouldn't have it afterward.
 pub spec fn drops_begun(
   state: State,
-  key: (Text, Text),
+  key: BookingKey,
   wanted: Stay?,
   today: Today,
   night: Int,
@@ -108,13 +108,13 @@ pub spec fn drops_begun(
 }
 
 // Whether this is a wanted night that the booking doesn't already have on the wanted site.
-pub spec fn gains(state: State, key: (Text, Text), wanted: Booking, night: Int) -> Bool {
+pub spec fn gains(state: State, key: BookingKey, wanted: Booking, night: Int) -> Bool {
   wanted.stay.covers(night) and not state.is_promised(key, wanted.site, night)
 }
 
 pub spec fn gains_past(
   state: State,
-  key: (Text, Text),
+  key: BookingKey,
   wanted: Booking,
   today: Today,
   night: Int,
@@ -124,7 +124,7 @@ pub spec fn gains_past(
 
 pub spec fn gains_too_far(
   state: State,
-  key: (Text, Text),
+  key: BookingKey,
   wanted: Booking,
   today: Today,
   night: Int,
@@ -132,66 +132,61 @@ pub spec fn gains_too_far(
   gains(state, key, wanted, night) and night > today.tonight + 730
 }
 
-pub spec fn gains_on_closed_site(state: State, key: (Text, Text), wanted: Booking) -> Bool {
+pub spec fn gains_on_closed_site(state: State, key: BookingKey, wanted: Booking) -> Bool {
   state.sites.row(wanted.site)?.is_open == false
     and any night: Night { gains(state, key, wanted, night) }
 }
 
-pub spec fn gains_closed(state: State, key: (Text, Text), wanted: Booking, night: Int) -> Bool {
+pub spec fn gains_closed(state: State, key: BookingKey, wanted: Booking, night: Int) -> Bool {
   gains(state, key, wanted, night) and state.is_closed(wanted.site, night)
 }
 
-pub spec fn gains_taken(state: State, key: (Text, Text), wanted: Booking, night: Int) -> Bool {
+pub spec fn gains_taken(state: State, key: BookingKey, wanted: Booking, night: Int) -> Bool {
   gains(state, key, wanted, night) and is_promised_to_anyone(state, wanted.site, night)
 }
 
 pub spec fn is_promised_to_anyone(state: State, site: Str, night: Int) -> Bool {
-  any key: (Text, Text) { state.is_promised(key, site, night) }
+  any key: BookingKey { state.is_promised(key, site, night) }
 }
 
 // Whether the booking is new, and the camper already has 1,000 that haven't ended.
-pub spec fn is_past_quota(state: State, key: (Text, Text), today: Today) -> Bool {
+pub spec fn is_past_quota(state: State, key: BookingKey, today: Today) -> Bool {
   state.booking_at(key) is none and any ids: List<Text> {
     ids.size >= 1000
       and ids.all_distinct(id => id)
-      and every id in ids { is_upcoming(state, (key.0, id), today) }
+      and every id in ids { is_upcoming(state, (camper_of(key), id), today) }
   }
 }
 
-pub spec fn is_upcoming(state: State, key: (Text, Text), today: Today) -> Bool {
+pub spec fn is_upcoming(state: State, key: BookingKey, today: Today) -> Bool {
   state.booking_at(key) is some(booking) and booking.stay.check_out > today.tonight
 }
 
 // Whether the camper would have this night if the booking were for the `wanted` stay.
-pub spec fn would_camp(state: State, key: (Text, Text), wanted: Stay, night: Int) -> Bool {
+pub spec fn would_camp(state: State, key: BookingKey, wanted: Stay, night: Int) -> Bool {
   wanted.covers(night) or any other: Text {
-    other != key.1
-      and state.booking_at((key.0, other)) is some(booking)
+    other != id_of(key)
+      and state.booking_at((camper_of(key), other)) is some(booking)
       and booking.stay.covers(night)
   }
 }
 
-pub spec fn would_be_streak(
-  state: State,
-  key: (Text, Text),
-  wanted: Stay,
-  nights: [Night],
-) -> Bool {
+pub spec fn would_be_streak(state: State, key: BookingKey, wanted: Stay, nights: [Night]) -> Bool {
   (every night in nights { would_camp(state, key, wanted, night) })
     and every i in 1..nights.size { 0 <= nights[i] - nights[i - 1] - 1 < state.limit.nights_away }
 }
 
 // Whether the camper would gain a night in a streak that's longer than the cap.
-pub spec fn goes_over(state: State, key: (Text, Text), wanted: Stay) -> Bool {
+pub spec fn goes_over(state: State, key: BookingKey, wanted: Stay) -> Bool {
   any streak: List<Night> {
     would_be_streak(state, key, wanted, streak)
       and streak.size > state.limit.max_nights
-      and any night in streak { not state.is_camping(key.0, night) }
+      and any night in streak { not state.is_camping(camper_of(key), night) }
   }
 }
 
 // Whether this is the whole run that the wanted stay would be in, and just its nights past the cap.
-pub spec fn is_overrun(found: Overrun, state: State, key: (Text, Text), wanted: Stay) -> Bool {
+pub spec fn is_overrun(found: Overrun, state: State, key: BookingKey, wanted: Stay) -> Bool {
   run = found.run
   (max_nights, nights_away) = (state.limit.max_nights, state.limit.nights_away)
   run.size > max_nights

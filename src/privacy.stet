@@ -12,7 +12,7 @@ import ./answers {
 import ./bookings { BookingForm }
 import ./desk { Refusal }
 import ./nights { Night, Stay }
-import ./state { Booking, State }
+import ./state { Booking, BookingKey, camper_of, State }
 import ./stay_limit { Overrun }
 import ./today { Today }
 
@@ -118,18 +118,18 @@ proof fn same_answer_to_save(
   second: Refusal?,
   one: State,
   other: State,
-  key: (Text, Text),
+  key: BookingKey,
   wanted: Booking,
   today: Today,
 ) {
-  require look_alike(one, other, key.0)
+  require look_alike(one, other, camper_of(key))
   require is_answer_to_save(first, one, key, wanted, today)
   require is_answer_to_save(second, other, key, wanted, today)
 
   claim identical(first, second)
 
   prove every night: Night {
-    one.is_camping(key.0, night) == other.is_camping(key.0, night)
+    one.is_camping(camper_of(key), night) == other.is_camping(camper_of(key), night)
   }
 
   prove every night: Night {
@@ -179,7 +179,7 @@ proof fn same_answer_to_save(
   }
 }
 
-proof fn only_one_overrun(a: Overrun, b: Overrun, state: State, key: (Text, Text), wanted: Stay) {
+proof fn only_one_overrun(a: Overrun, b: Overrun, state: State, key: BookingKey, wanted: Stay) {
   require is_overrun(a, state, key, wanted), is_overrun(b, state, key, wanted)
   claim identical(a, b)
 
@@ -199,7 +199,7 @@ proof fn stays_on_one_side(
   streak: [Night],
   found: Overrun,
   state: State,
-  key: (Text, Text),
+  key: BookingKey,
   wanted: Stay,
   i: Int,
 ) {
@@ -218,13 +218,13 @@ proof fn same_edit_keeps_alike(
   other: State,
   one_after: State,
   other_after: State,
-  key: (Text, Text),
+  key: BookingKey,
 ) {
-  claim if look_alike(one, other, key.0)
+  claim if look_alike(one, other, camper_of(key))
       and is_edit_of(one_after, one, key)
       and is_edit_of(other_after, other, key)
       and identical(one_after.booking_at(key), other_after.booking_at(key)) {
-    look_alike(one_after, other_after, key.0)
+    look_alike(one_after, other_after, camper_of(key))
   } by {
     prove every site: Text, night: Night {
       is_promised_to_anyone(one_after, site, night)
@@ -241,7 +241,7 @@ proof fn same_edit_keeps_alike(
   }
 }
 
-spec fn is_edit_of(after: State, before: State, key: (Text, Text)) -> Bool {
+spec fn is_edit_of(after: State, before: State, key: BookingKey) -> Bool {
   after.has_no_double_booking()
     and identical(after, State { ..before, bookings: after.bookings })
     and after.bookings.differs_only_at(before.bookings, key)

@@ -4,7 +4,7 @@ import ./answers { are_just, is_promised_to_anyone }
 import ./nights { Night }
 import ./ranger_desk { ClosureRefusal, Outcome }
 import ./site_names
-import ./state { Closure, State }
+import ./state { BookingKey, Closure, NoticeKey, State }
 import ./takings { is_taking, moves_to }
 import ./today { Today }
 
@@ -20,10 +20,10 @@ pub spec fn is_answer_to_close(
       and are_just(nights, night => closure.nights.covers(night) and night < today.tonight)
   } else if lacks_site(state, closure) {
     answer is some(:refused(:no_such_site))
-  } else if not displaces and any key: (Text, Text) { is_met(state, key, closure) } {
+  } else if not displaces and any key: BookingKey { is_met(state, key, closure) } {
     answer is some(:has_bookings(keys))
       and keys.all_distinct(key => key)
-      and every key: (Text, Text) { keys.has(key) == is_met(state, key, closure) }
+      and every key: BookingKey { keys.has(key) == is_met(state, key, closure) }
   } else {
     answer is none
   }
@@ -56,13 +56,13 @@ pub proof fn a_list_covers_just_its_sites(state: State, closure: Closure, site: 
   claim closure.covers(state, site) == closure.sites.has(site)
 }
 
-pub spec fn is_met(state: State, key: (Text, Text), closure: Closure) -> Bool {
+pub spec fn is_met(state: State, key: BookingKey, closure: Closure) -> Bool {
   any site: Text, night: Night {
     closure.closes(state, site, night) and state.is_promised(key, site, night)
   }
 }
 
-pub spec fn is_on(state: State, key: (Text, Text), sites: [Text], nights: [Night]) -> Bool {
+pub spec fn is_on(state: State, key: BookingKey, sites: [Text], nights: [Night]) -> Bool {
   any site: Text, night: Night {
     sites.has(site) and nights.has(night) and state.is_promised(key, site, night)
   }
@@ -87,7 +87,7 @@ pub spec fn takes_just_closed_nights(
 
 // Whether each new notice is about a closure, and gives this one's reason.
 pub spec fn tells_of_closure(after: State, before: State, closure: Closure) -> Bool {
-  every key: (Text, Int) {
+  every key: NoticeKey {
     if before.notices.row(key) is none and after.notice_at(key) is some(notice) {
       notice.kind is :closed(_) and notice.reason == closure.reason
     }
@@ -97,7 +97,7 @@ pub spec fn tells_of_closure(after: State, before: State, closure: Closure) -> B
 pub spec fn is_answer_to_move(
   answer: Outcome,
   state: State,
-  key: (Text, Text),
+  key: BookingKey,
   site: Str,
   today: Today,
 ) -> Bool {
@@ -136,18 +136,18 @@ pub spec fn is_answer_to_move(
   }
 }
 
-spec fn has_night(state: State, key: (Text, Text), night: Int) -> Bool {
+spec fn has_night(state: State, key: BookingKey, night: Int) -> Bool {
   state.booking_at(key) is some(booking) and booking.stay.covers(night)
 }
 
-spec fn moves(state: State, key: (Text, Text), today: Today, night: Int) -> Bool {
+spec fn moves(state: State, key: BookingKey, today: Today, night: Int) -> Bool {
   has_night(state, key, night) and night >= today.tonight
 }
 
 pub spec fn is_answer_to_ranger_cancel(
   answer: Outcome,
   state: State,
-  key: (Text, Text),
+  key: BookingKey,
   today: Today,
 ) -> Bool {
   if any night: Night { has_night(state, key, night) and night > today.last_begun } {
@@ -165,7 +165,7 @@ pub spec fn is_outcome(
   answer: Outcome,
   after: State,
   before: State,
-  key: (Text, Text),
+  key: BookingKey,
   reason: Str,
 ) -> Bool {
   match answer {

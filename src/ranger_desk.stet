@@ -9,7 +9,7 @@ import ./ranger_answers {
   is_answer_to_close, is_answer_to_move, is_answer_to_ranger_cancel, is_due, is_met, is_on,
   is_outcome, takes_just_closed_nights, tells_of_closure,
 }
-import ./state { Booking, Closure, Name, Notice, NoticeKind, State }
+import ./state { Booking, BookingKey, camper_of, Closure, id_of, Name, Notice, NoticeKind, State }
 import ./takings {
   is_fair, is_taking, keeps_notices, keeps_rules, only_takes, taking_is_fair, takings_add_up,
 }
@@ -18,7 +18,7 @@ import ./today { Today }
 pub type Outcome = done(Notice) | refused(Refusal)
 
 // `has_bookings` has the key of each booking that's in the way.
-pub type ClosureRefusal = refused(Refusal) | has_bookings(List<(Text, Text)>)
+pub type ClosureRefusal = refused(Refusal) | has_bookings(List<BookingKey>)
 
 // Saves a new closure, or else says why not. Bookings are in its way unless it `displaces` them.
 pub fn close(
@@ -52,9 +52,10 @@ pub fn close(
   prove if not met.is_empty() { is_met(state, met[0], closure) }
   if not displaces and not met.is_empty() { return :has_bookings(met) }
   displace_all(edit state, ranger, met, closure, today, now)
-  prove every key: (Text, Text), site: Text, night: Night {
+  prove every key: BookingKey, site: Text, night: Night {
     if state.is_promised(key, site, night) {
-      state.has_site(key.0, site, night) and not is_due(old state, closure, today, site, night)
+      state.has_site(camper_of(key), site, night)
+        and not is_due(old state, closure, today, site, night)
     }
   }
 
@@ -65,13 +66,13 @@ pub fn close(
 fn displace_all(
   edit state: State,
   ranger: Staff<Text>,
-  met: [(Text, Text)],
+  met: [BookingKey],
   closure: Closure,
   today: Today,
   now: Moment,
 ) {
   proved require met.all_distinct(key => key)
-  proved require every key: (Text, Text) { met.has(key) == is_met(state, key, closure) }
+  proved require every key: BookingKey { met.has(key) == is_met(state, key, closure) }
   claim is_fair(state, old state, today) and only_takes(state, old state)
   claim keeps_notices(state, old state) and tells_of_closure(state, old state, closure)
   claim takes_just_closed_nights(state, old state, closure, today)
@@ -90,7 +91,7 @@ fn displace_all(
       }
     }
 
-    invariant every other: (Text, Text), site: Text, night: Night {
+    invariant every other: BookingKey, site: Text, night: Night {
       if state.is_promised(other, site, night) and is_due(old state, closure, today, site, night) {
         any i in done..met.size { met[i] == other }
       }
@@ -106,7 +107,7 @@ fn displace_all(
 fn displace(
   edit state: State,
   ranger: Staff<Text>,
-  key: (Text, Text),
+  key: BookingKey,
   closure: Closure,
   today: Today,
   now: Moment,
@@ -115,7 +116,7 @@ fn displace(
   claim is_fair(state, old state, today) and only_takes(state, old state)
   claim keeps_notices(state, old state) and tells_of_closure(state, old state, closure)
   claim identical(state, State { ..old state, bookings: state.bookings, notices: state.notices })
-  claim every other: (Text, Text) {
+  claim every other: BookingKey {
     if other != key and (old state).bookings.row(other) is not none {
       identical(state.bookings.row(other), (old state).bookings.row(other))
     }
@@ -128,7 +129,7 @@ fn displace(
     }
   }
 
-  claim every other: (Text, Text), site: Text, night: Night {
+  claim every other: BookingKey, site: Text, night: Night {
     if state.is_promised(other, site, night) and is_due(old state, closure, today, site, night) {
       other != key and (old state).is_promised(other, site, night)
     }
@@ -148,14 +149,14 @@ pub fn bookings_on(
   ranger: Staff<Text>,
   sites: [Text],
   nights: [Night],
-) -> List<(Text, Text)> {
+) -> List<BookingKey> {
   claim result.all_distinct(key => key)
-  claim every key: (Text, Text) { result.has(key) == is_on(state, key, sites, nights) }
+  claim every key: BookingKey { result.has(key) == is_on(state, key, sites, nights) }
 
-  var check_ins = Map<(Text, Text), Int>()
+  var check_ins = Map<BookingKey, Int>()
   for sites_done, site in sites {
     invariant every key, _ in check_ins { is_on(state, key, sites, nights) }
-    invariant every key: (Text, Text), done_site: Text, night: Night {
+    invariant every key: BookingKey, done_site: Text, night: Night {
       if sites[..sites_done].has(done_site)
           and nights.has(night)
           and state.is_promised(key, done_site, night) {
@@ -167,7 +168,7 @@ pub fn bookings_on(
     for nights_done, night in nights {
       invariant every key, _ in check_ins { is_on(state, key, sites, nights) }
       invariant every key, _ in earlier { check_ins.has(key) }
-      invariant every key: (Text, Text), done_night: Night {
+      invariant every key: BookingKey, done_night: Night {
         if nights[..nights_done].has(done_night) and state.is_promised(key, site, done_night) {
           check_ins.has(key)
         }
@@ -178,14 +179,16 @@ pub fn bookings_on(
     }
   }
 
-  check_ins.entry_list().sorted_by(it => (it.value, it.key.1[..])).map(it => it.key)
+  check_ins.entry_list()
+    .sorted_by(MapEntry { key: (_, id), value: check_in } => (check_in, id[..]))
+    .map(it => it.key)
 }
 
 // Moves the nights from tonight on to another site. That adds none, so the limit doesn't matter.
 pub fn move(
   edit state: State,
   ranger: Staff<Text>,
-  key: (Text, Text),
+  key: BookingKey,
   site: Str,
   reason: Name,
   now: Moment,
@@ -208,7 +211,7 @@ pub fn move(
 pub fn cancel(
   edit state: State,
   ranger: Staff<Text>,
-  key: (Text, Text),
+  key: BookingKey,
   reason: Name,
   now: Moment,
 ) -> Outcome {
@@ -223,7 +226,7 @@ pub fn cancel(
   :done(notice)
 }
 
-fn stored_booking(state: State, ranger: Staff<Text>, key: (Text, Text)) -> Booking {
+fn stored_booking(state: State, ranger: Staff<Text>, key: BookingKey) -> Booking {
   access.read_as_ranger(ranger, state.bookings.get(key) else panic("the key has just been found"))
 }
 
@@ -232,7 +235,7 @@ fn stored_booking(state: State, ranger: Staff<Text>, key: (Text, Text)) -> Booki
 fn take_nights(
   edit state: State,
   ranger: Staff<Text>,
-  key: (Text, Text),
+  key: BookingKey,
   nights: Stay?,
   kind: NoticeKind,
   reason: Name,
@@ -284,25 +287,25 @@ fn parts_left(booking: Booking, nights: Stay, new_site: Text?) -> (Booking?, Boo
 // The first part that's left keeps the id. Returns the second's, if there are two.
 fn replace_booking(
   edit state: State,
-  key: (Text, Text),
+  key: BookingKey,
   parts: (Booking?, Booking?),
   now: Moment,
 ) -> Text? {
   claim (result is not none) == (parts is (some(_), some(_)))
   claim identical(state.booking_at(key), parts.0 else parts.1)
   claim if result is some(id) {
-    (old state).bookings.row((key.0, id)) is none
-      and id != key.1
-      and identical(state.booking_at((key.0, id)), parts.1)
+    (old state).bookings.row((camper_of(key), id)) is none
+      and id != id_of(key)
+      and identical(state.booking_at((camper_of(key), id)), parts.1)
   }
 
-  claim every other: (Text, Text) {
-    if other != key and other != (key.0, result else key.1) {
+  claim every other: BookingKey {
+    if other != key and other != (camper_of(key), result else id_of(key)) {
       identical(state.bookings.row(other), (old state).bookings.row(other))
     }
   }
 
-  camper = key.0
+  (camper, _) = key
   match parts {
     (none, none) => state.bookings.remove(key)
     (some(only), none) | (none, some(only)) => state.bookings.put(key, Private(camper, only))

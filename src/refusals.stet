@@ -6,7 +6,7 @@ import server/members
 import ./booking_views { CamperBooking, view_for_rangers }
 import ./desk { Refusal }
 import ./nights { Night, dates }
-import ./state { State }
+import ./state { BookingKey, State }
 
 // This has the fields of the server's other errors, and the nights that the refusal is about.
 data RefusalView is Json {
@@ -86,11 +86,12 @@ pub fn refuse_for_bookings(
   state: State,
   ranger: Staff<Text>,
   accounts: members.Members,
-  keys: [(Text, Text)],
+  keys: [BookingKey],
 ) -> Response {
   bookings = keys.first_items(most_bookings_shown).map(key => {
+    (_, id) = key
     stored = state.bookings.get(key) else panic("the desk has just found it")
-    view_for_rangers(ranger, accounts, key.1, stored)
+    view_for_rangers(ranger, accounts, id, stored)
   })
 
   message = "some of these nights are booked"

@@ -10,7 +10,7 @@ import ./nights { Night, Stay }
 import ./ranger_answers { is_on }
 import ./ranger_desk
 import ./refusals { refuse_for_bookings }
-import ./state { database, Name, Site, State }
+import ./state { BookingKey, database, Name, Site, State }
 
 pub fn add_routes(edit router: http.Router<Text>) {
   router.read("GET /sites", list)
@@ -110,7 +110,7 @@ fn save(
 ) -> Response {
   // Only a night that a ranger can still clear keeps a site out of a campground.
   claim if succeeds and state.sites.row(id)?.campground != form.campground {
-    any key: (Text, Text), night: Night {
+    any key: BookingKey, night: Night {
       (old state).is_promised(key, id, night)
         and (old state).is_campground_closed(form.campground, night)
         and night > (old state).today(now).last_begun

@@ -25,12 +25,10 @@ pub type State {
   // The last night that had begun when the time zone was last set.
   pub begun_before_zone: Int? = none,
   pub sites: store.Table<Text, Site, store.InMemory, SiteIndexes> = store.Table(),
-  // A booking's key is its camper and its id.
-  pub bookings: store.Table<(Text, Text), Private<Booking>, store.InMemory, BookingIndexes> =
+  pub bookings: store.Table<BookingKey, Private<Booking>, store.InMemory, BookingIndexes> =
     store.Table(),
   pub closures: store.Table<Text, Closure, store.InMemory, ClosureIndexes> = store.Table(),
-  // A notice's key is its camper and how many they'd had before, since the clock can't order them.
-  pub notices: store.Table<(Text, Int), Private<Notice>, store.InMemory, NoticeIndexes> =
+  pub notices: store.Table<NoticeKey, Private<Notice>, store.InMemory, NoticeIndexes> =
     store.Table(),
 }
 

@@ -1,20 +1,20 @@
 // What it means for a ranger to take nights from a booking, and why that keeps the rules. Only
 // claims use these terms, and they share no code with the rangers' desk.
 import ./nights { Night }
-import ./state { Notice, State }
+import ./state { BookingKey, camper_of, id_of, Notice, NoticeKey, State }
 import ./today { Today }
 
 // Whether the booking with this key, and nothing else, has changed as the notice says.
-pub spec fn is_as_told(after: State, before: State, key: (Text, Text), notice: Notice) -> Bool {
-  later = (key.0, notice.new_booking else key.1)
+pub spec fn is_as_told(after: State, before: State, key: BookingKey, notice: Notice) -> Bool {
+  later = (camper_of(key), notice.new_booking else id_of(key))
   before.booking_at(key) is some(booking)
-    and notice.booking == key.1
+    and notice.booking == id_of(key)
     and notice.site == booking.site
     and (every night: Night {
       if notice.lists(night) { booking.stay.covers(night) }
     })
     and (notice.new_booking is none or before.bookings.row(later) is none)
-    and (every other: (Text, Text) {
+    and (every other: BookingKey {
       if other != key and other != later {
         identical(after.bookings.row(other), before.bookings.row(other))
       }
@@ -44,9 +44,9 @@ pub spec fn is_sent(after: State, before: State, camper: Str, notice: Notice) ->
   }
 }
 
-pub spec fn is_taking(after: State, before: State, key: (Text, Text), notice: Notice) -> Bool {
+pub spec fn is_taking(after: State, before: State, key: BookingKey, notice: Notice) -> Bool {
   is_as_told(after, before, key, notice)
-    and is_sent(after, before, key.0, notice)
+    and is_sent(after, before, camper_of(key), notice)
     and identical(after, State { ..before, bookings: after.bookings, notices: after.notices })
 }
 
@@ -71,13 +71,13 @@ pub spec fn keeps_rules(after: State, before: State, today: Today) -> Bool {
 
 // Whether nobody has a site for a night that they didn't have it for.
 pub spec fn only_takes(after: State, before: State) -> Bool {
-  every key: (Text, Text), site: Text, night: Night {
-    if after.is_promised(key, site, night) { before.has_site(key.0, site, night) }
+  every key: BookingKey, site: Text, night: Night {
+    if after.is_promised(key, site, night) { before.has_site(camper_of(key), site, night) }
   }
 }
 
 pub spec fn keeps_notices(after: State, before: State) -> Bool {
-  every key: (Text, Int) {
+  every key: NoticeKey {
     if before.notices.row(key) is not none {
       identical(after.notices.row(key), before.notices.row(key))
     }
@@ -88,7 +88,7 @@ pub spec fn keeps_notices(after: State, before: State) -> Bool {
 pub proof fn taking_is_fair(
   after: State,
   before: State,
-  key: (Text, Text),
+  key: BookingKey,
   notice: Notice,
   today: Today,
 ) {
@@ -96,7 +96,7 @@ pub proof fn taking_is_fair(
   require every night: Night {
     if notice.lists(night) {
       if notice.kind is :moved(site) {
-        not any other: (Text, Text) { before.is_promised(other, site, night) }
+        not any other: BookingKey { before.is_promised(other, site, night) }
       } else {
         night > today.last_begun
       }
@@ -107,7 +107,7 @@ pub proof fn taking_is_fair(
   claim keeps_notices(after, before)
   claim if notice.kind is not :moved(_) { only_takes(after, before) }
 
-  later = (key.0, notice.new_booking else key.1)
+  later = (camper_of(key), notice.new_booking else id_of(key))
   prove every camper: Text, night: Night {
     if after.is_camping(camper, night) { before.is_camping(camper, night) }
   } by {

@@ -4,7 +4,7 @@ import server/private_rows { Private }
 import server/saved_state { Tx }
 import ../nights { Night, nights_of }
 import ../roles { ranger_role }
-import ../state { Notice, State }
+import ../state { BookingKey, Notice, State }
 import ../today { Today }
 import ./edits { Edit, edits_between, notices_between, opened_for }
 
@@ -13,8 +13,8 @@ pub fn guard(before: State, after: State, today: Today, edit tx: Tx) {
 
   owners_match = after.bookings.all_changes(
     before.bookings,
-    (key, _, row) => is_owned_by(row, key.0),
-  ) and after.notices.all_changes(before.notices, (key, _, row) => is_owned_by(row, key.0))
+    ((camper, _), _, row) => is_owned_by(row, camper),
+  ) and after.notices.all_changes(before.notices, ((camper, _), _, row) => is_owned_by(row, camper))
   kept_owners_match = tx.keeps_rule("a row belongs to the camper in its key", owners_match)
   proved require kept_owners_match
 
@@ -51,7 +51,7 @@ fn guard_nights(
   after: State,
   today: Today,
   edits: [Edit],
-  told: Set<(Text, Text)>,
+  told: Set<BookingKey>,
   edit tx: Tx,
 ) {
   // This is only checked.
@@ -95,7 +95,7 @@ fn guard_notices(
   after: State,
   notices: [(Text, Notice)],
   edits: [Edit],
-  told: Set<(Text, Text)>,
+  told: Set<BookingKey>,
   edit tx: Tx,
 ) {
   all_told =

@@ -4,22 +4,27 @@ part of state
 // `guest` is only a label. A booking belongs to the account that made it, and counts against that.
 pub data Booking { site: Text, stay: Stay, guest: Name? = none }
 
+// The id of a booking's camper, and then its own. Code takes one apart as `(camper, id)`, and
+// claims use `camper_of` and `id_of`. It isn't a record, since `under(camper)` needs a tuple.
+pub type BookingKey = (Text, Text)
+
 pub data BookingIndexes {
   id: store.Index<Text>,
   site: store.Index<Text>,
   night_and_site: store.Index<(Night, Text)>,
 }
 
-pub BookingIndexes is store.Indexes<(Text, Text), Private<Booking>> {
+pub BookingIndexes is store.Indexes<BookingKey, Private<Booking>> {
   // The store refuses any change that would give one night on one site to two bookings.
-  fn add_keys(edit self, key: (Text, Text), stored: Private<Booking>) {
+  fn add_keys(edit self, key: BookingKey, stored: Private<Booking>) {
     claim every night: Night, site: Text {
       @night_and_site.has((night, site))
         == ((old @night_and_site).has((night, site)) or promises(stored, site, night))
     }
 
+    (_, id) = key
     booking = stored.read_for_index(@site)
-    @id.add_unique(key.1)
+    @id.add_unique(id)
     @site.add(booking.site)
     nights = booking.stay.nights()
     for done, night in nights {
@@ -35,14 +40,15 @@ pub BookingIndexes is store.Indexes<(Text, Text), Private<Booking>> {
 }
 
 pub fn State.is_taken(self, site: Str, night: Night) -> Bool {
-  claim result == any key: (Text, Text) { @is_promised(key, site, night) }
+  claim result == any key: BookingKey { @is_promised(key, site, night) }
 
   @bookings.count_by(it => it.night_and_site, (night, site)) > 0
 }
 
 // Whether one of this camper's bookings has the site on that night.
 pub fn State.is_taken_by(self, camper: Str, site: Str, night: Night) -> Bool {
-  @bookings.all_with_key(it => it.night_and_site, (night, site)).keys().any(key => key.0 == camper)
+  keys = @bookings.all_with_key(it => it.night_and_site, (night, site)).keys()
+  keys.any(((owner, _)) => owner == camper)
 }
 
 pub fn State.has_bookings(self, site: Str) -> Bool { @bookings.count_by(it => it.site, site) > 0 }
@@ -55,7 +61,10 @@ pub fn State.stays(self, camper: Reader) -> Map<Text, Stay> {
   rows = @bookings.all().under(camper.owner).to_list()
   for done, ((_, id), stored) in rows {
     invariant every each_id, stay in stays { @booking_at((camper.owner, each_id))?.stay == stay }
-    invariant every i in 0..done { stays.has(rows[i].0.1) }
+    invariant every i in 0..done {
+      ((_, done_id), _) = rows[i]
+      stays.has(done_id)
+    }
 
     stays[id] = opened(stored, camper).stay
   }

@@ -24,10 +24,13 @@ pub data Notice {
   position: Int,
 }
 
+// A notice's camper, and how many they'd had before, since the clock can't order them.
+pub type NoticeKey = (Text, Int)
+
 pub data NoticeIndexes { position: store.Index<Int> }
 
-pub NoticeIndexes is store.Indexes<(Text, Int), Private<Notice>> {
-  fn add_keys(edit self, _key: (Text, Int), stored: Private<Notice>) {
+pub NoticeIndexes is store.Indexes<NoticeKey, Private<Notice>> {
+  fn add_keys(edit self, _key: NoticeKey, stored: Private<Notice>) {
     position = stored.read_for_index(@position).position
     @position.add(position)
   }

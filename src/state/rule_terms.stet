@@ -2,7 +2,7 @@
 part of state
 
 pub spec fn State.has_no_double_booking(self) -> Bool {
-  every one: (Text, Text), other: (Text, Text), site: Text, night: Night {
+  every one: BookingKey, other: BookingKey, site: Text, night: Night {
     if @is_promised(one, site, night) and @is_promised(other, site, night) { one == other }
   }
 }
@@ -35,9 +35,9 @@ pub spec fn State.keeps_begun_nights_since(self, before: State, today: Today) ->
 // Whether each camper already had, on the same site, any night of theirs that's over 730 days
 // ahead.
 pub spec fn State.keeps_window_since(self, before: State, today: Today) -> Bool {
-  every key: (Text, Text), site: Text, night: Night {
+  every key: BookingKey, site: Text, night: Night {
     if night > today.tonight + 730 and @is_promised(key, site, night) {
-      before.has_site(key.0, site, night)
+      before.has_site(camper_of(key), site, night)
     }
   }
 }
@@ -45,11 +45,11 @@ pub spec fn State.keeps_window_since(self, before: State, today: Today) -> Bool 
 // Whether each closed night in a booking was already its camper's. It also has to have begun,
 // unless the closure is an old one and the night was closed already.
 pub spec fn State.keeps_closures_since(self, before: State, today: Today) -> Bool {
-  every key: (Text, Text), site: Text, night: Night, id: Text {
+  every key: BookingKey, site: Text, night: Night, id: Text {
     if @is_promised(key, site, night)
         and @closures.row(id) is some(it)
         and it.closes(self, site, night) {
-      before.has_site(key.0, site, night)
+      before.has_site(camper_of(key), site, night)
         and (night <= today.last_begun
           or (identical(before.closures.row(id), @closures.row(id))
             and before.is_closed(site, night)))

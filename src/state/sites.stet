@@ -4,13 +4,16 @@ part of state
 // A site that's closed keeps its bookings, but takes no new nights.
 pub data Site { campground: Name, name: Name, is_open: Bool = true }
 
-fn Site.name_key(self) -> (Text, Text) { (site_names.key(@campground), site_names.key(@name)) }
+// A site's campground and its name, in the form in which they're compared.
+pub type SiteNameKey = BookingKey
+
+fn Site.name_key(self) -> SiteNameKey { (site_names.key(@campground), site_names.key(@name)) }
 
 pub fn Site.keeps_names_of(self, earlier: Site?) -> Bool {
   earlier?.campground == @campground and earlier?.name == @name
 }
 
-pub data SiteIndexes { name: store.Index<(Text, Text)> }
+pub data SiteIndexes { name: store.Index<SiteNameKey> }
 
 pub SiteIndexes is store.Indexes<Text, Site> {
   // Old data may have twins, so the key isn't unique. `State.rules` refuses new ones.

@@ -5,15 +5,17 @@ pub spec fn contents<T: Copy>(stored: Private<T>) -> T? {
   stored.read(private_rows.read_as(stored.owner))
 }
 
+pub spec fn camper_of(key: BookingKey) -> Text { key.0 }
+
+pub spec fn id_of(key: BookingKey) -> Text { key.1 }
+
 spec fn promises(stored: Private<Booking>, site: Str, night: Int) -> Bool {
   contents(stored) is some(booking) and booking.site == site and booking.stay.covers(night)
 }
 
-pub spec fn State.booking_at(self, key: (Text, Text)) -> Booking? {
-  contents(try @bookings.row(key))
-}
+pub spec fn State.booking_at(self, key: BookingKey) -> Booking? { contents(try @bookings.row(key)) }
 
-pub spec fn State.is_promised(self, key: (Text, Text), site: Str, night: Int) -> Bool {
+pub spec fn State.is_promised(self, key: BookingKey, site: Str, night: Int) -> Bool {
   @bookings.row(key) is some(stored) and promises(stored, site, night)
 }
 
@@ -57,4 +59,4 @@ pub spec fn State.has_site(self, camper: Str, site: Str, night: Int) -> Bool {
 
 pub spec fn Notice.lists(self, night: Int) -> Bool { @nights is some(stay) and stay.covers(night) }
 
-pub spec fn State.notice_at(self, key: (Text, Int)) -> Notice? { contents(try @notices.row(key)) }
+pub spec fn State.notice_at(self, key: NoticeKey) -> Notice? { contents(try @notices.row(key)) }
