@@ -6,7 +6,7 @@ import ./scenes {
 
 with scenarios
 
-test "rangers see every booking and whose account it's on, but can't change it" {
+test "rangers see every booking and whose it is, but can't cancel it by the camper's route" {
   with_server(() => {
     (ann, bo, ranger) = (sign_up("ann"), sign_up("bo"), first_ranger())
     site = add_site(ranger, "Pine", "1")

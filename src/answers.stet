@@ -33,11 +33,11 @@ pub spec fn is_answer_to_save(
     answer is some(:too_many_bookings)
   } else if state.sites.row(wanted.site) is none {
     answer is some(:no_such_site)
-  } else if gains_on_closed_site(state, key, wanted) {
-    answer is some(:site_closed)
-  } else if any night: Night { gains_closed(state, key, wanted, night) } {
+  } else if gains_out_of_service(state, key, wanted) {
+    answer is some(:out_of_service)
+  } else if any night: Night { gains_closed_night(state, key, wanted, night) } {
     answer is some(:nights_closed(nights))
-      and are_just(nights, night => gains_closed(state, key, wanted, night))
+      and are_just(nights, night => gains_closed_night(state, key, wanted, night))
   } else if any night: Night { gains_taken(state, key, wanted, night) } {
     answer is some(:site_taken(nights))
       and are_just(nights, night => gains_taken(state, key, wanted, night))
@@ -62,8 +62,8 @@ pub spec fn is_answer_to_cancel(
 }
 
 // The answers above could be so strict that nobody got to camp. So this says, in terms of the
-// calendar alone, that a newcomer gets any free and open nights in the next 730 days on an open
-// site, up to the cap.
+// calendar alone, that a newcomer gets any nights in the next 730 days that aren't taken or
+// closed, on a site that's in service, up to the cap.
 pub proof fn a_newcomer_gets_a_free_site(
   answer: Refusal?,
   state: State,
@@ -80,7 +80,7 @@ pub proof fn a_newcomer_gets_a_free_site(
   require every night: Night {
     if wanted.stay.covers(night) {
       not is_promised_to_anyone(state, wanted.site, night)
-        and not state.is_closed(wanted.site, night)
+        and not state.is_night_closed(wanted.site, night)
     }
   }
 
@@ -132,13 +132,13 @@ pub spec fn gains_too_far(
   gains(state, key, wanted, night) and night > today.tonight + 730
 }
 
-pub spec fn gains_on_closed_site(state: State, key: BookingKey, wanted: Booking) -> Bool {
+pub spec fn gains_out_of_service(state: State, key: BookingKey, wanted: Booking) -> Bool {
   state.sites.row(wanted.site)?.is_open == false
     and any night: Night { gains(state, key, wanted, night) }
 }
 
-pub spec fn gains_closed(state: State, key: BookingKey, wanted: Booking, night: Int) -> Bool {
-  gains(state, key, wanted, night) and state.is_closed(wanted.site, night)
+pub spec fn gains_closed_night(state: State, key: BookingKey, wanted: Booking, night: Int) -> Bool {
+  gains(state, key, wanted, night) and state.is_night_closed(wanted.site, night)
 }
 
 pub spec fn gains_taken(state: State, key: BookingKey, wanted: Booking, night: Int) -> Bool {

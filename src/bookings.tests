@@ -56,7 +56,7 @@ test "paging through a camper's bookings touches nobody else's" {
   })
 }
 
-test "a booking needs an open site and 1 to 366 nights" {
+test "a booking needs a site that's in service, and 1 to 366 nights" {
   with_server(() => {
     (ann, ranger) = (sign_up("ann"), first_ranger())
     site = add_site(ranger, "Pine", "1")
@@ -64,8 +64,9 @@ test "a booking needs an open site and 1 to 366 nights" {
     expect is_refused(book(ann, "nowhere", 5, 6), "no_such_site")
     expect is_refused(book(ann, "x".repeat(60_000), 5, 6), "no_such_site")
 
-    closed = ranger.post("/sites", `{"campground":"Pine","name":"2","is_open":false}`).text_at("id")
-    expect is_refused(book(ann, closed, 5, 6), "site_closed")
+    out_of_service =
+      ranger.post("/sites", `{"campground":"Pine","name":"2","is_open":false}`).text_at("id")
+    expect is_refused(book(ann, out_of_service, 5, 6), "site_closed")
   })
 }
 

@@ -167,7 +167,7 @@ test "a campground of over 200 sites can be closed" {
   })
 }
 
-test "a site can't join a campground that's closed on its booked nights, until they're cleared" {
+test "a site is kept out of a campground that's closed on its booked nights, until they're clear" {
   with_campgrounds((ann, ranger, sites) => {
     lake = sites.lake_1
     _ = (booked_id(ann, lake, july(1), july(4)), booked_id(ann, lake, july(9), july(10)))
@@ -202,7 +202,7 @@ test "a booked night that's past doesn't keep its site out of a closed campgroun
   })
 }
 
-test "a slip in a closed site's campground can be put right, at once or days later" {
+test "a slip that takes a site out of a closed campground can be put right, even days later" {
   days_later = each(0, 2)
   with_campgrounds((ann, ranger, sites) => {
     bo = sign_up("bo")
@@ -315,7 +315,7 @@ test "a begun night that's already closed doesn't stop a site from being changed
   })
 }
 
-test "when a site is booked as it joins a campground that's being closed, one is refused" {
+test "when a site is booked as it's put in a campground that's being closed, one is refused" {
   with_campgrounds((ann, ranger, sites) => {
     replies = simulate(only: [], () => tasks.map_index(3, i => match i {
       0 => book(ann, sites.pine_2, 2, 4)

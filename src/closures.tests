@@ -134,7 +134,7 @@ test "closed nights can't be booked or found until every closure that has them i
   })
 }
 
-test "a change can't gain a closed night, and a site that's closed altogether lists none" {
+test "a change can't gain a closed night, and a site that's out of service lists none" {
   with_server(() => {
     (ann, bo, ranger) = (sign_up("ann"), sign_up("bo"), first_ranger())
     site = add_site(ranger, "Pine", "1")

@@ -22,7 +22,7 @@ pub type Refusal =
   | over_limit(Limit, Overrun)
   | too_many_bookings
   | no_such_site
-  | site_closed
+  | out_of_service
   | nights_closed(List<Night>)
   | site_taken(List<Night>)
 
@@ -214,10 +214,10 @@ pub fn site_refusal(state: State, site_id: Str, gained: [Night]) -> Refusal? {
   claim if state.sites.row(site_id) is none {
     result is some(:no_such_site)
   } else if state.sites.row(site_id)?.is_open == false and not gained.is_empty() {
-    result is some(:site_closed)
-  } else if any night in gained { state.is_closed(site_id, night) } {
+    result is some(:out_of_service)
+  } else if any night in gained { state.is_night_closed(site_id, night) } {
     result is some(:nights_closed(nights))
-      and are_just(nights, night => gained.has(night) and state.is_closed(site_id, night))
+      and are_just(nights, night => gained.has(night) and state.is_night_closed(site_id, night))
   } else if any night in gained { is_promised_to_anyone(state, site_id, night) } {
     result is some(:site_taken(nights))
       and are_just(
@@ -229,8 +229,8 @@ pub fn site_refusal(state: State, site_id: Str, gained: [Night]) -> Refusal? {
   }
 
   site = state.sites.get(site_id) else return :no_such_site
-  if not site.is_open and not gained.is_empty() { return :site_closed }
-  closed = state.closed_among(site_id, gained)
+  if not site.is_open and not gained.is_empty() { return :out_of_service }
+  closed = state.closed_nights_among(site_id, gained)
   if not closed.is_empty() { return :nights_closed(closed) }
   taken = gained.filter(night => state.is_taken(site_id, night))
   if taken.is_empty() { none } else { :site_taken(taken) }

@@ -185,7 +185,7 @@ fn count_anns(ranger: TestClient, query: Str) -> Int {
   }
 }
 
-test "nothing refuses a split, not even the 1,000 bookings, a tighter limit or a closed site" {
+test "nothing refuses a split, not even 1,000 bookings, a tighter limit or a site out of service" {
   set_time_limit(120s)
   with_server(() => {
     (ann, bo, ranger) = (sign_up("ann"), sign_up("bo"), first_ranger())

@@ -71,8 +71,8 @@ type Model {
   zone: Zone = :utc,
   utc_hour: Int = 24 + 9,  // The scene starts at 09:00 on day 1.
   begun: Set<Int> = Set(),
-  refused_joins: Int = 0,
-  joins_over_begun_nights: Int = 0,
+  campground_changes_refused: Int = 0,
+  campground_changes_over_begun_nights: Int = 0,
 }
 
 const names = ["ann", "bo"]
@@ -128,7 +128,7 @@ fn Model.covers(self, closed: Closed, site: OneOfTwo) -> Bool {
   closed.sites.has(site) or closed.campground == @campgrounds[site]
 }
 
-fn Model.is_closed(self, site: OneOfTwo, night: Int) -> Bool {
+fn Model.is_night_closed(self, site: OneOfTwo, night: Int) -> Bool {
   @closures.any(closed => @covers(closed, site) and closed.nights.has(night))
 }
 
@@ -141,7 +141,7 @@ fn Model.site_reasons(self, site: OneOfTwo, nights: [Int]) -> List<Refused> {
       nights: nights.filter(_ => not @is_open[site]),
       shows_nights: false,
     },
-    Refused { code: "site_closed", nights: nights.filter(night => @is_closed(site, night)) },
+    Refused { code: "site_closed", nights: nights.filter(night => @is_night_closed(site, night)) },
     Refused {
       code: "site_taken",
       nights: nights.filter(night => on_the_site.any(row => row.spot.has(night))),
@@ -279,7 +279,9 @@ fn Model.set_campground(
 ) {
   var after = copy self
   after.campgrounds[site] = campground
-  closing = calendar.filter(night => after.is_closed(site, night) and not @is_closed(site, night))
+  closing = calendar.filter(
+    night => after.is_night_closed(site, night) and not @is_night_closed(site, night)
+  )
   on_the_site = @rows.filter(row => row.spot.site == site)
   met = on_the_site
     .filter(row => closing.any(night => row.spot.has(night) and not @begun.has(night)))
@@ -288,11 +290,11 @@ fn Model.set_campground(
     expect reply.status() == 200
     self = after
     if on_the_site.any(row => closing.any(night => row.spot.has(night))) {
-      @joins_over_begun_nights += 1
+      @campground_changes_over_begun_nights += 1
     }
   } else {
     expect_in_the_way(reply, met, sites)
-    @refused_joins += 1
+    @campground_changes_refused += 1
   }
 }
 
@@ -398,7 +400,7 @@ fn Model.compare_free_sites(self, client: TestClient, first: Int, size: Int, sit
   in_order = [OneOfTwo(0), 1].sorted_by(site => (@campgrounds[site].name, site))
   free = in_order.filter(site => {
     @is_open[site]
-      and not wanted.any(night => @is_closed(site, night))
+      and not wanted.any(night => @is_night_closed(site, night))
       and not @rows.any(row => row.spot.site == site and wanted.any(night => row.spot.has(night)))
   })
 
@@ -570,8 +572,8 @@ test "they still agree when campgrounds are closed, and sites move between them"
     }))
   })
 
-  expect ends.any(model => model.refused_joins > 0)
-  expect ends.any(model => model.joins_over_begun_nights > 0)
+  expect ends.any(model => model.campground_changes_refused > 0)
+  expect ends.any(model => model.campground_changes_over_begun_nights > 0)
 }
 
 fn campground_action(edit rng: random.Rng, step: Int) -> Action {

@@ -94,7 +94,7 @@ test "sites with twin or blank names load, and keep their bookings" {
   })
 }
 
-test "a site with a twin or blank name can be closed, reopened or given a free name" {
+test "a site with a twin or blank name can go out of service, come back or get a free name" {
   id = each("first", "twin", "blank")
   with_old_data(ann => {
     ranger = first_ranger()

@@ -5,9 +5,9 @@ import error
 import server/http { Response }
 import ./access { Camper }
 import ./answers {
-  drops_begun, gains, gains_closed, gains_on_closed_site, gains_past, gains_taken, gains_too_far,
-  goes_over, is_answer_to_save, is_overrun, is_past_quota, is_promised_to_anyone, would_be_streak,
-  would_camp,
+  drops_begun, gains, gains_closed_night, gains_out_of_service, gains_past, gains_taken,
+  gains_too_far, goes_over, is_answer_to_save, is_overrun, is_past_quota, is_promised_to_anyone,
+  would_be_streak, would_camp,
 }
 import ./bookings { BookingForm }
 import ./desk { Refusal }
@@ -154,7 +154,7 @@ proof fn same_answer_to_save(
   }
 
   prove every night: Night {
-    gains_closed(one, key, wanted, night) == gains_closed(other, key, wanted, night)
+    gains_closed_night(one, key, wanted, night) == gains_closed_night(other, key, wanted, night)
   }
 
   prove every night: Night {
@@ -163,7 +163,7 @@ proof fn same_answer_to_save(
 
   prove goes_over(one, key, wanted.stay) == goes_over(other, key, wanted.stay)
   prove is_past_quota(one, key, today) == is_past_quota(other, key, today)
-  prove gains_on_closed_site(one, key, wanted) == gains_on_closed_site(other, key, wanted)
+  prove gains_out_of_service(one, key, wanted) == gains_out_of_service(other, key, wanted)
 
   match (first, second) {
     (some(:already_begun(a)), some(:already_begun(b)))

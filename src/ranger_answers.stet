@@ -112,14 +112,14 @@ pub spec fn is_answer_to_move(
   } else if state.sites.row(site) is none {
     answer is :refused(:no_such_site)
   } else if state.sites.row(site)?.is_open == false {
-    answer is :refused(:site_closed)
+    answer is :refused(:out_of_service)
   } else if any night: Night {
-    moves(state, key, today, night) and state.is_closed(site, night)
+    moves(state, key, today, night) and state.is_night_closed(site, night)
   } {
     answer is :refused(:nights_closed(nights))
       and are_just(
         nights,
-        night => moves(state, key, today, night) and state.is_closed(site, night),
+        night => moves(state, key, today, night) and state.is_night_closed(site, night),
       )
   } else if any night: Night {
     moves(state, key, today, night) and is_promised_to_anyone(state, site, night)

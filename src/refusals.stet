@@ -55,7 +55,8 @@ fn view(refusal: Refusal) -> RefusalView {
       message: "you already have {desk.max_upcoming_bookings} bookings that haven't ended",
     }
     :no_such_site => RefusalView { error: "no_such_site", message: "there's no such site" }
-    :site_closed => RefusalView { error: "site_closed", message: "that site is closed" }
+    // Clients are sent one code for both of these.
+    :out_of_service => RefusalView { error: "site_closed", message: "that site is closed" }
     :nights_closed(nights) => RefusalView {
       error: "site_closed",
       message: "that site is closed on these nights",

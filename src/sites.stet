@@ -126,10 +126,10 @@ fn save(
   }
 
   // The campground's closures will cover the site, and may leave only begun nights booked.
-  closing = state.closed_by_joining(id, site.campground, state.today(now))
-  met = ranger_desk.bookings_on(state, ranger, [id], closing)
+  to_clear = state.nights_to_clear(id, site.campground, state.today(now))
+  met = ranger_desk.bookings_on(state, ranger, [id], to_clear)
   if not met.is_empty() {
-    prove is_on(state, met[0], [id], closing)
+    prove is_on(state, met[0], [id], to_clear)
     return refuse_for_bookings(state, ranger, accounts, met)
   }
 

@@ -40,7 +40,7 @@ test "only a ranger changes or removes a site" {
   })
 }
 
-test "a site with bookings can be closed but not removed, and its bookings stand" {
+test "a booked site can be taken out of service but not removed, and its bookings stand" {
   with_server(() => {
     (ann, ranger) = (sign_up("ann"), first_ranger())
     site = add_site(ranger, "Pine", "1")

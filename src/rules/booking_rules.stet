@@ -83,10 +83,10 @@ fn guard_nights(
   tx.guard_rule("nobody gains a night that's too far ahead", within_window)
 
   // Proved as `keeps_closures_since`.
-  gains_closed = edits.any(
-    it => it.after is some(new) and not after.closed_among(new.site, it.gained).is_empty()
+  gains_closed_night = edits.any(
+    it => it.after is some(new) and not after.closed_nights_among(new.site, it.gained).is_empty()
   )
-  tx.guard_rule("nobody gains a closed night", not gains_closed)
+  tx.guard_rule("nobody gains a closed night", not gains_closed_night)
 }
 
 // Both of these are proved as `tells_of_losses_since`, for everyone but the ranger who acts.

@@ -11,12 +11,12 @@ pub fn guard(before: State, after: State, today: Today, edit tx: Tx) {
   proved require kept_closures_by_ranger
 
   // This is only checked.
-  closed_sites_exist = after.closures.all_changes(before.closures, (_, _, new_closure) => {
+  listed_sites_exist = after.closures.all_changes(before.closures, (_, _, new_closure) => {
     closure = new_closure else return true
     closure.sites.all(site => after.sites.has(site))
   })
 
-  tx.guard_rule("a closure is for sites that exist", closed_sites_exist)
+  tx.guard_rule("a closure is for sites that exist", listed_sites_exist)
 
   // Proved as `keeps_closures_since`.
   closed_nights_free = after.closures.all_changes(before.closures, (_, _, new_closure) => {

@@ -26,18 +26,18 @@ pub fn guard(before: State, after: State, today: Today, edit tx: Tx) {
   )
   tx.guard_rule("a site that has bookings isn't removed", booked_sites_stay)
 
-  closed_sites_stay = after.sites.all_changes(
+  listed_sites_stay = after.sites.all_changes(
     before.sites,
     (id, _, _) => after.sites.has(id) or not after.has_closures(id),
   )
-  tx.guard_rule("a site that's in a closure isn't removed", closed_sites_stay)
+  tx.guard_rule("a site that's in a closure isn't removed", listed_sites_stay)
 
   // Proved as `keeps_closures_since`.
-  joins_unbooked = after.sites.all_changes(before.sites, (id, _, new_site) => {
+  nights_are_clear = after.sites.all_changes(before.sites, (id, _, new_site) => {
     site = new_site else return true
-    nights = before.closed_by_joining(id, site.campground, today)
+    nights = before.nights_to_clear(id, site.campground, today)
     not nights.any(night => after.is_taken(id, night))
   })
 
-  tx.guard_rule("a site's new campground closes no booked night to come", joins_unbooked)
+  tx.guard_rule("a site's new campground closes no booked night to come", nights_are_clear)
 }

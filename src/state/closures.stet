@@ -64,7 +64,7 @@ pub fn State.sites_of(self, closure: Closure) -> List<Text> {
 // Returns the nights of each closure that covers this site.
 pub fn State.closed_spans(self, site: Str) -> List<Span> {
   claim every night: Night {
-    result.any(span => span.covers(night)) == @is_closed(site, night)
+    result.any(span => span.covers(night)) == @is_night_closed(site, night)
   }
 
   ids = @closures.all_with_key(it => it.site, site).keys()
@@ -93,14 +93,14 @@ fn State.spans_of(self, closure_ids: [Text]) -> List<Span> {
   )
 }
 
-// Returns the nights that would become closed on a site if it were put in this campground, except
-// for those that have begun.
-pub fn State.closed_by_joining(self, site: Str, campground: Str, today: Today) -> List<Night> {
+// Returns the nights that have to be free before a site can be put in this campground. They're the
+// ones that would become closed, except for those that have begun.
+pub fn State.nights_to_clear(self, site: Str, campground: Str, today: Today) -> List<Night> {
   claim every night: Night {
     result.has(night)
       == (night > today.last_begun
         and @is_campground_closed(campground, night)
-        and not @is_closed(site, night))
+        and not @is_night_closed(site, night))
   }
 
   if @sites.get(site)?.campground == campground { return [] }
@@ -110,9 +110,9 @@ pub fn State.closed_by_joining(self, site: Str, campground: Str, today: Today) -
     .filter(night => not today.has_begun(night) and not closed.any(span => span.has(night)))
 }
 
-pub fn State.closed_among(self, site: Str, nights: [Night]) -> List<Night> {
+pub fn State.closed_nights_among(self, site: Str, nights: [Night]) -> List<Night> {
   claim every night: Night {
-    result.has(night) == (nights.has(night) and @is_closed(site, night))
+    result.has(night) == (nights.has(night) and @is_night_closed(site, night))
   }
 
   claim if nights.strictly_sorted((a, b) => a < b) { result.strictly_sorted((a, b) => a < b) }

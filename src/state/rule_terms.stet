@@ -52,7 +52,7 @@ pub spec fn State.keeps_closures_since(self, before: State, today: Today) -> Boo
       before.has_site(camper_of(key), site, night)
         and (night <= today.last_begun
           or (identical(before.closures.row(id), @closures.row(id))
-            and before.is_closed(site, night)))
+            and before.is_night_closed(site, night)))
     }
   }
 }

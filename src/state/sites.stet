@@ -1,7 +1,8 @@
 // Stored sites, and how they're found by name.
 part of state
 
-// A site that's closed keeps its bookings, but takes no new nights.
+// A site whose `is_open` is false is "out of service". It keeps its bookings, but takes no new
+// nights. In this code, "closed" is only said of nights that a closure covers.
 pub data Site { campground: Name, name: Name, is_open: Bool = true }
 
 // A site's campground and its name, in the form in which they're compared.

@@ -41,7 +41,7 @@ pub spec fn State.is_campground_closed(self, campground: Str, night: Int) -> Boo
   }
 }
 
-pub spec fn State.is_closed(self, site: Str, night: Int) -> Bool {
+pub spec fn State.is_night_closed(self, site: Str, night: Int) -> Bool {
   any id: Text {
     @closures.row(id) is some(closure) and closure.closes(self, site, night)
   }
