@@ -1,7 +1,7 @@
 import tasks
 import server/scenarios { TestClient, anonymous, day, move_clock }
 import ./scenes {
-  add_site, book, booked, booking_form, date, put_limit, first_ranger, is_refused, july,
+  add_site, book, booked, booking_form, date, first_ranger, is_refused, july, put_limit,
   put_time_zone, refuses_dates, refuses_nights, sign_up, with_server,
 }
 

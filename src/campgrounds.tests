@@ -3,9 +3,9 @@ import json
 import tasks
 import server/scenarios { Reply, TestClient, day, kill, move_clock, start }
 import ./scenes {
-  add_pine_sites, add_site, book, booked_id, booking_form, cancel, close, close_campground,
-  closure_form, displace, first_ranger, has_stays, is_refused, july, move_to, nights_json,
-  refuses_dates, refuses_nights, set_campground, sign_up, with_server,
+  add_pine_sites, add_site, book, booked_id, booking_form, cancel, close, closure_form, displace,
+  first_ranger, has_stays, is_refused, july, move_to, nights_json, refuses_dates, refuses_nights,
+  set_campground, sign_up, with_server,
 }
 
 with scenarios
@@ -23,7 +23,7 @@ fn with_campgrounds(scene: fn(TestClient, TestClient, Sites)) {
 
 test "a campground's closure is shown as it was sent, and closes its sites until it's lifted" {
   with_campgrounds((ann, ranger, sites) => {
-    made = close_campground(ranger, "PINE", july(4), july(6))
+    made = close(ranger, :campground("PINE"), july(4), july(6))
     expect made.status() == 201 and made.text_at("campground") == "PINE"
     expect not made.contains(`"sites"`)
     expect ann.get("/closures").json_at("closures") == "[{made.body}]"
@@ -44,9 +44,9 @@ test "a campground's closure is shown as it was sent, and closes its sites until
 
 test "only a ranger closes a campground, by a name that one has, and for nights to come" {
   with_campgrounds((ann, ranger, sites) => {
-    expect close_campground(ann, "Pine", july(4), july(6)).status() == 403
+    expect close(ann, :campground("Pine"), july(4), july(6)).status() == 403
 
-    form = closure_form([sites.pine_1], "2027-07-04", "2027-07-06")
+    form = closure_form(:sites([sites.pine_1]), "2027-07-04", "2027-07-06")
     listed = `"sites":` + json.encode([sites.pine_1]) + ","
     pine = `"campground":"Pine",`
     for wrong in [listed + pine, `"sites":[],` + pine, "", `"sites":null,"campground":null,`] {
@@ -54,25 +54,25 @@ test "only a ranger closes a campground, by a name that one has, and for nights 
     }
 
     for name in ["", " ", "\u{200b}", "x".repeat(201)] {
-      expect close_campground(ranger, name, july(4), july(6)).status() == 400
+      expect close(ranger, :campground(name), july(4), july(6)).status() == 400
     }
 
     for last in [4, 371] {
-      expect close_campground(ranger, "Pine", 5, last).status() == 400
+      expect close(ranger, :campground("Pine"), 5, last).status() == 400
     }
 
     for name in ["Oak", "Pin", "Pine 1", "x".repeat(200)] {
-      expect is_refused(close_campground(ranger, name, july(4), july(6)), "no_such_site")
+      expect is_refused(close(ranger, :campground(name), july(4), july(6)), "no_such_site")
     }
 
-    expect refuses_dates(close_campground(ranger, "Oak", 0, 2), "in_the_past", ["2027-02-28"])
+    expect refuses_dates(close(ranger, :campground("Oak"), 0, 2), "in_the_past", ["2027-02-28"])
     expect ann.get("/closures").int_at("closures.size") == 0
   })
 }
 
 test "a closure's sites or campground counts as not sent if it's null" {
   with_campgrounds((_, ranger, sites) => {
-    form = closure_form([sites.pine_1], "2027-07-04", "2027-07-06")
+    form = closure_form(:sites([sites.pine_1]), "2027-07-04", "2027-07-06")
     listed = `"sites":` + json.encode([sites.pine_1])
 
     by_name = ranger.post("/closures", form.replace(listed, `"sites":null,"campground":"Pine"`))
@@ -90,18 +90,18 @@ test "closing a campground displaces its bookings and no others" {
     bo = sign_up("bo")
     anns = booked_id(ann, sites.pine_1, july(1), july(11))
     bos = booked_id(bo, sites.lake_1, july(1), july(11))
-    refused = close_campground(ranger, "Pine", july(4), july(6))
+    refused = close(ranger, :campground("Pine"), july(4), july(6))
     expect is_refused(refused, "has_bookings") and refused.int_at("count") == 1
     expect refused.int_at("bookings.size") == 1 and refused.text_at("bookings.0.id") == anns
 
-    expect close_campground(ranger, "Pine", july(4), july(6), displaces: true).status() == 201
+    expect displace(ranger, :campground("Pine"), july(4), july(6)).status() == 201
     told = ann.get("/notices")
     later = told.text_at("notices.0.new_booking")
     expect has_stays(ann, [
       (anns, sites.pine_1, july(1), july(4)),
       (later, sites.pine_1, july(7), july(11)),
     ])
-    expect told.int_at("notices.size") == 1 and told.text_at("notices.0.reason") == "Winter"
+    expect told.int_at("notices.size") == 1 and told.text_at("notices.0.reason") == "Flooded"
     expect told.json_at("notices.0.nights") == nights_json(july(4), july(6))
 
     expect has_stays(bo, [(bos, sites.lake_1, july(1), july(11))])
@@ -113,7 +113,7 @@ test "closing a campground displaces its bookings and no others" {
 
 test "a campground's closure outlasts a kill, and covers a site that's added later" {
   with_campgrounds((ann, ranger, _) => {
-    expect close_campground(ranger, "Pine", july(4), july(6)).status() == 201
+    expect close(ranger, :campground("Pine"), july(4), july(6)).status() == 201
     kill()
     start([])
     (pine_4, lake_2) = (add_site(ranger, "pine", "4"), add_site(ranger, "Lake", "2"))
@@ -124,7 +124,7 @@ test "a campground's closure outlasts a kill, and covers a site that's added lat
 
 test "sites can leave a closed campground or be removed, and its closure stands" {
   with_campgrounds((ann, ranger, sites) => {
-    made = close_campground(ranger, "Pine", july(4), july(6))
+    made = close(ranger, :campground("Pine"), july(4), july(6))
     expect set_campground(ranger, sites.pine_3, "Lake").status() == 200
     expect book(ann, sites.pine_3, july(4), july(7)).status() == 201
     for id in [sites.pine_1, sites.pine_2] { expect ranger.delete("/sites/{id}").status() == 204 }
@@ -137,7 +137,7 @@ test "sites can leave a closed campground or be removed, and its closure stands"
 
 test "a closure that lists a campground's sites stays with those sites" {
   with_campgrounds((ann, ranger, sites) => {
-    made = close(ranger, [sites.pine_1, sites.pine_2, sites.pine_3], july(4), july(6))
+    made = close(ranger, :sites([sites.pine_1, sites.pine_2, sites.pine_3]), july(4), july(6))
     expect made.int_at("sites.size") == 3 and not made.contains("campground")
 
     pine_4 = add_site(ranger, "Pine", "4")
@@ -156,11 +156,11 @@ test "a campground of over 200 sites can be closed" {
       _ = booked_id(ann, site, july(4), july(6))
     }
 
-    refused = close_campground(ranger, "Pine", july(4), july(6))
+    refused = close(ranger, :campground("Pine"), july(4), july(6))
     expect is_refused(refused, "has_bookings") and refused.int_at("count") == 250
     expect refused.int_at("bookings.size") == 200
 
-    expect close_campground(ranger, "Pine", july(4), july(6), displaces: true).status() == 201
+    expect displace(ranger, :campground("Pine"), july(4), july(6)).status() == 201
     first = ann.get("/notices?limit=200")
     rest = ann.get("/notices?limit=200&from={first.text_at("next")}")
     expect has_stays(ann, []) and first.int_at("notices.size") + rest.int_at("notices.size") == 250
@@ -174,7 +174,7 @@ test "a site is kept out of a campground that's closed on its booked nights, unt
     (second, first) =
       (booked_id(ann, lake, july(6), july(9)), booked_id(ann, lake, july(4), july(5)))
     for (from, through) in [(4, 6), (6, 7)] {
-      expect close_campground(ranger, "Pine", july(from), july(through)).status() == 201
+      expect close(ranger, :campground("Pine"), july(from), july(through)).status() == 201
     }
 
     expect is_refused(set_campground(ranger, lake, "pine"), "site_exists")
@@ -185,7 +185,7 @@ test "a site is kept out of a campground that's closed on its booked nights, unt
     expect refused.text_at("bookings.0.id") == first and refused.text_at("bookings.1.id") == second
     expect [path, "/bookings", "/notices"].map(it => ann.get(it).body) == before
 
-    cleared = displace(ranger, [lake], july(4), july(7))
+    cleared = displace(ranger, :sites([lake]), july(4), july(7))
     expect ranger.delete("/closures/{cleared.text_at("id")}").status() == 204
     expect ranger.patch(path, form).status() == 200
     expect refuses_nights(book(ann, lake, july(4), july(5)), "site_closed", [july(4)])
@@ -195,7 +195,7 @@ test "a site is kept out of a campground that's closed on its booked nights, unt
 test "a booked night that's past doesn't keep its site out of a closed campground" {
   with_campgrounds((ann, ranger, sites) => {
     id = booked_id(ann, sites.pine_2, 2, 3)
-    expect close_campground(ranger, "Lake", 1, 5).status() == 201
+    expect close(ranger, :campground("Lake"), 1, 5).status() == 201
     move_clock(day * 10)
     expect set_campground(ranger, sites.pine_2, "Lake").status() == 200
     expect has_stays(ann, [(id, sites.pine_2, 2, 3)])
@@ -208,7 +208,7 @@ test "a slip that takes a site out of a closed campground can be put right, even
     bo = sign_up("bo")
     id = booked_id(bo, sites.pine_1, 1, 4)
     move_clock(4h)
-    expect close_campground(ranger, "Pine", 1, 10, displaces: true).status() == 201
+    expect displace(ranger, :campground("Pine"), 1, 10).status() == 201
     told = bo.get("/notices")
     expect has_stays(bo, [(id, sites.pine_1, 1, 2)]) and told.int_at("notices.size") == 1
 
@@ -222,7 +222,7 @@ test "a slip that takes a site out of a closed campground can be put right, even
 
 test "a night that's booked during a slip has to be cleared before the site can go back" {
   with_campgrounds((ann, ranger, sites) => {
-    expect close_campground(ranger, "Pine", july(4), july(6)).status() == 201
+    expect close(ranger, :campground("Pine"), july(4), july(6)).status() == 201
     expect set_campground(ranger, sites.pine_2, "Pien").status() == 200
     id = booked_id(ann, sites.pine_2, july(5), july(8))
 
@@ -242,8 +242,8 @@ test "closing by a list and then by name tells a camper twice of a begun night" 
     bo = sign_up("bo")
     id = booked_id(bo, sites.pine_1, 1, 4)
     move_clock(4h)
-    by_list = displace(ranger, [sites.pine_1, sites.pine_2, sites.pine_3], 1, 10)
-    expect close_campground(ranger, "Pine", 1, 10, displaces: true).status() == 201
+    by_list = displace(ranger, :sites([sites.pine_1, sites.pine_2, sites.pine_3]), 1, 10)
+    expect displace(ranger, :campground("Pine"), 1, 10).status() == 201
     expect ranger.delete("/closures/{by_list.text_at("id")}").status() == 204
 
     told = bo.get("/notices")
@@ -272,7 +272,7 @@ fn is_refused_for(reply: Reply, ids: [Text]) -> Bool {
 test "only bookings with a closed night to come keep a site out of a campground" {
   with_campgrounds((ann, ranger, sites) => {
     (bo, lake) = (sign_up("bo"), sites.lake_1)
-    expect close_campground(ranger, "Pine", 1, 10).status() == 201
+    expect close(ranger, :campground("Pine"), 1, 10).status() == 201
     (anns, bos) = (booked_id(ann, lake, 1, 2), booked_id(bo, lake, 2, 4))
     expect is_refused_for(make_pine_9(ranger, lake), [anns, bos])
     move_clock(4h)
@@ -288,7 +288,7 @@ test "only bookings with a closed night to come keep a site out of a campground"
 
 test "a stay that's under way keeps its site out only until its closed nights have begun" {
   with_campgrounds((ann, ranger, sites) => {
-    expect close_campground(ranger, "Pine", 1, 2).status() == 201
+    expect close(ranger, :campground("Pine"), 1, 2).status() == 201
     id = booked_id(ann, sites.lake_1, 1, 4)
     move_clock(4h)
     expect is_refused_for(make_pine_9(ranger, sites.lake_1), [id])
@@ -303,7 +303,7 @@ test "a begun night that's already closed doesn't stop a site from being changed
     id = booked_id(ann, sites.pine_2, 1, 4)
     move_clock(6h)
     for name in ["Pine", "Lake"] {
-      expect close_campground(ranger, name, 1, 5, displaces: true).status() == 201
+      expect displace(ranger, :campground(name), 1, 5).status() == 201
     }
 
     expect ranger.patch("/sites/{sites.pine_2}", `{"is_open":false,"name":"9"}`).status() == 200
@@ -320,7 +320,7 @@ test "when a site is booked as it's put in a campground that's being closed, one
     replies = simulate(only: [], () => tasks.map_index(3, i => match i {
       0 => book(ann, sites.pine_2, 2, 4)
       1 => set_campground(ranger, sites.pine_2, "Lake")
-      else => close_campground(ranger, "Lake", 3, 5)
+      else => close(ranger, :campground("Lake"), 3, 5)
     }))
 
     expect replies.count(reply => reply.status() is 200 | 201) == 2

@@ -11,9 +11,9 @@ test "only a ranger makes or lifts a closure, and anyone who's signed in sees it
   with_server(() => {
     (ann, ranger) = (sign_up("ann"), first_ranger())
     (one, two, _) = add_pine_sites(ranger)
-    expect close(ann, [one, two], july(4), july(6)).status() == 403
+    expect close(ann, :sites([one, two]), july(4), july(6)).status() == 403
 
-    made = close(ranger, [two, one], july(4), july(6))
+    made = close(ranger, :sites([two, one]), july(4), july(6))
     expect made.status() == 201 and made.json_at("sites") == json.encode([two, one])
     expect made.text_at("first_night") == "2027-07-04"
       and made.text_at("last_night") == "2027-07-06"
@@ -32,7 +32,7 @@ test "closures are listed in pages, by first night and then id" {
   with_server(() => {
     ranger = first_ranger()
     site = add_site(ranger, "Pine", "1")
-    ids = [9, 5, 9, 2].map(first => close(ranger, [site], first, 12).text_at("id"))
+    ids = [9, 5, 9, 2].map(first => close(ranger, :sites([site]), first, 12).text_at("id"))
     var cursor = ""
     for i in [3, 1, 0, 2] {
       page = ranger.get("/closures?limit=1&from={cursor}")
@@ -47,15 +47,23 @@ test "a closure needs 1 to 200 distinct sites, 1 to 366 nights and a reason" {
     ranger = first_ranger()
     site = add_site(ranger, "Pine", "1")
     unknown = List.filled_by(201, i => "{i}")
-    for sites in [[], [site, site], unknown] { expect close(ranger, sites, 5, 6).status() == 400 }
-    for sites in [copy unknown[1..], [site, "x".repeat(60_000)]] {
-      expect is_refused(close(ranger, sites, 5, 6), "no_such_site")
+    for sites in [[], [site, site], unknown] {
+      expect close(ranger, :sites(sites), 5, 6).status() == 400
     }
 
-    for last in [4, 371] { expect close(ranger, [site], 5, last).status() == 400 }
-    for last in [5, 370] { expect close(ranger, [site], 5, last).status() == 201 }
+    for sites in [copy unknown[1..], [site, "x".repeat(60_000)]] {
+      expect is_refused(close(ranger, :sites(sites), 5, 6), "no_such_site")
+    }
 
-    form = closure_form([site], "9999-12-31", "9999-12-31")
+    for last in [4, 371] {
+      expect close(ranger, :sites([site]), 5, last).status() == 400
+    }
+
+    for last in [5, 370] {
+      expect close(ranger, :sites([site]), 5, last).status() == 201
+    }
+
+    form = closure_form(:sites([site]), "9999-12-31", "9999-12-31")
     for reason in ["null", `" "`, json.quote("x".repeat(201))] {
       expect ranger.post("/closures", form.replace(`"Flooded"`, reason)).status() == 400
     }
@@ -70,11 +78,11 @@ test "a closure is refused for past nights, then for unknown sites, then for boo
     site = add_site(ranger, "Pine", "1")
     _ = booked(ann, site, 1, 4)
     move_clock(day * 2 + 6h)  // It's 15:00 on day 3, so Ann's last night has begun.
-    expect refuses_nights(close(ranger, [site, "nowhere"], 1, 5), "in_the_past", [1, 2])
-    expect is_refused(close(ranger, [site, "nowhere"], 3, 5), "no_such_site")
-    expect is_refused(close(ranger, [site], 3, 5), "has_bookings")
+    expect refuses_nights(close(ranger, :sites([site, "nowhere"]), 1, 5), "in_the_past", [1, 2])
+    expect is_refused(close(ranger, :sites([site, "nowhere"]), 3, 5), "no_such_site")
+    expect is_refused(close(ranger, :sites([site]), 3, 5), "has_bookings")
     expect ranger.get("/closures").int_at("closures.size") == 0
-    expect close(ranger, [site], 4, 5).status() == 201
+    expect close(ranger, :sites([site]), 4, 5).status() == 201
   })
 }
 
@@ -92,7 +100,7 @@ test "has_bookings counts them all, and shows the first 200 by check-in and then
       ids.push(book(ann, one, night, night + 1).text_at("id"))
     }
 
-    refused = close(ranger, [one, two], 10, 200)
+    refused = close(ranger, :sites([one, two]), 10, 200)
     expect is_refused(refused, "has_bookings") and refused.int_at("count") == 201
     expect refused.int_at("bookings.size") == 200
     for i in [0, 1, 2, 3, 199] { expect refused.text_at("bookings.{i}.id") == ids[i] }
@@ -106,7 +114,7 @@ test "a site can't be removed until its closures are lifted, even those that are
     (ann, ranger) = (sign_up("ann"), first_ranger())
     (one, two, _) = add_pine_sites(ranger)
     _ = booked(ann, one, 5, 6)
-    id = close(ranger, [one, two], 1, 2).text_at("id")
+    id = close(ranger, :sites([one, two]), 1, 2).text_at("id")
     move_clock(day * 3)
     expect is_refused(ranger.delete("/sites/{one}"), "site_has_bookings")
     expect is_refused(ranger.delete("/sites/{two}"), "site_has_closures")
@@ -119,7 +127,7 @@ test "closed nights can't be booked or found until every closure that has them i
   with_server(() => {
     (ann, bo, ranger) = (sign_up("ann"), sign_up("bo"), first_ranger())
     (one, two, three) = add_pine_sites(ranger)
-    first = close(ranger, [one, two], july(4), july(6)).text_at("id")
+    first = close(ranger, :sites([one, two]), july(4), july(6)).text_at("id")
     expect refuses_nights(book(ann, one, july(2), july(6)), "site_closed", [july(4), july(5)])
     expect book(ann, one, july(2), july(4)).status() == 201
 
@@ -127,7 +135,7 @@ test "closed nights can't be booked or found until every closure that has them i
     expect free.int_at("sites.size") == 1 and free.text_at("sites.0.id") == three
     expect is_refused(ranger.delete("/sites/{two}"), "site_has_closures")
 
-    expect close(ranger, [one], july(6), july(7)).status() == 201
+    expect close(ranger, :sites([one]), july(6), july(7)).status() == 201
     expect ranger.delete("/closures/{first}").status() == 204
     expect refuses_nights(book(bo, one, july(4), july(9)), "site_closed", [july(6), july(7)])
     expect ranger.delete("/sites/{two}").status() == 204
@@ -140,7 +148,7 @@ test "a change can't gain a closed night, and a site that's out of service lists
     site = add_site(ranger, "Pine", "1")
     path = booked(ann, site, 2, 4)
     _ = booked(bo, site, 4, 5)
-    expect close(ranger, [site], 5, 6).status() == 201
+    expect close(ranger, :sites([site]), 5, 6).status() == 201
     expect refuses_nights(ann.patch(path, booking_form(site, 2, 6)), "site_closed", [5])
 
     expect ranger.patch("/sites/{site}", `{"is_open":false}`).status() == 200
@@ -155,7 +163,7 @@ test "when a night is booked and closed at once, one of the two is refused" {
     site = add_site(ranger, "Pine", "1")
     (booking, closure) = simulate(
       only: [],
-      () => tasks.all(() => book(ann, site, 2, 4), () => close(ranger, [site], 3, 5)),
+      () => tasks.all(() => book(ann, site, 2, 4), () => close(ranger, :sites([site]), 3, 5)),
     )
     if booking.status() == 201 {
       expect is_refused(closure, "has_bookings")

@@ -20,12 +20,12 @@ test "displacing splits or deletes each booking that's in the way, and tells its
     (bos, cys) = (booked_id(bo, two, july(4), july(6)), booked_id(cy, three, july(1), july(11)))
 
     before = all_that_is_shown([ann, bo, cy])
-    refused = close(ranger, [one, two], july(4), july(6))
+    refused = close(ranger, :sites([one, two]), july(4), july(6))
     expect is_refused(refused, "has_bookings") and refused.int_at("count") == 2
     expect refused.text_at("bookings.0.id") == anns and refused.text_at("bookings.1.id") == bos
     expect all_that_is_shown([ann, bo, cy]) == before
 
-    closure = displace(ranger, [one, two], july(4), july(6))
+    closure = displace(ranger, :sites([one, two]), july(4), july(6))
     expect closure.status() == 201
 
     told = ann.get("/notices")
@@ -56,7 +56,7 @@ test "lost nights leave the count, but don't start it over" {
     (ann, ranger) = (sign_up("ann"), first_ranger())
     (one, two, _) = add_pine_sites(ranger)
     _ = booked_id(ann, one, july(1), july(15))
-    expect displace(ranger, [one], july(4), july(6)).status() == 201
+    expect displace(ranger, :sites([one]), july(4), july(6)).status() == 201
     expect refuses_nights(book(ann, two, july(15), july(19)), "over_limit", [july(18)])
     expect book(ann, two, july(15), july(18)).status() == 201
     expect refuses_nights(book(ann, two, july(4), july(5)), "over_limit", [july(17)])
@@ -70,8 +70,8 @@ test "a booking keeps a closed night that has begun" {
     site = add_site(ranger, "Pine", "1")
     id = booked_id(ann, site, 1, 8)
     move_clock(day * 2 + if is_afternoon { 6h } else { 2h })  // It's 15:00 or 11:00 on March 3.
-    expect refuses_nights(displace(ranger, [site], 2, 5), "in_the_past", [2])
-    expect displace(ranger, [site], 3, 5).status() == 201
+    expect refuses_nights(displace(ranger, :sites([site]), 2, 5), "in_the_past", [2])
+    expect displace(ranger, :sites([site]), 3, 5).status() == 201
 
     (told, first_lost) = (ann.get("/notices"), if is_afternoon { 4 } else { 3 })
     later = told.text_at("notices.0.new_booking")
@@ -91,7 +91,8 @@ test "a camper who loses no night is still told, and can leave the closed site b
     (one, two, _) = add_pine_sites(ranger)
     id = booked_id(ann, one, 1, 4)
     move_clock(6h)
-    expect displace(ranger, [one], 1, 1).status() == 201 and has_stays(ann, [(id, one, 1, 4)])
+    expect displace(ranger, :sites([one]), 1, 1).status() == 201
+      and has_stays(ann, [(id, one, 1, 4)])
 
     told = ann.get("/notices")
     expect told.json_at("notices.0.nights") == "[]" and not told.contains("new_booking")
@@ -109,7 +110,7 @@ test "campers who book as their nights are closed are either refused or told" {
     site = add_site(ranger, "Pine", "1")
     campers = List.filled_by(20, i => sign_up("camper{i}"))
     replies = simulate(only: [], () => tasks.map_index(21, i => {
-      if i == 10 { return displace(ranger, [site], july(1), july(20)) }
+      if i == 10 { return displace(ranger, :sites([site]), july(1), july(20)) }
       n = if i < 10 { i } else { i - 1 }
       book(campers[n], site, july(n + 1), july(n + 2))
     }))
@@ -135,7 +136,7 @@ test "a stay that's lengthened and moved as a night is closed doesn't end up wit
     id = booked_id(ann, one, 2, 4)
     replies = simulate(only: [], () => tasks.map_index(3, i => match i {
       0 => ann.patch("/bookings/{id}", `{"check_out":"2027-03-05"}`)
-      1 => displace(ranger, [one, two], 4, 4)
+      1 => displace(ranger, :sites([one, two]), 4, 4)
       else => move_to(ranger, id, two)
     }))
 
@@ -156,7 +157,7 @@ test "whatever fails, a closure happens whole or not at all, and a retry doesn't
     (one, two, _) = add_pine_sites(ranger)
     (anns, bos) = (booked_id(ann, one, 2, 9), booked_id(bo, two, 4, 6))
     with_key = ranger.with_header("idempotency-key", "flood")
-    reply = simulate(() => displace(with_key, [one, two], 4, 6))
+    reply = simulate(() => displace(with_key, :sites([one, two]), 4, 6))
 
     if ranger.get("/closures").int_at("closures.size") == 0 {
       expect reply.end is not :status(201)
@@ -164,7 +165,7 @@ test "whatever fails, a closure happens whole or not at all, and a retry doesn't
       expect has_stays(ann, [(anns, one, 2, 9)]) and has_stays(bo, [(bos, two, 4, 6)])
     }
 
-    expect displace(with_key, [one, two], 4, 6).status() == 201
+    expect displace(with_key, :sites([one, two]), 4, 6).status() == 201
     expect ranger.get("/closures").int_at("closures.size") == 1
     expect ranger.get("/all-notices").int_at("notices.size") == 2
     later = ann.get("/notices").text_at("notices.0.new_booking")
@@ -198,7 +199,7 @@ test "nothing refuses a split, not even 1,000 bookings, a tighter limit or a sit
     expect put_limit(ranger, 3, 7).status() == 200
     expect ranger.patch("/sites/{one}", `{"is_open":false}`).status() == 200
 
-    expect displace(ranger, [one], july(4), july(6)).status() == 201
+    expect displace(ranger, :sites([one]), july(4), july(6)).status() == 201
     expect count_anns(ranger, "camper=ann") == 1001
     expect count_anns(ranger, "camper=ann&night=2027-07-05") == 999
   })

@@ -4,8 +4,8 @@ import server/access_test { Customer }
 import server/request_search
 import server/scenarios
 import ./scenes {
-  add_site, book, booked, booked_id, cancel, move_to, close, close_campground, displace,
-  first_ranger, log_in, post_password, put_limit, sign_up, with_server,
+  add_site, book, booked, booked_id, cancel, close, displace, first_ranger, log_in, move_to,
+  post_password, put_limit, sign_up, with_server,
 }
 
 with scenarios
@@ -27,8 +27,9 @@ fn set_up_camper(name: Str) -> Customer {
   expect ranger.put("/time-zone", `{"name":"Europe/Paris"}`).status() == 200
   expect ranger.put("/time-zone", `{"name":"UTC"}`).status() == 200
 
-  expect ranger.delete("/closures/{close(ranger, [site], 6, 7).text_at("id")}").status() == 204
-  expect close(ranger, [site], 5, 6).status() == 201
+  expect ranger.delete("/closures/{close(ranger, :sites([site]), 6, 7).text_at("id")}").status()
+    == 204
+  expect close(ranger, :sites([site]), 5, 6).status() == 201
 
   // The tests copy these requests, so the canceled one gives them a booking that can be made again.
   expect camper.delete(booked(camper, site, 10, 12)).status() == 204
@@ -36,8 +37,8 @@ fn set_up_camper(name: Str) -> Customer {
   expect move_to(ranger, moved, other_site).status() == 200
     and cancel(ranger, moved).status() == 200
   _ = booked(camper, other_site, 13, 16)
-  expect displace(ranger, [other_site], 14, 14).status() == 201
-  expect close_campground(ranger, "Fir", 11, 12).status() == 201
+  expect displace(ranger, :sites([other_site]), 14, 14).status() == 201
+  expect close(ranger, :campground("Fir"), 11, 12).status() == 201
   expect book(camper, site, 2, 4, guest: name).status() == 201
   Customer {
     people: [camper],

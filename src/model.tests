@@ -4,7 +4,7 @@ import json { Json }
 import random
 import server/scenarios { Reply, TestClient, kill, move_clock, start }
 import ./scenes {
-  add_site, booking_form, cancel, close_campground, closure_form, date, first_ranger, is_refused,
+  add_site, Area, book, booking_form, cancel, close, closure_form, date, first_ranger, is_refused,
   move_to, put_limit, put_time_zone, refuses_nights, set_campground, sign_up, with_server,
 }
 
@@ -240,14 +240,12 @@ fn Model.cancel(edit self, row: Row, ranger: TestClient) -> Refused? {
 fn Model.close(edit self, wanted: Closed, displaces: Bool, ranger: TestClient, sites: [Text]) {
   nights = wanted.nights
   (first, last) = (nights[0], nights[nights.size - 1])
-  reply = match wanted.campground {
-    some(campground) => close_campground(ranger, campground.name, first, last, displaces)
-    none => {
-      ids = wanted.sites.map(site => sites[site])
-      ranger.post("/closures", closure_form(ids, date(first), date(last), displaces))
-    }
+  area: Area = match wanted.campground {
+    some(campground) => :campground(campground.name)
+    none => :sites(wanted.sites.map(site => sites[site]))
   }
 
+  reply = ranger.post("/closures", closure_form(area, date(first), date(last), displaces))
   past = nights.filter(night => night < @local_hour() / 24)
   met = @rows
     .filter(row => @covers(wanted, row.spot.site) and nights.any(it => row.spot.has(it)))

@@ -52,7 +52,7 @@ test "a move is refused as a camper's would be, but not for the limit" {
     expect refuses_nights(move_to(ranger, ended, "nowhere"), "in_the_past", [1, 2])
     expect is_refused(move_to(ranger, id, "x".repeat(60_000)), "no_such_site")
 
-    expect close(ranger, [two], 7, 20).status() == 201
+    expect close(ranger, :sites([two]), 7, 20).status() == 201
     expect refuses_nights(move_to(ranger, id, two), "site_closed", [7, 8])
     expect ranger.patch("/sites/{two}", `{"is_open":false}`).status() == 200
     expect is_refused(move_to(ranger, id, two), "site_closed")

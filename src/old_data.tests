@@ -159,7 +159,7 @@ test "a ranger can't move a booking that's too far ahead" {
 
 test "a closure splits a booking that's too far ahead" {
   with_old_data(ann => {
-    form = closure_form(["first"], "2035-07-04", "2035-07-06", displaces: true)
+    form = closure_form(:sites(["first"]), "2035-07-04", "2035-07-06", displaces: true)
     expect first_ranger().post("/closures", form).status() == 201
     later = ann.get("/bookings/{ann.get("/notices").text_at("notices.0.new_booking")}")
     expect later.text_at("check_in") == "2035-07-07" and later.text_at("check_out") == "2035-07-11"

@@ -109,44 +109,31 @@ pub fn add_pine_sites(ranger: TestClient) -> (Text, Text, Text) {
 // Returns the scene's day for a date in July 2027.
 pub fn july(day: Int) -> Int { 122 + day }
 
+// What a closure is for: some sites by id, or a campground by name.
+pub type Area = sites(List<Text>) | campground(Text)
+
 pub fn closure_form(
-  sites: [Text],
+  area: Area,
   first_night: Str,
   last_night: Str,
   displaces: Bool = false,
 ) -> Text {
-  form = json.object()
-    .put("sites", copy sites)
-    .put("first_night", first_night)
-    .put("last_night", last_night)
-    .put("reason", "Flooded")
+  start = match area {
+    :sites(ids) => json.object().put("sites", ids)
+    :campground(name) => json.object().put("campground", name)
+  }
+
+  form =
+    start.put("first_night", first_night).put("last_night", last_night).put("reason", "Flooded")
   if displaces { form.put("displace", true).finish() } else { form.finish() }
 }
 
-pub fn close(ranger: TestClient, sites: [Text], first: Int, last: Int) -> Reply {
-  ranger.post("/closures", closure_form(sites, date(first), date(last)))
+pub fn close(ranger: TestClient, area: Area, first: Int, last: Int) -> Reply {
+  ranger.post("/closures", closure_form(area, date(first), date(last)))
 }
 
-pub fn displace(ranger: TestClient, sites: [Text], first: Int, last: Int) -> Reply {
-  ranger.post("/closures", closure_form(sites, date(first), date(last), displaces: true))
-}
-
-pub fn close_campground(
-  ranger: TestClient,
-  name: Str,
-  first: Int,
-  last: Int,
-  displaces: Bool = false,
-) -> Reply {
-  form = json.object()
-    .put("campground", name)
-    .put("first_night", date(first))
-    .put("last_night", date(last))
-    .put("reason", "Winter")
-  ranger.post(
-    "/closures",
-    if displaces { form.put("displace", true).finish() } else { form.finish() },
-  )
+pub fn displace(ranger: TestClient, area: Area, first: Int, last: Int) -> Reply {
+  ranger.post("/closures", closure_form(area, date(first), date(last), displaces: true))
 }
 
 pub fn move_to(ranger: TestClient, id: Str, site: Str) -> Reply {

@@ -3,7 +3,7 @@
 import json
 import random { Rng }
 import server/scenarios
-import ./scenes { add_site, close_campground, date, first_ranger, is_refused, with_server }
+import ./scenes { add_site, close, date, first_ranger, is_refused, with_server }
 
 with scenarios
 
@@ -93,7 +93,7 @@ test "a campground's closure covers just its own sites, however its name is spel
     // Each campground is closed for a night of its own, between getting its two sites.
     for i, plain in names {
       campgrounds[add_site(ranger, respell(edit rng, plain), "1")] = plain
-      expect close_campground(ranger, respell(edit rng, plain), 2 + i, 2 + i).status() == 201
+      expect close(ranger, :campground(respell(edit rng, plain)), 2 + i, 2 + i).status() == 201
       campgrounds[add_site(ranger, respell(edit rng, plain), "2")] = plain
     }
 
