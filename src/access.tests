@@ -3,8 +3,8 @@
 import server/scenarios { Reply, TestClient, anonymous, move_clock }
 import server/two_worlds
 import ./scenes {
-  add_site, book, booked, booked_id, booking_form, cancel, date, first_ranger, post_password,
-  put_limit, refuses_nights, sign_up, with_server,
+  add_booking, add_site, book, booking_path, camper_change, date, first_ranger, post_password,
+  put_limit, ranger_cancel, refuses_nights, sign_up, with_server,
 }
 
 with scenarios
@@ -18,7 +18,7 @@ fn bo_cant_tell_apart(first: fn(Neighbors) -> Reply, second: fn(Neighbors) -> Re
     (ann, bo, cy, ranger) = (sign_up("ann"), sign_up("bo"), sign_up("cy"), first_ranger())
     pine = add_site(ranger, "Pine", "1")
     expect put_limit(ranger, 4, 2).status() == 200
-    own = booked(bo, pine, 3, 5)
+    own = booking_path(add_booking(bo, pine, 3, 5))
 
     // Now the store's own ids can't follow the clock, and so they count its changes.
     move_clock(-1h)
@@ -35,7 +35,7 @@ fn bo_cant_tell_apart(first: fn(Neighbors) -> Reply, second: fn(Neighbors) -> Re
     lake = add_site(ranger, "Lake", "1")
     expect book(bo, lake, 5, 6).status() == 201
     expect refuses_nights(book(bo, pine, 6, 7), "site_taken", [6])
-    expect refuses_nights(bo.patch(own, booking_form(pine, 3, 7)), "site_taken", [5, 6])
+    expect refuses_nights(camper_change(bo, own, pine, 3, 7), "site_taken", [5, 6])
     expect refuses_nights(book(bo, lake, 6, 8), "over_limit", [7])
 
     theirs = "/bookings/{secret.text_at("id")}"
@@ -49,7 +49,7 @@ fn bo_cant_tell_apart(first: fn(Neighbors) -> Reply, second: fn(Neighbors) -> Re
 
     // Nor may his own notices show how many others have had.
     for night in [20, 30] {
-      expect cancel(ranger, booked_id(bo, lake, night, night + 1)).status() == 200
+      expect ranger_cancel(ranger, add_booking(bo, lake, night, night + 1)).status() == 200
     }
 
     // A full last page mustn't show whether other rows follow it.
@@ -80,9 +80,9 @@ test "a camper can't tell how many bookings there are, or were" {
   bo_cant_tell_apart(
     it => book(it.ann, it.site, 5, 8),
     it => {
-      expect it.cy.delete(booked(it.cy, it.site, 10, 12)).status() == 204
-      _ = booked(it.ann, it.site, 5, 6)
-      _ = booked(it.cy, it.site, 6, 7)
+      expect it.cy.delete(booking_path(add_booking(it.cy, it.site, 10, 12))).status() == 204
+      _ = add_booking(it.ann, it.site, 5, 6)
+      _ = add_booking(it.cy, it.site, 6, 7)
       book(it.ann, it.site, 7, 8)
     },
   )
@@ -93,7 +93,7 @@ test "a camper can't tell that others have had notices" {
     it => book(it.ann, it.site, 5, 8),
     it => {
       for camper in [it.ann, it.cy] {
-        expect cancel(it.ranger, booked_id(camper, it.site, 5, 8)).status() == 200
+        expect ranger_cancel(it.ranger, add_booking(camper, it.site, 5, 8)).status() == 200
       }
 
       book(it.ann, it.site, 5, 8)

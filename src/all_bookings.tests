@@ -1,7 +1,8 @@
 import json
 import server/scenarios { anonymous }
 import ./scenes {
-  add_pine_sites, add_site, book, booked, booked_id, date, first_ranger, july, sign_up, with_server,
+  add_booking, add_pine_sites, add_site, book, booking_path, date, first_ranger, july, sign_up,
+  with_server,
 }
 
 with scenarios
@@ -10,7 +11,7 @@ test "rangers see every booking and whose it is, but can't cancel it by the camp
   with_server(() => {
     (ann, bo, ranger) = (sign_up("ann"), sign_up("bo"), first_ranger())
     site = add_site(ranger, "Pine", "1")
-    path = booked(ann, site, 2, 5)
+    path = booking_path(add_booking(ann, site, 2, 5))
     expect book(bo, site, 5, 8, guest: "Zed").status() == 201
     expect ann.get("/all-bookings").status() == 403
     expect ranger.delete(path).status() == 404
@@ -30,12 +31,12 @@ test "rangers list one camper's bookings, on any night or on one" {
   with_server(() => {
     (ann, bo, cy, ranger) = (sign_up("ann"), sign_up("bo"), sign_up("cy"), first_ranger())
     (one, two, three) = add_pine_sites(ranger)
-    _ = (booked(ann, one, 2, 5), booked(cy, three, 2, 5))
-    own = [booked(bo, two, 2, 4), booked(bo, two, 4, 5)]
+    _ = (add_booking(ann, one, 2, 5), add_booking(cy, three, 2, 5))
+    own = [add_booking(bo, two, 2, 4), add_booking(bo, two, 4, 5)]
 
     first = ranger.get("/all-bookings?camper=bo&limit=1")
     second = ranger.get("/all-bookings?camper=bo&limit=1&from={first.text_at("next")}")
-    for i, page in [first, second] { expect "/bookings/{page.text_at("bookings.0.id")}" == own[i] }
+    for i, page in [first, second] { expect page.text_at("bookings.0.id") == own[i] }
     expect not second.contains(`"next"`)
 
     expect ranger.get("/all-bookings?camper=bo&night={date(4)}&limit=1").body == second.body
@@ -92,7 +93,7 @@ test "rangers find a camper whose name is an email address" {
       (ann, three, "ann", "ann"),
       (bo, two, "bo%40example.com&night=2027-07-03", "Bo@Example.com"),
     ] {
-      id = booked_id(camper, site, july(1), july(4))
+      id = add_booking(camper, site, july(1), july(4))
       listed = ranger.get("/all-bookings?camper={query}")
       expect listed.status() == 200 and listed.int_at("bookings.size") == 1
       expect listed.text_at("bookings.0.id") == id and listed.text_at("bookings.0.camper") == name

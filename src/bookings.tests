@@ -1,8 +1,8 @@
 import tasks
 import server/scenarios { TestClient, anonymous, day, move_clock }
 import ./scenes {
-  add_site, book, booked, booking_form, date, first_ranger, is_refused, july, put_limit,
-  put_time_zone, refuses_dates, refuses_nights, sign_up, with_server,
+  add_booking, add_site, book, booking_path, camper_change, date, first_ranger, is_refused, july,
+  put_limit, put_time_zone, refuses_dates, refuses_nights, sign_up, with_server,
 }
 
 with scenarios
@@ -10,7 +10,7 @@ with scenarios
 test "a camper books a site, and only they can see the booking" {
   with_server(() => {
     (ann, bo, site) = (sign_up("ann"), sign_up("bo"), add_site(first_ranger(), "Pine", "1"))
-    path = booked(ann, site, 2, 5)
+    path = booking_path(add_booking(ann, site, 2, 5))
     shown = ann.get(path)
     expect shown.text_at("check_in") == "2027-03-02" and shown.text_at("check_out") == "2027-03-05"
     expect ann.get("/bookings").json_at("bookings.0") == shown.body
@@ -22,11 +22,9 @@ test "a camper books a site, and only they can see the booking" {
 test "a camper's bookings are listed in the order that they were made" {
   with_server(() => {
     (ann, site) = (sign_up("ann"), add_site(first_ranger(), "Pine", "1"))
-    paths = [9, 3, 7, 5, 2].map(night => booked(ann, site, night, night + 1))
+    ids = [9, 3, 7, 5, 2].map(night => add_booking(ann, site, night, night + 1))
     listed = ann.get("/bookings")
-    for i, path in paths {
-      expect path == "/bookings/{listed.text_at("bookings.{i}.id")}"
-    }
+    for i, id in ids { expect listed.text_at("bookings.{i}.id") == id }
   })
 }
 
@@ -35,15 +33,15 @@ test "paging through a camper's bookings touches nobody else's" {
   with_server(() => {
     (ann, bo, cy) = (sign_up("ann"), sign_up("bo"), sign_up("cy"))
     site = add_site(first_ranger(), "Pine", "1")
-    for night in [2, 3] { _ = booked(ann, site, night, night + 1) }
-    own = [4, 5].map(night => booked(bo, site, night, night + 1))
-    for night in [6, 7] { _ = booked(cy, site, night, night + 1) }
+    for night in [2, 3] { _ = add_booking(ann, site, night, night + 1) }
+    own = [4, 5].map(night => add_booking(bo, site, night, night + 1))
+    for night in [6, 7] { _ = add_booking(cy, site, night, night + 1) }
 
     first = bo.get("/bookings?limit=1")
     second = bo.get("/bookings?limit=1&from={first.text_at("next")}")
     for i, page in [first, second] {
       expect page.int_at("bookings.size") == 1
-      expect "/bookings/{page.text_at("bookings.0.id")}" == own[i]
+      expect page.text_at("bookings.0.id") == own[i]
     }
 
     expect not second.body.contains(`"next"`)
@@ -85,7 +83,7 @@ test "a guest's name has at most 200 bytes, and isn't blank" {
 test "a site that's taken is refused, but is free on the day its camper leaves" {
   with_server(() => {
     (ann, bo, site) = (sign_up("ann"), sign_up("bo"), add_site(first_ranger(), "Pine", "1"))
-    _ = booked(ann, site, 5, 8)
+    _ = add_booking(ann, site, 5, 8)
     expect refuses_nights(book(bo, site, 3, 7), "site_taken", [5, 6])
     expect refuses_nights(book(ann, site, 7, 9), "site_taken", [7])
     expect book(bo, site, 8, 9).status() == 201 and book(bo, site, 3, 5).status() == 201
@@ -122,21 +120,11 @@ test "whatever fails, a confirmed booking is kept and a retry doesn't book twice
   })
 }
 
-fn move(
-  camper: TestClient,
-  path: Str,
-  site: Str,
-  check_in: Int,
-  check_out: Int,
-) -> scenarios.Reply {
-  camper.patch(path, booking_form(site, check_in, check_out))
-}
-
 test "a change keeps the fields that it leaves out, and frees the nights that it drops" {
   with_server(() => {
     (ann, bo, site) = (sign_up("ann"), sign_up("bo"), add_site(first_ranger(), "Pine", "1"))
-    path = booked(ann, site, 2, 16)
-    expect move(ann, path, site, 3, 17).status() == 200
+    path = booking_path(add_booking(ann, site, 2, 16))
+    expect camper_change(ann, path, site, 3, 17).status() == 200
     expect book(bo, site, 2, 3).status() == 201
 
     renamed = ann.patch(path, `{"guest":"Al"}`)
@@ -150,13 +138,13 @@ test "a refused change leaves the booking as it was" {
   with_server(() => {
     (ann, bo, ranger) = (sign_up("ann"), sign_up("bo"), first_ranger())
     (pine, lake) = (add_site(ranger, "Pine", "1"), add_site(ranger, "Lake", "1"))
-    path = booked(ann, pine, 2, 6)
-    _ = booked(bo, lake, 5, 8)
+    path = booking_path(add_booking(ann, pine, 2, 6))
+    _ = add_booking(bo, lake, 5, 8)
     before = ann.get(path).body
 
-    expect refuses_nights(move(ann, path, pine, 2, 17), "over_limit", [16])
-    expect refuses_nights(move(ann, path, lake, 2, 6), "site_taken", [5])
-    expect move(bo, path, pine, 20, 21).status() == 404 and bo.delete(path).status() == 404
+    expect refuses_nights(camper_change(ann, path, pine, 2, 17), "over_limit", [16])
+    expect refuses_nights(camper_change(ann, path, lake, 2, 6), "site_taken", [5])
+    expect camper_change(bo, path, pine, 20, 21).status() == 404 and bo.delete(path).status() == 404
     expect ann.get(path).body == before
     expect refuses_nights(book(bo, pine, 2, 3), "site_taken", [2])
   })
@@ -165,7 +153,7 @@ test "a refused change leaves the booking as it was" {
 test "canceling frees the site and the count" {
   with_server(() => {
     (ann, bo, site) = (sign_up("ann"), sign_up("bo"), add_site(first_ranger(), "Pine", "1"))
-    path = booked(ann, site, 1, 15)
+    path = booking_path(add_booking(ann, site, 1, 15))
     expect ann.delete(path).status() == 204 and ann.delete(path).status() == 404
     expect book(bo, site, 1, 15).status() == 201 and book(ann, site, 15, 29).status() == 201
   })
@@ -175,13 +163,13 @@ test "a camper may leave early, but can't erase the nights that they've had" {
   with_server(() => {
     (ann, ranger) = (sign_up("ann"), first_ranger())
     (pine, lake) = (add_site(ranger, "Pine", "1"), add_site(ranger, "Lake", "1"))
-    path = booked(ann, pine, 1, 15)
+    path = booking_path(add_booking(ann, pine, 1, 15))
     move_clock(day * 2)  // It's the morning of day 3.
 
     expect refuses_nights(ann.delete(path), "already_begun", [1, 2])
-    expect refuses_nights(move(ann, path, pine, 2, 16), "already_begun", [1])
-    expect refuses_nights(move(ann, path, lake, 1, 15), "in_the_past", [1, 2])
-    expect move(ann, path, pine, 1, 3).status() == 200
+    expect refuses_nights(camper_change(ann, path, pine, 2, 16), "already_begun", [1])
+    expect refuses_nights(camper_change(ann, path, lake, 1, 15), "in_the_past", [1, 2])
+    expect camper_change(ann, path, pine, 1, 3).status() == 200
 
     move_clock(day)
     expect refuses_nights(book(ann, lake, 4, 17), "over_limit", [16])
@@ -193,8 +181,8 @@ test "after noon, tonight can move to another site but can't be given back" {
     (ann, ranger) = (sign_up("ann"), first_ranger())
     (pine, lake) = (add_site(ranger, "Pine", "1"), add_site(ranger, "Lake", "1"))
     move_clock(10h)
-    path = booked(ann, pine, 1, 3)
-    expect move(ann, path, lake, 1, 3).status() == 200
+    path = booking_path(add_booking(ann, pine, 1, 3))
+    expect camper_change(ann, path, lake, 1, 3).status() == 200
     expect refuses_nights(ann.delete(path), "already_begun", [1])
   })
 }
@@ -203,20 +191,20 @@ test "a stay from before a tighter limit can be shortened or change site, but no
   with_server(() => {
     (ann, ranger) = (sign_up("ann"), first_ranger())
     (pine, lake) = (add_site(ranger, "Pine", "1"), add_site(ranger, "Lake", "1"))
-    path = booked(ann, pine, 2, 8)
+    path = booking_path(add_booking(ann, pine, 2, 8))
     expect put_limit(ranger, 3, 2).status() == 200
-    expect move(ann, path, lake, 2, 7).status() == 200
-    expect refuses_nights(move(ann, path, lake, 3, 8), "over_limit", [6, 7])
+    expect camper_change(ann, path, lake, 2, 7).status() == 200
+    expect refuses_nights(camper_change(ann, path, lake, 3, 8), "over_limit", [6, 7])
   })
 }
 
 test "when a change and a new booking want the same night at once, one gets it" {
   with_server(() => {
     (ann, bo, site) = (sign_up("ann"), sign_up("bo"), add_site(first_ranger(), "Pine", "1"))
-    path = booked(ann, site, 2, 4)
+    path = booking_path(add_booking(ann, site, 2, 4))
     (moved, added) = simulate(
       only: [],
-      () => tasks.all(() => move(ann, path, site, 2, 6), () => book(bo, site, 5, 7)),
+      () => tasks.all(() => camper_change(ann, path, site, 2, 6), () => book(bo, site, 5, 7)),
     )
     expect (moved.status(), added.status()) is (200, 409) | (409, 201)
   })
@@ -225,11 +213,15 @@ test "when a change and a new booking want the same night at once, one gets it" 
 test "whatever fails, a change or a cancellation is all or nothing, and is kept once confirmed" {
   with_server(() => {
     (ann, bo, site) = (sign_up("ann"), sign_up("bo"), add_site(first_ranger(), "Pine", "1"))
-    (moving, leaving, staying) =
-      (booked(ann, site, 2, 4), booked(ann, site, 6, 7), booked(ann, site, 8, 9))
+    (moving, leaving, staying) = (
+      booking_path(add_booking(ann, site, 2, 4)),
+      booking_path(add_booking(ann, site, 6, 7)),
+      booking_path(add_booking(ann, site, 8, 9)),
+    )
     untouched = ann.get(staying).body
-    (moved, canceled) =
-      simulate(() => tasks.all(() => move(ann, moving, site, 3, 5), () => ann.delete(leaving)))
+    (moved, canceled) = simulate(
+      () => tasks.all(() => camper_change(ann, moving, site, 3, 5), () => ann.delete(leaving))
+    )
 
     shown = ann.get(moving)
     dates = (shown.text_at("check_in"), shown.text_at("check_out"))
@@ -261,7 +253,7 @@ test "the last night that can be booked is 730 days ahead, for rangers too" {
     // This is over the limit too.
     expect refuses_nights(book(ann, site, 704, 733), "too_far_ahead", [732])
 
-    path = booked(ann, site, 730, 732)
+    path = booking_path(add_booking(ann, site, 730, 732))
     longer = `{"check_out":"2029-03-02"}`
     move_clock(14h + 59m)  // It's 23:59.
     expect refuses_nights(ann.patch(path, longer), "too_far_ahead", [732])

@@ -3,9 +3,9 @@ import json
 import tasks
 import server/scenarios { Reply, TestClient, day, kill, move_clock, start }
 import ./scenes {
-  add_pine_sites, add_site, book, booked_id, booking_form, cancel, close, closure_form, displace,
-  first_ranger, has_stays, is_refused, july, move_to, nights_json, refuses_dates, refuses_nights,
-  set_campground, sign_up, with_server,
+  add_booking, add_pine_sites, add_site, book, booking_path, camper_change, close, closure_form,
+  displace, first_ranger, has_stays, is_refused, july, nights_json, ranger_cancel, ranger_move,
+  refuses_dates, refuses_nights, set_campground, sign_up, with_server,
 }
 
 with scenarios
@@ -30,8 +30,8 @@ test "a campground's closure is shown as it was sent, and closes its sites until
 
     closed = [july(4), july(5)]
     expect refuses_nights(book(ann, sites.pine_2, july(2), july(6)), "site_closed", closed)
-    path = "/bookings/{booked_id(ann, sites.pine_2, july(2), july(4))}"
-    lengthened = ann.patch(path, booking_form(sites.pine_2, july(2), july(6)))
+    path = booking_path(add_booking(ann, sites.pine_2, july(2), july(4)))
+    lengthened = camper_change(ann, path, sites.pine_2, july(2), july(6))
     expect refuses_nights(lengthened, "site_closed", closed)
 
     search = "/sites?check_in=2027-07-06&check_out=2027-07-08"
@@ -88,8 +88,8 @@ test "a closure's sites or campground counts as not sent if it's null" {
 test "closing a campground displaces its bookings and no others" {
   with_campgrounds((ann, ranger, sites) => {
     bo = sign_up("bo")
-    anns = booked_id(ann, sites.pine_1, july(1), july(11))
-    bos = booked_id(bo, sites.lake_1, july(1), july(11))
+    anns = add_booking(ann, sites.pine_1, july(1), july(11))
+    bos = add_booking(bo, sites.lake_1, july(1), july(11))
     refused = close(ranger, :campground("Pine"), july(4), july(6))
     expect is_refused(refused, "has_bookings") and refused.int_at("count") == 1
     expect refused.int_at("bookings.size") == 1 and refused.text_at("bookings.0.id") == anns
@@ -106,7 +106,7 @@ test "closing a campground displaces its bookings and no others" {
 
     expect has_stays(bo, [(bos, sites.lake_1, july(1), july(11))])
     expect bo.get("/notices").int_at("notices.size") == 0
-    moved = move_to(ranger, bos, sites.pine_2)
+    moved = ranger_move(ranger, bos, sites.pine_2)
     expect refuses_nights(moved, "site_closed", [july(4), july(5), july(6)])
   })
 }
@@ -153,7 +153,7 @@ test "a campground of over 200 sites can be closed" {
   with_campgrounds((ann, ranger, sites) => {
     more = List.filled_by(247, i => add_site(ranger, "Pine", "{4 + i}"))
     for site in more + [sites.pine_1, sites.pine_2, sites.pine_3] {
-      _ = booked_id(ann, site, july(4), july(6))
+      _ = add_booking(ann, site, july(4), july(6))
     }
 
     refused = close(ranger, :campground("Pine"), july(4), july(6))
@@ -170,9 +170,9 @@ test "a campground of over 200 sites can be closed" {
 test "a site is kept out of a campground that's closed on its booked nights, until they're clear" {
   with_campgrounds((ann, ranger, sites) => {
     lake = sites.lake_1
-    _ = (booked_id(ann, lake, july(1), july(4)), booked_id(ann, lake, july(9), july(10)))
+    _ = (add_booking(ann, lake, july(1), july(4)), add_booking(ann, lake, july(9), july(10)))
     (second, first) =
-      (booked_id(ann, lake, july(6), july(9)), booked_id(ann, lake, july(4), july(5)))
+      (add_booking(ann, lake, july(6), july(9)), add_booking(ann, lake, july(4), july(5)))
     for (from, through) in [(4, 6), (6, 7)] {
       expect close(ranger, :campground("Pine"), july(from), july(through)).status() == 201
     }
@@ -194,7 +194,7 @@ test "a site is kept out of a campground that's closed on its booked nights, unt
 
 test "a booked night that's past doesn't keep its site out of a closed campground" {
   with_campgrounds((ann, ranger, sites) => {
-    id = booked_id(ann, sites.pine_2, 2, 3)
+    id = add_booking(ann, sites.pine_2, 2, 3)
     expect close(ranger, :campground("Lake"), 1, 5).status() == 201
     move_clock(day * 10)
     expect set_campground(ranger, sites.pine_2, "Lake").status() == 200
@@ -206,7 +206,7 @@ test "a slip that takes a site out of a closed campground can be put right, even
   days_later = each(0, 2)
   with_campgrounds((ann, ranger, sites) => {
     bo = sign_up("bo")
-    id = booked_id(bo, sites.pine_1, 1, 4)
+    id = add_booking(bo, sites.pine_1, 1, 4)
     move_clock(4h)
     expect displace(ranger, :campground("Pine"), 1, 10).status() == 201
     told = bo.get("/notices")
@@ -224,11 +224,11 @@ test "a night that's booked during a slip has to be cleared before the site can 
   with_campgrounds((ann, ranger, sites) => {
     expect close(ranger, :campground("Pine"), july(4), july(6)).status() == 201
     expect set_campground(ranger, sites.pine_2, "Pien").status() == 200
-    id = booked_id(ann, sites.pine_2, july(5), july(8))
+    id = add_booking(ann, sites.pine_2, july(5), july(8))
 
     refused = set_campground(ranger, sites.pine_2, "Pine")
     expect is_refused_for(refused, [id]) and refused.text_at("bookings.0.camper") == "ann"
-    expect cancel(ranger, id).status() == 200
+    expect ranger_cancel(ranger, id).status() == 200
     expect set_campground(ranger, sites.pine_2, "Pine").status() == 200
 
     again = book(ann, sites.pine_2, july(5), july(8))
@@ -240,7 +240,7 @@ test "a night that's booked during a slip has to be cleared before the site can 
 test "closing by a list and then by name tells a camper twice of a begun night" {
   with_campgrounds((ann, ranger, sites) => {
     bo = sign_up("bo")
-    id = booked_id(bo, sites.pine_1, 1, 4)
+    id = add_booking(bo, sites.pine_1, 1, 4)
     move_clock(4h)
     by_list = displace(ranger, :sites([sites.pine_1, sites.pine_2, sites.pine_3]), 1, 10)
     expect displace(ranger, :campground("Pine"), 1, 10).status() == 201
@@ -273,7 +273,7 @@ test "only bookings with a closed night to come keep a site out of a campground"
   with_campgrounds((ann, ranger, sites) => {
     (bo, lake) = (sign_up("bo"), sites.lake_1)
     expect close(ranger, :campground("Pine"), 1, 10).status() == 201
-    (anns, bos) = (booked_id(ann, lake, 1, 2), booked_id(bo, lake, 2, 4))
+    (anns, bos) = (add_booking(ann, lake, 1, 2), add_booking(bo, lake, 2, 4))
     expect is_refused_for(make_pine_9(ranger, lake), [anns, bos])
     move_clock(4h)
     expect is_refused_for(make_pine_9(ranger, lake), [bos])
@@ -289,7 +289,7 @@ test "only bookings with a closed night to come keep a site out of a campground"
 test "a stay that's under way keeps its site out only until its closed nights have begun" {
   with_campgrounds((ann, ranger, sites) => {
     expect close(ranger, :campground("Pine"), 1, 2).status() == 201
-    id = booked_id(ann, sites.lake_1, 1, 4)
+    id = add_booking(ann, sites.lake_1, 1, 4)
     move_clock(4h)
     expect is_refused_for(make_pine_9(ranger, sites.lake_1), [id])
     move_clock(day)
@@ -300,7 +300,7 @@ test "a stay that's under way keeps its site out only until its closed nights ha
 
 test "a begun night that's already closed doesn't stop a site from being changed" {
   with_campgrounds((ann, ranger, sites) => {
-    id = booked_id(ann, sites.pine_2, 1, 4)
+    id = add_booking(ann, sites.pine_2, 1, 4)
     move_clock(6h)
     for name in ["Pine", "Lake"] {
       expect displace(ranger, :campground(name), 1, 5).status() == 201

@@ -1,8 +1,8 @@
 import tasks
 import server/scenarios { anonymous, day, move_clock }
 import ./scenes {
-  add_pine_sites, add_site, book, booked, booking_form, close, closure_form, date, first_ranger,
-  is_refused, july, put_limit, refuses_nights, sign_up, with_server,
+  add_booking, add_pine_sites, add_site, book, booking_path, camper_change, close, closure_form,
+  date, first_ranger, is_refused, july, put_limit, refuses_nights, sign_up, with_server,
 }
 
 with scenarios
@@ -76,7 +76,7 @@ test "a closure is refused for past nights, then for unknown sites, then for boo
   with_server(() => {
     (ann, ranger) = (sign_up("ann"), first_ranger())
     site = add_site(ranger, "Pine", "1")
-    _ = booked(ann, site, 1, 4)
+    _ = add_booking(ann, site, 1, 4)
     move_clock(day * 2 + 6h)  // It's 15:00 on day 3, so Ann's last night has begun.
     expect refuses_nights(close(ranger, :sites([site, "nowhere"]), 1, 5), "in_the_past", [1, 2])
     expect is_refused(close(ranger, :sites([site, "nowhere"]), 3, 5), "no_such_site")
@@ -91,7 +91,9 @@ test "has_bookings counts them all, and shows the first 200 by check-in and then
     (ann, bo, ranger) = (sign_up("ann"), sign_up("bo"), first_ranger())
     (one, two, three) = add_pine_sites(ranger)
     expect put_limit(ranger, 366, 1).status() == 200
-    _ = (booked(ann, three, 10, 12), booked(ann, one, 8, 10))  // These aren't in the way.
+
+    // These aren't in the way.
+    _ = (add_booking(ann, three, 10, 12), add_booking(ann, one, 8, 10))
 
     var ids: List<Text> = [book(bo, two, 5, 11).text_at("id")]
     for night in 11..111 {
@@ -113,7 +115,7 @@ test "a site can't be removed until its closures are lifted, even those that are
   with_server(() => {
     (ann, ranger) = (sign_up("ann"), first_ranger())
     (one, two, _) = add_pine_sites(ranger)
-    _ = booked(ann, one, 5, 6)
+    _ = add_booking(ann, one, 5, 6)
     id = close(ranger, :sites([one, two]), 1, 2).text_at("id")
     move_clock(day * 3)
     expect is_refused(ranger.delete("/sites/{one}"), "site_has_bookings")
@@ -146,10 +148,10 @@ test "a change can't gain a closed night, and a site that's out of service lists
   with_server(() => {
     (ann, bo, ranger) = (sign_up("ann"), sign_up("bo"), first_ranger())
     site = add_site(ranger, "Pine", "1")
-    path = booked(ann, site, 2, 4)
-    _ = booked(bo, site, 4, 5)
+    path = booking_path(add_booking(ann, site, 2, 4))
+    _ = add_booking(bo, site, 4, 5)
     expect close(ranger, :sites([site]), 5, 6).status() == 201
-    expect refuses_nights(ann.patch(path, booking_form(site, 2, 6)), "site_closed", [5])
+    expect refuses_nights(camper_change(ann, path, site, 2, 6), "site_closed", [5])
 
     expect ranger.patch("/sites/{site}", `{"is_open":false}`).status() == 200
     refused = book(ann, site, 5, 6)

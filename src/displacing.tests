@@ -2,8 +2,9 @@
 import tasks
 import server/scenarios { TestClient, day, kill, move_clock, start }
 import ./scenes {
-  add_pine_sites, add_site, book, booked_id, booking_form, close, displace, first_ranger, has_stays,
-  is_refused, july, move_to, nights_json, put_limit, refuses_nights, sign_up, with_server,
+  add_booking, add_pine_sites, add_site, book, booking_path, camper_change, close, displace,
+  first_ranger, has_stays, is_refused, july, nights_json, put_limit, ranger_move, refuses_nights,
+  sign_up, with_server,
 }
 
 with scenarios
@@ -17,7 +18,7 @@ test "displacing splits or deletes each booking that's in the way, and tells its
     (ann, bo, cy, ranger) = (sign_up("ann"), sign_up("bo"), sign_up("cy"), first_ranger())
     (one, two, three) = add_pine_sites(ranger)
     anns = book(ann, one, july(1), july(11), guest: "Kim").text_at("id")
-    (bos, cys) = (booked_id(bo, two, july(4), july(6)), booked_id(cy, three, july(1), july(11)))
+    (bos, cys) = (add_booking(bo, two, july(4), july(6)), add_booking(cy, three, july(1), july(11)))
 
     before = all_that_is_shown([ann, bo, cy])
     refused = close(ranger, :sites([one, two]), july(4), july(6))
@@ -55,7 +56,7 @@ test "lost nights leave the count, but don't start it over" {
   with_server(() => {
     (ann, ranger) = (sign_up("ann"), first_ranger())
     (one, two, _) = add_pine_sites(ranger)
-    _ = booked_id(ann, one, july(1), july(15))
+    _ = add_booking(ann, one, july(1), july(15))
     expect displace(ranger, :sites([one]), july(4), july(6)).status() == 201
     expect refuses_nights(book(ann, two, july(15), july(19)), "over_limit", [july(18)])
     expect book(ann, two, july(15), july(18)).status() == 201
@@ -68,7 +69,7 @@ test "a booking keeps a closed night that has begun" {
   with_server(() => {
     (ann, ranger) = (sign_up("ann"), first_ranger())
     site = add_site(ranger, "Pine", "1")
-    id = booked_id(ann, site, 1, 8)
+    id = add_booking(ann, site, 1, 8)
     move_clock(day * 2 + if is_afternoon { 6h } else { 2h })  // It's 15:00 or 11:00 on March 3.
     expect refuses_nights(displace(ranger, :sites([site]), 2, 5), "in_the_past", [2])
     expect displace(ranger, :sites([site]), 3, 5).status() == 201
@@ -89,7 +90,7 @@ test "a camper who loses no night is still told, and can leave the closed site b
   with_server(() => {
     (ann, ranger) = (sign_up("ann"), first_ranger())
     (one, two, _) = add_pine_sites(ranger)
-    id = booked_id(ann, one, 1, 4)
+    id = add_booking(ann, one, 1, 4)
     move_clock(6h)
     expect displace(ranger, :sites([one]), 1, 1).status() == 201
       and has_stays(ann, [(id, one, 1, 4)])
@@ -98,9 +99,9 @@ test "a camper who loses no night is still told, and can leave the closed site b
     expect told.json_at("notices.0.nights") == "[]" and not told.contains("new_booking")
     expect told.json_at("notices.0.begun_nights") == nights_json(1, 1)
 
-    expect ann.patch("/bookings/{id}", booking_form(one, 1, 5)).status() == 200
-    expect ann.patch("/bookings/{id}", booking_form(two, 1, 5)).status() == 200
-    expect refuses_nights(ann.patch("/bookings/{id}", booking_form(one, 1, 5)), "site_closed", [1])
+    expect camper_change(ann, booking_path(id), one, 1, 5).status() == 200
+    expect camper_change(ann, booking_path(id), two, 1, 5).status() == 200
+    expect refuses_nights(camper_change(ann, booking_path(id), one, 1, 5), "site_closed", [1])
   })
 }
 
@@ -133,11 +134,11 @@ test "a stay that's lengthened and moved as a night is closed doesn't end up wit
   with_server(() => {
     (ann, ranger) = (sign_up("ann"), first_ranger())
     (one, two, _) = add_pine_sites(ranger)
-    id = booked_id(ann, one, 2, 4)
+    id = add_booking(ann, one, 2, 4)
     replies = simulate(only: [], () => tasks.map_index(3, i => match i {
       0 => ann.patch("/bookings/{id}", `{"check_out":"2027-03-05"}`)
       1 => displace(ranger, :sites([one, two]), 4, 4)
-      else => move_to(ranger, id, two)
+      else => ranger_move(ranger, id, two)
     }))
 
     expect replies[1].status() == 201 and replies[2].status() == 200
@@ -155,7 +156,7 @@ test "whatever fails, a closure happens whole or not at all, and a retry doesn't
   with_server(() => {
     (ann, bo, ranger) = (sign_up("ann"), sign_up("bo"), first_ranger())
     (one, two, _) = add_pine_sites(ranger)
-    (anns, bos) = (booked_id(ann, one, 2, 9), booked_id(bo, two, 4, 6))
+    (anns, bos) = (add_booking(ann, one, 2, 9), add_booking(bo, two, 4, 6))
     with_key = ranger.with_header("idempotency-key", "flood")
     reply = simulate(() => displace(with_key, :sites([one, two]), 4, 6))
 
@@ -191,9 +192,9 @@ test "nothing refuses a split, not even 1,000 bookings, a tighter limit or a sit
   with_server(() => {
     (ann, bo, ranger) = (sign_up("ann"), sign_up("bo"), first_ranger())
     (one, two, _) = add_pine_sites(ranger)
-    _ = (booked_id(ann, one, july(1), july(11)), booked_id(bo, two, july(1), july(11)))
+    _ = (add_booking(ann, one, july(1), july(11)), add_booking(bo, two, july(1), july(11)))
     for i in 0..999 {
-      _ = booked_id(ann, add_site(ranger, "Lake", "{i}"), july(1), july(11))
+      _ = add_booking(ann, add_site(ranger, "Lake", "{i}"), july(1), july(11))
     }
 
     expect put_limit(ranger, 3, 7).status() == 200

@@ -4,8 +4,8 @@ import random
 import tasks
 import server/scenarios { TestClient, anonymous, as_user, checkpoint, kill, start }
 import ./scenes {
-  add_site, booked_id, first_ranger, has_stays, is_outranked, july, log_in, put_limit, ranger_named,
-  sign_up, with_server,
+  add_booking, add_site, first_ranger, has_stays, head_ranger_settings, is_outranked, july, log_in,
+  put_limit, sign_up, with_server,
 }
 
 with scenarios
@@ -29,10 +29,10 @@ test "a new head ranger dismisses the earlier one, whom a restart doesn't bring 
   with_server(() => {
     (rae, dee) = (first_ranger(), sign_up("dee"))
     site = add_site(rae, "Pine", "1")
-    id = booked_id(rae, site, july(1), july(4))
+    id = add_booking(rae, site, july(1), july(4))
     expect rae.put("/rangers/dee", "").status() == 204
 
-    start(ranger_named("sam"))
+    start(head_ranger_settings("sam"))
     sam = log_in("sam")
     expect is_outranked(rae.delete("/rangers/sam")) and is_outranked(sam.delete("/rangers/sam"))
     expect sam.delete("/rangers/rae").status() == 204
@@ -40,7 +40,7 @@ test "a new head ranger dismisses the earlier one, whom a restart doesn't bring 
     expect has_stays(rae, [(id, site, july(1), july(4))])
     expect dee.get("/all-bookings").status() == 200
 
-    start(ranger_named("rae"))
+    start(head_ranger_settings("rae"))
     for client in [rae, log_in("rae")] { expect client.get("/all-bookings").status() == 403 }
     expect sam.delete("/rangers/dee").status() == 204
     expect dee.get("/all-bookings").status() == 403
@@ -55,7 +55,7 @@ test "a login's role is 0 for a camper, 1 for a ranger, and higher for each new 
   with_server(() => {
     _ = (sign_up("ann"), sign_up("dee"))
     expect first_ranger().put("/rangers/dee", "").status() == 204
-    for name in ["sam", "tia"] { start(ranger_named(name)) }
+    for name in ["sam", "tia"] { start(head_ranger_settings(name)) }
     expect ["ann", "dee", "rae", "sam", "tia"].map(name => role_at_login(name)) == [0, 1, 2, 3, 4]
 
     tia = log_in("tia")
@@ -70,7 +70,7 @@ test "a restart warns just when its name is someone's who isn't a head ranger" {
     _ = sign_up("dee")
     for (name, warns) in [("rae", false), ("sam", false), ("RAE", false), ("dee", true)] {
       since = checkpoint()
-      start(ranger_named(name))
+      start(head_ranger_settings(name))
       expect since.was_logged("it isn't added again") == warns
     }
   })
@@ -95,7 +95,7 @@ test "any name that could join makes a head ranger who outranks the earlier one,
 test "a head ranger who's being dismissed can't strike back" {
   with_server(() => {
     rae = first_ranger()
-    start(ranger_named("sam"))
+    start(head_ranger_settings("sam"))
     sam = log_in("sam")
     replies = simulate(only: [], () => tasks.map_index(3, i => match i {
       0 => sam.delete("/rangers/rae")

@@ -3,8 +3,8 @@ import random
 import tasks
 import server/scenarios { TestClient, anonymous, kill, start, wait }
 import ./scenes {
-  add_site, booked_id, first_ranger, has_stays, is_signed_in, july, log_in, post_password, sign_up,
-  with_server,
+  add_booking, add_site, first_ranger, has_stays, is_signed_in, july, log_in, post_password,
+  sign_up, with_server,
 }
 
 with scenarios
@@ -13,7 +13,7 @@ test "logging out everywhere ends a stolen token at once, however many guesses i
   with_server(() => {
     (stolen, ann, bo) = (sign_up("ann"), log_in("ann"), sign_up("bo"))
     site = add_site(first_ranger(), "Pine", "1")
-    id = booked_id(ann, site, july(1), july(4))
+    id = add_booking(ann, site, july(1), july(4))
     for i in 0..=10 {
       guess = post_password(stolen, "guess {i}", "a new password")
       expect guess.status() == if i < 10 { 403 } else { 429 }

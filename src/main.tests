@@ -4,8 +4,8 @@ import server/access_test { Customer }
 import server/request_search
 import server/scenarios
 import ./scenes {
-  add_site, book, booked, booked_id, cancel, close, displace, first_ranger, log_in, move_to,
-  post_password, put_limit, sign_up, with_server,
+  add_booking, add_site, book, booking_path, close, displace, first_ranger, log_in, post_password,
+  put_limit, ranger_cancel, ranger_move, sign_up, with_server,
 }
 
 with scenarios
@@ -32,11 +32,11 @@ fn set_up_camper(name: Str) -> Customer {
   expect close(ranger, :sites([site]), 5, 6).status() == 201
 
   // The tests copy these requests, so the canceled one gives them a booking that can be made again.
-  expect camper.delete(booked(camper, site, 10, 12)).status() == 204
-  (moved, other_site) = (booked_id(camper, site, 20, 22), add_site(ranger, "Fir", "{name.size}"))
-  expect move_to(ranger, moved, other_site).status() == 200
-    and cancel(ranger, moved).status() == 200
-  _ = booked(camper, other_site, 13, 16)
+  expect camper.delete(booking_path(add_booking(camper, site, 10, 12))).status() == 204
+  (moved, other_site) = (add_booking(camper, site, 20, 22), add_site(ranger, "Fir", "{name.size}"))
+  expect ranger_move(ranger, moved, other_site).status() == 200
+    and ranger_cancel(ranger, moved).status() == 200
+  _ = add_booking(camper, other_site, 13, 16)
   expect displace(ranger, :sites([other_site]), 14, 14).status() == 201
   expect close(ranger, :campground("Fir"), 11, 12).status() == 201
   expect book(camper, site, 2, 4, guest: name).status() == 201

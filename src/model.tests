@@ -4,8 +4,9 @@ import json { Json }
 import random
 import server/scenarios { Reply, TestClient, kill, move_clock, start }
 import ./scenes {
-  add_site, Area, book, booking_form, cancel, close, closure_form, date, first_ranger, is_refused,
-  move_to, put_limit, put_time_zone, refuses_nights, set_campground, sign_up, with_server,
+  add_site, Area, book, booking_form, close, closure_form, date, first_ranger, is_refused,
+  put_limit, put_time_zone, ranger_cancel, ranger_move, refuses_nights, set_campground, sign_up,
+  with_server,
 }
 
 type OneOfTwo = Int where 0 <= it <= 1
@@ -467,12 +468,12 @@ fn compare(actions: [Action]) -> Model {
         }
         :ranger_move(which) => if not model.rows.is_empty() {
           row = model.rows[Int(which) % model.rows.size]
-          reply = move_to(ranger, row.id, sites[1 - row.spot.site])
+          reply = ranger_move(ranger, row.id, sites[1 - row.spot.site])
           expect agrees(reply, model.move(row, 1 - row.spot.site, ranger), 200)
         }
         :ranger_cancel(which) => if not model.rows.is_empty() {
           row = model.rows[Int(which) % model.rows.size]
-          reply = cancel(ranger, row.id)
+          reply = ranger_cancel(ranger, row.id)
           expect agrees(reply, model.cancel(row, ranger), 200)
         }
         :set_limit(max_nights, nights_away) => {

@@ -2,8 +2,8 @@
 import tasks
 import server/scenarios { day, move_clock }
 import ./scenes {
-  add_pine_sites, book, booked_id, close, first_ranger, has_stays, is_refused, move_to, nights_json,
-  put_limit, refuses_nights, sign_up, with_server,
+  add_booking, add_pine_sites, book, close, first_ranger, has_stays, is_refused, nights_json,
+  put_limit, ranger_move, refuses_nights, sign_up, with_server,
 }
 
 with scenarios
@@ -12,13 +12,13 @@ test "a move takes the nights from tonight on, and earlier ones stay put" {
   with_server(() => {
     (ann, bo, ranger) = (sign_up("ann"), sign_up("bo"), first_ranger())
     (one, two, three) = add_pine_sites(ranger)
-    (anns, bos) = (book(ann, one, 1, 8, guest: "Kim").text_at("id"), booked_id(bo, two, 5, 6))
+    (anns, bos) = (book(ann, one, 1, 8, guest: "Kim").text_at("id"), add_booking(bo, two, 5, 6))
     move_clock(day * 2 + 6h)  // It's 15:00 on March 3.
 
-    expect refuses_nights(move_to(ranger, anns, two), "site_taken", [5])
+    expect refuses_nights(ranger_move(ranger, anns, two), "site_taken", [5])
     expect ranger.get("/all-notices").int_at("notices.size") == 0
 
-    moved = move_to(ranger, anns, three)
+    moved = ranger_move(ranger, anns, three)
     later = moved.text_at("new_booking")
     expect moved.status() == 200 and has_stays(ann, [(anns, one, 1, 3), (later, three, 3, 8)])
     expect ann.get("/bookings/{later}").text_at("guest") == "Kim"
@@ -29,7 +29,7 @@ test "a move takes the nights from tonight on, and earlier ones stay put" {
     expect fields.map(it => own.text_at("notices.0.{it}"))
       == ["moved", anns, one, "Fallen tree", three, later]
 
-    expect move_to(ranger, bos, one).status() == 200 and has_stays(bo, [(bos, one, 5, 6)])
+    expect ranger_move(ranger, bos, one).status() == 200 and has_stays(bo, [(bos, one, 5, 6)])
     expect bo.get("/notices").text_at("notices.0.new_site") == one
     expect not bo.get("/notices").contains("new_booking")
 
@@ -42,23 +42,25 @@ test "a move is refused as a camper's would be, but not for the limit" {
   with_server(() => {
     (ann, ranger) = (sign_up("ann"), first_ranger())
     (one, two, three) = add_pine_sites(ranger)
-    (ended, id) = (booked_id(ann, one, 1, 3), booked_id(ann, one, 3, 9))
+    (ended, id) = (add_booking(ann, one, 1, 3), add_booking(ann, one, 3, 9))
     expect put_limit(ranger, 2, 7).status() == 200
     move_clock(day * 2)
 
-    expect move_to(ann, id, two).status() == 403 and move_to(ranger, "nothing", two).status() == 404
-    expect move_to(ranger, id, one).status() == 400 and move_to(ranger, ended, one).status() == 400
+    expect ranger_move(ann, id, two).status() == 403
+      and ranger_move(ranger, "nothing", two).status() == 404
+    expect ranger_move(ranger, id, one).status() == 400
+      and ranger_move(ranger, ended, one).status() == 400
     expect ranger.post("/all-bookings/{id}/move", `{"site":"2"}`).status() == 400
-    expect refuses_nights(move_to(ranger, ended, "nowhere"), "in_the_past", [1, 2])
-    expect is_refused(move_to(ranger, id, "x".repeat(60_000)), "no_such_site")
+    expect refuses_nights(ranger_move(ranger, ended, "nowhere"), "in_the_past", [1, 2])
+    expect is_refused(ranger_move(ranger, id, "x".repeat(60_000)), "no_such_site")
 
     expect close(ranger, :sites([two]), 7, 20).status() == 201
-    expect refuses_nights(move_to(ranger, id, two), "site_closed", [7, 8])
+    expect refuses_nights(ranger_move(ranger, id, two), "site_closed", [7, 8])
     expect ranger.patch("/sites/{two}", `{"is_open":false}`).status() == 200
-    expect is_refused(move_to(ranger, id, two), "site_closed")
+    expect is_refused(ranger_move(ranger, id, two), "site_closed")
 
     expect has_stays(ann, [(ended, one, 1, 3), (id, one, 3, 9)])
-    expect move_to(ranger, id, three).status() == 200
+    expect ranger_move(ranger, id, three).status() == 200
     expect ann.get("/notices").int_at("notices.size") == 1
   })
 }
@@ -67,9 +69,11 @@ test "when a move and a booking want the same night at once, one gets it" {
   with_server(() => {
     (ann, bo, ranger) = (sign_up("ann"), sign_up("bo"), first_ranger())
     (one, two, _) = add_pine_sites(ranger)
-    id = booked_id(ann, one, 2, 5)
-    (moved, added) =
-      simulate(only: [], () => tasks.all(() => move_to(ranger, id, two), () => book(bo, two, 4, 6)))
+    id = add_booking(ann, one, 2, 5)
+    (moved, added) = simulate(
+      only: [],
+      () => tasks.all(() => ranger_move(ranger, id, two), () => book(bo, two, 4, 6)),
+    )
     expect (moved.status(), added.status()) is (200, 409) | (409, 201)
     expect ann.get("/notices").int_at("notices.size") == if moved.status() == 200 { 1 } else { 0 }
   })

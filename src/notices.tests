@@ -1,5 +1,7 @@
 import server/scenarios { TestClient, anonymous, move_clock }
-import ./scenes { add_site, booked_id, cancel, first_ranger, nights_json, sign_up, with_server }
+import ./scenes {
+  add_booking, add_site, first_ranger, nights_json, ranger_cancel, sign_up, with_server,
+}
 
 with scenarios
 
@@ -18,9 +20,9 @@ test "notices are listed newest first, even if the clock is set back" {
   with_server(() => {
     (campers, ranger) = ([sign_up("ann"), sign_up("bo")], first_ranger())
     site = add_site(ranger, "Pine", "1")
-    ids = List.filled_by(6, i => booked_id(campers[i % 2], site, 5 + i, 6 + i))
+    ids = List.filled_by(6, i => add_booking(campers[i % 2], site, 5 + i, 6 + i))
     for i in [2, 5, 0, 1, 4, 3] {
-      expect cancel(ranger, ids[i]).status() == 200
+      expect ranger_cancel(ranger, ids[i]).status() == 200
       move_clock(-10m)
     }
 
@@ -37,8 +39,8 @@ test "a camper's notice has just the fields that apply, and outlasts its site" {
   with_server(() => {
     (ann, ranger) = (sign_up("ann"), first_ranger())
     site = add_site(ranger, "Pine", "1")
-    booking = booked_id(ann, site, 5, 7)
-    id = cancel(ranger, booking).text_at("id")
+    booking = add_booking(ann, site, 5, 7)
+    id = ranger_cancel(ranger, booking).text_at("id")
     expect ranger.delete("/sites/{site}").status() == 204
     expect ann.get("/notices").json_at("notices.0")
       == json.object()
@@ -55,7 +57,8 @@ test "a camper's notice has just the fields that apply, and outlasts its site" {
 test "a ranger who cancels their own booking as a ranger gets a notice" {
   with_server(() => {
     ranger = first_ranger()
-    expect cancel(ranger, booked_id(ranger, add_site(ranger, "Pine", "1"), 5, 7)).status() == 200
+    expect ranger_cancel(ranger, add_booking(ranger, add_site(ranger, "Pine", "1"), 5, 7)).status()
+      == 200
     expect ranger.get("/notices").json_at("notices.0.nights") == nights_json(5, 6)
   })
 }

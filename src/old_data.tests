@@ -10,8 +10,8 @@ import server/store
 import ./main
 import ./nights { Night, Stay }
 import ./scenes {
-  add_site, closure_form, first_ranger, is_outranked, is_refused, log_in, move_to, post_site,
-  ranger_named, ranger_settings, refuses_dates, rename_site,
+  add_site, closure_form, first_ranger, head_ranger_settings, is_outranked, is_refused, log_in,
+  post_site, ranger_move, refuses_dates, rename_site,
 }
 import ./state { Booking, Site }
 
@@ -76,7 +76,7 @@ fn either_program() -> u8 {
 
 // The scene is given Ann, whose bookings they all are.
 fn with_old_data(scene: fn(TestClient)) {
-  scenarios.run(either_program, autostart: false, settings: ranger_settings, () => {
+  scenarios.run(either_program, autostart: false, settings: head_ranger_settings("rae"), () => {
     start(["BUILD=earlier"])
     start(["BUILD=current"])
     scene(log_in("ann"))
@@ -152,7 +152,7 @@ test "a booking that's too far ahead counts toward the limit" {
 
 test "a ranger can't move a booking that's too far ahead" {
   with_old_data(_ => {
-    refused = move_to(first_ranger(), "first", "nowhere")
+    refused = ranger_move(first_ranger(), "first", "nowhere")
     expect is_refused(refused, "too_far_ahead") and refused.int_at("nights.size") == 10
   })
 }
@@ -169,8 +169,11 @@ test "a closure splits a booking that's too far ahead" {
 
 test "a new head ranger outranks those already saved, who don't outrank each other" {
   scenarios.run(either_program, autostart: false, () => {
-    for name in ["rae", "sam"] { start(["BUILD=earlier head ranger"] + ranger_named(name)) }
-    start(["BUILD=current"] + ranger_named("tia"))
+    for name in ["rae", "sam"] {
+      start(["BUILD=earlier head ranger"] + head_ranger_settings(name))
+    }
+
+    start(["BUILD=current"] + head_ranger_settings("tia"))
     (rae, sam, tia) = (log_in("rae"), log_in("sam"), log_in("tia"))
     expect is_outranked(rae.delete("/rangers/sam")) and is_outranked(sam.delete("/rangers/rae"))
     expect is_outranked(sam.put("/rangers/tia", ""))

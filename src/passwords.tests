@@ -4,8 +4,8 @@ import server/scenarios {
   Reply, TestClient, anonymous, as_user, checkpoint, count_writes_containing, kill, start, wait,
 }
 import ./scenes {
-  add_site, book, booked, first_ranger, is_signed_in, log_in, post_password, refuses_dates, sign_up,
-  with_server,
+  add_booking, add_site, book, booking_path, first_ranger, is_signed_in, log_in, post_password,
+  refuses_dates, sign_up, with_server,
 }
 
 with scenarios
@@ -22,7 +22,7 @@ test "a new password ends the old one and its tokens, and keeps the bookings and
   with_server(() => {
     (ann, spare, bo) = (sign_up("ann"), log_in("ann"), sign_up("bo"))
     site = add_site(first_ranger(), "Pine", "1")
-    path = booked(ann, site, 123, 137)  // July 1 to 15
+    path = booking_path(add_booking(ann, site, 123, 137))  // July 1 to 15
 
     expect post_password(anonymous(), "ann password", "a new password").status() == 401
     expect post_password(ann, "bo password", "a new password").status() == 403

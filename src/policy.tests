@@ -1,8 +1,8 @@
 import tasks
 import server/scenarios { day, kill, move_clock, start }
 import ./scenes {
-  add_site, book, booked, booking_form, first_ranger, is_refused, log_in, put_limit, put_time_zone,
-  refuses_nights, sign_up, with_server,
+  add_booking, add_site, book, booking_path, camper_change, first_ranger, is_refused, log_in,
+  put_limit, put_time_zone, refuses_nights, sign_up, with_server,
 }
 
 with scenarios
@@ -27,7 +27,7 @@ test "the count follows the account across sites, campgrounds and names" {
   with_server(() => {
     (ann, bo, ranger) = (sign_up("ann"), sign_up("bo"), first_ranger())
     (pine, lake) = (add_site(ranger, "Pine", "1"), add_site(ranger, "Lake", "1"))
-    _ = booked(ann, pine, 2, 9)
+    _ = add_booking(ann, pine, 2, 9)
     expect book(ann, lake, 9, 14, guest: "Ann's brother").status() == 201
     expect refuses_nights(book(ann, pine, 14, 18, guest: "bo"), "over_limit", [16, 17])
     expect book(bo, pine, 14, 18, guest: "ann").status() == 201
@@ -44,8 +44,8 @@ test "a ranger's own stays are held to the limit" {
 test "filling a gap is judged on the whole run, and a refusal changes nothing" {
   with_server(() => {
     (ann, site) = (sign_up("ann"), add_site(first_ranger(), "Pine", "1"))
-    _ = booked(ann, site, 2, 9)
-    _ = booked(ann, site, 16, 24)
+    _ = add_booking(ann, site, 2, 9)
+    _ = add_booking(ann, site, 16, 24)
     before = ann.get("/bookings").body
 
     refused = book(ann, site, 12, 13)
@@ -60,7 +60,7 @@ test "a tighter limit keeps existing bookings, and judges new nights" {
   with_server(() => {
     (ann, ranger) = (sign_up("ann"), first_ranger())
     site = add_site(ranger, "Pine", "1")
-    path = booked(ann, site, 2, 7)
+    path = booking_path(add_booking(ann, site, 2, 7))
     expect put_limit(ranger, 3, 2).status() == 200
     expect ann.get(path).text_at("check_out") == "2027-03-07"
     expect refuses_nights(book(ann, site, 8, 9), "over_limit", [5, 6, 8])
@@ -96,7 +96,8 @@ test "a night that has begun stays begun when the time zone moves west" {
   with_server(() => {
     (ann, ranger) = (sign_up("ann"), first_ranger())
     site = add_site(ranger, "Pine", "1")
-    (tonight, tomorrow) = (booked(ann, site, 1, 2), booked(ann, site, 2, 3))
+    (tonight, tomorrow) =
+      (booking_path(add_booking(ann, site, 1, 2)), booking_path(add_booking(ann, site, 2, 3)))
 
     // It's 22:00 on March 1 in Auckland, and 09:00 in UTC.
     expect put_time_zone(ranger, "Pacific/Auckland").status() == 200
@@ -120,7 +121,10 @@ test "a night that has begun stays begun when the time zone moves west" {
 test "setting the time zone while the clock is fast doesn't lock bookings once it's put right" {
   with_server(() => {
     (ann, site) = (sign_up("ann"), add_site(first_ranger(), "Pine", "1"))
-    (july, august) = (booked(ann, site, 130, 135), booked(ann, site, 160, 165))
+    (july, august) = (
+      booking_path(add_booking(ann, site, 130, 135)),
+      booking_path(add_booking(ann, site, 160, 165)),
+    )
 
     move_clock(day * 365)
     expect put_time_zone(first_ranger(), "America/Denver").status() == 200
@@ -129,6 +133,6 @@ test "setting the time zone while the clock is fast doesn't lock bookings once i
     // Her first token ran out while the clock was fast.
     camper = log_in("ann")
     expect camper.delete(july).status() == 204
-    expect camper.patch(august, booking_form(site, 161, 163)).status() == 200
+    expect camper_change(camper, august, site, 161, 163).status() == 200
   })
 }

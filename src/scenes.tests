@@ -5,14 +5,14 @@ import time { Date }
 import server/scenarios { Reply, TestClient, anonymous, as_user }
 import ./main
 
-pub const ranger_settings = ["RANGER_NAME=rae", "RANGER_PASSWORD=rae password"]
-
 // The settings that make this the head ranger's name, with the password that `log_in` sends.
-pub fn ranger_named(name: Str) -> List<Text> {
+pub fn head_ranger_settings(name: Str) -> List<Text> {
   ["RANGER_NAME={name}", "RANGER_PASSWORD={name} password"]
 }
 
-pub fn with_server(scene: fn()) { scenarios.run(main.main, settings: ranger_settings, scene) }
+pub fn with_server(scene: fn()) {
+  scenarios.run(main.main, settings: head_ranger_settings("rae"), scene)
+}
 
 pub fn sign_up(name: Str) -> TestClient {
   as_user(name).with_login(anonymous().post("/join", "name={name}&password={name}+password", :form))
@@ -43,6 +43,11 @@ pub fn post_site(client: TestClient, campground: Str, name: Str) -> Reply {
 // Returns the new site's id.
 pub fn add_site(ranger: TestClient, campground: Str, name: Str) -> Text {
   post_site(ranger, campground, name).text_at("id")
+}
+
+// Adds Pine's sites 1, 2 and 3, and returns their ids.
+pub fn add_pine_sites(ranger: TestClient) -> (Text, Text, Text) {
+  (add_site(ranger, "Pine", "1"), add_site(ranger, "Pine", "2"), add_site(ranger, "Pine", "3"))
 }
 
 pub fn rename_site(ranger: TestClient, id: Str, name: Str) -> Reply {
@@ -77,6 +82,9 @@ pub fn date(day: Int) -> Text {
   "{Date.of(2027, 3, 1)?.plus_days(day - 1) else panic("that's a date")}"
 }
 
+// Returns the scene's day for a date in July 2027.
+pub fn july(day: Int) -> Int { 122 + day }
+
 pub fn booking_form(site: Str, check_in: Int, check_out: Int, guest: Str = "Guest") -> Text {
   json.object()
     .put("site", site)
@@ -96,18 +104,23 @@ pub fn book(
   camper.post("/bookings", booking_form(site, check_in, check_out, guest))
 }
 
-// Returns the new booking's path.
-pub fn booked(camper: TestClient, site: Str, check_in: Int, check_out: Int) -> Text {
-  "/bookings/{book(camper, site, check_in, check_out).text_at("id")}"
+// Returns the new booking's id.
+pub fn add_booking(camper: TestClient, site: Str, check_in: Int, check_out: Int) -> Text {
+  book(camper, site, check_in, check_out).text_at("id")
 }
 
-// Adds Pine's sites 1, 2 and 3, and returns their ids.
-pub fn add_pine_sites(ranger: TestClient) -> (Text, Text, Text) {
-  (add_site(ranger, "Pine", "1"), add_site(ranger, "Pine", "2"), add_site(ranger, "Pine", "3"))
-}
+// Where a camper finds their own booking.
+pub fn booking_path(id: Str) -> Text { "/bookings/{id}" }
 
-// Returns the scene's day for a date in July 2027.
-pub fn july(day: Int) -> Int { 122 + day }
+pub fn camper_change(
+  camper: TestClient,
+  path: Str,
+  site: Str,
+  check_in: Int,
+  check_out: Int,
+) -> Reply {
+  camper.patch(path, booking_form(site, check_in, check_out))
+}
 
 // What a closure is for: some sites by id, or a campground by name.
 pub type Area = sites(List<Text>) | campground(Text)
@@ -136,18 +149,13 @@ pub fn displace(ranger: TestClient, area: Area, first: Int, last: Int) -> Reply 
   ranger.post("/closures", closure_form(area, date(first), date(last), displaces: true))
 }
 
-pub fn move_to(ranger: TestClient, id: Str, site: Str) -> Reply {
+pub fn ranger_move(ranger: TestClient, id: Str, site: Str) -> Reply {
   form = json.object().put("site", site).put("reason", "Fallen tree").finish()
   ranger.post("/all-bookings/{id}/move", form)
 }
 
-pub fn cancel(ranger: TestClient, id: Str) -> Reply {
+pub fn ranger_cancel(ranger: TestClient, id: Str) -> Reply {
   ranger.post("/all-bookings/{id}/cancel", `{"reason":"Bears"}`)
-}
-
-// Returns the new booking's id.
-pub fn booked_id(camper: TestClient, site: Str, check_in: Int, check_out: Int) -> Text {
-  book(camper, site, check_in, check_out).text_at("id")
 }
 
 // Whether the camper has just these bookings, each as its id, site, check-in and check-out.

@@ -1,8 +1,8 @@
 import tasks
 import server/scenarios { Reply, anonymous }
 import ./scenes {
-  add_pine_sites, add_site, book, booked, date, first_ranger, is_refused, post_site, rename_site,
-  sign_up, with_server,
+  add_booking, add_pine_sites, add_site, book, booking_path, date, first_ranger, is_refused,
+  post_site, rename_site, sign_up, with_server,
 }
 
 with scenarios
@@ -44,7 +44,7 @@ test "a booked site can be taken out of service but not removed, and its booking
   with_server(() => {
     (ann, ranger) = (sign_up("ann"), first_ranger())
     site = add_site(ranger, "Pine", "1")
-    booking = booked(ann, site, 2, 6)
+    booking = booking_path(add_booking(ann, site, 2, 6))
     expect is_refused(ranger.delete("/sites/{site}"), "site_has_bookings")
     expect ranger.patch("/sites/{site}", `{"is_open":false}`).status() == 200
     expect is_refused(ann.patch(booking, `{"check_out":"2027-03-07"}`), "site_closed")

@@ -197,8 +197,8 @@ test "a site's new campground closes no booked night to come" {
   night = each(-3..=3)
   close_campground(edit before, "Lake", night, night)
 
-  joined = Site { campground: "LAKE", name: "1" }
-  expect rule_broken_from(before, "rae", state => state.sites.put("pine", joined))
+  in_lake = Site { campground: "LAKE", name: "1" }
+  expect rule_broken_from(before, "rae", state => state.sites.put("pine", in_lake))
     == if 0 <= night < 3 { "a site's new campground closes no booked night to come" } else { none }
 }
 
