@@ -8,7 +8,8 @@ import tasks
 import time { Date }
 import web
 import /test/driver {
-  add_site, book, booking, expect_refusal, Limit, longest_stay, post, set_limit, signed_in, start,
+  add_site, book, booking, days_after, expect_refusal, Limit, longest_stay, post, set_limit,
+  signed_in, start,
 }
 
 const most_sites = 200
@@ -122,12 +123,11 @@ fn try_closure(pattern: Pattern, campground_size: Int?) {
   for stays in pattern.stays() { fill(sites, stays, today) }
   (told_before, closures_before) = (count_nights_in_notices(ranger), count_closures(ranger))
 
-  nights = booking("", today, first_closed, longest_stay - 1)
   closure = Closure {
     sites: if campground_size is none { sites } else { none },
     campground: if campground_size is none { none } else { pattern.name.upper_ascii() },
-    first_night: nights.check_in,
-    last_night: nights.check_out,
+    first_night: days_after(today, first_closed),
+    last_night: days_after(today, last_closed),
     reason: "r".repeat(200),
     displace: false,
   }

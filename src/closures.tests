@@ -2,7 +2,7 @@ import tasks
 import server/scenarios { anonymous, day, move_clock }
 import ./scenes {
   add_booking, add_pine_sites, add_site, book, booking_path, camper_change, close, closure_form,
-  date, first_ranger, is_refused, july, put_limit, refuses_nights, sign_up, with_server,
+  date, first_ranger, is_refused, july, put_limit, read_pages, refuses_nights, sign_up, with_server,
 }
 
 with scenarios
@@ -33,12 +33,8 @@ test "closures are listed in pages, by first night and then id" {
     ranger = first_ranger()
     site = add_site(ranger, "Pine", "1")
     ids = [9, 5, 9, 2].map(first => close(ranger, :sites([site]), first, 12).text_at("id"))
-    var cursor = ""
-    for i in [3, 1, 0, 2] {
-      page = ranger.get("/closures?limit=1&from={cursor}")
-      expect page.text_at("closures.0.id") == ids[i] and page.contains(`"next"`) == (i != 2)
-      if i != 2 { cursor = page.text_at("next") }
-    }
+    pages = read_pages(ranger, "/closures?limit=1")
+    expect pages.map(page => page.text_at("closures.0.id")) == [ids[3], ids[1], ids[0], ids[2]]
   })
 }
 

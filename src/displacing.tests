@@ -3,8 +3,8 @@ import tasks
 import server/scenarios { TestClient, day, kill, move_clock, start }
 import ./scenes {
   add_booking, add_pine_sites, add_site, book, booking_path, camper_change, close, displace,
-  first_ranger, has_stays, is_refused, july, nights_json, put_limit, ranger_move, refuses_nights,
-  sign_up, with_server,
+  first_ranger, has_stays, is_refused, july, nights_json, put_limit, ranger_move, read_pages,
+  refuses_nights, sign_up, with_server,
 }
 
 with scenarios
@@ -176,15 +176,12 @@ test "whatever fails, a closure happens whole or not at all, and a retry doesn't
 
 // Returns how many bookings are on all the pages of a list, which has to have only Ann's.
 fn count_anns(ranger: TestClient, query: Str) -> Int {
-  var count = 0, cursor = ""
-  loop {
-    page = ranger.get("/all-bookings?{query}&limit=200&from={cursor}")
-    size = page.int_at("bookings.size")
-    expect page.body.count(`"camper":"ann"`) == size
-    count += size
-    if not page.contains(`"next"`) { return count }
-    cursor = page.text_at("next")
+  pages = read_pages(ranger, "/all-bookings?{query}&limit=200")
+  for page in pages {
+    expect page.body.count(`"camper":"ann"`) == page.int_at("bookings.size")
   }
+
+  pages.sum(page => page.int_at("bookings.size"))
 }
 
 test "nothing refuses a split, not even 1,000 bookings, a tighter limit or a site out of service" {

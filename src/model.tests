@@ -5,8 +5,8 @@ import random
 import server/scenarios { Reply, TestClient, kill, move_clock, start }
 import ./scenes {
   add_site, Area, book, booking_form, close, closure_form, date, first_ranger, is_refused,
-  put_limit, put_time_zone, ranger_cancel, ranger_move, refuses_nights, set_campground, sign_up,
-  with_server,
+  put_limit, put_time_zone, ranger_cancel, ranger_move, read_pages, refuses_nights, set_campground,
+  sign_up, with_server,
 }
 
 type OneOfTwo = Int where 0 <= it <= 1
@@ -321,21 +321,11 @@ fn shows_run(reply: Reply, run: [Int]) -> Bool {
     and reply.int_at("run.night_count") == run.size
 }
 
-// Reads all of a list in small pages, and describes each item.
-fn read_list(
-  client: TestClient,
-  query: Str,
-  name: Str,
-  limit: Int,
-  describe: fn(Reply, Str) -> Text,
-) -> List<Text> {
-  var items = List<Text>(), cursor = ""
-  loop {
-    page = client.get("{query}limit={limit}&from={cursor}")
-    for i in 0..page.int_at("{name}.size") { items.push(describe(page, "{name}.{i}")) }
-    if not page.body.contains(`"next"`) { return items }
-    cursor = page.text_at("next")
-  }
+// Describes each item of the list with this name, on all of these pages.
+fn items(pages: [Reply], name: Str, describe: fn(Reply, Str) -> Text) -> List<Text> {
+  pages.flat_map(page => {
+    List.filled_by(page.int_at("{name}.size"), i => describe(page, "{name}.{i}"))
+  })
 }
 
 fn listed_booking(page: Reply, at: Str) -> Text {
@@ -348,7 +338,8 @@ fn Row.listed(self, sites: [Text]) -> Text {
 
 fn Model.compare_own_list(self, client: TestClient, camper: Int, sites: [Text]) {
   own = @rows.filter(row => row.camper == camper)
-  expect read_list(client, "/bookings?", "bookings", 3, (page, at) => listed_booking(page, at))
+  pages = read_pages(client, "/bookings?limit=3")
+  expect items(pages, "bookings", (page, at) => listed_booking(page, at))
     == own.map(row => row.listed(sites)).sorted()
 }
 
@@ -376,7 +367,7 @@ data ListedNotice is Json {
 }
 
 fn Model.compare_notices(self, client: TestClient, camper: Int, sites: [Text]) {
-  listed = read_list(client, "/notices?", "notices", 5, (page, at) => {
+  listed = items(read_pages(client, "/notices?limit=5"), "notices", (page, at) => {
     json.encode(json.decode<ListedNotice>(page.json_at(at)) catch e { panic("it's a notice") })
   })
 
@@ -385,7 +376,8 @@ fn Model.compare_notices(self, client: TestClient, camper: Int, sites: [Text]) {
 }
 
 fn Model.compare_night(self, ranger: TestClient, night: Int, sites: [Text]) {
-  listed = read_list(ranger, "/all-bookings?night={date(night)}&", "bookings", 1, (page, at) => {
+  pages = read_pages(ranger, "/all-bookings?night={date(night)}&limit=1")
+  listed = items(pages, "bookings", (page, at) => {
     "{page.text_at("{at}.camper")} {listed_booking(page, at)}"
   })
 
@@ -403,8 +395,8 @@ fn Model.compare_free_sites(self, client: TestClient, first: Int, size: Int, sit
       and not @rows.any(row => row.spot.site == site and wanted.any(night => row.spot.has(night)))
   })
 
-  query = "/sites?check_in={date(first)}&check_out={date(first + size)}&"
-  expect read_list(client, query, "sites", 1, (page, at) => page.text_at("{at}.id"))
+  query = "/sites?check_in={date(first)}&check_out={date(first + size)}&limit=1"
+  expect items(read_pages(client, query), "sites", (page, at) => page.text_at("{at}.id"))
     == free.map(site => sites[site])
 }
 

@@ -1,19 +1,13 @@
 import server/scenarios { TestClient, anonymous, move_clock }
 import ./scenes {
-  add_booking, add_site, first_ranger, nights_json, ranger_cancel, sign_up, with_server,
+  add_booking, add_site, first_ranger, nights_json, ranger_cancel, read_pages, sign_up, with_server,
 }
 
 with scenarios
 
 // Reads a list of notices one at a time, and returns their bookings' ids.
 fn noticed_bookings(client: TestClient, path: Str) -> List<Text> {
-  var ids = List<Text>(), cursor = ""
-  loop {
-    page = client.get("{path}?limit=1&from={cursor}")
-    ids.push(page.text_at("notices.0.booking"))
-    if not page.contains(`"next"`) { return ids }
-    cursor = page.text_at("next")
-  }
+  read_pages(client, "{path}?limit=1").map(page => page.text_at("notices.0.booking"))
 }
 
 test "notices are listed newest first, even if the clock is set back" {

@@ -158,6 +158,17 @@ pub fn ranger_cancel(ranger: TestClient, id: Str) -> Reply {
   ranger.post("/all-bookings/{id}/cancel", `{"reason":"Bears"}`)
 }
 
+// Returns each page of a list. `query` is its path, with at least one parameter.
+pub fn read_pages(client: TestClient, query: Str) -> List<Reply> {
+  var pages = List<Reply>(), cursor = ""
+  loop {
+    page = client.get("{query}&from={cursor}")
+    pages.push(page)
+    if not page.body.contains(`"next"`) { return pages }
+    cursor = page.text_at("next")
+  }
+}
+
 // Whether the camper has just these bookings, each as its id, site, check-in and check-out.
 pub fn has_stays(camper: TestClient, stays: [(Text, Text, Int, Int)]) -> Bool {
   camper.get("/bookings").int_at("bookings.size") == stays.size

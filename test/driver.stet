@@ -48,10 +48,13 @@ pub fn add_site(ranger: web.Client, campground: Str, name: Str) -> Text {
   ranger.post_json<Added>("/sites", form).id
 }
 
+pub fn days_after(today: Date, days: Int) -> Date {
+  today.plus_days(days) else panic("that's a date")
+}
+
 // A booking of `size` nights, from `first` days after today.
 pub fn booking(site: Str, today: Date, first: Int, size: Int) -> Booking {
-  check_in = today.plus_days(first) else panic("that's a date")
-  check_out = check_in.plus_days(size) else panic("that's a date")
+  (check_in, check_out) = (days_after(today, first), days_after(today, first + size))
   Booking { site, check_in, check_out, guest: "g".repeat(200) }
 }
 

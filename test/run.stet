@@ -7,8 +7,8 @@ import time { Date }
 import unix
 import web
 import ./driver {
-  add_site, book, booking, Booking, expect_refusal, Limit, longest_stay, post, set_limit, signed_in,
-  start,
+  add_site, book, booking, Booking, days_after, expect_refusal, Limit, longest_stay, post,
+  set_limit, signed_in, start,
 }
 
 data Page is Json { bookings: List<Booking>, next: Text? }
@@ -63,11 +63,11 @@ fn step_in(ranger: web.Client, camper: web.Client, confirmed: [Booking], today: 
     if reply.json().at("nights").items().count() != longest_stay { panic("a notice lacks nights") }
   }
 
-  middle = booking("", today, 11, longest_stay - 3)
+  // This leaves just each stay's first and last nights.
   closure = json.object()
     .put("sites", confirmed.last_items(200).map(it => it.site))
-    .put("first_night", "{middle.check_in}")
-    .put("last_night", "{middle.check_out}")
+    .put("first_night", "{days_after(today, 11)}")
+    .put("last_night", "{days_after(today, 10 + longest_stay - 2)}")
     .put("reason", reason)
     .put("displace", true)
   if post(ranger, "/closures", closure.finish()).status != 201 { panic("a closure was refused") }
