@@ -4,9 +4,9 @@ import json { Json }
 import random
 import server/scenarios { Reply, TestClient, kill, move_clock, start }
 import ./scenes {
-  add_site, Area, book, booking_form, close, closure_form, date, first_ranger, is_refused,
-  put_limit, put_time_zone, ranger_cancel, ranger_move, read_pages, refuses_nights, set_campground,
-  sign_up, with_server,
+  add_site, Area, book, booking_form, booking_path, close, closure_form, date, first_ranger,
+  is_refused, put_limit, put_time_zone, ranger_cancel, ranger_move, read_pages, refuses_nights,
+  set_campground, sign_up, with_server,
 }
 
 type OneOfTwo = Int where 0 <= it <= 1
@@ -50,7 +50,16 @@ type Actions = List<Action> where it.size <= 24
 
 data Row { id: Text, camper: OneOfTwo, spot: Spot }
 data Refused { code: Text, nights: List<Int>, run: List<Int> = [], shows_nights: Bool = true }
-data Closed { id: Text, sites: List<OneOfTwo>, campground: Campground?, nights: List<Int> }
+
+data Closed {
+  id: Text = "",
+  sites: List<OneOfTwo> = [],
+  campground: Campground? = none,
+  nights: List<Int>,
+}
+
+// What the model says to a request.
+type Answer = accepted | refused(Refused) | in_the_way(List<Row>)
 
 data Told {
   row: Row,
@@ -87,8 +96,6 @@ fn Wish.spot(self) -> Spot {
 fn Spot.has(self, night: Int) -> Bool { @first <= night < @first + @size }
 
 fn Spot.nights(self) -> List<Int> { calendar.filter(night => @has(night)) }
-
-fn Row.path(self) -> Text { "/bookings/{@id}" }
 
 fn is_camping(rows: [Row], camper: Int, night: Int) -> Bool {
   rows.any(row => row.camper == camper and row.spot.has(night))
@@ -150,8 +157,14 @@ fn Model.site_reasons(self, site: OneOfTwo, nights: [Int]) -> List<Refused> {
   ]
 }
 
-// Judges replacing `old_row` with `new_row`, and does so if it's allowed.
-fn Model.apply(edit self, camper: Int, old_row: Row?, new_row: Row?) -> Refused? {
+// Returns the first of these reasons that applies to any night.
+fn first_refusal(reasons: [Refused]) -> Answer? {
+  :refused(try reasons.first_where(reason => not reason.nights.is_empty()))
+}
+
+// A camper books, changes or cancels. Like each request below, it's judged, and then carried out if
+// it's allowed.
+fn Model.replace_row(edit self, camper: Int, old_row: Row?, new_row: Row?) -> Answer {
   others = @rows.filter(row => some(row) != old_row)
   after = if new_row is some(row) { others + [row] } else { others }
   dropped =
@@ -175,17 +188,106 @@ fn Model.apply(edit self, camper: Int, old_row: Row?, new_row: Row?) -> Refused?
   ]
 
   if new_row is some(row) { reasons.extend(@site_reasons(row.spot.site, gained)) }
-  for reason in reasons {
-    if not reason.nights.is_empty() { return reason }
+  if first_refusal(reasons) is some(refusal) { return refusal }
+  @rows = after
+  :accepted
+}
+
+fn Model.ranger_move(edit self, row: Row, site: OneOfTwo, later_id: fn(Str) -> Text) -> Answer {
+  today = @local_hour() / 24
+  nights = row.spot.nights().filter(night => night >= today)
+  if nights.is_empty() {
+    return :refused(Refused { code: "in_the_past", nights: row.spot.nights() })
   }
 
-  @rows = after
-  none
+  too_far = Refused { code: "too_far_ahead", nights: nights.filter(night => night - today > 730) }
+  if first_refusal([too_far] + @site_reasons(site, nights)) is some(refusal) { return refusal }
+  @tell(Told { row, kind: "moved", nights, new_site: site }, later_id)
+  :accepted
+}
+
+fn Model.ranger_cancel(edit self, row: Row, later_id: fn(Str) -> Text) -> Answer {
+  nights = row.spot.nights().filter(night => not @begun.has(night))
+  if nights.is_empty() {
+    return :refused(Refused { code: "already_begun", nights: row.spot.nights() })
+  }
+
+  @tell(Told { row, kind: "canceled", nights }, later_id)
+  :accepted
+}
+
+fn Model.close(edit self, wanted: Closed, displaces: Bool, later_id: fn(Str) -> Text) -> Answer {
+  past = wanted.nights.filter(night => night < @local_hour() / 24)
+  if not past.is_empty() {
+    return :refused(Refused { code: "in_the_past", nights: past })
+  }
+
+  if not @covers(wanted, 0) and not @covers(wanted, 1) {
+    return :refused(Refused { code: "no_such_site", nights: wanted.nights, shows_nights: false })
+  }
+
+  met = @rows
+    .filter(row => @covers(wanted, row.spot.site) and wanted.nights.any(it => row.spot.has(it)))
+    .sorted_by(row => (row.spot.first, row.id[..]))
+  if not displaces and not met.is_empty() { return :in_the_way(met) }
+
+  @closures.push(wanted)
+  for row in met {
+    closed = wanted.nights.filter(night => row.spot.has(night))
+    (begun, lost) = (closed.filter(it => @begun.has(it)), closed.filter(it => not @begun.has(it)))
+    @tell(Told { row, kind: "closed", nights: lost, begun }, later_id)
+  }
+
+  :accepted
+}
+
+// A site changes campground unless that would close a booked night that hasn't begun.
+fn Model.set_campground(edit self, site: OneOfTwo, campground: Campground) -> Answer {
+  var after = copy self
+  after.campgrounds[site] = campground
+  closing = calendar.filter(
+    night => after.is_night_closed(site, night) and not @is_night_closed(site, night)
+  )
+  on_the_site = @rows.filter(row => row.spot.site == site)
+  met = on_the_site
+    .filter(row => closing.any(night => row.spot.has(night) and not @begun.has(night)))
+    .sorted_by(row => (row.spot.first, row.id[..]))
+  if not met.is_empty() {
+    @campground_changes_refused += 1
+    return :in_the_way(met)
+  }
+
+  self = after
+  if on_the_site.any(row => closing.any(night => row.spot.has(night))) {
+    @campground_changes_over_begun_nights += 1
+  }
+
+  :accepted
+}
+
+fn Model.lift(edit self, id: Str) -> Answer {
+  @closures.retain(closed => closed.id != id)
+  :accepted
+}
+
+fn Model.set_limit(edit self, max_nights: Int, nights_away: Int) -> Answer {
+  (@max_nights, @nights_away) = (max_nights, nights_away)
+  :accepted
+}
+
+fn Model.set_open(edit self, site: OneOfTwo, is_open: Bool) -> Answer {
+  @is_open[site] = is_open
+  :accepted
+}
+
+fn Model.set_zone(edit self, zone: Zone) -> Answer {
+  @zone = zone
+  :accepted
 }
 
 // Rebuilds a booking night by night after a ranger has acted on it. A second part's id is the
-// server's to choose, so it's read from the newest notice about the booking.
-fn Model.tell(edit self, take told: Told, ranger: TestClient) {
+// server's to choose, so `later_id` gives that for the booking's own.
+fn Model.tell(edit self, take told: Told, later_id: fn(Str) -> Text) {
   row = told.row
   var parts = List<Spot>()
   for night in row.spot.nights() {
@@ -200,10 +302,7 @@ fn Model.tell(edit self, take told: Told, ranger: TestClient) {
   @rows.retain(it => it.id != row.id)
   if parts.first() is some(spot) { @rows.push(Row { ..row, spot }) }
   if parts.get(1) is some(spot) {
-    page = ranger.get("/all-notices")
-    var at = 0
-    while page.text_at("notices.{at}.booking") != row.id { at += 1 }
-    id = page.text_at("notices.{at}.new_booking")
+    id = later_id(row.id)
     @rows.push(Row { ..row, id, spot })
     told.new_booking = id
   }
@@ -211,107 +310,95 @@ fn Model.tell(edit self, take told: Told, ranger: TestClient) {
   @notices.push(told)
 }
 
-fn Model.move(edit self, row: Row, site: OneOfTwo, ranger: TestClient) -> Refused? {
-  today = @local_hour() / 24
-  nights = row.spot.nights().filter(night => night >= today)
-  if nights.is_empty() {
-    return Refused { code: "in_the_past", nights: row.spot.nights() }
-  }
+// The running server's clients and its sites' ids, by the model's numbers for them.
+data Server { campers: List<TestClient>, ranger: TestClient, sites: List<Text> }
 
-  too_far = Refused { code: "too_far_ahead", nights: nights.filter(night => night - today > 730) }
-  for reason in [too_far] + @site_reasons(site, nights) {
-    if not reason.nights.is_empty() { return reason }
-  }
-
-  @tell(Told { row, kind: "moved", nights, new_site: site }, ranger)
-  none
-}
-
-fn Model.cancel(edit self, row: Row, ranger: TestClient) -> Refused? {
-  nights = row.spot.nights().filter(night => not @begun.has(night))
-  if nights.is_empty() {
-    return Refused { code: "already_begun", nights: row.spot.nights() }
-  }
-
-  @tell(Told { row, kind: "canceled", nights }, ranger)
-  none
-}
-
-// Asks for a closure, and compares the answer.
-fn Model.close(edit self, wanted: Closed, displaces: Bool, ranger: TestClient, sites: [Text]) {
-  nights = wanted.nights
-  (first, last) = (nights[0], nights[nights.size - 1])
-  area: Area = match wanted.campground {
-    some(campground) => :campground(campground.name)
-    none => :sites(wanted.sites.map(site => sites[site]))
-  }
-
-  reply = ranger.post("/closures", closure_form(area, date(first), date(last), displaces))
-  past = nights.filter(night => night < @local_hour() / 24)
-  met = @rows
-    .filter(row => @covers(wanted, row.spot.site) and nights.any(it => row.spot.has(it)))
-    .sorted_by(row => (row.spot.first, row.id[..]))
-  if not past.is_empty() {
-    expect refuses_nights(reply, "in_the_past", past)
-  } else if not @covers(wanted, 0) and not @covers(wanted, 1) {
-    expect is_refused(reply, "no_such_site")
-  } else if not displaces and not met.is_empty() {
-    expect_in_the_way(reply, met, sites)
-  } else {
-    expect reply.status() == 201
-    @closures.push(Closed { ..wanted, id: reply.text_at("id") })
-    for row in met {
-      closed = nights.filter(night => row.spot.has(night))
-      (begun, lost) = (closed.filter(it => @begun.has(it)), closed.filter(it => not @begun.has(it)))
-      @tell(Told { row, kind: "closed", nights: lost, begun }, ranger)
+// `success` is the status of a request that's accepted.
+fn Server.check_reply(self, reply: Reply, answer: Answer, success: Int) {
+  match answer {
+    :accepted => expect reply.status() == success
+    :refused(reason) if not reason.shows_nights =>
+      expect is_refused(reply, reason.code) and not reply.contains(`"nights"`)
+    :refused(reason) =>
+      expect refuses_nights(reply, reason.code, reason.nights) and shows_run(reply, reason.run)
+    :in_the_way(met) => {
+      expect is_refused(reply, "has_bookings") and reply.int_at("count") == met.size
+      for i, row in met {
+        expect listed_booking(reply, "bookings.{i}") == @listed_row(row)
+      }
     }
   }
 }
 
-// A site changes campground unless that would close a booked night that hasn't begun.
-fn Model.set_campground(
-  edit self,
-  site: OneOfTwo,
-  campground: Campground,
-  reply: Reply,
-  sites: [Text],
-) {
-  var after = copy self
-  after.campgrounds[site] = campground
-  closing = calendar.filter(
-    night => after.is_night_closed(site, night) and not @is_night_closed(site, night)
-  )
-  on_the_site = @rows.filter(row => row.spot.site == site)
-  met = on_the_site
-    .filter(row => closing.any(night => row.spot.has(night) and not @begun.has(night)))
-    .sorted_by(row => (row.spot.first, row.id[..]))
-  if met.is_empty() {
-    expect reply.status() == 200
-    self = after
-    if on_the_site.any(row => closing.any(night => row.spot.has(night))) {
-      @campground_changes_over_begun_nights += 1
-    }
-  } else {
-    expect_in_the_way(reply, met, sites)
-    @campground_changes_refused += 1
+// Each step looks at one part of the calendar, and the end looks at all of it.
+fn Server.check_after_step(self, model: Model, step: Int) {
+  (camper, night) = (step % 2, 1 + step % 15)
+  @check_bookings(model)
+  @check_own_list(model, camper)
+  @check_notices(model, camper)
+  @check_night(model, night)
+  @check_free_sites(model, camper, night, 1 + step % 4)
+}
+
+fn Server.check_at_end(self, model: Model) {
+  for camper in 0..2 { @check_notices(model, camper) }
+  for night in calendar {
+    @check_night(model, night)
+    @check_free_sites(model, 0, night, 1)
   }
 }
 
-fn expect_in_the_way(reply: Reply, met: [Row], sites: [Text]) {
-  expect is_refused(reply, "has_bookings") and reply.int_at("count") == met.size
-  for i, row in met {
-    expect listed_booking(reply, "bookings.{i}") == row.listed(sites)
+fn Server.check_bookings(self, model: Model) {
+  expect @ranger.get("/all-bookings").int_at("bookings.size") == model.rows.size
+  for row in model.rows {
+    shown = @campers[row.camper].get(booking_path(row.id))
+    expect shown.text_at("site") == @sites[row.spot.site]
+      and shown.text_at("check_in") == date(row.spot.first)
+      and shown.text_at("check_out") == date(row.spot.first + row.spot.size)
   }
 }
 
-fn agrees(reply: Reply, refused: Refused?, success: Int) -> Bool {
-  match refused {
-    some(reason) if not reason.shows_nights =>
-      is_refused(reply, reason.code) and not reply.contains(`"nights"`)
-    some(reason) =>
-      refuses_nights(reply, reason.code, reason.nights) and shows_run(reply, reason.run)
-    none => reply.status() == success
-  }
+fn Server.check_own_list(self, model: Model, camper: Int) {
+  own = model.rows.filter(row => row.camper == camper)
+  pages = read_pages(@campers[camper], "/bookings?limit=3")
+  expect items(pages, "bookings", (page, at) => listed_booking(page, at))
+    == own.map(row => @listed_row(row)).sorted()
+}
+
+fn Server.check_notices(self, model: Model, camper: Int) {
+  listed = items(read_pages(@campers[camper], "/notices?limit=5"), "notices", (page, at) => {
+    json.encode(json.decode<ListedNotice>(page.json_at(at)) catch e { panic("it's a notice") })
+  })
+
+  own = model.notices.filter(told => told.row.camper == camper)
+  expect listed == own.reversed().map(told => @listed_notice(told))
+}
+
+fn Server.check_night(self, model: Model, night: Int) {
+  pages = read_pages(@ranger, "/all-bookings?night={date(night)}&limit=1")
+  listed = items(pages, "bookings", (page, at) => {
+    "{page.text_at("{at}.camper")} {listed_booking(page, at)}"
+  })
+
+  camping = model.rows.filter(row => row.spot.has(night))
+  expect listed.sorted() == camping.map(row => "{names[row.camper]} {@listed_row(row)}").sorted()
+}
+
+fn Server.check_free_sites(self, model: Model, camper: Int, first: Int, size: Int) {
+  wanted = calendar.filter(night => first <= night < first + size)
+
+  in_order = [OneOfTwo(0), 1].sorted_by(site => (model.campgrounds[site].name, site))
+  free = in_order.filter(site => {
+    model.is_open[site]
+      and not wanted.any(night => model.is_night_closed(site, night))
+      and not model.rows.any(
+        row => row.spot.site == site and wanted.any(night => row.spot.has(night))
+      )
+  })
+
+  query = "/sites?check_in={date(first)}&check_out={date(first + size)}&limit=1"
+  expect items(read_pages(@campers[camper], query), "sites", (page, at) => page.text_at("{at}.id"))
+    == free.map(site => @sites[site])
 }
 
 fn shows_run(reply: Reply, run: [Int]) -> Bool {
@@ -332,27 +419,20 @@ fn listed_booking(page: Reply, at: Str) -> Text {
   ["id", "site", "check_in", "check_out"].map(field => page.text_at("{at}.{field}")).join(" ")
 }
 
-fn Row.listed(self, sites: [Text]) -> Text {
-  "{@id} {sites[@spot.site]} {date(@spot.first)} {date(@spot.first + @spot.size)}"
-}
-
-fn Model.compare_own_list(self, client: TestClient, camper: Int, sites: [Text]) {
-  own = @rows.filter(row => row.camper == camper)
-  pages = read_pages(client, "/bookings?limit=3")
-  expect items(pages, "bookings", (page, at) => listed_booking(page, at))
-    == own.map(row => row.listed(sites)).sorted()
+fn Server.listed_row(self, row: Row) -> Text {
+  "{row.id} {@sites[row.spot.site]} {date(row.spot.first)} {date(row.spot.first + row.spot.size)}"
 }
 
 // Returns the notice's JSON without its id and its reason.
-fn Told.listed(self, sites: [Text]) -> Text {
+fn Server.listed_notice(self, told: Told) -> Text {
   json.encode(ListedNotice {
-    kind: @kind,
-    booking: @row.id,
-    site: sites[@row.spot.site],
-    nights: @nights.map(night => date(night)),
-    new_site: @new_site.map(site => copy sites[site]),
-    new_booking: @new_booking,
-    begun_nights: if @begun.is_empty() { none } else { @begun.map(night => date(night)) },
+    kind: told.kind,
+    booking: told.row.id,
+    site: @sites[told.row.spot.site],
+    nights: told.nights.map(night => date(night)),
+    new_site: told.new_site.map(site => copy @sites[site]),
+    new_booking: told.new_booking,
+    begun_nights: if told.begun.is_empty() { none } else { told.begun.map(night => date(night)) },
   })
 }
 
@@ -366,156 +446,176 @@ data ListedNotice is Json {
   begun_nights: List<Text>?,
 }
 
-fn Model.compare_notices(self, client: TestClient, camper: Int, sites: [Text]) {
-  listed = items(read_pages(client, "/notices?limit=5"), "notices", (page, at) => {
-    json.encode(json.decode<ListedNotice>(page.json_at(at)) catch e { panic("it's a notice") })
-  })
+data Both { server: Server, model: Model }
 
-  own = @notices.filter(told => told.row.camper == camper)
-  expect listed == own.reversed().map(told => told.listed(sites))
+fn Both.set_up() -> Both {
+  model = Model {}
+  (campers, ranger) = (names.map(name => sign_up(name)), first_ranger())
+  sites = [add_site(ranger, "Pine", "1"), add_site(ranger, "Lake", "2")]
+  expect put_limit(ranger, model.max_nights, model.nights_away).status() == 200
+  Both { server: Server { campers, ranger, sites }, model }
 }
 
-fn Model.compare_night(self, ranger: TestClient, night: Int, sites: [Text]) {
-  pages = read_pages(ranger, "/all-bookings?night={date(night)}&limit=1")
-  listed = items(pages, "bookings", (page, at) => {
-    "{page.text_at("{at}.camper")} {listed_booking(page, at)}"
-  })
-
-  camping = @rows.filter(row => row.spot.has(night))
-  expect listed.sorted() == camping.map(row => "{names[row.camper]} {row.listed(sites)}").sorted()
+fn Both.book(edit self, camper: OneOfTwo, spot: Spot) {
+  reply = @server.campers[camper].post("/bookings", @form(spot))
+  answer = @model.replace_row(camper, none, Row { id: created_id(reply), camper, spot })
+  @server.check_reply(reply, answer, 201)
 }
 
-fn Model.compare_free_sites(self, client: TestClient, first: Int, size: Int, sites: [Text]) {
-  wanted = calendar.filter(night => first <= night < first + size)
-
-  in_order = [OneOfTwo(0), 1].sorted_by(site => (@campgrounds[site].name, site))
-  free = in_order.filter(site => {
-    @is_open[site]
-      and not wanted.any(night => @is_night_closed(site, night))
-      and not @rows.any(row => row.spot.site == site and wanted.any(night => row.spot.has(night)))
-  })
-
-  query = "/sites?check_in={date(first)}&check_out={date(first + size)}&limit=1"
-  expect items(read_pages(client, query), "sites", (page, at) => page.text_at("{at}.id"))
-    == free.map(site => sites[site])
+fn Both.change(edit self, which: u8, spot: Spot) {
+  row = pick(@model.rows, which) else return
+  reply = @server.campers[row.camper].patch(booking_path(row.id), @form(spot))
+  answer = @model.replace_row(row.camper, row, Row { ..row, spot })
+  @server.check_reply(reply, answer, 200)
 }
 
-fn Spot.form(self, sites: [Text]) -> Text { booking_form(sites[@site], @first, @first + @size) }
+fn Both.cancel(edit self, which: u8) {
+  row = pick(@model.rows, which) else return
+  reply = @server.campers[row.camper].delete(booking_path(row.id))
+  answer = @model.replace_row(row.camper, row, none)
+  @server.check_reply(reply, answer, 204)
+}
+
+fn Both.ranger_move(edit self, which: u8) {
+  row = pick(@model.rows, which) else return
+  reply = ranger_move(@server.ranger, row.id, @server.sites[1 - row.spot.site])
+  answer = @model.ranger_move(row, 1 - row.spot.site, id => later_id(@server, id))
+  @server.check_reply(reply, answer, 200)
+}
+
+fn Both.ranger_cancel(edit self, which: u8) {
+  row = pick(@model.rows, which) else return
+  reply = ranger_cancel(@server.ranger, row.id)
+  answer = @model.ranger_cancel(row, id => later_id(@server, id))
+  @server.check_reply(reply, answer, 200)
+}
+
+fn Both.close(edit self, take wanted: Closed, displaces: Bool) {
+  area: Area = match wanted.campground {
+    some(campground) => :campground(campground.name)
+    none => :sites(wanted.sites.map(site => @server.sites[site]))
+  }
+
+  (first, last) = (wanted.nights[0], wanted.nights[wanted.nights.size - 1])
+  reply = @server.ranger.post("/closures", closure_form(area, date(first), date(last), displaces))
+  wanted.id = created_id(reply)
+  answer = @model.close(wanted, displaces, id => later_id(@server, id))
+  @server.check_reply(reply, answer, 201)
+}
+
+fn Both.set_campground(edit self, site: OneOfTwo, campground: Campground, is_shouted: Bool) {
+  name = if is_shouted { campground.name.upper_ascii() } else { "{campground.name}" }
+  reply = set_campground(@server.ranger, @server.sites[site], name)
+  answer = @model.set_campground(site, campground)
+  @server.check_reply(reply, answer, 200)
+}
+
+// Whatever is booked and closed, a ranger can put a slip right. It leaves no trace, so the model
+// isn't told.
+fn Both.mistype_campground(self, site: OneOfTwo) {
+  for name in ["Pien", @model.campgrounds[site].name] {
+    reply = set_campground(@server.ranger, @server.sites[site], name)
+    @server.check_reply(reply, :accepted, 200)
+  }
+}
+
+fn Both.lift(edit self, which: u8) {
+  closed = pick(@model.closures, which) else return
+  reply = @server.ranger.delete("/closures/{closed.id}")
+  answer = @model.lift(closed.id)
+  @server.check_reply(reply, answer, 204)
+}
+
+fn Both.set_limit(edit self, max_nights: Int, nights_away: Int) {
+  reply = put_limit(@server.ranger, max_nights, nights_away)
+  answer = @model.set_limit(max_nights, nights_away)
+  @server.check_reply(reply, answer, 200)
+}
+
+fn Both.set_open(edit self, site: OneOfTwo, is_open: Bool) {
+  form = json.object().put("is_open", is_open).finish()
+  reply = @server.ranger.patch("/sites/{@server.sites[site]}", form)
+  answer = @model.set_open(site, is_open)
+  @server.check_reply(reply, answer, 200)
+}
+
+fn Both.set_zone(edit self, zone: Zone) {
+  reply = put_time_zone(@server.ranger, zone.title)
+  answer = @model.set_zone(zone)
+  @server.check_reply(reply, answer, 200)
+}
+
+fn Both.wait_half_a_day(edit self) {
+  move_clock(12h)
+  @model.utc_hour += 12
+}
+
+fn Both.form(self, spot: Spot) -> Text {
+  booking_form(@server.sites[spot.site], spot.first, spot.first + spot.size)
+}
+
+// Returns none if there's nothing to act on, and the step is then skipped.
+fn pick<T: Copy>(choices: [T], which: u8) -> T? {
+  if choices.is_empty() { none } else { choices[Int(which) % choices.size] }
+}
+
+// Ids are all that the model learns from the server.
+fn created_id(reply: Reply) -> Text {
+  if reply.status() == 201 { reply.text_at("id") } else { "" }
+}
+
+// Reads the id of a booking's later part from the newest notice about it.
+fn later_id(server: Server, id: Str) -> Text {
+  page = server.ranger.get("/all-notices")
+  var at = 0
+  while page.text_at("notices.{at}.booking") != id { at += 1 }
+  page.text_at("notices.{at}.new_booking")
+}
 
 // Returns the model as it ends up.
 fn compare(actions: [Action]) -> Model {
-  var model = Model {}
+  var last_model = Model {}
   with_server(() => {
-    (campers, ranger) = (names.map(name => sign_up(name)), first_ranger())
-    sites = [add_site(ranger, "Pine", "1"), add_site(ranger, "Lake", "2")]
-    expect put_limit(ranger, model.max_nights, model.nights_away).status() == 200
-
+    var both = Both.set_up()
     for step, action in actions {
-      match action {
-        :book(camper, wish) => {
-          reply = campers[camper].post("/bookings", wish.spot().form(sites))
-          id = if reply.status() == 201 { reply.text_at("id") } else { "" }
-          expect agrees(
-            reply,
-            model.apply(camper, none, Row { id, camper, spot: wish.spot() }),
-            201,
-          )
-        }
-        :change(which, wish) => if not model.rows.is_empty() {
-          row = model.rows[Int(which) % model.rows.size]
-          reply = campers[row.camper].patch(row.path(), wish.spot().form(sites))
-          expect agrees(reply, model.apply(row.camper, row, Row { ..row, spot: wish.spot() }), 200)
-        }
-        :cancel(which) => if not model.rows.is_empty() {
-          row = model.rows[Int(which) % model.rows.size]
-          reply = campers[row.camper].delete(row.path())
-          expect agrees(reply, model.apply(row.camper, row, none), 204)
-        }
-        :close(wish, is_both_sites, displaces) => {
-          var wanted = Closed {
-            id: "",
-            sites: [wish.site],
-            campground: none,
-            nights: wish.spot().nights(),
-          }
-
-          if is_both_sites { wanted.sites.push(1 - wish.site) }
-          model.close(wanted, displaces, ranger, sites)
-        }
-        :close_campground(campground, wish, displaces) => {
-          wanted = Closed { id: "", sites: [], campground, nights: wish.spot().nights() }
-          model.close(wanted, displaces, ranger, sites)
-        }
-        :set_campground(site, campground, is_shouted) => {
-          name = if is_shouted { campground.name.upper_ascii() } else { "{campground.name}" }
-          model.set_campground(site, campground, set_campground(ranger, sites[site], name), sites)
-        }
-        // Whatever is booked and closed, a ranger can put a slip right, and it leaves no trace.
-        :mistype_campground(site) => for name in ["Pien", model.campgrounds[site].name] {
-          expect set_campground(ranger, sites[site], name).status() == 200
-        }
-        :lift(which) => if not model.closures.is_empty() {
-          closed = model.closures.remove(Int(which) % model.closures.size)
-          expect ranger.delete("/closures/{closed.id}").status() == 204
-        }
-        :ranger_move(which) => if not model.rows.is_empty() {
-          row = model.rows[Int(which) % model.rows.size]
-          reply = ranger_move(ranger, row.id, sites[1 - row.spot.site])
-          expect agrees(reply, model.move(row, 1 - row.spot.site, ranger), 200)
-        }
-        :ranger_cancel(which) => if not model.rows.is_empty() {
-          row = model.rows[Int(which) % model.rows.size]
-          reply = ranger_cancel(ranger, row.id)
-          expect agrees(reply, model.cancel(row, ranger), 200)
-        }
-        :set_limit(max_nights, nights_away) => {
-          expect put_limit(ranger, max_nights, nights_away).status() == 200
-          model = Model { ..model, max_nights, nights_away }
-        }
-        :set_open(site, is_open) => {
-          form = json.object().put("is_open", is_open).finish()
-          expect ranger.patch("/sites/{sites[site]}", form).status() == 200
-          model.is_open[site] = is_open
-        }
-        :set_zone(zone) => {
-          expect put_time_zone(ranger, zone.title).status() == 200
-          model.zone = zone
-        }
-        :wait_half_a_day => {
-          move_clock(12h)
-          model.utc_hour += 12
-        }
-        :crash => {
-          kill()
-          start([])
-        }
-      }
-
-      model.look_at_clock()
-      expect ranger.get("/all-bookings").int_at("bookings.size") == model.rows.size
-      for row in model.rows {
-        shown = campers[row.camper].get(row.path())
-        expect shown.text_at("site") == sites[row.spot.site]
-          and shown.text_at("check_in") == date(row.spot.first)
-          and shown.text_at("check_out") == date(row.spot.first + row.spot.size)
-      }
-
-      // Each step looks at one part of the calendar, and the end looks at all of it.
-      (camper, night) = (step % 2, 1 + step % 15)
-      model.compare_own_list(campers[camper], camper, sites)
-      model.compare_notices(campers[camper], camper, sites)
-      model.compare_night(ranger, night, sites)
-      model.compare_free_sites(campers[camper], night, 1 + step % 4, sites)
+      act(edit both, action)
+      both.model.look_at_clock()
+      both.server.check_after_step(both.model, step)
     }
 
-    for camper in 0..2 { model.compare_notices(campers[camper], camper, sites) }
-    for night in calendar {
-      model.compare_night(ranger, night, sites)
-      model.compare_free_sites(campers[0], night, 1, sites)
-    }
+    both.server.check_at_end(both.model)
+    last_model = both.model
   })
 
-  model
+  last_model
+}
+
+fn act(edit both: Both, action: Action) {
+  match action {
+    :book(camper, wish) => both.book(camper, wish.spot())
+    :change(which, wish) => both.change(which, wish.spot())
+    :cancel(which) => both.cancel(which)
+    :close(wish, is_both_sites, displaces) => {
+      sites: List<OneOfTwo> = if is_both_sites { [wish.site, 1 - wish.site] } else { [wish.site] }
+      both.close(Closed { sites, nights: wish.spot().nights() }, displaces)
+    }
+    :close_campground(campground, wish, displaces) =>
+      both.close(Closed { campground, nights: wish.spot().nights() }, displaces)
+    :set_campground(site, campground, is_shouted) =>
+      both.set_campground(site, campground, is_shouted)
+    :mistype_campground(site) => both.mistype_campground(site)
+    :lift(which) => both.lift(which)
+    :ranger_move(which) => both.ranger_move(which)
+    :ranger_cancel(which) => both.ranger_cancel(which)
+    :set_limit(max_nights, nights_away) => both.set_limit(max_nights, nights_away)
+    :set_open(site, is_open) => both.set_open(site, is_open)
+    :set_zone(zone) => both.set_zone(zone)
+    :wait_half_a_day => both.wait_half_a_day()
+    :crash => {
+      kill()
+      start([])
+    }
+  }
 }
 
 test "the server agrees with a plain list of bookings" (actions: Actions) with scenarios {
