@@ -164,9 +164,10 @@ pub spec fn is_upcoming(state: State, key: BookingKey, today: Today) -> Bool {
 
 // Whether the camper would have this night if the booking were for the `wanted` stay.
 pub spec fn would_camp(state: State, key: BookingKey, wanted: Stay, night: Int) -> Bool {
+  (camper, id) = key
   wanted.covers(night) or any other: Text {
-    other != id_of(key)
-      and state.booking_at((camper_of(key), other)) is some(booking)
+    other != id
+      and state.booking_at((camper, other)) is some(booking)
       and booking.stay.covers(night)
   }
 }

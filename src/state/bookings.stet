@@ -4,8 +4,8 @@ part of state
 // `guest` is only a label. A booking belongs to the account that made it, and counts against that.
 pub data Booking { site: Text, stay: Stay, guest: Name? = none }
 
-// The id of a booking's camper, and then its own. Code takes one apart as `(camper, id)`, and
-// claims use `camper_of` and `id_of`. It isn't a record, since `under(camper)` needs a tuple.
+// The id of a booking's camper, and then its own. Take one apart as `(camper, id)`, or in a
+// claim by `camper_of` and `id_of`. It isn't a record, since `under(camper)` needs a tuple.
 pub type BookingKey = (Text, Text)
 
 pub data BookingIndexes {
