@@ -1,19 +1,25 @@
 # Campsite Stay Limits
 
-An HTTP service for booking campsites. It holds each camper's account to one limit across all of the
-campgrounds: at most `max_nights` in a run, where a run ends only after `nights_away` nights in a
-row with no booking. NOTES.md has the finer rules and the open questions.
+This is an HTTP service for booking campsites at several campgrounds that have one operator. It
+holds each camper to one limit across all of them, so that nobody moves in for the summer. Campers
+book, change and cancel their own stays. Rangers manage the sites, set the limit, and can move or
+cancel anyone's booking.
+
+The limit starts at 14 nights, and the count starts over after 7 nights away. It follows the
+camper's account, so it doesn't help to switch sites, use another guest's name or book in pieces.
 
 ## Running it
+
+Build the server and start it:
 
     stet build
     RANGER_NAME=rae RANGER_PASSWORD='a long password' tmp/main
 
-Those two settings create the head ranger, once. `RANGER_PASSWORD` is ignored after that, so change
-it with `POST /password`. The server listens on 127.0.0.1:8080 and saves in data/, unless you set
-`HOST`, `PORT` or `DATA`. Set `HOSTS` to the names that it's served under. Behind a proxy, set
-`STET_BEHIND_PROXY` to `https` or `http`, or a stranger's wrong guesses will hold up the real
-owner's logins. Have a ranger set the time zone before anyone books, since it's UTC at first.
+Those two settings create the head ranger, who chooses the other rangers. The server listens on
+127.0.0.1:8080 and saves in data/.
+
+Then paste this into another terminal. Rae adds a site, and Ann signs up and books ten nights. She
+then asks for six more, after only one night away.
 
     api=127.0.0.1:8080
     field() { sed -E "s/.*\"$1\":\"([^\"]*)\".*/\1/"; }
@@ -26,30 +32,39 @@ owner's logins. Have a ranger set the time zone before anyone books, since it's 
     curl $api/bookings --oauth2-bearer $ann \
       --json '{"site":"'$site'","check_in":"'$year'-07-12","check_out":"'$year'-07-18"}'
 
-The first booking gets 201, and the second gets 409, with next year in place of YEAR:
+Her first request gets 201 and prints the booking. The second gets 409 and prints this, on one line
+and with next year in place of YEAR:
 
     {"error":"over_limit",
      "message":"these nights would go over the limit of 14, and the count starts over only after 7 nights away",
      "nights":["YEAR-07-16","YEAR-07-17"],
      "run":{"first_night":"YEAR-07-01","last_night":"YEAR-07-17","night_count":16}}
 
-### Replacing a head ranger
-1. Restart the server with a `RANGER_NAME` that no account has, and a new `RANGER_PASSWORD`. That
-   creates a head ranger who outranks all earlier ones. A name that has an account gets nothing, even
-   if it was a head ranger's, so someone who already camps or works here needs a second name.
-2. Log in by that name, and send `DELETE /rangers/rae` to make Rae a camper, or `PUT /rangers/rae` to
-   make her an ordinary ranger. Until then she's still a head ranger.
-3. Dismiss any of her rangers who should go too, since they keep their rights.
+Before real campers use it, read [Operating the server](#operating-the-server) and
+[Known limits](#known-limits).
 
-Doing either to yourself or to a later head ranger gets 403 `outranked`. Head rangers who were saved
-before they had ranks are equals, so it takes a new one to dismiss any of them.
+## Words used here
+
+- A **night** is named by the date of its evening. A stay's `check_in` is its first night, and its
+  `check_out` is the day of leaving.
+- A night has **begun** from noon on its date, in the time zone that rangers have set. It can still
+  be booked until midnight, but it can no longer be given back.
+- A **run** is a camper's nights that count together. It may have at most `max_nights`, and it ends
+  only after `nights_away` nights in a row with no booking.
+- A **closure** keeps some sites, or a whole campground, from being booked on some nights. Those
+  nights are **closed**.
+- A site is **out of service** while its `is_open` is false. It keeps its bookings, but takes no new
+  nights.
+- A **notice** tells a camper what a ranger has done to one of their bookings.
 
 ## Routes
 
-Send the token as `Authorization: Bearer TOKEN`. A night is named by the date of its evening, and
-`check_out` is the day of leaving. A PATCH takes any of the POST's fields. Lists come in pages: pass
-a reply's `next` as `?from=`, and up to 200 as `?limit=`. To retry a write safely, send it with an
-`Idempotency-Key` header.
+Signing up or logging in returns a token, which lasts 30 days. Send it as
+`Authorization: Bearer TOKEN`. A PATCH takes any of the POST's fields. To retry a write safely, send
+it with an `Idempotency-Key` header.
+
+Lists come in pages of 50. Pass a reply's `next` as `?from=` for the next page, and 1 to 200 as
+`?limit=` for another size.
 
 | Who | Route | What |
 |-|-|-|
@@ -75,42 +90,66 @@ a reply's `next` as `?from=`, and up to 200 as `?limit=`. To retry a write safel
 | Rangers | `GET /all-notices` | Every notice, with the names of its `camper` and `ranger` |
 | Head rangers | `PUT DELETE /rangers/:name` | Makes an account an ordinary ranger, or a camper again |
 
-A refused booking, change or cancellation gets 409, with the first `error` that applies of
-`already_begun`, `in_the_past`, `too_far_ahead`, `over_limit`, `too_many_bookings`, `no_such_site`,
-`site_closed` and `site_taken`. The first four and the last list their `nights`, and so does
-`site_closed` unless the site is closed altogether. The last night that anyone can book is 730 days
-after today's date at the campgrounds.
+### Booking, changing and canceling
+
+A refused booking, change or cancellation gets 409, with the first of these that applies as its
+`error`:
+
+| Error | Why | Lists its `nights` |
+|-|-|-|
+| `already_begun` | It would give back a night that has begun | Yes |
+| `in_the_past` | It asks for a night before tonight | Yes |
+| `too_far_ahead` | It asks for a night over 730 days after today's date at the campgrounds | Yes |
+| `over_limit` | It adds a night to a run that would be too long | Yes |
+| `too_many_bookings` | It's new, and the camper has 1,000 bookings that haven't ended | No |
+| `no_such_site` | The site doesn't exist | No |
+| `site_closed` | The site is out of service | No |
+| `site_closed` | A closure covers a night that it asks for | Yes |
+| `site_taken` | Another booking has the site on a night that it asks for | Yes |
+
+### Naming sites
+
+Giving a site another's campground and name gets 409 `site_exists`. Names are compared without their
+case, Unicode's default ignorable characters, or control characters that aren't white space. A
+stretch of white space counts as one space, or as none at either end. A name that this leaves blank
+gets 400. Names are shown as they were sent.
+
+### Closing sites and campgrounds
 
 A closure has either 1 to 200 distinct `sites` or a `campground`, and is shown with the one that was
-sent. It has 1 to 366 nights, both ends included, however far ahead. Closures may overlap. One is
-refused with the first that applies of `in_the_past`, `no_such_site` and `has_bookings`, which gives
-their `count` and the first 200 `bookings` by check-in and then id. With `"displace": true`, those
-bookings lose their closed nights instead, except any that have begun. Removing an unbooked site
-that a closure lists gets `site_has_closures`.
+sent. It has 1 to 366 nights, both ends included, however far ahead. Closures may overlap.
+
+A closure is refused with the first that applies of `in_the_past`, `no_such_site` and
+`has_bookings`, which gives their `count` and the first 200 `bookings` by check-in and then id. With
+`"displace": true`, those bookings lose their closed nights instead, except any that have begun.
+Removing an unbooked site that a closure lists gets `site_has_closures`.
 
 A campground's closure covers whichever sites are in it, now or later, however many. Its name is
-compared as for `site_exists`, below, and gets `no_such_site` if no site has it. Changing a site's
-campground gets `has_bookings`, in the same form, if that would close a booked night that hasn't
-begun. It counts and lists just the bookings with such a night. Move or cancel those first, or close
-the site itself with `displace`. Begun and past nights stay booked, with no notice.
+compared as sites' names are, and gets `no_such_site` if no site has it. For one with over 200
+sites, see [Large closures](#large-closures).
+
+Changing a site's campground gets `has_bookings`, in the same form, if that would close a booked
+night that hasn't begun. It counts and lists just the bookings with such a night. Move or cancel
+those first, or close the site itself with `displace`. Begun and past nights stay booked, with no
+notice.
+
+### Moving or canceling a camper's booking
 
 A move to the booking's own site gets 400, and an ended booking gets `in_the_past`. Otherwise the
 moved nights can get `too_far_ahead`, `no_such_site`, `site_closed` or `site_taken`. A ranger's
 cancellation gets `already_begun` if every night has. A booking with no nights left is deleted, and
 one that's left in two parts becomes two bookings, of which the earlier keeps the id.
 
+### Notices
+
 Each booking that's moved, canceled or met by a closure gives its camper one notice,
 `{id, kind, booking, site, reason, nights}`. `kind` is `moved`, `canceled` or `closed`, `booking`
 and `site` are the old ids, and `nights` are those moved or lost. Where they apply, it also has
 `new_site`, `new_booking` for the later part, and `begun_nights` for closed nights that the booking
-kept. Move and cancel return the notice as `GET /all-notices` shows it. A `reason` is limited as a
-`guest` is.
+kept. Move and cancel return the notice as `GET /all-notices` shows it. A `reason` has at most 200
+bytes, and can't be blank.
 
-Giving a site another's campground and name gets 409 `site_exists`. Names are compared without their
-case, Unicode's default ignorable characters, or control characters that aren't white space. A run
-of white space counts as one space, or as none at either end. A name that this leaves blank gets
-400. Letters that merely look alike, such as a Latin and a Cyrillic A, still differ. Names are shown
-as they were sent.
+### Passwords and stolen tokens
 
 `POST /password` gets 403 for a wrong `password`, and 400 for a `new_password` that joining would
 refuse. Wrong guesses are slowed after five. After ten, the account gets one try every 30 s, and any
@@ -120,7 +159,31 @@ If a token is stolen, send `POST /logout-all`, which wrong guesses never hold up
 It takes no body, gets 204, and changes no password. It ignores an `Idempotency-Key`, so a retry gets
 401 if the first try worked.
 
+## Operating the server
+
+### Settings
+
+Set `HOST`, `PORT` or `DATA` to change where the server listens or saves, and set `HOSTS` to the
+names that it's served under. Behind a proxy, set `STET_BEHIND_PROXY` to `https` or `http`, or a
+stranger's wrong guesses will hold up the real owner's logins.
+
+`RANGER_PASSWORD` is ignored once the head ranger exists, so change it with `POST /password`. Have a
+ranger set the time zone before anyone books, since it's UTC at first.
+
+### Replacing a head ranger
+
+1. Restart the server with a `RANGER_NAME` that no account has, and a new `RANGER_PASSWORD`. That
+   creates a head ranger who outranks all earlier ones. A name that has an account gets nothing, even
+   if it was a head ranger's, so someone who already camps or works here needs a second name.
+2. Log in by that name, and send `DELETE /rangers/rae` to make Rae a camper, or `PUT /rangers/rae` to
+   make her an ordinary ranger. Until then she's still a head ranger.
+3. Dismiss any of her rangers who should go too, since they keep their rights.
+
+Doing either to yourself or to a later head ranger gets 403 `outranked`. Head rangers who were saved
+before they had ranks are equals, so it takes a new one to dismiss any of them.
+
 ### Large closures
+
 **One closure can displace everything on 200 sites for 366 nights, however long the stays are.** That
 goes for a campground's closure too. On a machine with four cores, it took 5 to 8 s for the worst case
 of 73,200 bookings, and 1 to 3 s for 200 year-long ones. The worst case needs about 300 MB more than
@@ -149,26 +212,38 @@ either, since each booking that's met is saved again whole. Instead:
 
 After any other failure, or no reply, look in `GET /closures` to see whether it was saved.
 
-## What's proved, and what's tested
+## Known limits
 
-The proofs trust the server library's sign-in and its store, which makes one change at a time. They
-don't rule out a panic, or a request that runs out of time or memory, as a very large closure can.
-No request is left half saved.
+- If the journal in the data folder is cut short after a crash, as by a bad copy, the server can
+  start with bookings missing.
+- `GET /healthz` can say 200 while nothing can be saved.
+- An account keeps 20 tokens, so the least recently used can end before its 30 days are up.
+- Anyone may sign up, even for a second account, which has its own count.
+- One account can hold every site for the same nights, since a night counts once.
+- Turkish capitals and curly apostrophes can make another campground. So "Işık" isn't "IŞIK", and
+  "Camper's" isn't "Camper’s". Letters that merely look alike, such as a Latin and a Cyrillic A,
+  differ too.
+- Accounts' names can look alike, and a `reason` or a `guest` can be invisible.
+- Renaming a booked site sends no notice.
+- A search for free sites lists every site if both dates are blank, or if both their parameters are
+  misspelled.
 
-Many of the rules below depend on two things that are only tested:
-- Working out today's date, and which nights have begun, from the clock and the time zone. Nothing
-  makes up for a machine whose clock is set back.
-- Which names of sites and campgrounds compare the same.
+## What's proved
 
-**Proved of every route,** and checked again at each change before it's saved:
+`stet prove` shows that the statements below hold for every input, apart from the jobs under
+[What's only tested](#whats-only-tested). The proofs trust the server library's sign-in and its
+store, which makes one change at a time. They don't rule out a panic, or a request that runs out of
+time or memory, as a very large closure can. No request is left half saved.
+
+### Every route
+
+These are also checked at each change, before it's saved.
 - No site is promised to two bookings for the same night.
-- Nobody gains a night in a run that's over the cap, counting all of their account's bookings.
+- Nobody gains a night in a run that's over the limit, counting all of their account's bookings.
 - Nobody gains a night more than 730 days ahead, or moves such a night to another site.
-- A site isn't added or renamed if another has the same campground and name. Accepting free names and
-  refusing blank ones are only tested.
+- A site isn't added or renamed if another has the same campground and name.
 - A night that has begun stays on its camper's count.
-- Setting the time zone reopens no begun night at that moment. That the night stays begun in the
-  hours after is only tested.
+- Setting the time zone reopens no begun night at that moment.
 - Nobody gains a night on a site while a closure covers it, and a new closure leaves only begun
   nights booked.
 - Adding a site or changing its campground closes no booked night that hasn't begun.
@@ -179,17 +254,19 @@ Many of the rules below depend on two things that are only tested:
   the limit or the time zone.
 - Each booking and notice is saved under its own camper.
 
-**Proved of the desk,** which decides on each camper's booking, change and cancellation
-(src/desk.stet, whose right answers are spelled out in src/answers.stet):
+### A camper's requests
+
 - A new booking, or a change to or cancellation of one's own, is accepted unless one of the refusals
   above applies. Then it gets the first that does, with just the nights that it applies to.
-- It refuses for the limit only if the request adds a night to a run that would be too long. It then
-  gives the whole run that the stay would be in, and just that run's nights past the cap.
+- It's refused for the limit only if it adds a night to a run that would be too long. The refusal
+  gives the whole run that the stay would be in, and just that run's nights past the limit.
 - A refusal changes nothing. A booking that's accepted is saved as asked, one that's canceled is
   removed, and nothing else is touched.
+- Whatever has been saved, no night counts as begun before it's noon on its date somewhere on Earth,
+  and until then a stay that starts with it can be canceled.
 
-**Proved of the rangers' desk** (src/ranger_desk.stet, with src/ranger_answers.stet and
-src/takings.stet):
+### A ranger's requests
+
 - A closure, move or cancellation is accepted unless one of its 409s applies. Then it gets the first
   that does, with just the nights or bookings that it applies to, and changes nothing.
 - A move takes just the nights from tonight on to the new site, and a cancellation removes just
@@ -197,53 +274,64 @@ src/takings.stet):
   reason, and touches no other booking.
 - A closure takes from campers just those of its nights, on its sites, that haven't begun. Its
   notices give its reason.
+- A campground's closure covers just the sites that are in that campground at the time. A closure
+  that lists its sites covers just those, whatever their names.
+- Once its names are accepted, a change of a site's campground is let through unless the site is
+  booked on a night that hasn't begun, and on which that campground is closed.
 
-At the rangers' desk, these are only tested: that what's left of a booking keeps its guest and its
-id, that a closure sends one notice for each booking that it meets, that notice's `begun_nights`, and
-the order of the bookings in `has_bookings`.
+### What a camper can see
 
-The proofs of both desks stop at the decision. Reading a request, finding its booking by id, and
-writing the answer as JSON are only tested.
+- When a camper fetches, makes, changes or cancels one booking, the reply depends on others'
+  bookings only by which sites are taken on which nights. This trusts the routes to pass on their
+  inputs.
+- A camper's own booking can always be read for their list, and reads as it was stored.
+- The compiler checks that just six places in the code can look inside a stored booking or notice.
+  Two are proved to do so only for the caller, one needs a ranger, and one checks the rules at each
+  change. The other two are indexes, of which sites are taken and of the order of notices. Any
+  route's code can search those, and see whose account a row is on.
 
-**Proved of which sites a closure covers,** for the rules and both desks above: a campground's
-closure covers just the sites that are in that campground at the time. A closure that lists its
-sites covers just those, whatever their names.
+## What's only checked as the server runs
 
-**Proved of changing a site's campground:** once its names are accepted, the route lets it through
-unless the site is booked on a night that hasn't begun, and on which that campground is closed. That
-the store's own checks then agree, and which bookings `has_bookings` lists, are only tested.
+- A change isn't saved if it would leave a booking or a closure listing a site that doesn't exist.
+- A camper's list of bookings or notices panics if it comes to someone else's.
+- Working out today's date panics if the time zone is ahead of UTC+14.
 
-**Proved of the calendar:** whatever has been saved, no night counts as begun before it's noon on
-its date somewhere on Earth, and until then a stay that starts with it can be canceled. That no time
-zone is ahead of UTC+14 is checked on every call.
+## What's only tested
 
-**Proved of what a camper is told** (src/privacy.stet): when they fetch, make, change or cancel one
-booking, the reply or refusal depends on others' bookings only by which sites are taken on which
-nights. That trusts the handlers to pass on their inputs. The same is only tested of the lists,
-their pages, notices and new ids. Nothing checks whether a reply's speed gives anything away.
+Many of the proved statements depend on these three jobs:
+- The server works out today's date, and which nights have begun, from the clock and the time zone.
+  A begun night stays begun in the hours after the zone changes. Nothing makes up for a machine
+  whose clock is set back.
+- It decides which names of sites and campgrounds are the same.
+- It reads each request, finds its booking by id, and writes the answer as JSON.
 
-**Proved of a camper's list:** only that a booking of their own can always be opened, and reads as it
-was stored. That the list opens them as the camper who asked, and which bookings are on each page,
-are only tested.
+These are only tested too:
+- A site's name is accepted if it's free, and refused if it's blank.
+- What's left of a booking after a ranger acts keeps its guest and its id.
+- A closure sends one notice for each booking that it meets, with the right `begun_nights`.
+- `has_bookings` lists its bookings in order. For a change of campground, it lists the right ones.
+- A change of campground that's let through also passes the checks before it's saved.
+- The lists and the search for free sites have the right items on each page, and a camper's list is
+  read as the camper who asked.
+- A camper's lists, pages, notices and new ids give nothing more away about others. Nothing checks
+  whether a reply's speed does.
+- Head rangers appoint and dismiss rangers, and each outranks the earlier ones.
+- Changing a password or logging out ends the right tokens.
+- The server starts on old data that has two sites of one name, or bookings that are too far ahead.
+- Confirmed bookings, changes, cancellations and closures outlast simulated crashes, power cuts and
+  failed writes. That doesn't cover files that are damaged afterward.
 
-**Checked by the compiler:** there are only six ways to open a stored booking or notice. Two are
-proved to do so only for the caller, one needs a ranger, one is the store's rules, and two are
-indexes: of which sites are taken, and of the order of notices. Any handler can search those, and
-see whose account a row is on.
+## Running the tests
 
-**Checked at each change:** every booking's site exists, and so does each site that a closure lists.
+    stet prove --thorough
+    stet test --thorough --scripts
 
-**Checked on every call:** a camper's list of bookings or notices panics if it comes to someone
-else's.
+The tests compare the whole server with a plain model, send requests at the same time, try each
+route as the wrong caller, and compare what a camper is sent when others' bookings and notices
+differ. test/run.stet runs the built server on an account with the most bookings allowed, each of
+the longest stay. AGENTS.md says where things are in the code.
 
-**Only tested:** reading requests and writing replies, what the lists and the search for free sites
-hold, appointing rangers, which head ranger outranks which, changing a password, ending tokens,
-starting on old data with twin sites or far bookings, and that confirmed bookings, changes,
-cancellations and closures outlast crashes and disk faults. The tests compare the whole server with
-a plain model, send requests at the same time, try each route as the wrong caller, and compare what
-a camper is sent when others' bookings and notices differ. test/run.stet runs the built server on an
-account with the most bookings allowed, each of the longest stay. The largest closure is too slow
-for `stet test`, so try it by hand:
+The largest closure is too slow for `stet test`, so try it by hand:
 
     stet build && stet build slow/largest_closure.stet --dev -o tmp/largest
     top=$PWD && cd "$(mktemp -d)"
